@@ -1,0 +1,17 @@
+// Little-endian numbers that take only as many bytes as they need.
+
+pub type Width = Int where 1 <= it <= 7
+
+// `load` always reads eight bytes, so this many have to follow the last number.
+pub const padding = 7
+
+pub fn width_for(largest: Int) -> Width { max(1, u64(largest).bit_width().ceil_div(8)) }
+
+// Appends a number's lowest bytes, in two's complement.
+pub fn put(edit out: List<u8>, number: Int, width: Width) {
+  out.extend(u64.wrap(number).le_bytes()[..width])
+}
+
+pub inline fn load(bytes: [u8], at: Int, width: Width) -> Size {
+  Int(bytes.load_le64(at) & ((u64(1) << (8 * width)) - 1))
+}
