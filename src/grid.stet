@@ -11,3 +11,40 @@ pub type Bit = Int where 0 <= it < 64
 
 // The bit that a ray has in its cell.
 pub fn ray_bit(x: Coordinate, y: Coordinate) -> Bit { (y & 7) * 8 + (x & 7) }
+
+// A brick is 8 by 8 cells, and a set of its cells is a u64 too.
+pub const brick_side = 64
+
+// The bit that a ray's cell has in its brick.
+pub fn cell_bit(x: Coordinate, y: Coordinate) -> Bit { ray_bit(x >> 3, y >> 3) }
+
+pub fn has_bit(set: u64, bit: Bit) -> Bool { (set >> bit) & 1 == 1 }
+
+pub inline fn for_each_bit(set: u64, visit: fn(Bit)) {
+  var rest = set
+  while rest != 0 {
+    visit(rest.trailing_zeros())
+    rest &= rest - 1
+  }
+}
+
+// The set of the first columns of the first rows.
+pub fn block(columns: Int, rows: Int) -> u64 {
+  require 1 <= columns <= 8, 1 <= rows <= 8
+
+  (u64(0xff) >> (8 - columns)) * (u64(0x0101_0101_0101_0101) >> (64 - 8 * rows))
+}
+
+// Its side is a power of two, and x and y are multiples of that.
+pub data Square { x: Coordinate, y: Coordinate, side: Int }
+
+// Quarters are numbered in reading order.
+pub fn Square.quarter(self, index: Int) -> Square {
+  half = @side / 2
+  Square { x: @x + index % 2 * half, y: @y + index / 2 * half, side: half }
+}
+
+pub fn Square.has(self, x: Int, y: Int) -> Bool { @x <= x < @x + @side and @y <= y < @y + @side }
+
+// A part of a map that has one surface. It's a whole square, or some of the rays of a cell.
+pub data Piece { square: Square, rays: u64 = all_rays, surface: Int }

@@ -1,0 +1,123 @@
+// A brick holds the bottom of the tree, for a square of 64 by 64 rays, in a form that's read with
+// no further descent. Each ray has a choice, which is an index into the brick's palette of
+// surfaces. Choices are stored a bit at a time, in layers, so the edge between two surfaces needs
+// one layer.
+//
+//   8 bytes       the set of mixed cells, whose rays don't all have the same choice
+//   1 byte        the number of layers
+//   8 bytes each  for each layer, the unmixed cells that have its bit
+//   mask indexes  for each mixed cell and each layer, the rays that have its bit
+//   the palette   where each surface starts in its section
+//
+// Edges repeat, so the sets of rays are kept once for the whole map, as masks.
+
+import ./grid { Bit, Piece, all_rays, block, cell_bit, cell_side, for_each_bit, has_bit, ray_bit }
+import ./layout { Layout }
+import ./numbers { Width }
+import ./plane { Coordinate }
+
+// Enough for a different choice for each ray.
+pub const max_layers = 12
+pub const fixed_size = 9
+
+pub data Brick { mixed: u64, layers: List<u64>, mask_indexes: List<Int>, palette: List<Int> }
+
+// Adds the masks that the brick needs to `masks`, which gives each one's index. Rays that are in no
+// piece get the first piece's surface.
+pub fn Brick.of(pieces: [Piece], edit masks: Map<u64, Int>) -> Brick {
+  var palette = List<Int>()
+  for piece in pieces { palette.push_unique(piece.surface) }
+  layer_count = u64(palette.size - 1).bit_width()
+
+  var cells = [[u64(0); max_layers]; 64]
+  for piece in pieces {
+    choice = palette.find(piece.surface) else panic("the palette has every piece's surface")
+    across = piece.square.side / cell_side
+    covered = block(across, across) << cell_bit(piece.square.x, piece.square.y)
+    for_each_bit(covered, cell => {
+      for_each_bit(u64(choice), layer => { cells[cell][layer] |= piece.rays })
+    })
+  }
+
+  var brick = Brick {
+    mixed: 0,
+    layers: List.filled(layer_count, u64(0)),
+    mask_indexes: [],
+    palette,
+  }
+
+  for cell in 0..64 {
+    layers = cells[cell][..layer_count]
+    if layers.all(rays => rays == 0 or rays == all_rays) {
+      for layer, rays in layers { brick.layers[layer] |= rays & (u64(1) << cell) }
+    } else {
+      brick.mixed |= u64(1) << cell
+      for rays in layers {
+        brick.mask_indexes.push(masks.get_or_insert(rays, masks.size))
+      }
+    }
+  }
+
+  brick
+}
+
+pub fn Brick.size(self, mask_width: Width, surface_width: Width) -> Int {
+  fixed_size + 8 * @layers.size + @mask_indexes.size * mask_width + @palette.size * surface_width
+}
+
+pub fn Brick.write(self, layout: Layout, edit out: List<u8>) {
+  out.put_le64(@mixed)
+  out.push(u8(@layers.size))
+  for layer in @layers { out.put_le64(layer) }
+  for index in @mask_indexes { numbers.put(edit out, index, layout.mask_width) }
+  for surface in @palette { numbers.put(edit out, surface, layout.surface_width) }
+}
+
+// A brick in a packed map, with where each of its parts starts.
+pub data PackedBrick {
+  mixed: u64,
+  layer_count: u8,
+  layers: Size,
+  mask_indexes: Size,
+  palette: Size,
+}
+
+pub inline fn PackedBrick.at(bytes: [u8], layout: Layout, at: Int) -> PackedBrick {
+  mixed = bytes.load_le64(at)
+  layer_count = bytes[at + 8]
+  mask_indexes = at + fixed_size + 8 * Int(layer_count)
+  palette = mask_indexes + mixed.count_ones() * Int(layer_count) * layout.mask_width
+  PackedBrick { mixed, layer_count, layers: at + fixed_size, mask_indexes, palette }
+}
+
+// Returns the rays of a cell whose choices have one layer's bit.
+pub inline fn PackedBrick.rays(self, bytes: [u8], layout: Layout, cell: Bit, layer: Int) -> u64 {
+  if not has_bit(@mixed, cell) {
+    return if has_bit(bytes.load_le64(@layers + 8 * layer), cell) { all_rays } else { 0 }
+  }
+
+  earlier_cells = (@mixed & ((u64(1) << cell) - 1)).count_ones()
+  index_at = @mask_indexes + (earlier_cells * Int(@layer_count) + layer) * layout.mask_width
+  bytes.load_le64(layout.masks + 8 * numbers.load(bytes, index_at, layout.mask_width))
+}
+
+// Returns where the surface of a choice starts in the bytes.
+pub inline fn PackedBrick.surface(self, bytes: [u8], layout: Layout, choice: Int) -> Int {
+  width = layout.surface_width
+  layout.surfaces + numbers.load(bytes, @palette + choice * width, width)
+}
+
+pub inline fn PackedBrick.choice(
+  self,
+  bytes: [u8],
+  layout: Layout,
+  x: Coordinate,
+  y: Coordinate,
+) -> Int {
+  var choice = u64(0)
+  for layer in reverse 0..Int(@layer_count) {
+    choice = (choice << 1) | ((@rays(bytes, layout, cell_bit(x, y), layer) >> ray_bit(x, y)) & 1)
+  }
+
+  Int(choice)
+}

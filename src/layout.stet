@@ -1,0 +1,69 @@
+// A packed map is a header, four sections and seven zeros. Every number is little-endian.
+//
+//   header    "SHP1", and then six bytes for each of the map's width, its height, the number of
+//             links, the size of the bricks, the number of masks and the size of the surfaces
+//   links     the quadtree (tree.stet)
+//   bricks    its leaves that have several surfaces (brick.stet)
+//   masks     eight bytes for each distinct set of rays that the bricks use
+//   surfaces  the planes and reliefs (surface.stet)
+//
+// A reference into a section takes as few bytes as that section's size allows.
+
+import ./grid { Square, brick_side }
+import ./numbers { Width, width_for }
+import ./plane { max_side }
+
+pub const magic = "SHP1"
+pub const field_width = 6
+pub const header_size = 4 + 6 * field_width
+
+pub type Side = Int where 1 <= it <= max_side
+
+pub data Header {
+  width: Side,
+  height: Side,
+  link_count: Size,
+  bricks_size: Size,
+  mask_count: Size,
+  surfaces_size: Size,
+}
+
+pub fn Header.write(self, edit out: List<u8>) {
+  out.extend(magic)
+  for field in [@width, @height, @link_count, @bricks_size, @mask_count, @surfaces_size] {
+    numbers.put(edit out, field, field_width)
+  }
+}
+
+// The square at the top of a map's tree. It may reach past the map.
+pub fn root_square(width: Side, height: Side) -> Square {
+  Square { x: 0, y: 0, side: 1 << u64(max(max(width, height), brick_side) - 1).bit_width() }
+}
+
+// The width of each kind of reference, and where each section starts.
+pub data Layout {
+  link_width: Width,
+  mask_width: Width,
+  surface_width: Width,
+  bricks: Size,
+  masks: Size,
+  surfaces: Size,
+  end: Size,
+}
+
+pub fn Layout.of(header: Header) -> Layout {
+  // A link also has two bits for its kind.
+  link_width = width_for(4 * max(header.link_count, max(header.bricks_size, header.surfaces_size)))
+  bricks = header_size + header.link_count * link_width
+  masks = bricks + header.bricks_size
+  surfaces = masks + 8 * header.mask_count
+  Layout {
+    link_width,
+    mask_width: width_for(header.mask_count),
+    surface_width: width_for(header.surfaces_size),
+    bricks,
+    masks,
+    surfaces,
+    end: surfaces + header.surfaces_size,
+  }
+}
