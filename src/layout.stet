@@ -30,9 +30,26 @@ pub data Header {
 
 pub fn Header.write(self, edit out: List<u8>) {
   out.extend(magic)
-  for field in [@width, @height, @link_count, @bricks_size, @mask_count, @surfaces_size] {
-    numbers.put(edit out, field, field_width)
+  for number in [@width, @height, @link_count, @bricks_size, @mask_count, @surfaces_size] {
+    numbers.put(edit out, number, field_width)
   }
+}
+
+// Returns none if the bytes don't begin with a header.
+pub fn Header.read(bytes: [u8]) -> Header? {
+  if bytes.size < header_size + numbers.padding or not bytes.starts_with(magic) { return none }
+  Header {
+    width: try Side.of(field(bytes, 0)),
+    height: try Side.of(field(bytes, 1)),
+    link_count: field(bytes, 2),
+    bricks_size: field(bytes, 3),
+    mask_count: field(bytes, 4),
+    surfaces_size: field(bytes, 5),
+  }
+}
+
+fn field(bytes: [u8], index: Int) -> Size {
+  numbers.load(bytes, magic.size + index * field_width, field_width)
 }
 
 // The square at the top of a map's tree. It may reach past the map.
@@ -53,7 +70,8 @@ pub data Layout {
 
 pub fn Layout.of(header: Header) -> Layout {
   // A link also has two bits for its kind.
-  link_width = width_for(4 * max(header.link_count, max(header.bricks_size, header.surfaces_size)))
+  targets = max(header.bricks_size, header.surfaces_size)
+  link_width = width_for(4 * max(header.link_count, targets))
   bricks = header_size + header.link_count * link_width
   masks = bricks + header.bricks_size
   surfaces = masks + 8 * header.mask_count

@@ -10,7 +10,7 @@
 
 import ./grid { Bit, ray_bit }
 import ./numbers
-import ./plane { Coordinate, Plane, Sample, fraction_bits, max_slope, unit }
+import ./plane { Base, Coordinate, Plane, Sample, fraction_bits, max_slope, unit }
 
 // The depth of a ray that hit nothing. It's far beyond any that a lookup can test.
 pub const sky_depth = 1 << 40
@@ -19,6 +19,7 @@ pub const sky = Plane { base: sky_depth * unit }
 pub const plane_size = 19
 const max_bits = 32
 const max_shift = 31
+const max_rise_bits = 40
 
 pub data Surface { plane: Plane, bits: u8 = 0, shift: u8 = 0, heights: List<u8> = [] }
 
@@ -37,6 +38,14 @@ pub fn Surface.write(self, edit out: List<u8>) {
     out.push(@shift)
     out.extend(@heights)
   }
+}
+
+// Whether a whole surface starts at `at`, with numbers that a lookup can add up.
+pub fn is_valid_at(bytes: [u8], at: Int) -> Bool {
+  if at > bytes.size - plane_size or Base.of(Int.wrap(bytes.load_le64(at))) is none { return false }
+  bits = bytes[at + plane_size - 1]
+  if bits > max_bits or at > bytes.size - record_size(bits) { return false }
+  bits == 0 or bytes[at + plane_size] <= max_rise_bits - bits
 }
 
 pub inline fn plane_at(bytes: [u8], at: Int) -> Plane {
