@@ -48,3 +48,13 @@ pub fn Square.has(self, x: Int, y: Int) -> Bool { @x <= x < @x + @side and @y <=
 
 // A part of a map that has one surface. It's a whole square, or some of the rays of a cell.
 pub data Piece { square: Square, rays: u64 = all_rays, surface: Int }
+
+// A rectangle of rays on a map.
+pub data Area { x: Coordinate, y: Coordinate, width: Int, height: Int } where width > 0, height > 0
+
+// Returns the part of a square that's in an area, given that it doesn't start before the area does.
+pub fn Square.within(self, area: Area) -> Area? {
+  (width, height) = (area.x + area.width - @x, area.y + area.height - @y)
+  if width <= 0 or height <= 0 { return none }
+  Area { x: @x, y: @y, width: min(width, @side), height: min(height, @side) }
+}

@@ -1,0 +1,154 @@
+// Covers a tile's rays with as few surfaces as it readily can.
+
+import ./grid { Area, Piece, Square, all_rays, block, cell_side, ray_bit }
+import ./plane { Plane, Sample }
+import ./rays { Rays, tile_side }
+import ./surface { Surface, plane_size }
+
+// Each piece's surface is an index into `surfaces`, where the sky is always first.
+pub data Tile { surfaces: List<Surface>, pieces: List<Piece> }
+
+pub const sky_index = 0
+
+// How many of the planes that were used last are tested before a new one is looked for.
+const max_recent = 48
+
+// A known plane that fits fewer of a cell's rays than this, and not all that are left, probably
+// fits them by chance. Using it would only make the cell's masks less like any others.
+const min_shared_rays = 4
+
+// A cell that needs more new planes than this gets a relief.
+const max_new_planes = 6
+
+type Fitter {
+  tile: Tile,
+  recent: List<Int>,  // Indexes of planes, the last used first.
+}
+
+// Works from the largest squares down. Their planes are the best placed, so the smaller squares
+// around them can often share them.
+pub fn fit_tile(rays: Rays) -> Tile {
+  var fitter = Fitter {
+    tile: Tile { surfaces: [Surface { plane: surface.sky }], pieces: [] },
+    recent: [sky_index],
+  }
+
+  var squares: List<Square> = [Square { x: rays.area.x, y: rays.area.y, side: tile_side }]
+  var next = 0
+  while next < squares.size {
+    square = squares[next]
+    next += 1
+    area = square.within(rays.area) else continue
+    if fitter.plane_for(rays, area) is some(index) {
+      fitter.add_piece(square, all_rays, index)
+    } else if square.side > cell_side {
+      for index in 0..4 { squares.push(square.quarter(index)) }
+    } else {
+      fitter.divide_cell(rays, square, block(area.width, area.height))
+    }
+  }
+
+  fitter.tile
+}
+
+// Returns the index of a plane that fits a whole area, which is a known one if possible.
+fn Fitter.plane_for(edit self, rays: Rays, area: Area) -> Int? {
+  // A few rays are enough to rule out most planes. Each ray that rules out another joins them.
+  var probes = List<Sample>()
+  for y in [0, area.height - 1, area.height / 2] {
+    for x in [0, area.width - 1, area.width / 2] {
+      probes.push(rays.sample(area.x + x, area.y + y))
+    }
+  }
+
+  for index in @recent {
+    known = @tile.surfaces[index].plane
+    if not probes.all(probe => known.fits(probe)) { continue }
+    probes.push(rays.worst_miss(known, area) else return index)
+  }
+
+  loop {
+    trial = try plane.fit(probes)
+    probes.push(rays.worst_miss(trial, area) else return @add_surface(Surface { plane: trial }))
+  }
+}
+
+// Shares out the rays of a cell that no one plane fits.
+fn Fitter.divide_cell(edit self, rays: Rays, cell: Square, on_map: u64) {
+  misses = rays.cell_fit(surface.sky, cell) & on_map
+  var parts = List<(u64, Int)>(), rest = on_map & ~misses
+  if misses != 0 { parts.push((misses, sky_index)) }
+
+  known = @recent.map(index => (rays.cell_fit(@tile.surfaces[index].plane, cell), index))
+  while rest != 0 {
+    (fitted, index) = known.min_by(((set, _)) => -(set & rest).count_ones()) else break
+    if (fitted & rest).count_ones() < min(min_shared_rays, rest.count_ones()) { break }
+    parts.push((fitted & rest, index))
+    rest &= ~fitted
+  }
+
+  if rest != 0 {
+    for (set, added) in new_surfaces(rays.cell_samples(cell, rest)) {
+      parts.push((set, @add_surface(added)))
+    }
+  }
+
+  // Giving the rays that are off the map to one part keeps the cell's masks to those of an edge.
+  parts[0].0 |= ~on_map
+  for (set, index) in parts { @add_piece(cell, set, index) }
+}
+
+// Returns surfaces for some hits in one cell, each with the rays that it's for.
+fn new_surfaces(take samples: List<Sample>) -> List<(u64, Surface)> {
+  samples.sort_by(sample => sample.low + sample.high)
+  var planes = List<(u64, Surface)>()
+  is_covered = cover(samples, max_new_planes, edit planes)
+  if is_covered and planes.size <= 2 { return planes }
+
+  relief = surface.relief(samples)
+  if is_covered and planes.size * plane_size <= relief.size() { return planes }
+  [(set_of(samples), relief)]
+}
+
+// Covers samples that are in order of depth, parting them at the widest gap until planes fit, since
+// that's most often where one object ends. Returns false if `planes` would grow past the limit.
+fn cover(samples: [Sample], limit: Int, edit planes: List<(u64, Surface)>) -> Bool {
+  decreases samples.size
+
+  if planes.size >= limit { return false }
+  if plane.fit(samples) is some(found) {
+    planes.push((set_of(samples), Surface { plane: found }))
+    return true
+  }
+
+  if samples.size < 2 { return false }
+  var cut = 1
+  for i in 2..samples.size {
+    if gap_before(samples, i) > gap_before(samples, cut) { cut = i }
+  }
+
+  cover(samples[..cut], limit - 1, edit planes) and cover(samples[cut..], limit, edit planes)
+}
+
+fn gap_before(samples: [Sample], i: Int) -> Int {
+  samples[i].low + samples[i].high - samples[i - 1].low - samples[i - 1].high
+}
+
+fn set_of(samples: [Sample]) -> u64 {
+  var set = u64(0)
+  for sample in samples { set |= u64(1) << ray_bit(sample.x, sample.y) }
+  set
+}
+
+fn Fitter.add_surface(edit self, take added: Surface) -> Int {
+  @tile.surfaces.push(added)
+  @tile.surfaces.size - 1
+}
+
+fn Fitter.add_piece(edit self, square: Square, set: u64, index: Int) {
+  @tile.pieces.push(Piece { square, rays: set, surface: index })
+  if @tile.surfaces[index].bits > 0 { return }
+  if @recent.find(index) is some(at) { _ = @recent.remove(at) }
+  @recent.insert(0, index)
+  @recent.truncate(max_recent)
+}

@@ -1,0 +1,114 @@
+// The rays of one tile, as the levels that a plane may have at each. Only one tile of rays is in
+// memory at a time, on each core, so a map can be far larger than memory.
+
+import ./grid { Area, Square, cell_side, for_each_bit }
+import ./plane { Coordinate, Plane, Sample, unit }
+import ./surface { sky_depth }
+
+pub const tile_side = 256
+
+// The depths at which a ray enters and leaves the first solid object that it meets.
+pub data Hit { enter: u32, leave: u32 }
+
+pub type BackwardRay { pub x: Int, pub y: Int }
+
+BackwardRay is Shown {
+  fn text(self) -> Text {
+    "the ray at ({@x}, {@y}) leaves its object before it enters it"
+  }
+}
+
+// Returns the nearest and the farthest depth that may be stored for a ray.
+pub fn allowed_depths(hit: Hit?) -> (Int, Int) {
+  require if hit is some(solid) { solid.enter <= solid.leave }
+
+  // A test is lit up to the stored depth, so storing `leave` would light the object's far side.
+  Hit { enter, leave } = hit else return (sky_depth, sky_depth)
+  (enter, max(Int(enter), Int(leave) - 1))
+}
+
+pub type Rays { pub readonly area: Area, low: List<Int>, high: List<Int> }
+
+pub fn Rays.new() -> Rays {
+  Rays { area: Area { x: 0, y: 0, width: 1, height: 1 }, low: [0], high: [0] }
+}
+
+// Replaces the rays with those of another area, and asks for each once.
+pub inline fn Rays.load<E>(edit self, area: Area, cast: fn(Int, Int) -> Hit? fails E)
+    fails E | BackwardRay {
+  @area = area
+
+  // The spare items let `cell_fit` read whole cells at the map's edges.
+  @low.grow_to(area.width * area.height.round_up(cell_side) + cell_side, 0)
+  @high.grow_to(@low.size, 0)
+  for row in 0..area.height {
+    for column in 0..area.width {
+      (x, y) = (area.x + column, area.y + row)
+      hit = cast(x, y)
+      if hit is some(solid) and solid.enter > solid.leave { fail BackwardRay { x, y } }
+      (nearest, farthest) = allowed_depths(hit)
+      @low[row * area.width + column] = nearest * unit
+      @high[row * area.width + column] = farthest * unit + unit - 1
+    }
+  }
+}
+
+fn Rays.index(self, x: Coordinate, y: Coordinate) -> Int {
+  (y - @area.y) * @area.width + x - @area.x
+}
+
+pub fn Rays.sample(self, x: Coordinate, y: Coordinate) -> Sample {
+  Sample { x, y, low: @low[@index(x, y)], high: @high[@index(x, y)] }
+}
+
+pub fn Rays.cell_samples(self, cell: Square, rays: u64) -> List<Sample> {
+  var samples = List<Sample>()
+  for_each_bit(rays, ray => samples.push(@sample(cell.x + ray % 8, cell.y + ray / 8)))
+  samples
+}
+
+// Returns the ray of an area that a plane misses by most, or none if it fits them all.
+pub simd fn Rays.worst_miss(self, plane: Plane, area: Area) -> Sample? {
+  var worst_y = area.y, least_room = 0
+  for y in area.y..area.y + area.height {
+    first = @index(area.x, y)
+    (low, high) = (@low[first..first + area.width], @high[first..first + area.width])
+    var level = plane.level(area.x, y), room = 0
+
+    // Nothing here can wrap (see max_base). The operators only let the loop be vectorized.
+    for i in 0..low.size {
+      room = min(room, min(level -% low[i], high[i] -% level))
+      level = level +% plane.slope_x
+    }
+
+    if room < least_room { (worst_y, least_room) = (y, room) }
+  }
+
+  if least_room == 0 { return none }
+  for x in area.x..area.x + area.width {
+    sample = @sample(x, worst_y)
+    level = plane.level(x, worst_y)
+    if min(level - sample.low, sample.high - level) == least_room { return sample }
+  }
+
+  panic("the row has the ray that it was chosen for")
+}
+
+// Returns the rays of a cell that a plane fits. The bits of any that are off the map mean nothing.
+pub simd fn Rays.cell_fit(self, plane: Plane, cell: Square) -> u64 {
+  var found = u64(0), row_level = plane.level(cell.x, cell.y)
+  for row in 0..8 {
+    first = @index(cell.x, cell.y) + row * @area.width
+    (low, high) = (@low[first..first + 8], @high[first..first + 8])
+    var in_row = u64(0)
+    for i in 0..8 {
+      level = row_level + plane.slope_x * i
+      in_row |= if (low[i] <= level) & (level <= high[i]) { u64(1) << i } else { 0 }
+    }
+
+    found |= in_row << (8 * row)
+    row_level += plane.slope_y
+  }
+
+  found
+}
