@@ -47,6 +47,8 @@ pub fn Builder.add_pieces(edit self, square: Square, pieces: [Piece]) -> Link? {
   for index in 0..4 {
     quarter = square.quarter(index)
     inside = pieces.filter(piece => quarter.has(piece.square.x, piece.square.y))
+
+    // allow(may-not-terminate): the side halves until it's a brick's.
     quarters[index] = @add_pieces(quarter, inside)
   }
 

@@ -1,0 +1,127 @@
+import random
+import ./tests/scenes { Scene, random_scene }
+
+type SmallSide = Int where 1 <= it <= 140
+
+fn packed(scene: Scene) -> List<u8> { pack(scene.width, scene.height, (x, y) => scene.cast(x, y)) }
+
+// Holds every ray to the spec's words, with nothing from the package but its answers.
+fn expect_faithful(bytes: [u8], width: Int, height: Int, cast: fn(Int, Int) -> Hit?) {
+  map = open(bytes)
+  expect map.width() == width and map.height() == height
+  for y in 0..height {
+    for x in 0..width {
+      if cast(x, y) is some(hit) {
+        expect map.depth(x, y) is some(depth) and hit.enter <= depth <= hit.leave
+        expect not map.is_shadowed(x, y, hit.enter)
+        expect map.is_shadowed(x, y, max(Int(hit.enter) + 1, Int(hit.leave)))
+      } else {
+        expect map.depth(x, y) is none and not map.is_shadowed(x, y, Int.max_value())
+      }
+    }
+  }
+}
+
+// Returns the packed size.
+fn expect_round_trip(width: Int, height: Int, cast: pure fn(Int, Int) -> Hit?) -> Int {
+  bytes = pack(width, height, (x, y) => cast(x, y))
+  expect_faithful(bytes, width, height, (x, y) => cast(x, y))
+  bytes.size
+}
+
+fn solid(enter: Int, thickness: Int) -> Hit {
+  Hit { enter: u32(enter), leave: u32(enter + thickness) }
+}
+
+test "depths stay in their intervals, and the same surfaces are lit" (
+  seed: u32,
+  width: SmallSide,
+  height: SmallSide,
+) {
+  scene = random_scene(seed, width, height)
+  _ = expect_round_trip(width, height, (x, y) => scene.cast(x, y))
+}
+
+test "maps that end at, before and after the edges of cells, bricks and tiles" {
+  (width, height) =
+    each((1, 1), (8, 9), (63, 64), (65, 7), (256, 3), (257, 258), (2, 4400), (4400, 9))
+  scene = random_scene(width + height, width, height)
+  _ = expect_round_trip(width, height, (x, y) => scene.cast(x, y))
+}
+
+test "every 2 by 2 map of extreme rays" {
+  top = u32.max_value()
+  kinds: List<Hit?> = [
+    none,
+    solid(0, 0),
+    solid(0, 1),
+    solid(0, top),
+    solid(top - 1, 1),
+    solid(top, 0),
+  ]
+  for number in 0..kinds.size.pow(4) {
+    _ = expect_round_trip(2, 2, (x, y) => kinds[number / kinds.size.pow(x + 2 * y) % kinds.size])
+  }
+}
+
+test "noise with no slack takes little more than its four bytes a ray" {
+  var rng = random.new(1)
+  hits: List<Hit?> = List.filled_by(128 * 128, _ => if rng.chance(0.1) {
+    none
+  } else {
+    solid(rng.below(1 << 32), 0)
+  })
+
+  // Each cell has a relief of 276 bytes, a mask of 8, and about 18 bytes of its brick.
+  expect expect_round_trip(128, 128, (x, y) => hits[y * 128 + x]) <= 16 * 16 * 304
+}
+
+test "off the map, everything is lit" {
+  bytes = pack(10, 20, (_, _) => solid(5, 0))
+  map = open(bytes)
+  (x, y) = each((-1, 0), (0, -1), (10, 0), (0, 20), (Int.min_value(), Int.max_value()))
+  expect map.depth(x, y) is none and not map.is_shadowed(x, y, 6)
+  expect map.is_shadowed(9, 19, 6) and not map.is_shadowed(9, 19, Int.min_value())
+}
+
+test "a ray that leaves before it enters is refused" {
+  expect pack(300, 9, (x, y) => Hit {
+    enter: 7,
+    leave: if x == 290 and y == 4 { 6 } else { 7 },
+  }) fails BackwardRay { x: 290, y: 4 }
+}
+
+type Unreadable {}
+
+test "the caller's own failure is passed on" {
+  expect pack(9, 9, (x, _) => if x == 8 { fail Unreadable {} } else { none }) fails Unreadable {}
+}
+
+// A small map that has nodes, bricks, masks, planes and a relief.
+fn sample_map() -> List<u8> {
+  pack(136, 16, (x, y) => {
+    if x < 8 and y < 8 { return solid((x * 77 + y * 13).pow(2) % 50, 0) }
+    if x + y < 40 { none } else if x - y < 70 { solid(900 + 3 * x, 9) } else { solid(200 + y, 9) }
+  })
+}
+
+test "damaged bytes are refused, or else read without a panic" {
+  good = sample_map()
+  var refused = 0
+  for at in 0..good.size {
+    for flip in [u8(1), 2, 8, 0x40, 0x80, 0xff] {
+      var bytes = copy good
+      bytes[at] ^= flip
+      map = open(bytes) catch _ {
+        refused += 1
+        continue
+      }
+
+      for y in 0..16 by 3 {
+        for x in 0..140 by 3 { _ = map.is_shadowed(x, y, 500) }
+      }
+    }
+  }
+
+  expect 0 < refused < 6 * good.size
+}
