@@ -11,6 +11,7 @@ import ./src/fitting
 import ./src/layout
 import ./src/opening
 import ./src/packing
+import ./src/patches
 import ./src/rays { Rays }
 import ./src/surface { sky_depth }
 import ./src/tree { Tree }
@@ -27,6 +28,17 @@ pub type BackwardRay = rays.BackwardRay
 
 // Why bytes were refused: `:not_a_map`, `:wrong_size` or `:damaged`.
 pub type OpenError = opening.OpenError
+
+// `Patch { x, y, width, height, depth, slope_x, slope_y }` is a block of up to 8 by 8 points to
+// test. The point in some column and row is on the ray (x + column, y + row), at the depth
+// `depth + slope_x * column + slope_y * row`. The slopes are 0 if they're left out.
+pub type Patch = patches.Patch
+
+// From 1 to 8.
+pub type PatchSide = patches.PatchSide
+
+// A patch's depth or slope, from -2^35 to 2^35.
+pub type PatchDepth = patches.PatchDepth
 
 // Tiles in a batch share their scratch space.
 const tiles_per_batch = 16
@@ -77,4 +89,12 @@ pub fn ShadowMap.is_shadowed(self, x: Int, y: Int, depth: Int) -> Bool {
   claim never allocates
 
   0 <= x < @tree.width and 0 <= y < @tree.height and min(depth, sky_depth) > @tree.depth(x, y)
+}
+
+// Tests all of a patch's points, and sets the bit `8 * row + column` for each that's in shadow. For
+// a soft edge, divide the result's `count_ones()` by the number of points.
+pub fn ShadowMap.shadows(self, patch: Patch) -> u64 {
+  claim never allocates
+
+  patches.shadows(@tree, patch)
 }

@@ -97,6 +97,67 @@ test "the caller's own failure is passed on" {
   expect pack(9, 9, (x, _) => if x == 8 { fail Unreadable {} } else { none }) fails Unreadable {}
 }
 
+fn one_by_one(map: ShadowMap, patch: Patch) -> u64 {
+  var found = u64(0)
+  for row in 0..patch.height {
+    for column in 0..patch.width {
+      depth = patch.depth + patch.slope_x * column + patch.slope_y * row
+      if map.is_shadowed(patch.x + column, patch.y + row, depth) {
+        found |= u64(1) << (8 * row + column)
+      }
+    }
+  }
+
+  found
+}
+
+test "a patch has a bit for each point" {
+  bytes = pack(16, 16, (x, y) => if x >= 8 and y >= 8 { solid(100, 0) } else { none })
+  map = open(bytes)
+  expect map.shadows(Patch { x: 7, y: 7, width: 3, height: 2, depth: 101 }) == 0b110 << 8
+  expect map.shadows(Patch { x: 8, y: 8, width: 4, height: 1, depth: 99, slope_x: 1 }) == 0b1100
+  expect map.shadows(Patch { x: 8, y: 8, width: 8, height: 8, depth: 101 }) == u64.max_value()
+  for far in [Int.min_value(), -8, 16, Int.max_value()] {
+    expect map.shadows(Patch { x: far, y: 8, width: 8, height: 8, depth: 101 }) == 0
+    expect map.shadows(Patch { x: 8, y: far, width: 8, height: 8, depth: 101 }) == 0
+  }
+}
+
+// Patches lie along the stored surfaces, where an error of one unit would show.
+test "patches agree with single tests" (seed: u32, width: SmallSide, height: SmallSide) {
+  bytes = packed(random_scene(seed, width, height))
+  map = open(bytes)
+  var rng = random.new(seed)
+  for _ in 0..400 {
+    (x, y) = (rng.between(-9, width), rng.between(-9, height))
+    stored = Int(map.depth(max(x, 0), max(y, 0)) else u32.max_value())
+    jitter = 1 << rng.below(1 + rng.below(33))
+    patch = Patch {
+      x,
+      y,
+      width: 1 + rng.below(8),
+      height: 1 + rng.below(8),
+      depth: stored + rng.between(-jitter, jitter),
+      slope_x: Int(map.depth(x + 1, y) else u32(stored)) - stored + rng.between(-1, 1),
+      slope_y: Int(map.depth(x, y + 1) else u32(stored)) - stored + rng.between(-1, 1),
+    }
+
+    expect map.shadows(patch) == one_by_one(map, patch)
+  }
+}
+
+test "patches agree with single tests at every place, and at the ends of their depths" {
+  bytes = sample_map()
+  map = open(bytes)
+  (depth, slope) = each((500, 0), (20, 40), (1 << 35, 1 << 35), (-(1 << 35), -(1 << 35)))
+  for y in -8..17 {
+    for x in -8..137 {
+      patch = Patch { x, y, width: 8, height: 8, depth, slope_x: slope, slope_y: slope }
+      expect map.shadows(patch) == one_by_one(map, patch)
+    }
+  }
+}
+
 // A small map that has nodes, bricks, masks, planes and a relief.
 fn sample_map() -> List<u8> {
   pack(136, 16, (x, y) => {
@@ -117,8 +178,11 @@ test "damaged bytes are refused, or else read without a panic" {
         continue
       }
 
-      for y in 0..16 by 3 {
-        for x in 0..140 by 3 { _ = map.is_shadowed(x, y, 500) }
+      for y in [0, 8] {
+        for x in 0..140 by 8 {
+          patch = Patch { x, y, width: 8, height: 8, depth: 500 }
+          expect map.shadows(patch) == one_by_one(map, patch)
+        }
       }
     }
   }

@@ -113,7 +113,6 @@ fn new_surfaces(take samples: List<Sample>) -> List<(u64, Surface)> {
 // Covers samples that are in order of depth, parting them at the widest gap until planes fit, since
 // that's most often where one object ends. Returns false if `planes` would grow past the limit.
 fn cover(samples: [Sample], limit: Int, edit planes: List<(u64, Surface)>) -> Bool {
-  // allow(deep-input): each call has fewer samples, and a cell has only 64.
   decreases samples.size
 
   if planes.size >= limit { return false }
@@ -128,6 +127,7 @@ fn cover(samples: [Sample], limit: Int, edit planes: List<(u64, Surface)>) -> Bo
     if gap_before(samples, i) > gap_before(samples, cut) { cut = i }
   }
 
+  // allow(deep-input): each call has fewer samples, and a cell has only 64.
   cover(samples[..cut], limit - 1, edit planes) and cover(samples[cut..], limit, edit planes)
 }
 

@@ -46,7 +46,7 @@ fn check_subtree(opened: Tree, header: Header, subtree: Subtree, edit walked: Wa
 
   is_bottom = 1 << subtree.side_bits <= brick_side
   if subtree.kind() == surface_kind {
-    check_surface(opened, opened.layout.surfaces + subtree.start())
+    check_surface(opened, opened.surface(subtree))
   } else if subtree.kind() == brick_kind and is_bottom and subtree.start() == walked.bricks_size {
     walked.bricks_size = check_brick(opened, header, subtree) - opened.layout.bricks
   } else if subtree.kind() == node_kind and not is_bottom {

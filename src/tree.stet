@@ -131,6 +131,9 @@ pub inline fn quarter_of(node: Subtree, x: Coordinate, y: Coordinate) -> Int {
   ((x >> half_bits) & 1) + 2 * ((y >> half_bits) & 1)
 }
 
+// Returns where a leaf's surface starts in the bytes.
+pub inline fn Tree.surface(self, leaf: Subtree) -> Int { @layout.surfaces + leaf.start() }
+
 pub inline fn Tree.brick(self, leaf: Subtree) -> PackedBrick {
   PackedBrick.at(@bytes, @layout, @layout.bricks + leaf.start())
 }
@@ -139,7 +142,7 @@ pub inline fn Tree.brick(self, leaf: Subtree) -> PackedBrick {
 pub inline fn Tree.depth(self, x: Coordinate, y: Coordinate) -> Int {
   leaf = @leaf(@root, x, y)
   at = if leaf.kind() == surface_kind {
-    @layout.surfaces + leaf.start()
+    @surface(leaf)
   } else {
     brick = @brick(leaf)
     brick.surface(@bytes, @layout, brick.choice(@bytes, @layout, x, y))
