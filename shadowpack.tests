@@ -76,6 +76,38 @@ test "noise with no slack takes little more than its four bytes a ray" {
   expect expect_round_trip(128, 128, (x, y) => hits[y * 128 + x]) <= 16 * 16 * 304
 }
 
+// A header, the root's link, the sky, one more plane and the padding.
+const one_plane_size = 40 + 1 + 19 + 19 + 7
+
+test "a rough wall that's many tiles wide is one plane" {
+  size = expect_round_trip(1100, 300, (x, y) => solid(1000 + 30 * x + 7 * y + (x * y) % 90, 400))
+  expect size == one_plane_size
+}
+
+test "a sheet with no thickness is one plane" {
+  expect expect_round_trip(600, 300, (x, y) => solid(5000 + 30 * x - 7 * y, 0)) == one_plane_size
+}
+
+test "an empty map is only the sky" {
+  expect expect_round_trip(600, 300, (_, _) => none) == one_plane_size - 19
+}
+
+test "a floor that's seen through bars shares its plane between tiles, and so do the bars" {
+  bytes = pack(1024, 40, (x, y) => solid(if x % 50 < 20 { 100 + y } else { 9000 + 5 * x }, 40))
+  expect (try layout.Header.read(bytes)).surfaces_size == 3 * 19
+}
+
+// Each tile has a plane that's a little off the others, and the slack may or may not cover that.
+test "tiles share a plane only where it fits them" (seed: u32) {
+  var rng = random.new(seed)
+  tiles = List.filled_by(6, _ => (rng.below(12), rng.below(3), rng.below(40), rng.chance(0.3)))
+  _ = expect_round_trip(6 * 256, 9, (x, y) => {
+    (offset, slope, thickness, has_hole) = tiles[x / 256]
+    if has_hole and x % 256 == 3 * y { return none }
+    solid(1000 + 3 * x + offset + slope * (y + x % 256 / 50), thickness - x * y % 3 + 2)
+  })
+}
+
 test "off the map, everything is lit" {
   bytes = pack(10, 20, (_, _) => solid(5, 0))
   map = open(bytes)

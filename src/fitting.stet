@@ -1,12 +1,16 @@
 // Covers a tile's rays with as few surfaces as it readily can.
 
-import ./grid { Area, Piece, Square, all_rays, block, cell_side, ray_bit }
+import ./grid { Area, Piece, Square, all_rays, block, cell_side, for_each_bit, ray_bit }
 import ./plane { Plane, Sample }
 import ./rays { Rays, tile_side }
+import ./slack { Slack }
 import ./surface { Surface, plane_size }
 
-// Each piece's surface is an index into `surfaces`, where the sky is always first.
-pub data Tile { surfaces: List<Surface>, pieces: List<Piece> }
+pub type Tile = sky | whole(Slack) | divided(Division)
+
+// Each piece's surface is an index into `surfaces`, where the sky is always first. `slacks` has an
+// entry for each other surface that's a plane.
+pub data Division { surfaces: List<Surface>, slacks: Map<Int, Slack>, pieces: List<Piece> }
 
 pub const sky_index = 0
 
@@ -21,38 +25,48 @@ const min_shared_rays = 4
 const max_new_planes = 6
 
 type Fitter {
-  tile: Tile,
+  tile: Division,
   recent: List<Int>,  // Indexes of planes, the last used first.
+}
+
+pub fn fit_tile(rays: Rays) -> Tile {
+  division = divide_tile(rays)
+  if division.pieces.size == 1 and division.pieces[0].surface == sky_index { return :sky }
+  if division.pieces.size == 1 and division.slacks.get(1) is some(slack) { return :whole(slack) }
+  :divided(division)
 }
 
 // Works from the largest squares down. Their planes are the best placed, so the smaller squares
 // around them can often share them.
-pub fn fit_tile(rays: Rays) -> Tile {
+fn divide_tile(rays: Rays) -> Division {
   var fitter = Fitter {
-    tile: Tile { surfaces: [Surface { plane: surface.sky }], pieces: [] },
+    tile: Division { surfaces: [Surface { plane: surface.sky }], slacks: Map(), pieces: [] },
     recent: [sky_index],
   }
 
   var squares: List<Square> = [Square { x: rays.area.x, y: rays.area.y, side: tile_side }]
   var next = 0
+
+  // This ends, since a square only adds smaller ones, and a cell adds none.
   while next < squares.size {
     square = squares[next]
     next += 1
     area = square.within(rays.area) else continue
-    if fitter.plane_for(rays, area) is some(index) {
-      fitter.add_piece(square, all_rays, index)
+    if fitter.plane_for(rays, area) is some((index, room)) {
+      fitter.add_piece(Piece { square, surface: index }, area, room)
     } else if square.side > cell_side {
       for index in 0..4 { squares.push(square.quarter(index)) }
     } else {
-      fitter.divide_cell(rays, square, block(area.width, area.height))
+      fitter.divide_cell(rays, square, area)
     }
   }
 
   fitter.tile
 }
 
-// Returns the index of a plane that fits a whole area, which is a known one if possible.
-fn Fitter.plane_for(edit self, rays: Rays, area: Area) -> Int? {
+// Returns the index of a plane that fits a whole area, which is a known one if possible, and its
+// least room there.
+fn Fitter.plane_for(edit self, rays: Rays, area: Area) -> (Int, Int)? {
   // A few rays are enough to rule out most planes. Each ray that rules out another joins them.
   var probes = List<Sample>()
   for y in [0, area.height - 1, area.height / 2] {
@@ -64,22 +78,25 @@ fn Fitter.plane_for(edit self, rays: Rays, area: Area) -> Int? {
   for index in @recent {
     known = @tile.surfaces[index].plane
     if not probes.all(probe => known.fits(probe)) { continue }
-    probes.push(rays.worst_miss(known, area) else return index)
+    tightest = rays.tightest(known, area)
+    if known.fits(tightest) { return (index, known.room(tightest)) }
+    probes.push(tightest)
   }
 
-  loop {
-    trial = try plane.fit(probes)
-    probes.push(rays.worst_miss(trial, area) else return @add_surface(Surface { plane: trial }))
-  }
+  (found, room) = try plane.fit_many(probes, trial => rays.tightest(trial, area))
+  (@add_surface(Surface { plane: found }), room)
 }
 
 // Shares out the rays of a cell that no one plane fits.
-fn Fitter.divide_cell(edit self, rays: Rays, cell: Square, on_map: u64) {
+fn Fitter.divide_cell(edit self, rays: Rays, cell: Square, area: Area) {
+  on_map = block(area.width, area.height)
   misses = rays.cell_fit(surface.sky, cell) & on_map
   var parts = List<(u64, Int)>(), rest = on_map & ~misses
   if misses != 0 { parts.push((misses, sky_index)) }
 
   known = @recent.map(index => (rays.cell_fit(@tile.surfaces[index].plane, cell), index))
+
+  // This ends, since each pass takes at least one ray from `rest`.
   while rest != 0 {
     (fitted, index) = known.min_by(((set, _)) => -(set & rest).count_ones()) else break
     if (fitted & rest).count_ones() < min(min_shared_rays, rest.count_ones()) { break }
@@ -95,7 +112,15 @@ fn Fitter.divide_cell(edit self, rays: Rays, cell: Square, on_map: u64) {
 
   // Giving the rays that are off the map to one part keeps the cell's masks to those of an edge.
   parts[0].0 |= ~on_map
-  for (set, index) in parts { @add_piece(cell, set, index) }
+  for (set, index) in parts {
+    fitted = @tile.surfaces[index].plane
+    var room = Int.max_value()
+    for_each_bit(set & on_map, ray => {
+      room = min(room, fitted.room(rays.sample(cell.x + ray % 8, cell.y + ray / 8)))
+    })
+
+    @add_piece(Piece { square: cell, rays: set, surface: index }, area, room)
+  }
 }
 
 // Returns surfaces for some hits in one cell, each with the rays that it's for.
@@ -146,9 +171,15 @@ fn Fitter.add_surface(edit self, take added: Surface) -> Int {
   @tile.surfaces.size - 1
 }
 
-fn Fitter.add_piece(edit self, square: Square, set: u64, index: Int) {
-  @tile.pieces.push(Piece { square, rays: set, surface: index })
+fn Fitter.add_piece(edit self, piece: Piece, area: Area, room: Int) {
+  @tile.pieces.push(piece)
+  index = piece.surface
   if @tile.surfaces[index].bits > 0 { return }
+  if index != sky_index {
+    first = Slack { plane: @tile.surfaces[index].plane, area, room }
+    @tile.slacks.get_or_insert(index, first).extend(area, room)
+  }
+
   if @recent.find(index) is some(at) { _ = @recent.remove(at) }
   @recent.insert(0, index)
   @recent.truncate(max_recent)

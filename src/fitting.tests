@@ -1,13 +1,13 @@
 import ../tests/scenes { Disc, Scene, random_scene }
-import ./grid { has_bit }
+import ./grid { all_rays, has_bit }
 import ./rays { Hit }
 
 type TileSide = Int where 1 <= it <= 100
 
-fn fitted(width: Int, height: Int, cast: fn(Int, Int) -> Hit?) -> Tile {
+fn fitted(width: Int, height: Int, cast: fn(Int, Int) -> Hit?) -> Division {
   var loaded = Rays.new()
   loaded.load(Area { x: 0, y: 0, width, height }, (x, y) => cast(x, y))
-  fit_tile(loaded)
+  divide_tile(loaded)
 }
 
 fn slab(depth: Int) -> Hit { Hit { enter: u32(depth), leave: u32(depth + 20) } }

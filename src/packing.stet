@@ -1,9 +1,11 @@
-// Puts a map's fitted tiles together as one tree.
+// Puts a map's fitted tiles together as one tree, sharing planes between them.
 
 import ./fitting { Tile, sky_index }
 import ./grid { Area, Piece, Square }
 import ./layout { Side, root_square }
+import ./plane { Plane, Sample }
 import ./rays { tile_side }
+import ./slack { Slack }
 import ./surface { Surface }
 import ./tree { Builder, Link }
 
@@ -24,7 +26,15 @@ pub fn tile_areas(width: Side, height: Side) -> List<Area> {
   areas
 }
 
-type Packer { map: Area, builder: Builder, sky: Int }
+// How many of the planes that were used last are tested before a new one is stored.
+const max_recent = 256
+
+type Packer {
+  map: Area,
+  builder: Builder,
+  sky: Int,
+  recent: List<(Plane, Int)> = [],  // Planes and where they're stored, the last used first.
+}
 
 // The tiles are in the order of `tile_areas`.
 pub fn assemble(width: Side, height: Side, tiles: [Tile]) -> List<u8> {
@@ -39,10 +49,12 @@ pub fn assemble(width: Side, height: Side, tiles: [Tile]) -> List<u8> {
 fn Packer.add_square(edit self, square: Square, tiles: [Tile]) -> Link? {
   decreases square.side
 
-  if square.within(@map) is none { return none }
+  area = try square.within(@map)
   if square.side <= tile_side {
     return @add_tile(square, tiles[@tile_index(square.x, square.y)])
   }
+
+  if @plane_for(area, tiles) is some(start) { return :surface(start) }
 
   var quarters: [Link?; 4] = [none; 4]
   for index in 0..4 { quarters[index] = @add_square(square.quarter(index), tiles) }
@@ -53,12 +65,71 @@ fn Packer.tile_index(self, x: Int, y: Int) -> Int {
   y / tile_side * @map.width.ceil_div(tile_side) + x / tile_side
 }
 
-fn Packer.add_tile(edit self, square: Square, tile: Tile) -> Link? {
-  var starts = List<Int>()
-  for index, fitted in tile.surfaces {
-    starts.push(if index == sky_index { @sky } else { @builder.add_surface(fitted) })
+// Returns where a plane is stored that fits an area of several tiles. If one of them has no plane
+// of its own, the planes have already failed there.
+fn Packer.plane_for(edit self, area: Area, tiles: [Tile]) -> Int? {
+  var slacks = List<Slack>()
+  for y in area.y..area.y + area.height by tile_side {
+    for x in area.x..area.x + area.width by tile_side {
+      :whole(slack) = tiles[@tile_index(x, y)] else return none
+      slacks.push(slack)
+    }
   }
 
-  pieces = tile.pieces.map(piece => Piece { ..piece, surface: starts[piece.surface] })
-  @builder.add_pieces(square, pieces)
+  if @known_plane(slacks) is some(start) { return start }
+  probes = slacks[0].corners()[..] + slacks[slacks.size - 1].corners()
+  (found, _) = try plane.fit_many(probes, trial => tightest(slacks, trial))
+  @add_plane(found)
+}
+
+fn tightest(slacks: [Slack], trial: Plane) -> Sample {
+  var found = slacks[0].corners()[0]
+  for slack in slacks {
+    for corner in slack.corners() {
+      if trial.room(corner) < trial.room(found) { found = corner }
+    }
+  }
+
+  found
+}
+
+fn Packer.add_tile(edit self, square: Square, tile: Tile) -> Link? {
+  match tile {
+    :sky => :surface(@sky)
+    :whole(slack) => :surface(@share(slack))
+    :divided(division) => {
+      var starts = List<Int>()
+      for index, fitted in division.surfaces {
+        starts.push(match division.slacks.get(index) {
+          some(slack) => @share(slack)
+          none => if index == sky_index { @sky } else { @builder.add_surface(fitted) }
+        })
+      }
+
+      pieces = division.pieces.map(piece => Piece { ..piece, surface: starts[piece.surface] })
+      @builder.add_pieces(square, pieces)
+    }
+  }
+}
+
+// Returns where a plane is stored that can stand for a tile's own.
+fn Packer.share(edit self, slack: Slack) -> Int {
+  @known_plane([slack]) else @add_plane(slack.plane)
+}
+
+fn Packer.known_plane(edit self, slacks: [Slack]) -> Int? {
+  at = try @recent.find_where(((known, _)) => {
+    slacks.all(slack => slack.corners().all(corner => known.fits(corner)))
+  })
+
+  used = @recent.remove(at)
+  @recent.insert(0, used)
+  used.1
+}
+
+fn Packer.add_plane(edit self, added: Plane) -> Int {
+  start = @builder.add_surface(Surface { plane: added })
+  @recent.insert(0, (added, start))
+  @recent.truncate(max_recent)
+  start
 }

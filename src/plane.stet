@@ -32,6 +32,24 @@ pub fn Plane.fits(self, sample: Sample) -> Bool {
   sample.low <= @level(sample.x, sample.y) <= sample.high
 }
 
+// How far the plane could move either way and still fit. It's negative if the plane doesn't fit.
+pub fn Plane.room(self, sample: Sample) -> Int {
+  level = @level(sample.x, sample.y)
+  min(level - sample.low, sample.high - level)
+}
+
+// Fits a plane to more samples than are worth listing, and returns it with its least room. The
+// search starts from a few probes, and `tightest` finds the sample that leaves a plane least room.
+pub fn fit_many(take probes: List<Sample>, tightest: fn(Plane) -> Sample) -> (Plane, Int)? {
+  // This ends, since each pass adds a sample that isn't a probe yet.
+  loop {
+    trial = try fit(probes)
+    sample = tightest(trial)
+    if trial.fits(sample) { return (trial, trial.room(sample)) }
+    probes.push(sample)
+  }
+}
+
 // Returns a plane that fits every sample, and keeps as near to the middles of their intervals as it
 // can, since such a plane is the likeliest to fit their neighbors too. It can miss a plane that
 // only just fits.

@@ -67,31 +67,33 @@ pub fn Rays.cell_samples(self, cell: Square, rays: u64) -> List<Sample> {
   samples
 }
 
-// Returns the ray of an area that a plane misses by most, or none if it fits them all.
-pub simd fn Rays.worst_miss(self, plane: Plane, area: Area) -> Sample? {
-  var worst_y = area.y, least_room = 0
+// Returns the ray of an area that leaves a plane the least room.
+pub fn Rays.tightest(self, plane: Plane, area: Area) -> Sample {
+  var tightest_y = area.y, least = Int.max_value()
   for y in area.y..area.y + area.height {
-    first = @index(area.x, y)
-    (low, high) = (@low[first..first + area.width], @high[first..first + area.width])
-    var level = plane.level(area.x, y), room = 0
-
-    // Nothing here can wrap (see max_base). The operators only let the loop be vectorized.
-    for i in 0..low.size {
-      room = min(room, min(level -% low[i], high[i] -% level))
-      level = level +% plane.slope_x
-    }
-
-    if room < least_room { (worst_y, least_room) = (y, room) }
+    (first, end) = (@index(area.x, y), @index(area.x, y) + area.width)
+    room = least_room(@low[first..end], @high[first..end], plane.level(area.x, y), plane.slope_x)
+    if room < least { (tightest_y, least) = (y, room) }
   }
 
-  if least_room == 0 { return none }
   for x in area.x..area.x + area.width {
-    sample = @sample(x, worst_y)
-    level = plane.level(x, worst_y)
-    if min(level - sample.low, sample.high - level) == least_room { return sample }
+    if plane.room(@sample(x, tightest_y)) == least { return @sample(x, tightest_y) }
   }
 
   panic("the row has the ray that it was chosen for")
+}
+
+simd fn least_room(low: [Int], high: [Int], first_level: Int, slope: Int) -> Int {
+  require low.size == high.size
+
+  // Nothing here can wrap (see plane.max_base). The operators only let the loop be vectorized.
+  var level = first_level, least = Int.max_value()
+  for i in 0..low.size {
+    least = min(least, min(level -% low[i], high[i] -% level))
+    level = level +% slope
+  }
+
+  least
 }
 
 // Returns the rays of a cell that a plane fits. The bits of any that are off the map mean nothing.

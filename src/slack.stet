@@ -1,0 +1,27 @@
+// What's remembered of the rays that a plane was fitted to, once the rays themselves are gone.
+
+import ./grid { Area }
+import ./plane { Plane, Sample }
+
+// The rays are all in `area`, and the plane could move by `room` at any of them. The difference
+// between two planes is greatest at a corner. So another plane that's within `room` of this one at
+// the area's corners fits all of those rays too.
+pub data Slack { plane: Plane, area: Area, room: Int }
+
+pub fn Slack.corners(self) -> [Sample; 4] {
+  (right, bottom) = (@area.x + @area.width - 1, @area.y + @area.height - 1)
+  [@at(@area.x, @area.y), @at(right, @area.y), @at(@area.x, bottom), @at(right, bottom)]
+}
+
+fn Slack.at(self, x: Int, y: Int) -> Sample {
+  Sample { x, y, low: @plane.level(x, y) - @room, high: @plane.level(x, y) + @room }
+}
+
+// Adds more rays that the plane fits.
+pub fn Slack.extend(edit self, area: Area, room: Int) {
+  (x, y) = (min(@area.x, area.x), min(@area.y, area.y))
+  right = max(@area.x + @area.width, area.x + area.width)
+  bottom = max(@area.y + @area.height, area.y + area.height)
+  @area = Area { x, y, width: right - x, height: bottom - y }
+  @room = min(@room, room)
+}
