@@ -156,7 +156,7 @@ test "a patch has a bit for each point" {
 }
 
 // Patches lie along the stored surfaces, where an error of one unit would show.
-test "patches agree with single tests" (seed: u32, width: SmallSide, height: SmallSide) {
+fn expect_patches_agree(seed: Int, width: Int, height: Int) {
   bytes = packed(random_scene(seed, width, height))
   map = open(bytes)
   var rng = random.new(seed)
@@ -176,6 +176,15 @@ test "patches agree with single tests" (seed: u32, width: SmallSide, height: Sma
 
     expect map.shadows(patch) == one_by_one(map, patch)
   }
+}
+
+test "patches agree with single tests" (seed: u32, width: SmallSide, height: SmallSide) {
+  expect_patches_agree(seed, width, height)
+}
+
+test "patches agree with single tests where the tree goes deeper than its shortcuts" {
+  (width, height) = each((9000, 12), (12, 9000))
+  expect_patches_agree(each(0..4), width, height)
 }
 
 test "patches agree with single tests at every place, and at the ends of their depths" {

@@ -30,9 +30,10 @@ pub fn open(bytes: [u8]) -> Tree fails OpenError {
     side_bits: u64(root_square(header.width, header.height).side).trailing_zeros(),
   }
 
-  opened = Tree { bytes, width: header.width, height: header.height, layout, root }
+  var opened = Tree { bytes, width: header.width, height: header.height, layout, root }
   var walked = Walked {}
   check_subtree(opened, header, root, edit walked)
+  opened.find_shortcuts()
   opened
 }
 

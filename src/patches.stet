@@ -4,7 +4,7 @@
 import ./grid { Bit, block, cell_bit, for_each_bit, has_bit }
 import ./plane { Coordinate, unit }
 import ./surface
-import ./tree { Subtree, Tree, node_kind, quarter_of, surface_kind }
+import ./tree { Subtree, Tree, surface_kind }
 
 pub type PatchSide = Int where 1 <= it <= 8
 
@@ -56,11 +56,7 @@ pub inline fn shadows(map: Tree, patch: Patch) -> u64 {
 inline fn Window.shadows(self, map: Tree) -> u64 {
   // The descent is shared for as long as the window's corners are in the same quarter.
   shared_bits = u64((@left ^ @right) | (@top ^ @bottom)).bit_width()
-  var common = map.root
-  while common.kind() == node_kind and common.side_bits > shared_bits {
-    common = map.child(common, quarter_of(common, @left, @top))
-  }
-
+  common = map.subtree_over(@left, @top, shared_bits)
   if common.kind() == surface_kind {
     return @under_surface(
       map.bytes,
@@ -76,7 +72,7 @@ inline fn Window.shadows(self, map: Tree) -> u64 {
     while x <= @right {
       last_x = min(x | 7, @right)
       rays = block(last_x - x + 1, last_y - y + 1) << (8 * (y - @top) + x - @left)
-      found |= @in_cell(map, map.leaf(common, x, y), x, y, rays)
+      found |= @in_cell(map, map.descend(common, x, y, 0), x, y, rays)
       x = last_x + 1
     }
 

@@ -105,7 +105,20 @@ pub fn Builder.finish(take self, width: Side, height: Side, root: Link) -> List<
 }
 
 // A tree that's read in place. It comes from `opening.open`, which checks what lookups rely on.
-pub data Tree { bytes: [u8], width: Side, height: Side, layout: Layout, root: Subtree }
+pub data Tree {
+  bytes: [u8],
+  width: Side,
+  height: Side,
+  layout: Layout,
+  root: Subtree,
+
+  // For each square of a coarse grid, the deepest subtree that has all of it, as
+  // `32 * link + side_bits`. Starting there saves most lookups most of their descent.
+  shortcuts: [Int; shortcuts_across * shortcuts_across] = [0; shortcuts_across * shortcuts_across],
+}
+
+const shortcut_levels = 5
+const shortcuts_across = 1 << shortcut_levels
 
 // A link, and the power of two that's the side of its square.
 pub data Subtree { link: Size, side_bits: Int } where 0 <= side_bits <= 20
@@ -119,14 +132,44 @@ pub inline fn Tree.child(self, node: Subtree, quarter: Int) -> Subtree {
   Subtree { link, side_bits: node.side_bits - 1 }
 }
 
-// Descends from a subtree to the surface or the brick that has one of its rays.
-pub inline fn Tree.leaf(self, top: Subtree, x: Coordinate, y: Coordinate) -> Subtree {
+pub fn Tree.find_shortcuts(edit self) {
+  bits = @root.side_bits - shortcut_levels
+  for i in 0..@shortcuts.size {
+    found = @descend(@root, (i % shortcuts_across) << bits, (i / shortcuts_across) << bits, bits)
+    @shortcuts[i] = 32 * found.link + found.side_bits
+  }
+}
+
+// Returns the deepest subtree that has all of the square of side 2^side_bits that a ray is in.
+pub inline fn Tree.subtree_over(self, x: Coordinate, y: Coordinate, side_bits: Int) -> Subtree {
+  bits = @root.side_bits - shortcut_levels
+  shortcut = @shortcuts[(y >> bits) * shortcuts_across + (x >> bits)]
+  top = if side_bits > bits {
+    @root
+  } else {
+    Subtree { link: shortcut >> 5, side_bits: shortcut & 31 }
+  }
+
+  @descend(top, x, y, side_bits)
+}
+
+// Descends toward a ray, as far as a leaf or a square of side 2^side_bits.
+pub inline fn Tree.descend(
+  self,
+  top: Subtree,
+  x: Coordinate,
+  y: Coordinate,
+  side_bits: Int,
+) -> Subtree {
   var subtree = top
-  while subtree.kind() == node_kind { subtree = @child(subtree, quarter_of(subtree, x, y)) }
+  while subtree.kind() == node_kind and subtree.side_bits > side_bits {
+    subtree = @child(subtree, quarter_of(subtree, x, y))
+  }
+
   subtree
 }
 
-pub inline fn quarter_of(node: Subtree, x: Coordinate, y: Coordinate) -> Int {
+inline fn quarter_of(node: Subtree, x: Coordinate, y: Coordinate) -> Int {
   half_bits = node.side_bits - 1
   ((x >> half_bits) & 1) + 2 * ((y >> half_bits) & 1)
 }
@@ -140,7 +183,7 @@ pub inline fn Tree.brick(self, leaf: Subtree) -> PackedBrick {
 
 // Returns a ray's depth, which is `surface.sky_depth` if it hit nothing.
 pub inline fn Tree.depth(self, x: Coordinate, y: Coordinate) -> Int {
-  leaf = @leaf(@root, x, y)
+  leaf = @subtree_over(x, y, 0)
   at = if leaf.kind() == surface_kind {
     @surface(leaf)
   } else {

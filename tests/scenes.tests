@@ -24,7 +24,7 @@ fn Disc.hit(self, x: Int, y: Int) -> Hit? {
   bump = match @texture {
     :smooth => 0
     :domed => -inside * 3
-    :rough(height) => (x * 7919 + y * 104_729 + 1).pow(2) * 31 % height
+    :rough(height) => ((x * 7919 + y * 104_729 + 1) % 100_000_007).pow(2) * 31 % height
   }
 
   enter = (@depth + @slope_x * dx + @slope_y * dy).floor_div(16) + bump
