@@ -8,10 +8,12 @@ pub module
 
 import parallel
 import ./src/fitting
+import ./src/grid
 import ./src/layout
 import ./src/opening
 import ./src/packing
 import ./src/patches
+import ./src/plane
 import ./src/rays { Rays }
 import ./src/surface { sky_depth }
 import ./src/tree { Tree }
@@ -22,6 +24,12 @@ pub type Side = layout.Side
 // `Hit { enter, leave }` has the depths at which a ray enters and leaves the first solid object
 // that it meets. A depth is a u32 that grows away from the lamp.
 pub type Hit = rays.Hit
+
+// `Area { x, y, width, height }` is a rectangle of rays.
+pub type Area = grid.Area
+
+// An area's x or y, from 0 to 2^20 - 1.
+pub type Coordinate = plane.Coordinate
 
 // The failure for a hit whose `leave` is less than its `enter`. It has the ray's `x` and `y`.
 pub type BackwardRay = rays.BackwardRay
@@ -60,6 +68,24 @@ pub fn pack<E>(width: Side, height: Side, cast: pure fn(Int, Int) -> Hit? fails 
 
   var tiles = List<fitting.Tile>()
   for batch in take batches { tiles.append(batch) }
+  packing.assemble(width, height, tiles)
+}
+
+// Packs a map whose rays come a tile at a time, as from a GPU or a file, and gives the same bytes
+// as `pack`. `render(area, hits)` is called for tiles of up to 256 by 256 rays, in reading order
+// and on the caller's thread. It sets `hits[row * area.width + column]`, each of which starts as
+// none.
+pub fn pack_tiles<E>(width: Side, height: Side, render: fn(Area, edit [Hit?]) fails E) -> List<u8>
+    fails E | BackwardRay {
+  var loaded = Rays.new(), hits = List<Hit?>(), tiles = List<fitting.Tile>()
+  for area in packing.tile_areas(width, height) {
+    hits.clear()
+    hits.grow_by(area.width * area.height, none)
+    render(area, edit hits)
+    loaded.load(area, (x, y) => hits[(y - area.y) * area.width + x - area.x])
+    tiles.push(fitting.fit_tile(loaded))
+  }
+
   packing.assemble(width, height, tiles)
 }
 

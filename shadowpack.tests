@@ -76,6 +76,21 @@ test "noise with no slack takes little more than its four bytes a ray" {
   expect expect_round_trip(128, 128, (x, y) => hits[y * 128 + x]) <= 16 * 16 * 304
 }
 
+test "rays that come in tiles give the same bytes" {
+  scene = random_scene(each(0..4), 530, 270)
+  var areas = List<(Int, Int, Int, Int)>()
+  bytes = pack_tiles(530, 270, (area, edit hits) => {
+    areas.push((area.x, area.y, area.width, area.height))
+    for i, edit hit in hits {
+      if scene.cast(area.x + i % area.width, area.y + i / area.width) is some(found) { hit = found }
+    }
+  })
+
+  expect bytes == packed(scene)
+  expect areas[1..4] == [(256, 0, 256, 256), (512, 0, 18, 256), (0, 256, 256, 14)]
+  expect areas.size == 6
+}
+
 // A header, the root's link, the sky, one more plane and the padding.
 const one_plane_size = 40 + 1 + 19 + 19 + 7
 
@@ -127,6 +142,7 @@ type Unreadable {}
 
 test "the caller's own failure is passed on" {
   expect pack(9, 9, (x, _) => if x == 8 { fail Unreadable {} } else { none }) fails Unreadable {}
+  expect pack_tiles(9, 9, (_, edit _) => { fail Unreadable {} }) fails Unreadable {}
 }
 
 fn one_by_one(map: ShadowMap, patch: Patch) -> u64 {
