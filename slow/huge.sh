@@ -1,0 +1,6 @@
+#!/bin/sh
+# Packs four billion rays and checks every one. It takes a few minutes, from the project's top.
+set -e
+mkdir -p tmp
+stet build bench/main.stet -o tmp/huge
+tmp/huge 65536
