@@ -1,6 +1,5 @@
 // Balls and boxes, and where a ray passes through them.
 
-import arrays
 import vectors { Vec3, vec3 }
 
 pub type Vector = Vec3<F64>
@@ -58,10 +57,9 @@ pub fn Solid.normal(self, point: Vector) -> Vector {
 
 // The corners of a box that holds the solid.
 pub fn Solid.corners(self) -> List<Vector> {
-  (center, edges) = match self {
+  (center, edges): (Vector, List<Vector>) = match self {
     :ball(middle, r) => (middle, [vec3(r, 0.0, 0.0), vec3(0.0, r, 0.0), vec3(0.0, 0.0, r)])
-    :box(middle, axes) =>
-      (middle, arrays.map(axes, axis => axis.scale(1.0 / axis.length_squared())))
+    :box(middle, axes) => (middle, axes.map(axis => axis.scale(1.0 / axis.length_squared())))
   }
 
   List.filled_by(8, corner => {
