@@ -246,3 +246,28 @@ test "damaged bytes are refused, or else read without a panic" {
 
   expect 0 < refused < 6 * good.size
 }
+
+// Flipping bits in a header only ever gives the wrong size, so these keep the sizes adding up.
+test "a map whose sections end too soon is refused" {
+  good = sample_map()
+  header = try layout.Header.read(good)
+  links_size = layout.Layout.of(header).bricks - layout.header_size
+  var wrong: List<layout.Header> = [
+    layout.Header { ..header, link_count: 0, bricks_size: header.bricks_size + links_size },
+  ]
+
+  for moved in 1..=header.bricks_size {
+    wrong.push(layout.Header {
+      ..header,
+      bricks_size: header.bricks_size - moved,
+      surfaces_size: header.surfaces_size + moved,
+    })
+  }
+
+  for changed in wrong {
+    var bytes = List<u8>()
+    changed.write(edit bytes)
+    bytes.extend(good[bytes.size..])
+    expect open(bytes) fails :damaged
+  }
+}
