@@ -113,6 +113,7 @@ pub fn ShadowMap.depth(self, x: Int, y: Int) -> u32? {
 // Whether the point at some depth along a ray is in shadow. Off the map, everything is lit.
 pub fn ShadowMap.is_shadowed(self, x: Int, y: Int, depth: Int) -> Bool {
   claim never allocates
+  claim if @depth(x, y) is some(stored) { result == (depth > stored) }
 
   0 <= x < @tree.width and 0 <= y < @tree.height and min(depth, sky_depth) > @tree.depth(x, y)
 }

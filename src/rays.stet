@@ -21,6 +21,12 @@ BackwardRay is Shown {
 // Returns the nearest and the farthest depth that may be stored for a ray.
 pub fn allowed_depths(hit: Hit?) -> (Int, Int) {
   require if hit is some(solid) { solid.enter <= solid.leave }
+  claim if hit is some(solid) {
+    solid.enter == result.0 <= result.1 <= solid.leave
+      and (result.1 < solid.leave or solid.enter == solid.leave)
+  } else {
+    result.0 == sky_depth and result.1 == sky_depth
+  }
 
   // A test is lit up to the stored depth, so storing `leave` would light the object's far side.
   Hit { enter, leave } = hit else return (sky_depth, sky_depth)
