@@ -12,3 +12,11 @@
 5. Testing neighbors together gives exactly the answers of testing them one at a time.
 6. A lookup reads the packed bytes as they are, and never allocates.
 7. Damaged bytes never crash my game.
+
+## Other rules
+- Off the map there's no ray, so everything there is lit, including the part of a patch that hangs over the edge.
+- A point at exactly the stored depth is lit. A point strictly inside its ray's object may be either lit or in shadow.
+- If a ray passes through objects that touch or overlap, the caller may give them as one interval.
+- The same rays give the same bytes, on any number of cores, and from `pack` or `pack_tiles`.
+- `open` refuses a map that has other bytes after it, so slice it out of a larger file first.
+- A width, a height or a patch that's outside its type's range is the caller's mistake, and panics.

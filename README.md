@@ -1,3 +1,71 @@
 # shadowpack
+Compresses the shadow map of a fixed lamp, and answers shadow tests straight from the packed bytes.
 
-Compresses baked shadow maps by fitting shared planes through the insides of solid objects.
+For each ray from the lamp, you say where it enters and leaves the first solid object. Any depth between those casts the same shadow, so the package fits shared planes through the insides of things, and packs them into a quadtree. No shadow's edge moves. The demo's graveyard, at 65,536 by 65,536 rays, takes 1.9 MB in place of 17 GB.
+
+## Using it
+Add it with `stet add PATH_TO_THIS_FOLDER local/shadowpack`.
+
+```stet
+import local/shadowpack { Hit, Patch }
+
+// A sloping floor, with a crate on its left and a pit on its right.
+fn cast(x: Int, y: Int) -> Hit? {
+  if x < 1000 { return Hit { enter: 20_000, leave: 30_000 } }
+  if x >= 3000 { return none }
+  Hit { enter: u32(50_000 + 4 * y), leave: u32(51_000 + 4 * y) }
+}
+
+fn main() {
+  bytes = shadowpack.pack(4096, 4096, (x, y) => cast(x, y))  // Save these with your level.
+  map = shadowpack.open(bytes)
+
+  Console.print("{map.is_shadowed(999, 0, 50_000)}")  // true: the floor under the crate
+  Console.print("{map.is_shadowed(1000, 0, 50_000)}")  // false: the floor beside it
+
+  // 4 by 4 points on the floor, across the shadow's edge.
+  patch = Patch { x: 999, y: 0, width: 4, height: 4, depth: 50_000, slope_y: 4 }
+  Console.print("{map.shadows(patch).count_ones()} of 16 in shadow")  // 4 of 16 in shadow
+}
+```
+
+| Call | What it does |
+|-|-|
+| `pack(width, height, cast)` | Packs a map of up to 2^20 rays each way, on every core, without holding all its rays. It fails if a ray leaves before it enters. |
+| `pack_tiles(width, height, render)` | The same, for rays that come a tile at a time, as from a GPU or a file. |
+| `open(bytes)` | Checks the bytes and borrows them. Do it once: it reads the whole tree, and the map that it returns has an 8 KB table of shortcuts into it. |
+| `map.is_shadowed(x, y, depth)` | Tests one point. |
+| `map.shadows(patch)` | Tests up to 8 by 8 neighbors on a flat surface, and returns the bit `8 * row + column` for each that's in shadow. |
+| `map.depth(x, y)` | Returns the stored depth, or none if the ray hit nothing. |
+
+- **A depth is a `u32`** that grows away from the lamp. Maps are smallest if flat surfaces have depths that are linear in x and y. For a lamp at a point, that's a scaled `1 - near / distance`, as in a depth buffer.
+- **Thickness is what compresses.** Give a sheet as much as your scene allows. Noise with none takes about 4.5 bytes a ray, which is a little more than a plain map.
+- **A lit surface may be exactly at the stored depth,** so keep the small bias that covers your own rounding, and give a patch its surface's slopes.
+- **There's no checksum.** Damage that leaves the tree well formed gives wrong shadows. src/layout.stet describes the bytes.
+
+## The demo and the benchmark
+    stet build demo/main.stet -o tmp/demo && tmp/demo            # bakes a graveyard, and draws graveyard.bmp
+    stet build bench/main.stet -o tmp/bench && tmp/bench 16384   # times it, and checks every ray
+
+On four cores of a Xeon server:
+
+| Rays each way | Packed size | Baking, of which 85% or more is the demo's ray casting | One test | A 4 by 4 patch |
+|-|-|-|-|-|
+| 16,384 | 625 KB | 4 s | 13 to 36 ns | 36 to 63 ns |
+| 65,536 | 1.9 MB | 51 s, in 76 MB of memory | 12 to 42 ns | 26 to 59 ns |
+
+The shorter times are for lookups in rows, and the longer for scattered ones. Thin, curved surfaces bake far more slowly, at about 12 million rays a second.
+
+## What's proved, and what's tested
+Proved:
+- `open`, `depth`, `is_shadowed` and `shadows` never allocate.
+- Where `depth` gives a depth, `is_shadowed` is true exactly for the points beyond it.
+- The depths that the packer allows itself for a hit are inside its interval, and stop short of where it leaves, unless it enters there too. That the packed bytes keep to those is only tested.
+
+Checked as it packs: each plane is tested in exact integers against every ray that uses it. A plane from another tile is tested against bounds that were kept from those rays.
+
+Only tested:
+- Every decoded depth is inside its ray's interval, the same surfaces are lit, and a ray that hit nothing casts no shadow. Every ray is checked, in generated scenes, in the worst cases of test/hard.sh, and in maps of up to four billion rays (slow/huge.sh).
+- A square is subdivided only after the tested planes fail. The tests require that a square which sees one flat object, at least two units thick, is left whole, and that a wall of many tiles is one plane. The search can miss a plane that only just fits.
+- Patches agree exactly with single tests.
+- Damaged bytes are refused, or else read without a panic.
