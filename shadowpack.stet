@@ -1,29 +1,30 @@
 // Compresses the shadow map of a fixed lamp, and answers shadow tests from the packed bytes.
 //
 // Any depth inside the first object that a ray meets casts the same shadow as its surface does. So
-// `pack` fits planes through those insides, and stores a quadtree of the planes. src/layout.stet
+// `pack` fits planes through those insides, and stores a quadtree of the planes. src/v1/layout.stet
 // describes the bytes.
 
 pub module
 
 import parallel
-import ./src/fitting
+import ./src/v1/fitting
 import ./src/grid
-import ./src/layout
-import ./src/opening
-import ./src/packing
-import ./src/patches
-import ./src/plane
-import ./src/rays { Rays }
-import ./src/surface { sky_depth }
-import ./src/tree { Tree }
+import ./src/v1/opening
+import ./src/v1/packing
+import ./src/v1/patches
+import ./src/hits
+import ./src/patch
+import ./src/plane { sky_depth }
+import ./src/refusal
+import ./src/v1/rays { Rays }
+import ./src/v1/tree { Tree }
 
 // A map's width or height in rays, from 1 to 2^20.
-pub type Side = layout.Side
+pub type Side = grid.Side
 
 // `Hit { enter, leave }` has the depths at which a ray enters and leaves the first solid object
 // that it meets. A depth is a u32 that grows away from the lamp.
-pub type Hit = rays.Hit
+pub type Hit = hits.Hit
 
 // `Area { x, y, width, height }` is a rectangle of rays.
 pub type Area = grid.Area
@@ -32,21 +33,21 @@ pub type Area = grid.Area
 pub type Coordinate = plane.Coordinate
 
 // The failure for a hit whose `leave` is less than its `enter`. It has the ray's `x` and `y`.
-pub type BackwardRay = rays.BackwardRay
+pub type BackwardRay = hits.BackwardRay
 
 // Why bytes were refused: `:not_a_map`, `:wrong_size` or `:damaged`.
-pub type OpenError = opening.OpenError
+pub type OpenError = refusal.OpenError
 
 // `Patch { x, y, width, height, depth, slope_x, slope_y }` is a block of up to 8 by 8 points to
 // test. The point in some column and row is on the ray (x + column, y + row), at the depth
 // `depth + slope_x * column + slope_y * row`. The slopes are 0 if they're left out.
-pub type Patch = patches.Patch
+pub type Patch = patch.Patch
 
 // From 1 to 8.
-pub type PatchSide = patches.PatchSide
+pub type PatchSide = patch.PatchSide
 
 // A patch's depth or slope, from -2^35 to 2^35.
-pub type PatchDepth = patches.PatchDepth
+pub type PatchDepth = patch.PatchDepth
 
 // Tiles in a batch share their scratch space.
 const tiles_per_batch = 16

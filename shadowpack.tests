@@ -1,4 +1,5 @@
 import random
+import ./src/v1/layout
 import ./tests/scenes { Scene, random_scene }
 
 type SmallSide = Int where 1 <= it <= 140

@@ -1,6 +1,6 @@
 // The squares that a map is divided into.
 
-import ./plane { Coordinate }
+import ./plane { Coordinate, max_side }
 
 // A cell is the smallest square. A set of its rays is a u64, with the bit `8 * row + column` for
 // each.
@@ -45,6 +45,13 @@ pub fn Square.quarter(self, index: Int) -> Square {
 }
 
 pub fn Square.has(self, x: Int, y: Int) -> Bool { @x <= x < @x + @side and @y <= y < @y + @side }
+
+pub type Side = Int where 1 <= it <= max_side
+
+// The square at the top of a map's tree. It may reach past the map.
+pub fn root_square(width: Side, height: Side) -> Square {
+  Square { x: 0, y: 0, side: 1 << u64(max(max(width, height), brick_side) - 1).bit_width() }
+}
 
 // A part of a map that has one surface. It's a whole square, or some of the rays of a cell.
 pub data Piece { square: Square, rays: u64 = all_rays, surface: Int }

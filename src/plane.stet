@@ -21,6 +21,10 @@ pub type Base = Int where -max_base <= it <= max_base
 
 pub data Plane { base: Base, slope_x: Slope = 0, slope_y: Slope = 0 }
 
+// The depth of a ray that hit nothing. It's far beyond any that a lookup can test.
+pub const sky_depth = 1 << 40
+pub const sky = Plane { base: sky_depth * unit }
+
 pub fn Plane.level(self, x: Coordinate, y: Coordinate) -> Int {
   @base + @slope_x * x + @slope_y * y
 }

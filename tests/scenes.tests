@@ -1,7 +1,7 @@
 // Small scenes for tests, which work out each ray plainly.
 
 import random
-import ../src/rays { Hit }
+import ../src/hits { Hit }
 
 pub type Texture = smooth | domed | rough(Int)
 

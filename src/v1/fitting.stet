@@ -1,9 +1,9 @@
 // Covers a tile's rays with as few surfaces as it readily can.
 
-import ./grid { Area, Piece, Square, all_rays, block, cell_side, for_each_bit, ray_bit }
-import ./plane { Plane, Sample }
+import ../grid { Area, Piece, Square, all_rays, block, cell_side, for_each_bit, ray_bit }
+import ../plane { Plane, Sample }
 import ./rays { Rays, tile_side }
-import ./slack { Slack }
+import ../slack { Slack }
 import ./surface { Surface, plane_size }
 
 pub type Tile = sky | whole(Slack) | divided(Division)
@@ -40,7 +40,7 @@ pub fn fit_tile(rays: Rays) -> Tile {
 // around them can often share them.
 fn divide_tile(rays: Rays) -> Division {
   var fitter = Fitter {
-    tile: Division { surfaces: [Surface { plane: surface.sky }], slacks: Map(), pieces: [] },
+    tile: Division { surfaces: [Surface { plane: plane.sky }], slacks: Map(), pieces: [] },
     recent: [sky_index],
   }
 
@@ -90,7 +90,7 @@ fn Fitter.plane_for(edit self, rays: Rays, area: Area) -> (Int, Int)? {
 // Shares out the rays of a cell that no one plane fits.
 fn Fitter.divide_cell(edit self, rays: Rays, cell: Square, area: Area) {
   on_map = block(area.width, area.height)
-  misses = rays.cell_fit(surface.sky, cell) & on_map
+  misses = rays.cell_fit(plane.sky, cell) & on_map
   var parts = List<(u64, Int)>(), rest = on_map & ~misses
   if misses != 0 { parts.push((misses, sky_index)) }
 

@@ -1,28 +1,11 @@
 // Shadow tests for a block of neighboring rays. They share one descent, and each plane is tested
 // against all of its rays at once.
 
-import ./grid { Bit, block, cell_bit, for_each_bit, has_bit }
-import ./plane { Coordinate, unit }
+import ../grid { Bit, block, cell_bit, for_each_bit, has_bit }
+import ../patch { Patch, PatchDepth }
+import ../plane { Coordinate, unit }
 import ./surface
 import ./tree { Subtree, Tree, surface_kind }
-
-pub type PatchSide = Int where 1 <= it <= 8
-
-// Wider than a stored depth, since a sloping surface can pass either end of those within a patch.
-// Fifteen of these add up to less than `surface.sky_depth`, so the sky never shadows a patch.
-pub type PatchDepth = Int where -(1 << 35) <= it <= 1 << 35
-
-// A block of points on a flat surface. The point in some column and row is on the ray
-// (x + column, y + row), at `depth + slope_x * column + slope_y * row`.
-pub data Patch {
-  x: Int,
-  y: Int,
-  width: PatchSide,
-  height: PatchSide,
-  depth: PatchDepth,
-  slope_x: PatchDepth = 0,
-  slope_y: PatchDepth = 0,
-}
 
 // The part of a patch that's on the map. Its sets of rays count from its own first ray.
 data Window {

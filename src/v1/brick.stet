@@ -11,10 +11,10 @@
 //
 // Edges repeat, so the sets of rays are kept once for the whole map, as masks.
 
-import ./grid { Bit, Piece, all_rays, block, cell_bit, cell_side, for_each_bit, has_bit, ray_bit }
+import ../grid { Bit, Piece, all_rays, block, cell_bit, cell_side, for_each_bit, has_bit, ray_bit }
 import ./layout { Layout }
-import ./numbers { Width }
-import ./plane { Coordinate }
+import ../numbers { Width }
+import ../plane { Coordinate }
 
 // Enough for a different choice for each ray.
 pub const max_layers = 12

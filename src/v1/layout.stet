@@ -9,15 +9,12 @@
 //
 // A reference into a section takes as few bytes as that section's size allows.
 
-import ./grid { Square, brick_side }
-import ./numbers { Width, width_for }
-import ./plane { max_side }
+import ../grid { Side }
+import ../numbers { Width, width_for }
 
 pub const magic = "SHP1"
 pub const field_width = 6
 pub const header_size = 4 + 6 * field_width
-
-pub type Side = Int where 1 <= it <= max_side
 
 pub data Header {
   width: Side,
@@ -50,11 +47,6 @@ pub fn Header.read(bytes: [u8]) -> Header? {
 
 fn field(bytes: [u8], index: Int) -> Size {
   numbers.load(bytes, magic.size + index * field_width, field_width)
-}
-
-// The square at the top of a map's tree. It may reach past the map.
-pub fn root_square(width: Side, height: Side) -> Square {
-  Square { x: 0, y: 0, side: 1 << u64(max(max(width, height), brick_side) - 1).bit_width() }
 }
 
 // The width of each kind of reference, and where each section starts.

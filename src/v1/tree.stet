@@ -5,10 +5,10 @@
 // bricks are in the order that a depth-first walk finishes them, and the last link is the root.
 
 import ./brick { Brick, PackedBrick }
-import ./grid { Piece, Square, brick_side }
-import ./layout { Header, Layout, Side, header_size }
-import ./numbers { width_for }
-import ./plane { Coordinate }
+import ../grid { Piece, Side, Square, brick_side }
+import ./layout { Header, Layout, header_size }
+import ../numbers { width_for }
+import ../plane { Coordinate }
 import ./surface { Surface }
 
 pub const surface_kind = 0
@@ -181,7 +181,7 @@ pub inline fn Tree.brick(self, leaf: Subtree) -> PackedBrick {
   PackedBrick.at(@bytes, @layout, @layout.bricks + leaf.start())
 }
 
-// Returns a ray's depth, which is `surface.sky_depth` if it hit nothing.
+// Returns a ray's depth, which is `plane.sky_depth` if it hit nothing.
 pub inline fn Tree.depth(self, x: Coordinate, y: Coordinate) -> Int {
   leaf = @subtree_over(x, y, 0)
   at = if leaf.kind() == surface_kind {

@@ -1,6 +1,6 @@
-import ./layout { root_square }
+import ../grid { root_square }
 import ./opening
-import ./plane { Plane, unit }
+import ../plane { Plane, unit }
 
 fn flat(depth: Int) -> Surface { Surface { plane: Plane { base: depth * unit } } }
 

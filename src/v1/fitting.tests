@@ -1,6 +1,6 @@
-import ../tests/scenes { Disc, Scene, random_scene }
-import ./grid { all_rays, has_bit }
-import ./rays { Hit }
+import ../../tests/scenes { Disc, Scene, random_scene }
+import ../grid { all_rays, has_bit }
+import ../hits { Hit }
 
 type TileSide = Int where 1 <= it <= 100
 
@@ -31,7 +31,7 @@ test "each ray is in one piece, whose surface is inside its interval" (
         depth = surface.depth_at(bytes, 0, x, y)
         expect match scene.cast(x, y) {
           some(hit) => hit.enter <= depth <= hit.leave
-          none => depth == surface.sky_depth
+          none => depth == plane.sky_depth
         }
       }
     }

@@ -1,5 +1,5 @@
 import random
-import ./grid { Square }
+import ../grid { Square }
 
 // Writes one brick and its masks, and returns the surface that each ray then gets.
 fn read_back(pieces: [Piece]) -> List<Int> {

@@ -1,11 +1,10 @@
 // Puts a map's fitted tiles together as one tree, sharing planes between them.
 
 import ./fitting { Tile, sky_index }
-import ./grid { Area, Piece, Square }
-import ./layout { Side, root_square }
-import ./plane { Plane, Sample }
+import ../grid { Area, Piece, Side, Square, root_square }
+import ../plane { Plane, Sample }
 import ./rays { tile_side }
-import ./slack { Slack }
+import ../slack { Slack }
 import ./surface { Surface }
 import ./tree { Builder, Link }
 
@@ -39,7 +38,7 @@ type Packer {
 // The tiles are in the order of `tile_areas`.
 pub fn assemble(width: Side, height: Side, tiles: [Tile]) -> List<u8> {
   var builder = Builder.new()
-  sky = builder.add_surface(Surface { plane: surface.sky })
+  sky = builder.add_surface(Surface { plane: plane.sky })
   var packer = Packer { map: Area { x: 0, y: 0, width, height }, builder, sky }
   root = packer.add_square(root_square(width, height), tiles) else panic("the root is on the map")
   packer.builder.finish(width, height, root)

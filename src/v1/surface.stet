@@ -8,13 +8,9 @@
 //   1 byte    the shift: a height of 1 adds 2^shift to the depth
 //   the rest  64 heights, lowest bit first
 
-import ./grid { Bit, ray_bit }
-import ./numbers
-import ./plane { Base, Coordinate, Plane, Sample, fraction_bits, max_slope, unit }
-
-// The depth of a ray that hit nothing. It's far beyond any that a lookup can test.
-pub const sky_depth = 1 << 40
-pub const sky = Plane { base: sky_depth * unit }
+import ../grid { Bit, ray_bit }
+import ../numbers
+import ../plane { Base, Coordinate, Plane, Sample, fraction_bits, max_slope, unit }
 
 pub const plane_size = 19
 const max_bits = 32

@@ -1,5 +1,5 @@
 import ./layout { header_size }
-import ./plane { Plane }
+import ../plane { Plane }
 import ./surface { Surface }
 import ./tree { Builder }
 

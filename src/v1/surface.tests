@@ -1,4 +1,4 @@
-import ./plane { max_side }
+import ../plane { max_side }
 
 fn written(surface: Surface) -> List<u8> {
   var bytes = List<u8>()

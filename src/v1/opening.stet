@@ -1,23 +1,12 @@
 // Checks packed bytes once, so that no lookup can leave them or overflow.
 
 import ./brick { fixed_size, max_layers }
-import ./grid { all_rays, brick_side, for_each_bit }
-import ./layout { Header, Layout, root_square }
-import ./numbers
+import ../grid { all_rays, brick_side, for_each_bit, root_square }
+import ./layout { Header, Layout }
+import ../numbers
+import ../refusal { OpenError }
 import ./surface
 import ./tree { Subtree, Tree, brick_kind, node_kind, surface_kind }
-
-pub type OpenError = not_a_map | wrong_size | damaged
-
-OpenError is Shown {
-  fn text(self) -> Text {
-    match self {
-      :not_a_map => "the bytes don't begin with a shadow map's header"
-      :wrong_size => "the shadow map is cut short, or has other bytes after it"
-      :damaged => "the shadow map's tree is damaged"
-    }
-  }
-}
 
 pub fn open(bytes: [u8]) -> Tree fails OpenError {
   header = Header.read(bytes) else fail :not_a_map
