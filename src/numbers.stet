@@ -9,9 +9,17 @@ pub fn width_for(largest: Int) -> Width { max(1, u64(largest).bit_width().ceil_d
 
 // Appends a number's lowest bytes, in two's complement.
 pub fn put(edit out: List<u8>, number: Int, width: Width) {
-  out.extend(u64.wrap(number).le_bytes()[..width])
+  out.put_le64(u64.wrap(number))
+  out.truncate(out.size - 8 + width)
 }
 
 pub inline fn load(bytes: [u8], at: Int, width: Width) -> Size {
   Int(bytes.load_le64(at) & ((u64(1) << (8 * width)) - 1))
 }
+
+// A width, with the mask for it worked out once.
+pub data Packing { width: Width, mask: u64 where it < 1 << 56 }
+
+pub fn Packing.of(width: Width) -> Packing { Packing { width, mask: (u64(1) << (8 * width)) - 1 } }
+
+pub inline fn Packing.load(self, bytes: [u8], at: Int) -> Size { Int(bytes.load_le64(at) & @mask) }

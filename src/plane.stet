@@ -17,7 +17,7 @@ pub const max_base = 1 << 61
 
 pub type Coordinate = Int where 0 <= it < max_side
 pub type Slope = Int where -max_slope - 1 <= it <= max_slope
-pub type Base = Int where -max_base <= it <= max_base
+pub type Base = Int where -max_base <= it < max_base
 
 pub data Plane { base: Base, slope_x: Slope = 0, slope_y: Slope = 0 }
 

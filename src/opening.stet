@@ -1,0 +1,121 @@
+// Checks packed bytes once, so that no lookup can leave them or run forever, and finds shortcuts.
+
+import ./brick { PackedPart, cell_count, relief_kind, split_kind }
+import ./grid { Square, brick_side, root_square }
+import ./layout { Header }
+import ./numbers { Packing }
+import ./refusal { OpenError }
+import ./surface { plane_size }
+import ./tree { Link, Tree, brick_kind, from_root, node_kind, plane_kind, shortcut_levels }
+import ./tree { shortcuts_across, wide_kind }
+
+// Only links below `far` get shortcuts. Tests lower it, since only a gigabyte's map would reach it.
+pub fn open(bytes: [u8], far: u32 = from_root) -> Tree fails OpenError {
+  header = Header.read(bytes) else fail :not_a_map
+  if bytes.size != header.size { fail :wrong_size }
+
+  root = root_square(header.width, header.height)
+  root_bits = u64(root.side).trailing_zeros()
+  var opened = Tree {
+    bytes,
+    width: header.width,
+    height: header.height,
+    links: Packing.of(header.link_width),
+    parts: Packing.of(header.part_width),
+    root: Link { number: header.root },
+    root_bits,
+    shortcut_bits: max(root_bits - shortcut_levels, 6),
+    shortcuts: [0; shortcuts_across * shortcuts_across],
+  }
+
+  var walked = 0
+  check_subtree(opened, opened.root, root.side, edit walked)
+  add_shortcuts(edit opened, Link { number: header.root }, root, far)
+  mark_wide_planes(edit opened)
+  opened
+}
+
+// Each node and brick has to start after the last one ended, at `walked`. So none is visited twice,
+// and a small input can't keep the check busy.
+fn check_subtree(opened: Tree, link: Link, side: Int, edit walked: Int) fails OpenError {
+  decreases side
+
+  if link.kind() == plane_kind { return check_range(opened, link.start(), plane_size) }
+  size = if link.kind() == brick_kind and side == brick_side {
+    check_brick(opened, link)
+  } else if link.kind() == node_kind and side > brick_side {
+    check_range(opened, link.start(), 4 * opened.links.width)
+    for quarter in 0..4 {
+      check_subtree(opened, opened.child(link, quarter), side / 2, edit walked)
+    }
+
+    4 * opened.links.width
+  } else {
+    fail :damaged
+  }
+
+  if link.start() < walked { fail :damaged }
+  walked = link.start() + size
+}
+
+fn check_range(opened: Tree, start: Size, size: Size) fails OpenError {
+  if start + size + numbers.padding > opened.bytes.size { fail :damaged }
+}
+
+// Returns the size of its cells and parts.
+fn check_brick(opened: Tree, link: Link) -> Int fails OpenError {
+  check_range(opened, link.start(), cell_count)
+  var last = u8(0)
+  for index in opened.bytes[link.start()..link.start() + cell_count] { last = max(last, index) }
+  size = cell_count + (Int(last) + 1) * opened.parts.width
+  check_range(opened, link.start(), size)
+  for index in 0..=Int(last) {
+    part = opened.part(link, u8(index))
+    if part.kind() == brick.plane_kind {
+      check_range(opened, part.start(), plane_size)
+    } else if part.kind() == relief_kind {
+      if not surface.is_relief_at(opened.bytes, part.start()) { fail :damaged }
+    } else {
+      if part.kind() != split_kind or max(part.inside(), part.outside()) >= index { fail :damaged }
+      if opened.part(link, part.inside()).kind() == split_kind { fail :damaged }
+      check_range(opened, part.mask_start(), 8)
+    }
+  }
+
+  size
+}
+
+fn add_shortcuts(edit opened: Tree, link: Link, square: Square, far: u32) {
+  decreases square.side
+
+  bits = opened.shortcut_bits
+  across = square.side >> bits
+  if link.kind() == node_kind and across > 1 {
+    for quarter in 0..4 {
+      add_shortcuts(edit opened, opened.child(link, quarter), square.quarter(quarter), far)
+    }
+  } else {
+    shortcut = if link.number < far { u32(link.number) } else { from_root }
+    for row in square.y >> bits..(square.y >> bits) + across {
+      first = row * shortcuts_across + (square.x >> bits)
+      opened.shortcuts[first..first + across].fill(shortcut)
+    }
+  }
+}
+
+// A patch reaches at most seven rays into the squares to the right of its own, and below it.
+fn mark_wide_planes(edit opened: Tree) {
+  bits = opened.shortcut_bits
+  for row in 0..(opened.height - 7) >> bits {
+    for column in 0..(opened.width - 7) >> bits {
+      at = row * shortcuts_across + column
+      shortcut = opened.shortcuts[at]
+      if shortcut & 3 == plane_kind
+          and [1, shortcuts_across, shortcuts_across + 1].all(
+            step => opened.shortcuts[at + step] == shortcut
+          ) {
+        opened.shortcuts[at] = shortcut + wide_kind
+      }
+    }
+  }
+}

@@ -1,0 +1,120 @@
+// A surface gives a depth to each ray that uses it. Most are planes, and any 18 bytes are one:
+//
+//   8 bytes   four times its base
+//   5 bytes   its slope in x
+//   5 bytes   its slope in y
+//
+// For a cell that's too thin and rough for planes, a relief adds a height for each ray to a tilt,
+// which is in whole depths and starts from the cell's first ray:
+//
+//   5 bytes   the tilt's base
+//   4 bytes   its slope in x
+//   4 bytes   its slope in y
+//   1 byte    the bits in a height, from 0 to 28, or 32
+//   1 byte    32 times the first row that's stored, plus the shift: a height of 1 adds 2^shift
+//   the rest  eight heights, lowest bit first, for each row from the first that's used to the last
+
+import ./grid { Bit }
+import ./numbers
+import ./plane { Plane }
+
+pub const plane_size = 18
+
+pub fn write_plane(written: Plane, edit out: List<u8>) {
+  out.put_le64(u64.wrap(4 * written.base))
+  numbers.put(edit out, written.slope_x, 5)
+  numbers.put(edit out, written.slope_y, 5)
+}
+
+pub inline fn plane_at(bytes: [u8], at: Size) -> Plane {
+  // Each number is loaded as the top of a word, so that the shift extends its sign.
+  record = bytes[at..at + plane_size]
+  Plane {
+    base: Int.wrap(record.load_le64(0)) >> 2,
+    slope_x: Int.wrap(record.load_le64(5)) >> 24,
+    slope_y: Int.wrap(record.load_le64(10)) >> 24,
+  }
+}
+
+pub type Row = Int where 0 <= it < 8
+pub type Shift = Int where 0 <= it < 32
+pub type TiltBase = Int where -(1 << 39) <= it < 1 << 39
+
+pub data Relief { base: TiltBase, slope_x: i32, slope_y: i32, bits: u8, shift: Shift, top: Row }
+
+pub const relief_header_size = 15
+
+// Patches load two heights at once, from any bit of a byte, so 29 to 31 bits would be too many.
+pub fn stored_bits(needed: Int) -> u8 {
+  if needed > 28 { 32 } else { u8(needed) }
+}
+
+// A lookup may read rows that aren't stored, from a cell's first to the third after its last. So a
+// map that has reliefs ends with this many zeros, and a relief leaves out no more bytes at its
+// start than come before it in any map.
+pub const relief_padding = 11 * 32 + 8
+pub const max_omitted = 128
+
+// Writes the heights of the rows from `top` to `bottom`.
+pub fn Relief.write(self, heights: [u32; 64], bottom: Row, edit out: List<u8>) {
+  (start, bits) = (out.size, Int(@bits))
+  end = start + relief_header_size + (bottom + 1 - @top) * bits
+  out.grow_to(end + 8, 0)
+  edit record = out[start..]
+  record.store_le64(0, u64.wrap(@base))
+  record.store_le32(5, u32.wrap(@slope_x))
+  record.store_le32(9, u32.wrap(@slope_y))
+  (record[13], record[14]) = (@bits, u8(32 * @top + @shift))
+
+  // Fewer than eight bits are left waiting after each pair of heights.
+  var at = relief_header_size, waiting = u64(0), count = 0
+  for ray in 8 * @top..8 * bottom + 8 by 2 {
+    waiting |= (u64(heights[ray]) | (u64(heights[ray + 1]) << bits)) << count
+    count += 2 * bits
+    record.store_le64(at, waiting)
+    waiting = if count == 64 { 0 } else { waiting >> (count & ~7) }
+    (at, count) = (at + (count >> 3), count & 7)
+  }
+
+  out.truncate(end)
+}
+
+pub inline fn Relief.at(bytes: [u8], at: Size) -> Relief {
+  record = bytes[at..at + relief_header_size]
+  Relief {
+    base: Int.wrap(record.load_le64(0) <<% 24) >> 24,
+    slope_x: i32.wrap(record.load_le32(5)),
+    slope_y: i32.wrap(record.load_le32(9)),
+    bits: record[13],
+    shift: record[14] & 31,
+    top: record[14] >> 5,
+  }
+}
+
+// Where a row's heights are, or would be, for the relief that starts at `at`.
+pub inline fn Relief.row_start(self, at: Size, row: Int) -> Int {
+  require 0 <= row <= 11
+
+  at + relief_header_size + (row - @top) * @bits
+}
+
+// The bits that a height has once it's shifted. A rise is a u32, so it has none above those.
+pub inline fn Relief.rise_mask(self) -> u32 { u32.wrap(((u64(1) << (@bits & 63)) - 1) <<% @shift) }
+
+// Whether a relief starts at `at`, and all that a lookup may read of it is in the bytes.
+pub fn is_relief_at(bytes: [u8], at: Size) -> Bool {
+  if at > bytes.size - relief_header_size { return false }
+  relief = Relief.at(bytes, at)
+  stored_bits(relief.bits) == relief.bits
+    and relief.row_start(at, 0) >= 0
+    and relief.row_start(at, 11) + 8 <= bytes.size
+}
+
+// Returns the depth that the relief which starts at `at` gives a ray of its cell.
+pub inline fn relief_depth(bytes: [u8], at: Size, ray: Bit) -> Int {
+  relief = Relief.at(bytes, at)
+  first = (ray & 7) * relief.bits
+  heights = bytes.load_le64(relief.row_start(at, ray >> 3) + (first >> 3)) >> (first & 7)
+  rise = (heights <<% relief.shift) & relief.rise_mask()
+  relief.base + relief.slope_x * (ray & 7) + relief.slope_y * (ray >> 3) + Int(rise)
+}
