@@ -9,15 +9,19 @@ pub module
 import parallel
 import ./src/v1/fitting
 import ./src/grid
-import ./src/v1/opening
+import ./src/opening
+import ./src/patches
+import ./src/tree
+import ./src/v1/layout as v1_layout
+import ./src/v1/opening as v1_opening
+import ./src/v1/reading as v1_reading
 import ./src/v1/packing
-import ./src/v1/patches
 import ./src/hits
 import ./src/patch
 import ./src/plane { sky_depth }
 import ./src/refusal
 import ./src/v1/rays { Rays }
-import ./src/v1/tree { Tree }
+import ./src/v1/tree as v1_tree
 
 // A map's width or height in rays, from 1 to 2^20.
 pub type Side = grid.Side
@@ -91,38 +95,56 @@ pub fn pack_tiles<E>(width: Side, height: Side, render: fn(Area, edit [Hit?]) fa
 }
 
 // A packed map. It borrows its bytes, and reads them where they are.
-pub type ShadowMap { tree: Tree }
+pub type ShadowMap { width: Side, height: Side, format: Format }
+
+type Format = v2(tree.Tree) | v1(v1_tree.Tree)
 
 // Checks the bytes, in a time that grows with their size, so open a map once and keep it. There's
 // no checksum: damage that leaves the tree well formed gives wrong shadows, though never a panic.
 pub fn open(bytes: [u8]) -> ShadowMap fails OpenError {
   claim never allocates
 
-  ShadowMap { tree: opening.open(bytes) }
+  if bytes.starts_with(v1_layout.magic) {
+    opened = v1_opening.open(bytes)
+    ShadowMap { width: opened.width, height: opened.height, format: :v1(opened) }
+  } else {
+    opened = opening.open(bytes)
+    ShadowMap { width: opened.width, height: opened.height, format: :v2(opened) }
+  }
 }
 
-pub fn ShadowMap.width(self) -> Side { @tree.width }
-pub fn ShadowMap.height(self) -> Side { @tree.height }
+pub fn ShadowMap.width(self) -> Side { @width }
+pub fn ShadowMap.height(self) -> Side { @height }
 
 // Returns the depth that's stored for a ray, or none if it hit nothing or is off the map.
 pub fn ShadowMap.depth(self, x: Int, y: Int) -> u32? {
   claim never allocates
 
-  if 0 <= x < @tree.width and 0 <= y < @tree.height { u32.of(@tree.depth(x, y)) } else { none }
+  if 0 <= x < @width and 0 <= y < @height { u32.of(@stored(x, y)) } else { none }
 }
 
 // Whether the point at some depth along a ray is in shadow. Off the map, everything is lit.
-pub fn ShadowMap.is_shadowed(self, x: Int, y: Int, depth: Int) -> Bool {
+pub inline fn ShadowMap.is_shadowed(self, x: Int, y: Int, depth: Int) -> Bool {
   claim never allocates
   claim if @depth(x, y) is some(stored) { result == (depth > stored) }
 
-  0 <= x < @tree.width and 0 <= y < @tree.height and min(depth, sky_depth) > @tree.depth(x, y)
+  0 <= x < @width and 0 <= y < @height and min(depth, sky_depth) > @stored(x, y)
+}
+
+inline fn ShadowMap.stored(self, x: Coordinate, y: Coordinate) -> Int {
+  match @format {
+    :v2(map) => map.depth(x, y)
+    :v1(map) => v1_reading.depth(map, x, y)
+  }
 }
 
 // Tests all of a patch's points, and sets the bit `8 * row + column` for each that's in shadow. For
 // a soft edge, divide the result's `count_ones()` by the number of points.
-pub fn ShadowMap.shadows(self, patch: Patch) -> u64 {
+pub inline fn ShadowMap.shadows(self, patch: Patch) -> u64 {
   claim never allocates
 
-  patches.shadows(@tree, patch)
+  match @format {
+    :v2(map) => patches.shadows(map, patch)
+    :v1(map) => v1_reading.shadows(map, patch)
+  }
 }
