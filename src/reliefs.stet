@@ -1,0 +1,69 @@
+// Fits a relief to rays of one cell, whatever their depths.
+
+import ./grid { Square }
+import ./plane { Plane, fraction_bits, unit }
+import ./rays { Rays, is_in, least_in }
+import ./surface { Relief, Row, max_omitted, relief_header_size, stored_bits }
+
+pub data Fitted { relief: Relief, bottom: Row, heights: [u32; 64] }
+
+pub fn Fitted.size(self) -> Int {
+  relief_header_size + (@bottom + 1 - @relief.top) * @relief.bits
+}
+
+pub fn Fitted.write(self, edit out: List<u8>) { @relief.write(@heights, @bottom, edit out) }
+
+// Heights that need more bits than this may be too rough for any tilt to help.
+const rough_bits = 20
+
+// Fits a set of rays that hit something, with the slopes of `trend` if they help.
+pub fn fit(rays: Rays, cell: Square, set: u64, trend: Plane) -> Fitted {
+  (slope_x, slope_y) = (whole(trend.slope_x), whole(trend.slope_y))
+  tilted = on_tilt(rays, cell, set, slope_x, slope_y)
+  if tilted is some(found) and found.relief.bits <= rough_bits { return found }
+  flat = on_tilt(rays, cell, set, 0, 0) else panic("32 bits hold any depth")
+  if tilted is some(found) and found.relief.bits < flat.relief.bits { found } else { flat }
+}
+
+fn whole(slope: plane.Slope) -> i32 { i32((slope + unit / 2) >> fraction_bits) }
+
+// Uses the coarsest heights that the slack allows. Returns none if a rise could pass 32 bits.
+simd fn on_tilt(rays: Rays, square: Square, set: u64, slope_x: i32, slope_y: i32) -> Fitted? {
+  require set != 0
+
+  // The tilt goes as deep as it can without passing through any object.
+  cell = rays.cell(square.x, square.y)
+  (across, down) = (Int(slope_x), Int(slope_y))
+  base = least_in(set, (row, k) => cell.farthest(row, k) - (across * k + down * row))
+  highest = -least_in(set, (row, k) => across * k + down * row - cell.nearest(row, k))
+  first: surface.TiltBase = base
+
+  // A ray needs a rise of `need`, and has room for more. There's a multiple of 2^shift between
+  // those, for any shift up to the highest bit where `need - 1` and `room` differ.
+  var needs = [[0; 8]; 8], lanes = [u64.max_value(); 8], differing = u64(u32.max_value())
+  for row in 0..8 {
+    for k in 0..8 {
+      tilt = first + across * k + down * row
+      needs[row][k] = if is_in(set, row, k) { max(cell.nearest(row, k) - tilt, 0) } else { 0 }
+      changed = u64.wrap(needs[row][k] -% 1) ^ u64.wrap(cell.farthest(row, k) - tilt)
+      lanes[k] = if needs[row][k] > 0 { min(lanes[k], changed) } else { lanes[k] }
+    }
+  }
+
+  for k in 0..8 { differing = min(differing, lanes[k]) }
+  shift: surface.Shift = differing.bit_width() - 1
+  tallest = (max(highest - first, 0) + (1 << shift) - 1) >> shift
+  if tallest << shift > u32.max_value() { return none }
+
+  var heights = [u32(0); 64]
+  for row in 0..8 {
+    for k in 0..8 {
+      heights[8 * row + k] = u32.wrap(u64.wrap(needs[row][k] +% ((1 << shift) - 1)) >> shift)
+    }
+  }
+
+  bits = stored_bits(u64(tallest).bit_width())
+  top = min(set.trailing_zeros() / 8, max_omitted / max(Int(bits), 1))
+  relief = Relief { base: first, slope_x, slope_y, bits, shift, top }
+  Fitted { relief, bottom: (set.bit_width() - 1) / 8, heights }
+}
