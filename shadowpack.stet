@@ -1,13 +1,13 @@
 // Compresses the shadow map of a fixed lamp, and answers shadow tests from the packed bytes.
 //
 // Any depth inside the first object that a ray meets casts the same shadow as its surface does. So
-// `pack` fits planes through those insides, and stores a quadtree of the planes. src/v1/layout.stet
+// `pack` fits planes through those insides, and stores a quadtree of the planes. src/layout.stet
 // describes the bytes.
 
 pub module
 
 import parallel
-import ./src/v1/fitting
+import ./src/fitting { Fitter }
 import ./src/grid
 import ./src/opening
 import ./src/patches
@@ -15,12 +15,12 @@ import ./src/tree
 import ./src/v1/layout as v1_layout
 import ./src/v1/opening as v1_opening
 import ./src/v1/reading as v1_reading
-import ./src/v1/packing
+import ./src/packing
 import ./src/hits
 import ./src/patch
 import ./src/plane { sky_depth }
 import ./src/refusal
-import ./src/v1/rays { Rays }
+import ./src/rays { Rays }
 import ./src/v1/tree as v1_tree
 
 // A map's width or height in rays, from 1 to 2^20.
@@ -62,10 +62,10 @@ pub fn pack<E>(width: Side, height: Side, cast: pure fn(Int, Int) -> Hit? fails 
     fails E | BackwardRay {
   areas = packing.tile_areas(width, height)
   batches = parallel.filled_by(areas.size.ceil_div(tiles_per_batch), batch => {
-    var loaded = Rays.new(), tiles = List<fitting.Tile>()
+    var loaded = Rays.new(), fitter = Fitter.new(), tiles = List<fitting.Tile>()
     for area in areas[batch * tiles_per_batch..].first_items(tiles_per_batch) {
-      loaded.load(area, (x, y) => cast(x, y))
-      tiles.push(fitting.fit_tile(loaded))
+      loaded.load(area, (column, row) => cast(area.x + column, area.y + row))
+      tiles.push(fitter.fit(loaded))
     }
 
     tiles
@@ -82,13 +82,13 @@ pub fn pack<E>(width: Side, height: Side, cast: pure fn(Int, Int) -> Hit? fails 
 // none.
 pub fn pack_tiles<E>(width: Side, height: Side, render: fn(Area, edit [Hit?]) fails E) -> List<u8>
     fails E | BackwardRay {
-  var loaded = Rays.new(), hits = List<Hit?>(), tiles = List<fitting.Tile>()
+  var loaded = Rays.new(), fitter = Fitter.new(), hits = List<Hit?>(), tiles = List<fitting.Tile>()
   for area in packing.tile_areas(width, height) {
     hits.clear()
     hits.grow_by(area.width * area.height, none)
     render(area, edit hits)
-    loaded.load(area, (x, y) => hits[(y - area.y) * area.width + x - area.x])
-    tiles.push(fitting.fit_tile(loaded))
+    loaded.load(area, (column, row) => hits[row * area.width + column])
+    tiles.push(fitter.fit(loaded))
   }
 
   packing.assemble(width, height, tiles)

@@ -1,8 +1,19 @@
 import random
-import ./src/v1/layout
+import ./src/brick
+import ./tests/plain/packing as plain
+import ./tests/plain/writing as plain_writing
 import ./tests/scenes { Scene, random_scene }
 
 type SmallSide = Int where 1 <= it <= 140
+
+type Version = first | current
+
+fn pack_as(version: Version, width: Int, height: Int, cast: pure fn(Int, Int) -> Hit?) -> List<u8> {
+  match version {
+    :first => plain.pack(width, height, (x, y) => cast(x, y))
+    :current => pack(width, height, (x, y) => cast(x, y))
+  }
+}
 
 fn packed(scene: Scene) -> List<u8> { pack(scene.width, scene.height, (x, y) => scene.cast(x, y)) }
 
@@ -43,6 +54,26 @@ test "depths stay in their intervals, and the same surfaces are lit" (
   _ = expect_round_trip(width, height, (x, y) => scene.cast(x, y))
 }
 
+// Only a point that's strictly inside its ray's object may get different answers.
+test "the plain packer's maps still open, and cast the same shadows" (
+  seed: u32,
+  width: SmallSide,
+  height: SmallSide,
+) {
+  scene = random_scene(seed, width, height)
+  (old_bytes, bytes) = (plain.pack(width, height, (x, y) => scene.cast(x, y)), packed(scene))
+  expect_faithful(old_bytes, width, height, (x, y) => scene.cast(x, y))
+  (old_map, map) = (open(old_bytes), open(bytes))
+  for y in -1..=height {
+    for x in -1..=width {
+      hit = scene.cast(x, y) else solid(0, 0)
+      for depth in [Int(hit.enter) - 1, Int(hit.enter), Int(hit.leave), Int(hit.leave) + 1] {
+        expect map.is_shadowed(x, y, depth) == old_map.is_shadowed(x, y, depth)
+      }
+    }
+  }
+}
+
 test "maps that end at, before and after the edges of cells, bricks and tiles" {
   (width, height) =
     each((1, 1), (8, 9), (63, 64), (65, 7), (256, 3), (257, 258), (2, 4400), (4400, 9))
@@ -65,6 +96,15 @@ test "every 2 by 2 map of extreme rays" {
   }
 }
 
+// A brick can't have a part for each of these leaves, so some of its cells get reliefs.
+test "leaves that are far smaller than a cell" {
+  (across, down, bend) = each((3, 2, 0), (5, 4, 0), (4, 4, 7), (8, 3, 1))
+  _ = expect_round_trip(128, 64, (x, y) => {
+    leaf = ((x + y / 3) / across * 7919 + y / down * 104_729 + 1).pow(2) % 1_000_003
+    if leaf % 5 == 0 { none } else { solid(4000 * leaf + x * (leaf % 9) + bend * x * y, 0) }
+  })
+}
+
 test "noise with no slack takes little more than its four bytes a ray" {
   var rng = random.new(1)
   hits: List<Hit?> = List.filled_by(128 * 128, _ => if rng.chance(0.1) {
@@ -73,8 +113,8 @@ test "noise with no slack takes little more than its four bytes a ray" {
     solid(rng.below(1 << 32), 0)
   })
 
-  // Each cell has a relief of 276 bytes, a mask of 8, and about 18 bytes of its brick.
-  expect expect_round_trip(128, 128, (x, y) => hits[y * 128 + x]) <= 16 * 16 * 304
+  // Each cell has a relief of 271 bytes, a mask of 8, and 9 bytes of its brick.
+  expect expect_round_trip(128, 128, (x, y) => hits[y * 128 + x]) <= 16 * 16 * 290
 }
 
 test "rays that come in tiles give the same bytes" {
@@ -92,8 +132,8 @@ test "rays that come in tiles give the same bytes" {
   expect areas.size == 6
 }
 
-// A header, the root's link, the sky, one more plane and the padding.
-const one_plane_size = 40 + 1 + 19 + 19 + 7
+// A header, the sky, one more plane and the padding.
+const one_plane_size = 40 + 18 + 18 + 7
 
 test "a rough wall that's many tiles wide is one plane" {
   size = expect_round_trip(1100, 300, (x, y) => solid(1000 + 30 * x + 7 * y + (x * y) % 90, 400))
@@ -105,12 +145,23 @@ test "a sheet with no thickness is one plane" {
 }
 
 test "an empty map is only the sky" {
-  expect expect_round_trip(600, 300, (_, _) => none) == one_plane_size - 19
+  expect expect_round_trip(600, 300, (_, _) => none) == one_plane_size - 18
 }
 
 test "a floor that's seen through bars shares its plane between tiles, and so do the bars" {
   bytes = pack(1024, 40, (x, y) => solid(if x % 50 < 20 { 100 + y } else { 9000 + 5 * x }, 40))
-  expect (try layout.Header.read(bytes)).surfaces_size == 3 * 19
+  map = opening.open(bytes)
+  var planes = Set<Int>()
+  for x in 0..1024 {
+    (leaf, _) = map.leaf(x, 0)
+    for index in 0..=Int(try bytes[leaf.start()..leaf.start() + 64].max()) {
+      part = map.part(leaf, u8(index))
+      expect part.kind() != brick.relief_kind
+      if part.kind() == brick.plane_kind { planes.add(part.start()) }
+    }
+  }
+
+  expect planes.size == 2
 }
 
 // Each tile has a plane that's a little off the others, and the slack may or may not cover that.
@@ -173,8 +224,9 @@ test "a patch has a bit for each point" {
 }
 
 // Patches lie along the stored surfaces, where an error of one unit would show.
-fn expect_patches_agree(seed: Int, width: Int, height: Int) {
-  bytes = packed(random_scene(seed, width, height))
+fn expect_patches_agree(version: Version, seed: Int, width: Int, height: Int) {
+  scene = random_scene(seed, width, height)
+  bytes = pack_as(version, width, height, (x, y) => scene.cast(x, y))
   map = open(bytes)
   var rng = random.new(seed)
   for _ in 0..400 {
@@ -196,16 +248,16 @@ fn expect_patches_agree(seed: Int, width: Int, height: Int) {
 }
 
 test "patches agree with single tests" (seed: u32, width: SmallSide, height: SmallSide) {
-  expect_patches_agree(seed, width, height)
+  expect_patches_agree(each(Version.all), seed, width, height)
 }
 
 test "patches agree with single tests where the tree goes deeper than its shortcuts" {
   (width, height) = each((9000, 12), (12, 9000))
-  expect_patches_agree(each(0..4), width, height)
+  expect_patches_agree(each(Version.all), each(0..4), width, height)
 }
 
 test "patches agree with single tests at every place, and at the ends of their depths" {
-  bytes = sample_map()
+  bytes = sample_map(each(Version.all))
   map = open(bytes)
   (depth, slope) = each((500, 0), (20, 40), (1 << 35, 1 << 35), (-(1 << 35), -(1 << 35)))
   for y in -8..17 {
@@ -217,15 +269,15 @@ test "patches agree with single tests at every place, and at the ends of their d
 }
 
 // A small map that has nodes, bricks, masks, planes and a relief.
-fn sample_map() -> List<u8> {
-  pack(136, 16, (x, y) => {
+fn sample_map(version: Version) -> List<u8> {
+  pack_as(version, 136, 16, (x, y) => {
     if x < 8 and y < 8 { return solid((x * 77 + y * 13).pow(2) % 50, 0) }
     if x + y < 40 { none } else if x - y < 70 { solid(900 + 3 * x, 9) } else { solid(200 + y, 9) }
   })
 }
 
 test "damaged bytes are refused, or else read without a panic" {
-  good = sample_map()
+  good = sample_map(each(Version.all))
   var refused = 0
   for at in 0..good.size {
     for flip in [u8(1), 2, 8, 0x40, 0x80, 0xff] {
@@ -249,16 +301,16 @@ test "damaged bytes are refused, or else read without a panic" {
 }
 
 // Flipping bits in a header only ever gives the wrong size, so these keep the sizes adding up.
-test "a map whose sections end too soon is refused" {
-  good = sample_map()
-  header = try layout.Header.read(good)
-  links_size = layout.Layout.of(header).bricks - layout.header_size
-  var wrong: List<layout.Header> = [
-    layout.Header { ..header, link_count: 0, bricks_size: header.bricks_size + links_size },
+test "a map of the first format whose sections end too soon is refused" {
+  good = sample_map(:first)
+  header = try v1_layout.Header.read(good)
+  links_size = v1_layout.Layout.of(header).bricks - v1_layout.header_size
+  var wrong: List<v1_layout.Header> = [
+    v1_layout.Header { ..header, link_count: 0, bricks_size: header.bricks_size + links_size },
   ]
 
   for moved in 1..=header.bricks_size {
-    wrong.push(layout.Header {
+    wrong.push(v1_layout.Header {
       ..header,
       bricks_size: header.bricks_size - moved,
       surfaces_size: header.surfaces_size + moved,
@@ -267,7 +319,7 @@ test "a map whose sections end too soon is refused" {
 
   for changed in wrong {
     var bytes = List<u8>()
-    changed.write(edit bytes)
+    plain_writing.write_header(changed, edit bytes)
     bytes.extend(good[bytes.size..])
     expect open(bytes) fails :damaged
   }

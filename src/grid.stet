@@ -53,9 +53,6 @@ pub fn root_square(width: Side, height: Side) -> Square {
   Square { x: 0, y: 0, side: 1 << u64(max(max(width, height), brick_side) - 1).bit_width() }
 }
 
-// A part of a map that has one surface. It's a whole square, or some of the rays of a cell.
-pub data Piece { square: Square, rays: u64 = all_rays, surface: Int }
-
 // A rectangle of rays on a map.
 pub data Area { x: Coordinate, y: Coordinate, width: Int, height: Int } where width > 0, height > 0
 

@@ -1,6 +1,7 @@
 // Small scenes for tests, which work out each ray plainly.
 
 import random
+import ../src/grid { Square }
 import ../src/hits { Hit }
 
 pub type Texture = smooth | domed | rough(Int)
@@ -74,3 +75,22 @@ pub fn random_scene(seed: Int, width: Int, height: Int) -> Scene {
 
   Scene { width, height, discs }
 }
+
+// Whether a square's rays all miss, or all hit one flat disc, away from the ends of the depths.
+pub fn Scene.has_known_plane(self, square: Square) -> Bool {
+  nearest = @nearest(square.x, square.y)
+  if nearest is some(i) and not is_flat(@discs[i]) { return false }
+  for y in square.y..min(square.y + square.side, @height) {
+    for x in square.x..min(square.x + square.side, @width) {
+      if @nearest(x, y) != nearest { return false }
+      if @cast(x, y) is some(hit) and (hit.enter == 0 or hit.leave == u32.max_value()) {
+        return false
+      }
+    }
+  }
+
+  true
+}
+
+// A disc that's under two units thick has a plane that only just fits, which the search may miss.
+fn is_flat(disc: Disc) -> Bool { disc.texture is :smooth and disc.thickness >= 2 }

@@ -1,5 +1,6 @@
 import random
-import ../grid { Square }
+import ../../tests/plain/bricks { Brick, Piece }
+import ../grid { Square, cell_side }
 
 // Writes one brick and its masks, and returns the surface that each ray then gets.
 fn read_back(pieces: [Piece]) -> List<Int> {

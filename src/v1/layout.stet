@@ -1,3 +1,5 @@
+// The first format, which is still read but no longer written.
+//
 // A packed map is a header, four sections and seven zeros. Every number is little-endian.
 //
 //   header    "SHP1", and then six bytes for each of the map's width, its height, the number of
@@ -23,13 +25,6 @@ pub data Header {
   bricks_size: Size,
   mask_count: Size,
   surfaces_size: Size,
-}
-
-pub fn Header.write(self, edit out: List<u8>) {
-  out.extend(magic)
-  for number in [@width, @height, @link_count, @bricks_size, @mask_count, @surfaces_size] {
-    numbers.put(edit out, number, field_width)
-  }
 }
 
 // Returns none if the bytes don't begin with a header.

@@ -1,7 +1,7 @@
 import ./layout { header_size }
 import ../plane { Plane }
-import ./surface { Surface }
-import ./tree { Builder }
+import ../../tests/plain/surfaces { Surface }
+import ../../tests/plain/writing { Builder }
 
 // Has 14 levels of nodes, in which every link leads to the node before.
 fn with_shared_nodes() -> List<u8> {
@@ -20,7 +20,7 @@ test "a tree that would take 4^14 steps to walk is refused at once" {
 
 test "other bytes, and a map with too few or too many, are refused" {
   var builder = Builder.new()
-  start = builder.add_surface(surface.relief([plane.Sample { x: 0, y: 0, low: 0, high: 4095 }]))
+  start = builder.add_surface(surfaces.relief([plane.Sample { x: 0, y: 0, low: 0, high: 4095 }]))
   bytes = builder.finish(3, 2, :surface(start))
   expect open(bytes).width == 3
   expect open("not a shadow map, though it's long enough for a header") fails :not_a_map

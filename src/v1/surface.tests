@@ -1,4 +1,6 @@
-import ../plane { max_side }
+import ../../tests/plain/surfaces { Surface, relief }
+import ../numbers
+import ../plane { Sample, max_side, unit }
 
 fn written(surface: Surface) -> List<u8> {
   var bytes = List<u8>()

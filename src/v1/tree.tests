@@ -1,4 +1,7 @@
-import ../grid { root_square }
+import ../../tests/plain/bricks { Piece }
+import ../../tests/plain/surfaces { Surface }
+import ../../tests/plain/writing { Builder }
+import ../grid { Square, root_square }
 import ./opening
 import ../plane { Plane, unit }
 

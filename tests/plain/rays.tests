@@ -1,9 +1,9 @@
 // The rays of one tile, as the levels that a plane may have at each. Only one tile of rays is in
 // memory at a time, on each core, so a map can be far larger than memory.
 
-import ../grid { Area, Square, cell_side, for_each_bit }
-import ../plane { Coordinate, Plane, Sample, unit }
-import ../hits { BackwardRay, Hit, allowed_depths }
+import ../../src/grid { Area, Square, cell_side, for_each_bit }
+import ../../src/plane { Coordinate, Plane, Sample, unit }
+import ../../src/hits { BackwardRay, Hit, allowed_depths }
 
 pub const tile_side = 256
 
@@ -63,21 +63,20 @@ pub fn Rays.tightest(self, plane: Plane, area: Area) -> Sample {
   panic("the row has the ray that it was chosen for")
 }
 
-simd fn least_room(low: [Int], high: [Int], first_level: Int, slope: Int) -> Int {
+fn least_room(low: [Int], high: [Int], first_level: Int, slope: Int) -> Int {
   require low.size == high.size
 
-  // Nothing here can wrap (see plane.max_base). The operators only let the loop be vectorized.
   var level = first_level, least = Int.max_value()
   for i in 0..low.size {
-    least = min(least, min(level -% low[i], high[i] -% level))
-    level = level +% slope
+    least = min(least, min(level - low[i], high[i] - level))
+    level = level + slope
   }
 
   least
 }
 
 // Returns the rays of a cell that a plane fits. The bits of any that are off the map mean nothing.
-pub simd fn Rays.cell_fit(self, plane: Plane, cell: Square) -> u64 {
+pub fn Rays.cell_fit(self, plane: Plane, cell: Square) -> u64 {
   var found = u64(0), row_level = plane.level(cell.x, cell.y)
   for row in 0..8 {
     first = @index(cell.x, cell.y) + row * @area.width

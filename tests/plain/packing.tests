@@ -1,12 +1,26 @@
-// Puts a map's fitted tiles together as one tree, sharing planes between them.
+// The plain packer, which the package had before it was tuned. It writes the first format, so tests
+// use it both to judge the fast packer and to make the maps that older programs saved.
 
 import ./fitting { Tile, sky_index }
-import ../grid { Area, Piece, Side, Square, root_square }
-import ../plane { Plane, Sample }
-import ./rays { tile_side }
-import ../slack { Slack }
-import ./surface { Surface }
-import ./tree { Builder, Link }
+import ../../src/grid { Area, Side, Square, root_square }
+import ../../src/plane { Plane, Sample }
+import ./rays { Rays, tile_side }
+import ../../src/slack { Slack }
+import ../../src/hits { Hit }
+import ./bricks { Piece }
+import ./search
+import ./surfaces { Surface }
+import ./writing { Builder, Link }
+
+pub fn pack(width: Side, height: Side, cast: fn(Int, Int) -> Hit?) -> List<u8> {
+  var loaded = Rays.new(), tiles = List<Tile>()
+  for area in tile_areas(width, height) {
+    loaded.load(area, (x, y) => cast(x, y))
+    tiles.push(fitting.fit_tile(loaded))
+  }
+
+  assemble(width, height, tiles)
+}
 
 // Returns the area of each of a map's tiles, in reading order.
 pub fn tile_areas(width: Side, height: Side) -> List<Area> {
@@ -77,7 +91,7 @@ fn Packer.plane_for(edit self, area: Area, tiles: [Tile]) -> Int? {
 
   if @known_plane(slacks) is some(start) { return start }
   probes = slacks[0].corners()[..] + slacks[slacks.size - 1].corners()
-  (found, _) = try plane.fit_many(probes, trial => tightest(slacks, trial))
+  (found, _) = try search.fit_many(probes, trial => tightest(slacks, trial))
   @add_plane(found)
 }
 

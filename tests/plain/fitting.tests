@@ -1,10 +1,15 @@
 // Covers a tile's rays with as few surfaces as it readily can.
 
-import ../grid { Area, Piece, Square, all_rays, block, cell_side, for_each_bit, ray_bit }
-import ../plane { Plane, Sample }
+import ../../src/grid { Area, Square, all_rays, block, cell_side, for_each_bit, has_bit, ray_bit }
+import ../../src/plane { Plane, Sample }
 import ./rays { Rays, tile_side }
-import ../slack { Slack }
-import ./surface { Surface, plane_size }
+import ../../src/slack { Slack }
+import ../../src/hits { Hit }
+import ../../src/v1/surface { plane_size }
+import ../scenes { random_scene }
+import ./bricks { Piece }
+import ./search
+import ./surfaces { Surface }
 
 pub type Tile = sky | whole(Slack) | divided(Division)
 
@@ -83,7 +88,7 @@ fn Fitter.plane_for(edit self, rays: Rays, area: Area) -> (Int, Int)? {
     probes.push(tightest)
   }
 
-  (found, room) = try plane.fit_many(probes, trial => rays.tightest(trial, area))
+  (found, room) = try search.fit_many(probes, trial => rays.tightest(trial, area))
   (@add_surface(Surface { plane: found }), room)
 }
 
@@ -130,7 +135,7 @@ fn new_surfaces(take samples: List<Sample>) -> List<(u64, Surface)> {
   is_covered = cover(samples, max_new_planes, edit planes)
   if is_covered and planes.size <= 2 { return planes }
 
-  relief = surface.relief(samples)
+  relief = surfaces.relief(samples)
   if is_covered and planes.size * plane_size <= relief.size() { return planes }
   [(set_of(samples), relief)]
 }
@@ -141,7 +146,7 @@ fn cover(samples: [Sample], limit: Int, edit planes: List<(u64, Surface)>) -> Bo
   decreases samples.size
 
   if planes.size >= limit { return false }
-  if plane.fit(samples) is some(found) {
+  if search.fit(samples) is some(found) {
     planes.push((set_of(samples), Surface { plane: found }))
     return true
   }
@@ -183,4 +188,65 @@ fn Fitter.add_piece(edit self, piece: Piece, area: Area, room: Int) {
   if @recent.find(index) is some(at) { _ = @recent.remove(at) }
   @recent.insert(0, index)
   @recent.truncate(max_recent)
+}
+
+type TileSide = Int where 1 <= it <= 100
+
+fn fitted(width: Int, height: Int, cast: fn(Int, Int) -> Hit?) -> Division {
+  var loaded = Rays.new()
+  loaded.load(Area { x: 0, y: 0, width, height }, (x, y) => cast(x, y))
+  divide_tile(loaded)
+}
+
+fn slab(depth: Int) -> Hit { Hit { enter: u32(depth), leave: u32(depth + 20) } }
+
+test "each ray is in one piece, whose surface is inside its interval" (
+  seed: u32,
+  width: TileSide,
+  height: TileSide,
+) {
+  scene = random_scene(seed, width, height)
+  tile = fitted(width, height, (x, y) => scene.cast(x, y))
+  var counts = List.filled(width * height, 0)
+  for Piece { square, rays: set, surface: index } in tile.pieces {
+    var bytes = List<u8>()
+    tile.surfaces[index].write(edit bytes)
+    bytes.grow_by(7, 0)
+    for y in square.y..min(square.y + square.side, height) {
+      for x in square.x..min(square.x + square.side, width) {
+        if not has_bit(set, y % 8 * 8 + x % 8) { continue }
+        counts[y * width + x] += 1
+        depth = surface.depth_at(bytes, 0, x, y)
+        expect match scene.cast(x, y) {
+          some(hit) => hit.enter <= depth <= hit.leave
+          none => depth == plane.sky_depth
+        }
+      }
+    }
+  }
+
+  expect counts.all(count => count == 1)
+}
+
+test "a square that has a plane is never subdivided" (
+  seed: u32,
+  width: TileSide,
+  height: TileSide,
+) {
+  scene = random_scene(seed, width, height)
+  for piece in fitted(width, height, (x, y) => scene.cast(x, y)).pieces {
+    side = if piece.rays == all_rays { 2 * piece.square.side } else { cell_side }
+    divided = Square { x: piece.square.x / side * side, y: piece.square.y / side * side, side }
+    expect side > tile_side or not scene.has_known_plane(divided)
+  }
+}
+
+test "one plane passes through a rough wall's slack" {
+  tile = fitted(256, 256, (x, y) => slab(1000 + 30 * x + 7 * y + (x * y) % 18))
+  expect tile.pieces.size == 1
+}
+
+test "a floor that's seen through bars has one plane, and so do the bars" {
+  tile = fitted(256, 256, (x, y) => slab(if x % 50 < 20 { 100 + y } else { 9000 + 5 * x }))
+  expect tile.surfaces.size == 3
 }

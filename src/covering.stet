@@ -1,0 +1,288 @@
+// The planes of one tile, and how a piece of it gets one: a plane that's known already, a known one
+// that's been tilted to take the piece in, or else a new one.
+
+import ./grid { Area, Square, all_rays, cell_side, for_each_bit }
+import ./plane { Coordinate, Plane, Sample, unit }
+import ./rays { Rays, tile_side }
+import ./search { Search }
+import ./slack { Slack }
+
+// A whole square, or some of the rays of a cell.
+pub data Piece { square: Square, rays: u64 = all_rays }
+
+pub type Known {
+  pub readonly slack: Slack,
+  pub readonly cells: Int,  // How many cells it's used in.
+  last_use: Int,
+  search: Search,
+}
+
+// The uses of a plane are a list that's linked backward, and ends at -1.
+data Use { piece: Piece, previous: Int }
+
+// Planes are tested at one ray before any more, this many at once.
+const lanes = 8
+
+// Floats hold these exactly. A level is at the tile's first ray.
+data Group { levels: [F64; lanes], slopes_x: [F64; lanes], slopes_y: [F64; lanes] }
+
+// In a tile that has more planes, only its first and its latest are tested. The first cover the
+// most.
+const first_groups = 4
+const latest_groups = 44
+
+// A known plane that misses a piece by no more than this is probably on the same thin sheet, and
+// only misses because it was fitted to too little of it.
+const near_miss = 8 * unit
+
+// Tilting a plane means testing it again on all its pieces, so a larger one is left as it is.
+const max_tilted_cells = 32
+
+pub type Planes {
+  pub readonly known: List<Known> = [],
+  groups: List<Group> = [],
+  uses: List<Use> = [],
+  probes: List<Sample> = [],
+  nearby: List<Int> = [],
+}
+
+pub fn Planes.new() -> Planes { Planes {} }
+
+pub fn Planes.clear(edit self) {
+  @known.clear()
+  @groups.clear()
+  @uses.clear()
+}
+
+// Returns the index of a plane for a square whose rays all hit something.
+pub fn Planes.for_square(edit self, rays: Rays, square: Square, area: Area) -> Int? {
+  // A plane's level at the middle of a line is the mean of those at its ends.
+  (across, down) = ((area.width - 1) / 2, (area.height - 1) / 2)
+  middle = rays.sample(area.x + across, area.y + down)
+  @probes.clear()
+  for (dx, dy) in [(across, down), (across, -down), (across, 0), (0, down)] {
+    (a, b) = (rays.sample(middle.x - dx, middle.y - dy), rays.sample(middle.x + dx, middle.y + dy))
+    if (a.low + b.low > 2 * middle.high) | (a.high + b.high < 2 * middle.low) { return none }
+    @probes.push(a)
+    @probes.push(b)
+  }
+
+  @probes.push(middle)
+  piece = Piece { square }
+  match @best_known(rays, piece) {
+    :fits(index) => index
+    :near(index) => @tilt(rays, index, piece) else @add_new(rays, piece)
+    :far => @add_new(rays, piece)
+  }
+}
+
+// What's found for some rays of a cell: the index of a plane, or else the slopes that they follow.
+pub type Found = plane(Int) | trend(Plane)
+
+// The rays have all hit something.
+pub fn Planes.for_rays(edit self, rays: Rays, cell: Square, set: u64) -> Found {
+  piece = Piece { square: cell, rays: set }
+  corners = triangle(rays, cell, set)
+  @probes.clear()
+  for corner in corners { @probes.push(corner) }
+  best = @best_known(rays, piece)
+  if best is :fits(index) { return :plane(index) }
+
+  // The plane through three rays can only be off by a few times their thickness.
+  trend = plane_through(corners) else return :trend(Plane { base: 0 })
+  (least, most) = rays.lift_range(trend, cell, set)
+  var thickest = 0
+  for corner in corners { thickest = max(thickest, corner.high - corner.low) }
+  if least - most > 2 * thickest { return :trend(trend) }
+
+  if best is :near(near) and @tilt(rays, near, piece) is some(index) { return :plane(index) }
+  if least <= most {
+    centered = Plane { ..trend, base: trend.base + (least + most) / 2 }
+    return :plane(@add(rays, centered, Search.new(corners[0]), piece, (most - least) / 2))
+  }
+
+  if @add_new(rays, piece) is some(index) { :plane(index) } else { :trend(trend) }
+}
+
+// Returns the known plane that fits the most of a set, out of those that fit its first or its last
+// ray, and the rays that it fits. Call `adopt` to use it for them.
+pub fn Planes.largest_share(edit self, rays: Rays, cell: Square, set: u64) -> (Int, u64) {
+  var best = 0, share = u64(0)
+  for ray in [set.trailing_zeros(), set.bit_width() - 1] {
+    find_nearby(@groups, rays.sample_in(cell, ray), 0, edit @nearby)
+    for index in @nearby {
+      fitted = rays.fitted_by(@known[index].slack.plane, cell) & set
+      if fitted.count_ones() > share.count_ones() { (best, share) = (index, fitted) }
+    }
+  }
+
+  (best, share)
+}
+
+// Uses a known plane for a piece, if it fits.
+pub fn Planes.adopt(edit self, rays: Rays, index: Int, piece: Piece) -> Bool {
+  known = @known[index].slack.plane
+  room = known.room(rays.tightest(known, piece.square, piece.rays))
+  if room >= 0 { @add_use(rays, index, piece, room) }
+  room >= 0
+}
+
+type Match = fits(Int) | near(Int) | far
+
+// Uses a known plane for a piece, or else finds the one that comes nearest to the probes.
+fn Planes.best_known(edit self, rays: Rays, piece: Piece) -> Match {
+  find_nearby(@groups, @probes[0], near_miss, edit @nearby)
+  var best: Match = :far, best_room = -near_miss
+  for i in 0..@nearby.size {
+    index = @nearby[i]
+    known = @known[index].slack.plane
+    var room = Int.max_value()
+    for probe in @probes { room = min(room, known.room(probe)) }
+    if room >= 0 {
+      room = known.room(rays.tightest(known, piece.square, piece.rays))
+      if room >= 0 {
+        @add_use(rays, index, piece, room)
+        return :fits(index)
+      }
+    }
+
+    if room > best_room and @known[index].cells <= max_tilted_cells {
+      (best, best_room) = (:near(index), room)
+    }
+  }
+
+  best
+}
+
+// Lists the planes that pass within some distance of a sample, latest first.
+simd fn find_nearby(groups: [Group], sample: Sample, distance: Int, edit nearby: List<Int>) {
+  nearby.clear()
+  (x, y) = (F64(sample.x % tile_side), F64(sample.y % tile_side))
+  (low, high) = (F64(sample.low - distance), F64(sample.high + distance))
+  var at = groups.size
+  while at > 0 {
+    at = if groups.size - at == latest_groups { min(at, first_groups) - 1 } else { at - 1 }
+    group = groups[at]
+    var found = u64(0)
+    for k in 0..lanes {
+      level = group.levels[k] + group.slopes_x[k] * x + group.slopes_y[k] * y
+      found |= if (low <= level) & (level <= high) { u64(1) << k } else { 0 }
+    }
+
+    while found != 0 {
+      lane = found.bit_width() - 1
+      nearby.push(lanes * at + lane)
+      found ^= u64(1) << lane
+    }
+  }
+}
+
+// Resumes a known plane's search, so that it fits another piece as well as all its own.
+fn Planes.tilt(edit self, rays: Rays, index: Int, piece: Piece) -> Int? {
+  var search = @known[index].search
+  (last_use, probe_count) = (@known[index].last_use, @probes.size)
+  found = search.run(edit @probes, trial => {
+    var tightest = rays.tightest(trial, piece.square, piece.rays), at = last_use
+    while at >= 0 and trial.fits(tightest) {
+      earlier = @uses[at]
+      sample = rays.tightest(trial, earlier.piece.square, earlier.piece.rays)
+      if trial.room(sample) < trial.room(tightest) { tightest = sample }
+      at = earlier.previous
+    }
+
+    tightest
+  })
+
+  @probes.truncate(probe_count)
+  (tilted, room) = try found
+  edit known = @known[index]
+  (known.search, known.slack.plane, known.slack.room) = (search, tilted, room)
+  @place(rays, index)
+  @add_use(rays, index, piece, room)
+  index
+}
+
+fn Planes.add_new(edit self, rays: Rays, piece: Piece) -> Int? {
+  var search = Search.new(@probes[0])
+  (found, room) =
+    try search.run(edit @probes, trial => rays.tightest(trial, piece.square, piece.rays))
+  @add(rays, found, search, piece, room)
+}
+
+fn Planes.add(
+  edit self,
+  rays: Rays,
+  added: Plane,
+  take search: Search,
+  piece: Piece,
+  room: Int,
+) -> Int {
+  index = @known.size
+  slack = Slack { plane: added, area: area_of(rays, piece), room }
+  @known.push(Known { slack, cells: 0, last_use: -1, search })
+  if index % lanes == 0 {
+    @groups.push(Group {
+      levels: [F64.infinity(); lanes],
+      slopes_x: [0.0; lanes],
+      slopes_y: [0.0; lanes],
+    })
+  }
+
+  @place(rays, index)
+  @add_use(rays, index, piece, room)
+  index
+}
+
+fn Planes.place(edit self, rays: Rays, index: Int) {
+  placed = @known[index].slack.plane
+  edit group = @groups[index / lanes]
+  group.levels[index % lanes] = F64(placed.level(rays.area.x, rays.area.y))
+  group.slopes_x[index % lanes] = F64(placed.slope_x)
+  group.slopes_y[index % lanes] = F64(placed.slope_y)
+}
+
+fn Planes.add_use(edit self, rays: Rays, index: Int, piece: Piece, room: Int) {
+  edit known = @known[index]
+  @uses.push(Use { piece, previous: known.last_use })
+  known.last_use = @uses.size - 1
+  known.cells += piece.square.side * piece.square.side / (cell_side * cell_side)
+  known.slack.extend(area_of(rays, piece), room)
+}
+
+inline fn area_of(rays: Rays, piece: Piece) -> Area {
+  piece.square.within(rays.area) else panic("a piece is on the map")
+}
+
+// Returns a set's first and last rays, and the one that's farthest from the line between them.
+fn triangle(rays: Rays, cell: Square, set: u64) -> [Sample; 3] {
+  (first, last) = (set.trailing_zeros(), set.bit_width() - 1)
+  (across, down) = ((last & 7) - (first & 7), (last >> 3) - (first >> 3))
+
+  // This has 64 times a ray's distance, plus its bit.
+  var farthest = first
+  for row in first >> 3..=last >> 3 {
+    line = (set >> (8 * row)) & 0xff
+    if line == 0 { continue }
+    for column in [line.trailing_zeros(), line.bit_width() - 1] {
+      distance = ((column - (first & 7)) * down - (row - (first >> 3)) * across).abs()
+      farthest = max(farthest, 64 * distance + 8 * row + column)
+    }
+  }
+
+  [rays.sample_in(cell, first), rays.sample_in(cell, last), rays.sample_in(cell, farthest & 63)]
+}
+
+// Returns the plane through the middles of three samples, or none if it's too steep. If they're in
+// a line, it slopes only along that.
+fn plane_through(corners: [Sample; 3]) -> Plane? {
+  [a, b, c] = corners
+  (bx, by, bz) = (F64(b.x - a.x), F64(b.y - a.y), F64(b.low + b.high - a.low - a.high))
+  var cx = F64(c.x - a.x), cy = F64(c.y - a.y), cz = F64(c.low + c.high - a.low - a.high)
+  if bx * cy == by * cx { (cx, cy, cz) = (-by, bx, 0.0) }
+  scale = if a == b { 0.0 } else { 0.5 / (bx * cy - by * cx) }
+  slope_x =
+    try ((bz * cy - cz * by) * scale).round_half_even().to_int(-plane.max_slope, plane.max_slope)
+  slope_y =
+    try ((cz * bx - bz * cx) * scale).round_half_even().to_int(-plane.max_slope, plane.max_slope)
+  Plane { base: (a.low + a.high) / 2 - slope_x * a.x - slope_y * a.y, slope_x, slope_y }
+}

@@ -1,0 +1,53 @@
+import ../tests/scenes { random_scene }
+import ./hits { Hit }
+
+type TileSide = Int where 1 <= it <= 100
+
+// Returns the fitter, which still has the squares that it tried and the planes that it found.
+fn fitted(width: Int, height: Int, cast: fn(Int, Int) -> Hit?) -> (Fitter, Tile) {
+  var loaded = Rays.new(), fitter = Fitter.new()
+  loaded.load(Area { x: 0, y: 0, width, height }, (x, y) => cast(x, y))
+  tile = fitter.fit(loaded)
+  (fitter, tile)
+}
+
+fn slab(depth: Int) -> Hit { Hit { enter: u32(depth), leave: u32(depth + 20) } }
+
+test "a square that has a plane is never subdivided" (
+  seed: u32,
+  width: TileSide,
+  height: TileSide,
+) {
+  scene = random_scene(seed, width, height)
+  (fitter, _) = fitted(width, height, (x, y) => scene.cast(x, y))
+  for square in fitter.squares {
+    side = 2 * square.side
+    expect not scene.has_known_plane(Square {
+      x: square.x / side * side,
+      y: square.y / side * side,
+      side,
+    })
+
+    if square.side == cell_side and fitter.numbers[cell_index(square.x, square.y)] == divided {
+      expect not scene.has_known_plane(square)
+    }
+  }
+}
+
+test "one plane passes through a rough wall's slack" {
+  expect fitted(256, 256, (x, y) => slab(1000 + 30 * x + 7 * y + (x * y) % 18)).1 is :whole(_)
+}
+
+test "a floor that's seen through bars has one plane, and so do the bars" {
+  (fitter, _) = fitted(256, 256, (x, y) => slab(if x % 50 < 20 { 100 + y } else { 9000 + 5 * x }))
+  expect fitter.planes.known.size == 2
+}
+
+test "a flat leaf with no thickness has one plane, though no cell of it shows its slopes" {
+  (fitter, _) = fitted(32, 32, (x, y) => {
+    depth = u32((1_000_000 + 3317 * x + 1259 * y) / 1000)
+    if (x - 13).pow(2) + (y - 13).pow(2) > 90 { none } else { Hit { enter: depth, leave: depth } }
+  })
+
+  expect fitter.planes.known.size == 1
+}
