@@ -6,15 +6,16 @@
 
 pub module
 
+import hint
 import parallel
 import ./src/fitting { Fitter }
 import ./src/grid
 import ./src/opening
 import ./src/patches
-import ./src/tree
+import ./src/tree { Tree }
 import ./src/v1/layout as v1_layout
 import ./src/v1/opening as v1_opening
-import ./src/v1/reading as v1_reading
+import ./src/v1/patches as v1_patches
 import ./src/packing
 import ./src/hits
 import ./src/patch
@@ -95,9 +96,14 @@ pub fn pack_tiles<E>(width: Side, height: Side, render: fn(Area, edit [Hit?]) fa
 }
 
 // A packed map. It borrows its bytes, and reads them where they are.
-pub type ShadowMap { width: Side, height: Side, format: Format }
+pub type ShadowMap {
+  width: Side,
+  height: Side,
 
-type Format = v2(tree.Tree) | v1(v1_tree.Tree)
+  // For a map of the first format, this has no rays. So it costs other maps nothing to look there.
+  tree: Tree,
+  first_format: v1_tree.Tree?,
+}
 
 // Checks the bytes, in a time that grows with their size, so open a map once and keep it. There's
 // no checksum: damage that leaves the tree well formed gives wrong shadows, though never a panic.
@@ -106,10 +112,15 @@ pub fn open(bytes: [u8]) -> ShadowMap fails OpenError {
 
   if bytes.starts_with(v1_layout.magic) {
     opened = v1_opening.open(bytes)
-    ShadowMap { width: opened.width, height: opened.height, format: :v1(opened) }
+    ShadowMap {
+      width: opened.width,
+      height: opened.height,
+      tree: Tree.empty(),
+      first_format: opened,
+    }
   } else {
     opened = opening.open(bytes)
-    ShadowMap { width: opened.width, height: opened.height, format: :v2(opened) }
+    ShadowMap { width: opened.width, height: opened.height, tree: opened, first_format: none }
   }
 }
 
@@ -120,7 +131,7 @@ pub fn ShadowMap.height(self) -> Side { @height }
 pub fn ShadowMap.depth(self, x: Int, y: Int) -> u32? {
   claim never allocates
 
-  if 0 <= x < @width and 0 <= y < @height { u32.of(@stored(x, y)) } else { none }
+  u32.of(@stored(x, y))
 }
 
 // Whether the point at some depth along a ray is in shadow. Off the map, everything is lit.
@@ -128,14 +139,19 @@ pub inline fn ShadowMap.is_shadowed(self, x: Int, y: Int, depth: Int) -> Bool {
   claim never allocates
   claim if @depth(x, y) is some(stored) { result == (depth > stored) }
 
-  0 <= x < @width and 0 <= y < @height and min(depth, sky_depth) > @stored(x, y)
+  min(depth, sky_depth) > @stored(x, y)
 }
 
-inline fn ShadowMap.stored(self, x: Coordinate, y: Coordinate) -> Int {
-  match @format {
-    :v2(map) => map.depth(x, y)
-    :v1(map) => v1_reading.depth(map, x, y)
-  }
+inline fn ShadowMap.stored(self, x: Int, y: Int) -> Int {
+  (column, row) = @tree.direct(x, y) else return @stored_elsewhere(x, y)
+  @tree.depth_in(@tree.direct_leaf(column, row), column, row)
+}
+
+fn ShadowMap.stored_elsewhere(self, x: Int, y: Int) -> Int {
+  hint.no_inline()
+
+  if not (0 <= x < @width and 0 <= y < @height) { return sky_depth }
+  if @first_format is some(map) { map.depth(x, y) } else { @tree.depth(x, y) }
 }
 
 // Tests all of a patch's points, and sets the bit `8 * row + column` for each that's in shadow. For
@@ -143,8 +159,21 @@ inline fn ShadowMap.stored(self, x: Coordinate, y: Coordinate) -> Int {
 pub inline fn ShadowMap.shadows(self, patch: Patch) -> u64 {
   claim never allocates
 
-  match @format {
-    :v2(map) => patches.shadows(map, patch)
-    :v1(map) => v1_reading.shadows(map, patch)
+  Patch { x, y, width, height, depth, slope_x, slope_y } = patch
+  if @tree.direct(x, y) is some((column, row)) {
+    return patches.direct_shadows(@tree, patch, column, row)
+  }
+
+  // Building the patch again here keeps it out of memory on the way above.
+  @shadows_elsewhere(Patch { x, y, width, height, depth, slope_x, slope_y })
+}
+
+fn ShadowMap.shadows_elsewhere(self, patch: Patch) -> u64 {
+  hint.no_inline()
+
+  if @first_format is some(map) {
+    v1_patches.shadows(map, patch)
+  } else {
+    patches.shadows(@tree, patch)
   }
 }

@@ -114,7 +114,7 @@ test "noise with no slack takes little more than its four bytes a ray" {
   })
 
   // Each cell has a relief of 271 bytes, a mask of 8, and 9 bytes of its brick.
-  expect expect_round_trip(128, 128, (x, y) => hits[y * 128 + x]) <= 16 * 16 * 290
+  expect expect_round_trip(128, 128, (x, y) => hits[y * 128 + x]) <= 16 * 16 * 292
 }
 
 test "rays that come in tiles give the same bytes" {
@@ -133,7 +133,7 @@ test "rays that come in tiles give the same bytes" {
 }
 
 // A header, the sky, one more plane and the padding.
-const one_plane_size = 40 + 18 + 18 + 7
+const one_plane_size = 40 + 18 + 18 + 64
 
 test "a rough wall that's many tiles wide is one plane" {
   size = expect_round_trip(1100, 300, (x, y) => solid(1000 + 30 * x + 7 * y + (x * y) % 90, 400))
@@ -153,7 +153,7 @@ test "a floor that's seen through bars shares its plane between tiles, and so do
   map = opening.open(bytes)
   var planes = Set<Int>()
   for x in 0..1024 {
-    (leaf, _) = map.leaf(x, 0)
+    leaf = map.leaf(x, 0)
     for index in 0..=Int(try bytes[leaf.start()..leaf.start() + 64].max()) {
       part = map.part(leaf, u8(index))
       expect part.kind() != brick.relief_kind

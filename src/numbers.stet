@@ -22,4 +22,4 @@ pub data Packing { width: Width, mask: u64 where it < 1 << 56 }
 
 pub fn Packing.of(width: Width) -> Packing { Packing { width, mask: (u64(1) << (8 * width)) - 1 } }
 
-pub inline fn Packing.load(self, bytes: [u8], at: Int) -> Size { Int(bytes.load_le64(at) & @mask) }
+pub inline fn Packing.load(self, bytes: [u8]) -> Size { Int(bytes.load_le64(0) & @mask) }

@@ -4,8 +4,9 @@ import ./brick { PackedPart, cell_count, relief_kind, split_kind }
 import ./grid { Square, brick_side, root_square }
 import ./layout { Header }
 import ./numbers { Packing }
+import ./records { Records }
 import ./refusal { OpenError }
-import ./surface { plane_size }
+import ./surface
 import ./tree { Link, Tree, brick_kind, from_root, node_kind, plane_kind, shortcut_levels }
 import ./tree { shortcuts_across, wide_kind }
 
@@ -16,10 +17,13 @@ pub fn open(bytes: [u8], far: u32 = from_root) -> Tree fails OpenError {
 
   root = root_square(header.width, header.height)
   root_bits = u64(root.side).trailing_zeros()
+  is_direct = root.side <= tree.direct_side and 4 * bytes.size < far
   var opened = Tree {
-    bytes,
+    records: Records.of(bytes) else fail :damaged,
     width: header.width,
     height: header.height,
+    direct_width: if is_direct { header.width.round_down(brick_side) } else { 0 },
+    direct_height: if is_direct { header.height.round_down(brick_side) } else { 0 },
     links: Packing.of(header.link_width),
     parts: Packing.of(header.part_width),
     root: Link { number: header.root },
@@ -40,11 +44,11 @@ pub fn open(bytes: [u8], far: u32 = from_root) -> Tree fails OpenError {
 fn check_subtree(opened: Tree, link: Link, side: Int, edit walked: Int) fails OpenError {
   decreases side
 
-  if link.kind() == plane_kind { return check_range(opened, link.start(), plane_size) }
+  if link.kind() == plane_kind { return check_start(opened, link.start()) }
   size = if link.kind() == brick_kind and side == brick_side {
     check_brick(opened, link)
   } else if link.kind() == node_kind and side > brick_side {
-    check_range(opened, link.start(), 4 * opened.links.width)
+    check_start(opened, link.start() + 4 * opened.links.width)
     for quarter in 0..4 {
       check_subtree(opened, opened.child(link, quarter), side / 2, edit walked)
     }
@@ -58,27 +62,27 @@ fn check_subtree(opened: Tree, link: Link, side: Int, edit walked: Int) fails Op
   walked = link.start() + size
 }
 
-fn check_range(opened: Tree, start: Size, size: Size) fails OpenError {
-  if start + size + numbers.padding > opened.bytes.size { fail :damaged }
+fn check_start(opened: Tree, start: Size) fails OpenError {
+  if not opened.records.has(start) { fail :damaged }
 }
 
 // Returns the size of its cells and parts.
 fn check_brick(opened: Tree, link: Link) -> Int fails OpenError {
-  check_range(opened, link.start(), cell_count)
+  check_start(opened, link.start())
   var last = u8(0)
-  for index in opened.bytes[link.start()..link.start() + cell_count] { last = max(last, index) }
+  for index in opened.records.at(link.start()) { last = max(last, index) }
   size = cell_count + (Int(last) + 1) * opened.parts.width
-  check_range(opened, link.start(), size)
+  check_start(opened, link.start() + size)
   for index in 0..=Int(last) {
     part = opened.part(link, u8(index))
     if part.kind() == brick.plane_kind {
-      check_range(opened, part.start(), plane_size)
+      check_start(opened, part.start())
     } else if part.kind() == relief_kind {
-      if not surface.is_relief_at(opened.bytes, part.start()) { fail :damaged }
+      if not surface.is_relief_at(opened.records, part.start()) { fail :damaged }
     } else {
       if part.kind() != split_kind or max(part.inside(), part.outside()) >= index { fail :damaged }
       if opened.part(link, part.inside()).kind() == split_kind { fail :damaged }
-      check_range(opened, part.mask_start(), 8)
+      check_start(opened, part.mask_start())
     }
   }
 

@@ -2,7 +2,7 @@ import random
 import ./brick { Brick, Part, Split }
 import ./grid { Square, root_square }
 import ./opening
-import ./surface { stored_bits }
+import ./surface { Relief, stored_bits }
 import ./writing { Builder }
 
 // Every surface is within a few units of this depth, so that a small error would show.
@@ -90,6 +90,10 @@ test "patches agree with single rays in any tree" (seed: u32, is_deep: Bool, has
       slope_y: rng.between(-1, 1),
     }
 
-    expect shadows(map, patch) == ray_by_ray(map, patch)
+    expected = ray_by_ray(map, patch)
+    expect shadows(map, patch) == expected
+    if 0 <= patch.x < map.direct_width and 0 <= patch.y < map.direct_height {
+      expect direct_shadows(map, patch, patch.x, patch.y) == expected
+    }
   }
 }

@@ -3,7 +3,7 @@
 import ./grid { Square }
 import ./plane { Plane, fraction_bits, unit }
 import ./rays { Rays, is_in, least_in }
-import ./surface { Relief, Row, max_omitted, relief_header_size, stored_bits }
+import ./surface { Relief, Row, relief_header_size, stored_bits }
 
 pub data Fitted { relief: Relief, bottom: Row, heights: [u32; 64] }
 
@@ -63,7 +63,7 @@ simd fn on_tilt(rays: Rays, square: Square, set: u64, slope_x: i32, slope_y: i32
   }
 
   bits = stored_bits(u64(tallest).bit_width())
-  top = min(set.trailing_zeros() / 8, max_omitted / max(Int(bits), 1))
+  top = set.trailing_zeros() / 8
   relief = Relief { base: first, slope_x, slope_y, bits, shift, top }
   Fitted { relief, bottom: (set.bit_width() - 1) / 8, heights }
 }

@@ -1,10 +1,11 @@
 import ./grid { Area, Bit, all_rays, for_each_bit }
 import ./hits { Hit }
 import ./plane { Slope }
+import ./records { Records, record_size }
 
 // Returns the bits that the relief takes for each ray.
 fn expect_fits(set: u64, trend: Plane, cast: fn(Int) -> (Int, Int)) -> u8 {
-  var loaded = Rays.new(), bytes = List.filled(max_omitted, u8(0xff))
+  var loaded = Rays.new(), bytes = List.filled(surface.relief_padding, u8(0xff))
   loaded.load(Area { x: 0, y: 0, width: 8, height: 8 }, (x, y) => {
     (nearest, farthest) = cast(8 * y + x)
     Hit { enter: u32(nearest), leave: u32(if farthest > nearest { farthest + 1 } else { nearest }) }
@@ -12,11 +13,12 @@ fn expect_fits(set: u64, trend: Plane, cast: fn(Int) -> (Int, Int)) -> u8 {
 
   fitted = fit(loaded, Square { x: 0, y: 0, side: 8 }, set, trend)
   fitted.write(edit bytes)
-  expect bytes.size == max_omitted + fitted.size()
-  bytes.grow_by(surface.relief_padding, 0xff)
-  expect surface.is_relief_at(bytes, max_omitted)
+  expect bytes.size == surface.relief_padding + fitted.size()
+  bytes.grow_by(surface.relief_padding + record_size, 0xff)
+  map = Records.of(bytes) else panic("the bytes are padded")
+  expect surface.is_relief_at(map, surface.relief_padding)
   for_each_bit(set, ray => {
-    expect cast(ray).0 <= surface.relief_depth(bytes, max_omitted, ray) <= cast(ray).1
+    expect cast(ray).0 <= surface.relief_depth(map, surface.relief_padding, ray) <= cast(ray).1
   })
 
   fitted.relief.bits

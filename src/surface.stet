@@ -17,6 +17,7 @@
 import ./grid { Bit }
 import ./numbers
 import ./plane { Plane }
+import ./records { Records }
 
 pub const plane_size = 18
 
@@ -26,9 +27,9 @@ pub fn write_plane(written: Plane, edit out: List<u8>) {
   numbers.put(edit out, written.slope_y, 5)
 }
 
-pub inline fn plane_at(bytes: [u8], at: Size) -> Plane {
+pub inline fn plane_at(map: Records, at: Size) -> Plane {
   // Each number is loaded as the top of a word, so that the shift extends its sign.
-  record = bytes[at..at + plane_size]
+  record = map.at(at)
   Plane {
     base: Int.wrap(record.load_le64(0)) >> 2,
     slope_x: Int.wrap(record.load_le64(5)) >> 24,
@@ -49,11 +50,9 @@ pub fn stored_bits(needed: Int) -> u8 {
   if needed > 28 { 32 } else { u8(needed) }
 }
 
-// A lookup may read rows that aren't stored, from a cell's first to the third after its last. So a
-// map that has reliefs ends with this many zeros, and a relief leaves out no more bytes at its
-// start than come before it in any map.
-pub const relief_padding = 11 * 32 + 8
-pub const max_omitted = 128
+// A patch may read the heights of rays that aren't stored, and then ignores them. So a map that has
+// reliefs has this many more zeros on each side of its tree.
+pub const relief_padding = 11 * 32
 
 // Writes the heights of the rows from `top` to `bottom`.
 pub fn Relief.write(self, heights: [u32; 64], bottom: Row, edit out: List<u8>) {
@@ -79,8 +78,8 @@ pub fn Relief.write(self, heights: [u32; 64], bottom: Row, edit out: List<u8>) {
   out.truncate(end)
 }
 
-pub inline fn Relief.at(bytes: [u8], at: Size) -> Relief {
-  record = bytes[at..at + relief_header_size]
+pub inline fn Relief.at(map: Records, at: Size) -> Relief {
+  record = map.at(at)
   Relief {
     base: Int.wrap(record.load_le64(0) <<% 24) >> 24,
     slope_x: i32.wrap(record.load_le32(5)),
@@ -93,7 +92,7 @@ pub inline fn Relief.at(bytes: [u8], at: Size) -> Relief {
 
 // Where a row's heights are, or would be, for the relief that starts at `at`.
 pub inline fn Relief.row_start(self, at: Size, row: Int) -> Int {
-  require 0 <= row <= 11
+  require -4 <= row <= 11
 
   at + relief_header_size + (row - @top) * @bits
 }
@@ -102,19 +101,19 @@ pub inline fn Relief.row_start(self, at: Size, row: Int) -> Int {
 pub inline fn Relief.rise_mask(self) -> u32 { u32.wrap(((u64(1) << (@bits & 63)) - 1) <<% @shift) }
 
 // Whether a relief starts at `at`, and all that a lookup may read of it is in the bytes.
-pub fn is_relief_at(bytes: [u8], at: Size) -> Bool {
-  if at > bytes.size - relief_header_size { return false }
-  relief = Relief.at(bytes, at)
+pub fn is_relief_at(map: Records, at: Size) -> Bool {
+  if not map.has(at) { return false }
+  relief = Relief.at(map, at)
   stored_bits(relief.bits) == relief.bits
-    and relief.row_start(at, 0) >= 0
-    and relief.row_start(at, 11) + 8 <= bytes.size
+    and map.has(relief.row_start(at, -4))
+    and map.has(relief.row_start(at, 11))
 }
 
 // Returns the depth that the relief which starts at `at` gives a ray of its cell.
-pub inline fn relief_depth(bytes: [u8], at: Size, ray: Bit) -> Int {
-  relief = Relief.at(bytes, at)
+pub inline fn relief_depth(map: Records, at: Size, ray: Bit) -> Int {
+  relief = Relief.at(map, at)
   first = (ray & 7) * relief.bits
-  heights = bytes.load_le64(relief.row_start(at, ray >> 3) + (first >> 3)) >> (first & 7)
+  heights = map.at(relief.row_start(at, ray >> 3) + (first >> 3)).load_le64(0) >> (first & 7)
   rise = (heights <<% relief.shift) & relief.rise_mask()
   relief.base + relief.slope_x * (ray & 7) + relief.slope_y * (ray >> 3) + Int(rise)
 }

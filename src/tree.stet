@@ -4,10 +4,12 @@
 // links, one for each quarter. Nodes and bricks are in the order that a depth-first walk finishes
 // them.
 
+import hint
 import ./brick { PackedPart, cell_count, relief_kind, split_kind }
-import ./grid { Side, cell_bit, has_bit, ray_bit }
+import ./grid { has_bit, ray_bit }
 import ./numbers { Packing }
-import ./plane { Coordinate, fraction_bits }
+import ./plane { Coordinate, fraction_bits, max_side }
+import ./records { Records }
 import ./surface
 
 pub const plane_kind = 0
@@ -33,11 +35,20 @@ pub const shortcuts_across = 1 << shortcut_levels
 // The shortcut for a link that's too large for one. It has a node's kind.
 pub const from_root = u32.max_value()
 
+pub const direct_side = shortcuts_across * 64
+pub type DirectCoordinate = Int where 0 <= it < direct_side
+type DirectExtent = Int where 0 <= it <= direct_side
+type Extent = Int where 0 <= it <= max_side
+
 // A tree that's read in place. It comes from `opening.open`, which checks what lookups rely on.
 pub data Tree {
-  bytes: [u8],
-  width: Side,
-  height: Side,
+  records: Records,
+  width: Extent,
+  height: Extent,
+
+  // The whole bricks' squares of a map that has a shortcut to every leaf. Otherwise these are 0.
+  direct_width: DirectExtent,
+  direct_height: DirectExtent,
   links: Packing,
   parts: Packing,
   root: Link,
@@ -48,19 +59,51 @@ pub data Tree {
   shortcuts: [u32; shortcuts_across * shortcuts_across],
 }
 
-pub inline fn Tree.shortcut(self, x: Coordinate, y: Coordinate) -> Link {
-  Link { number: @shortcuts[(y >> @shortcut_bits) * shortcuts_across + (x >> @shortcut_bits)] }
+// A tree that has no rays.
+pub fn Tree.empty() -> Tree {
+  Tree {
+    records: Records.empty(),
+    width: 0,
+    height: 0,
+    direct_width: 0,
+    direct_height: 0,
+    links: Packing.of(1),
+    parts: Packing.of(1),
+    root: Link { number: 0 },
+    root_bits: 6,
+    shortcut_bits: 6,
+    shortcuts: [0; shortcuts_across * shortcuts_across],
+  }
+}
+
+// Returns a ray's place if it's in the direct part of the map.
+pub inline fn Tree.direct(self, x: Int, y: Int) -> (DirectCoordinate, DirectCoordinate)? {
+  // As a u64, a negative number is too large.
+  (column, row) = (u64.wrap(x), u64.wrap(y))
+  if column < u64(@direct_width) and row < u64(@direct_height) {
+    (Int(column), Int(row))
+  } else {
+    none
+  }
+}
+
+// Returns the plane or the brick that has a ray in the direct part of the map.
+pub inline fn Tree.direct_leaf(self, x: DirectCoordinate, y: DirectCoordinate) -> Link {
+  Link { number: @shortcuts[(y >> 6) * shortcuts_across + (x >> 6)] }
 }
 
 pub inline fn Tree.child(self, node: Link, quarter: Int) -> Link {
   require 0 <= quarter < 4
 
-  Link { number: @links.load(@bytes, node.start() + quarter * @links.width) }
+  Link { number: @links.load(@records.at(node.start() + quarter * @links.width)) }
 }
 
+pub inline fn Tree.leaf(self, x: Coordinate, y: Coordinate) -> Link { @descend(x, y).0 }
+
 // Returns the plane or the brick that has a ray, and the side of a square around it that it covers.
-pub inline fn Tree.leaf(self, x: Coordinate, y: Coordinate) -> (Link, SideBits) {
-  var link = @shortcut(x, y), bits = @shortcut_bits
+pub inline fn Tree.descend(self, x: Coordinate, y: Coordinate) -> (Link, SideBits) {
+  var bits = @shortcut_bits
+  var link = Link { number: @shortcuts[(y >> bits) * shortcuts_across + (x >> bits)] }
   if link.kind() != node_kind { return (link, bits) }
   if link.number == from_root { (link, bits) = (@root, @root_bits) }
   while link.kind() == node_kind {
@@ -72,32 +115,40 @@ pub inline fn Tree.leaf(self, x: Coordinate, y: Coordinate) -> (Link, SideBits) 
 }
 
 pub inline fn Tree.part(self, brick: Link, index: u8) -> PackedPart {
-  PackedPart { number: @parts.load(@bytes, brick.start() + cell_count + index * @parts.width) }
+  PackedPart { number: @parts.load(@records.at(brick.start() + cell_count + index * @parts.width)) }
 }
 
 pub inline fn Tree.cell_part(self, brick: Link, x: Coordinate, y: Coordinate) -> PackedPart {
-  @part(brick, @bytes[brick.start() + cell_bit(x, y)])
+  @part(brick, @records.at(brick.start())[(y & 56) + ((x >> 3) & 7)])
 }
 
-pub inline fn Tree.mask(self, split: PackedPart) -> u64 { @bytes.load_le64(split.mask_start()) }
+pub inline fn Tree.mask(self, split: PackedPart) -> u64 {
+  @records.at(split.mask_start()).load_le64(0)
+}
 
 // Returns a ray's depth, which is `plane.sky_depth` if it hit nothing.
-pub inline fn Tree.depth(self, x: Coordinate, y: Coordinate) -> Int {
-  (leaf, _) = @leaf(x, y)
+pub inline fn Tree.depth(self, x: Coordinate, y: Coordinate) -> Int { @depth_in(@leaf(x, y), x, y) }
+
+pub inline fn Tree.depth_in(self, leaf: Link, x: Coordinate, y: Coordinate) -> Int {
   var start = leaf.start()
   if not leaf.is_plane() {
-    var part = @cell_part(leaf, x, y)
-    while part.kind() == split_kind {
-      is_inside = has_bit(@mask(part), ray_bit(x, y))
-      part = @part(leaf, if is_inside { part.inside() } else { part.outside() })
-    }
-
-    if part.kind() == relief_kind {
-      return surface.relief_depth(@bytes, part.start(), ray_bit(x, y))
-    }
-
+    part = @cell_part(leaf, x, y)
+    if part.kind() != brick.plane_kind { return @depth_in_part(leaf, part, x, y) }
     start = part.start()
   }
 
-  surface.plane_at(@bytes, start).level(x, y) >> fraction_bits
+  surface.plane_at(@records, start).level(x, y) >> fraction_bits
+}
+
+fn Tree.depth_in_part(self, leaf: Link, first: PackedPart, x: Coordinate, y: Coordinate) -> Int {
+  hint.no_inline()
+
+  var part = first
+  ray = ray_bit(x, y)
+  while part.kind() == split_kind {
+    part = @part(leaf, if has_bit(@mask(part), ray) { part.inside() } else { part.outside() })
+  }
+
+  if part.kind() == relief_kind { return surface.relief_depth(@records, part.start(), ray) }
+  surface.plane_at(@records, part.start()).level(x, y) >> fraction_bits
 }

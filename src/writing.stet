@@ -5,6 +5,7 @@ import ./grid { Side }
 import ./layout { Header, header_size }
 import ./numbers { Width, width_for }
 import ./plane { Plane }
+import ./records
 import ./surface { plane_size, relief_padding }
 import ./tree { brick_kind, node_kind, plane_kind }
 
@@ -54,9 +55,13 @@ pub fn Builder.join(edit self, quarters: [Link?; 4]) -> Link? {
 
 fn Builder.planes_start(self) -> Int { header_size + 8 * @masks.size }
 
+fn Builder.margin(self) -> Int {
+  if @reliefs_size > 0 { relief_padding } else { 0 }
+}
+
 // Returns a header that has all but the root.
 fn Builder.header(self, width: Side, height: Side) -> Header {
-  padding = if @reliefs_size > 0 { relief_padding } else { numbers.padding }
+  padding = 2 * @margin() + records.record_size
   fixed = @planes_start() + plane_size * @planes.size + @cells_size + @reliefs_size + padding
   for link_width in 1..=6 {
     part_width = max(link_width, width_for(@masks.size << split_bits))
@@ -71,11 +76,12 @@ fn Builder.header(self, width: Side, height: Side) -> Header {
 
 pub fn Builder.finish(take self, width: Side, height: Side, root: Link) -> List<u8> {
   var header = @header(width, height), out = List<u8>(), starts = List<Int>()
-  planes_start = @planes_start()
+  (planes_start, margin) = (@planes_start(), @margin())
   out.reserve(header.size + 8)
   out.grow_by(header_size, 0)
   for mask, _ in take @masks { out.put_le64(mask) }
   for written in take @planes { surface.write_plane(written, edit out) }
+  out.grow_by(margin, 0)
   for item in take @items {
     starts.push(out.size)
     match item {
