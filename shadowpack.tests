@@ -96,7 +96,7 @@ test "every 2 by 2 map of extreme rays" {
   }
 }
 
-// A brick can't have a part for each of these leaves, so some of its cells get reliefs.
+// These give a brick hundreds of parts, and some cells more leaves than they can have shares.
 test "leaves that are far smaller than a cell" {
   (across, down, bend) = each((3, 2, 0), (5, 4, 0), (4, 4, 7), (8, 3, 1))
   _ = expect_round_trip(128, 64, (x, y) => {
@@ -154,8 +154,8 @@ test "a floor that's seen through bars shares its plane between tiles, and so do
   var planes = Set<Int>()
   for x in 0..1024 {
     leaf = map.leaf(x, 0)
-    for index in 0..=Int(try bytes[leaf.start()..leaf.start() + 64].max()) {
-      part = map.part(leaf, u8(index))
+    for index in 0..=Int(try bytes[leaf.start()..leaf.start() + 64].map(cell => cell & 63).max()) {
+      part = map.part(leaf, index)
       expect part.kind() != brick.relief_kind
       if part.kind() == brick.plane_kind { planes.add(part.start()) }
     }

@@ -1,8 +1,9 @@
 // Shares out the rays of the cells that no one plane fits, and puts a brick together.
 
-import ./brick { Brick, Part, Split, cell_count, max_parts }
+import ./assembling { Assembler, Share }
+import ./brick { Brick }
 import ./covering { Piece, Planes }
-import ./grid { Square, cell_side }
+import ./grid { Square, cell_side, for_each_bit }
 import ./plane { Plane }
 import ./rays { Rays }
 import ./reliefs { Fitted }
@@ -12,11 +13,8 @@ import ./surface { plane_size }
 // A tile's planes are numbered from 1, after the sky.
 pub const sky_number = 0
 
-// Some rays of a cell, and the number of their plane, or else the index of their relief.
-data Share { rays: u64, is_relief: Bool, surface: Int }
-
 // Past this many, the rest of a cell gets one relief.
-const max_shares = 8
+const crowded_shares = 12
 
 // About what a split adds to a map, with its mask.
 const split_size = 12
@@ -34,8 +32,7 @@ const min_shared_rays = 6
 pub type Divider {
   shares: List<Share> = [],
   fitted: List<Fitted> = [],
-  parts: List<Part> = [],
-  reliefs: List<u8> = [],
+  assembler: Assembler = Assembler.new(),
 }
 
 pub fn Divider.new() -> Divider { Divider {} }
@@ -50,42 +47,31 @@ pub fn Divider.brick(
   whole: fn(Int, Int) -> Int?,
   misses: fn(Int, Int) -> u64,
 ) -> Brick {
-  @parts.clear()
-  @reliefs.clear()
-  var cells = [u8(0); cell_count], last_number = -1, last_part = u8(0)
-  for i in 0..cell_count {
-    cell = Square {
-      x: square.x + i % 8 * cell_side,
-      y: square.y + i / 8 * cell_side,
-      side: cell_side,
-    }
-
-    if cell.x >= rays.area.x + rays.area.width or cell.y >= rays.area.y + rays.area.height {
-      continue
-    }
-
+  var divided = u64(0)
+  for i in 0..brick.cell_count {
+    cell = cell_of(square, i)
+    if cell.within(rays.area) is none { continue }
     if whole(cell.x, cell.y) is some(number) {
-      if number != last_number { (last_number, last_part) = (number, @plane_part(number)) }
-      cells[i] = last_part
+      @assembler.add_whole(i, number)
     } else {
-      // Each later cell may need a relief and a split from the sky, which may need a part too.
-      spare_parts = max_parts - @parts.size - 2 * (cell_count - 1 - i) - 1
-      @divide(rays, edit planes, cell, misses(cell.x, cell.y), spare_parts)
-      cells[i] = @add_shares()
+      divided |= u64(1) << i
     }
   }
 
-  Brick { cells, parts: copy @parts[..], reliefs: copy @reliefs[..] }
+  for_each_bit(divided, i => {
+    cell = cell_of(square, i)
+    @divide(rays, edit planes, cell, misses(cell.x, cell.y))
+    @assembler.add_divided(i, @shares, @fitted)
+  })
+
+  @assembler.finish()
 }
 
-fn Divider.divide(
-  edit self,
-  rays: Rays,
-  edit planes: Planes,
-  cell: Square,
-  misses: u64,
-  spare_parts: Int,
-) {
+inline fn cell_of(square: Square, i: grid.Bit) -> Square {
+  Square { x: square.x + (i & 7) * cell_side, y: square.y + (i >> 3) * cell_side, side: cell_side }
+}
+
+fn Divider.divide(edit self, rays: Rays, edit planes: Planes, cell: Square, misses: u64) {
   hits = rays.on_map(cell.x, cell.y) & ~misses
   @start(misses)
   if not @cover_sheets(rays, edit planes, cell, hits) {
@@ -94,13 +80,12 @@ fn Divider.divide(
 
   if @shares.size <= 1 { return }
 
-  var size = 0, parts = -1
+  var size = 0
   for share in @shares {
     size += split_size + if share.is_relief { @fitted[share.surface].size() } else { 0 }
-    parts += if share.is_relief or @find_plane(share.surface) is none { 2 } else { 1 }
   }
 
-  if size > raw_size + 2 * split_size or parts > spare_parts {
+  if size > raw_size + 2 * split_size or @shares.size > assembling.max_shares {
     @start(misses)
     @add_relief(hits, reliefs.fit(rays, cell, hits, Plane { base: 0 }))
   }
@@ -123,7 +108,7 @@ fn Divider.cover_sheets(
   joins = sheets.joins_in(rays, cell, set)
   var rest = set
   while rest != 0 {
-    is_crowded = @shares.size >= max_shares
+    is_crowded = @shares.size >= crowded_shares
     sheet = if is_crowded { rest } else { joins.first_sheet(rest) }
     if sheet == set { return false }
 
@@ -188,51 +173,4 @@ fn Divider.add_plane(edit self, set: u64, number: Int) {
 fn Divider.add_relief(edit self, set: u64, take relief: Fitted) {
   @shares.push(Share { rays: set, is_relief: true, surface: @fitted.size })
   @fitted.push(relief)
-}
-
-// Adds the parts for a cell's shares, and returns the one that the cell names.
-fn Divider.add_shares(edit self) -> u8 {
-  // A lookup tries the largest share first, and the first share gets the rays that are off the map.
-  var part = @surface_part(@shares[0])
-  for i in 1..@shares.size {
-    var split = Split { mask: @shares[i].rays, inside: @surface_part(@shares[i]), outside: part }
-
-    // An edge has the same mask whichever side is which.
-    if i == 1 and split.mask & 1 == 1 {
-      split = Split { mask: ~split.mask, inside: split.outside, outside: split.inside }
-    }
-
-    part = @split_part(split)
-  }
-
-  part
-}
-
-fn Divider.surface_part(edit self, share: Share) -> u8 {
-  if not share.is_relief { return @plane_part(share.surface) }
-  start = @reliefs.size
-  @fitted[share.surface].write(edit @reliefs)
-  @add_part(:relief(start))
-}
-
-fn Divider.find_plane(self, number: Int) -> Int? {
-  @parts.find_where(part => part is :plane(known) and known == number)
-}
-
-fn Divider.plane_part(edit self, number: Int) -> u8 {
-  if @find_plane(number) is some(index) { u8(index) } else { @add_part(:plane(number)) }
-}
-
-// A straight edge has the same split in cell after cell.
-fn Divider.split_part(edit self, split: Split) -> u8 {
-  for index in reverse max(@parts.size - 8, 0)..@parts.size {
-    if @parts[index] is :split(earlier) and earlier == split { return u8(index) }
-  }
-
-  @add_part(:split(split))
-}
-
-fn Divider.add_part(edit self, part: Part) -> u8 {
-  @parts.push(part)
-  u8(@parts.size - 1)
 }

@@ -1,7 +1,8 @@
 // A packed map is a header, three sections and some zeros. Every number is little-endian.
 //
-//   header  "SHP2", and then six bytes for each of the map's width, its height, its size in bytes,
-//           the root's link, the width of a link and the width of a brick's part
+//   header  "SHP2", and then six bytes for each of the map's width, its height, its size in bytes
+//           and the root's link, and four for each of the bytes in a link, the bytes in a brick's
+//           part and the bits in a part's index
 //   masks   eight bytes for each distinct set of rays that the bricks use
 //   planes  (surface.stet)
 //   tree    the quadtree's nodes (tree.stet) and its bricks (brick.stet), each with its reliefs
@@ -13,8 +14,9 @@ import ./grid { Side }
 import ./numbers { Width }
 
 pub const magic = "SHP2"
-const field_width = 6
-pub const header_size = 4 + 6 * field_width
+pub const header_size = 40
+
+pub type IndexBits = Int where 2 <= it <= 11
 
 pub data Header {
   width: Side,
@@ -23,28 +25,25 @@ pub data Header {
   root: Size,
   link_width: Width,
   part_width: Width,
+  index_bits: IndexBits,
 }
 
 pub fn Header.write(self, edit out: List<u8>) {
   out.extend(magic)
-  for number in [@width, @height, @size, @root, @link_width, @part_width] {
-    numbers.put(edit out, number, field_width)
-  }
+  for number in [@width, @height, @size, @root] { numbers.put(edit out, number, 6) }
+  for number in [@link_width, @part_width, @index_bits] { numbers.put(edit out, number, 4) }
 }
 
 // Returns none if the bytes don't begin with a header.
 pub fn Header.read(bytes: [u8]) -> Header? {
   if bytes.size < header_size + numbers.padding or not bytes.starts_with(magic) { return none }
   Header {
-    width: try Side.of(field(bytes, 0)),
-    height: try Side.of(field(bytes, 1)),
-    size: field(bytes, 2),
-    root: field(bytes, 3),
-    link_width: try Width.of(field(bytes, 4)),
-    part_width: try Width.of(field(bytes, 5)),
+    width: try Side.of(numbers.load(bytes, 4, 6)),
+    height: try Side.of(numbers.load(bytes, 10, 6)),
+    size: numbers.load(bytes, 16, 6),
+    root: numbers.load(bytes, 22, 6),
+    link_width: try Width.of(numbers.load(bytes, 28, 4)),
+    part_width: try Width.of(numbers.load(bytes, 32, 4)),
+    index_bits: try IndexBits.of(numbers.load(bytes, 36, 4)),
   }
-}
-
-fn field(bytes: [u8], index: Int) -> Size {
-  numbers.load(bytes, magic.size + index * field_width, field_width)
 }

@@ -1,6 +1,6 @@
 // Little-endian numbers that take only as many bytes as they need.
 
-pub type Width = Int where 1 <= it <= 7
+pub type Width = Int where 1 <= it <= 8
 
 // `load` always reads eight bytes, so this many have to follow the last number.
 pub const padding = 7
@@ -14,12 +14,16 @@ pub fn put(edit out: List<u8>, number: Int, width: Width) {
 }
 
 pub inline fn load(bytes: [u8], at: Int, width: Width) -> Size {
+  require width < 8
+
   Int(bytes.load_le64(at) & ((u64(1) << (8 * width)) - 1))
 }
 
 // A width, with the mask for it worked out once.
-pub data Packing { width: Width, mask: u64 where it < 1 << 56 }
+pub data Packing { width: Width, mask: u64 }
 
-pub fn Packing.of(width: Width) -> Packing { Packing { width, mask: (u64(1) << (8 * width)) - 1 } }
+pub fn Packing.of(width: Width) -> Packing {
+  Packing { width, mask: u64.max_value() >> (64 - 8 * width) }
+}
 
-pub inline fn Packing.load(self, bytes: [u8]) -> Size { Int(bytes.load_le64(0) & @mask) }
+pub inline fn Packing.load(self, bytes: [u8]) -> u64 { bytes.load_le64(0) & @mask }

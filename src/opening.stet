@@ -1,11 +1,13 @@
 // Checks packed bytes once, so that no lookup can leave them or run forever, and finds shortcuts.
 
+import masks
 import ./brick { PackedPart, cell_count, relief_kind, split_kind }
 import ./grid { Square, brick_side, root_square }
 import ./layout { Header }
 import ./numbers { Packing }
 import ./records { Records }
 import ./refusal { OpenError }
+import ./widening
 import ./surface
 import ./tree { Link, Tree, brick_kind, from_root, node_kind, plane_kind, shortcut_levels }
 import ./tree { shortcuts_across, wide_kind }
@@ -14,6 +16,7 @@ import ./tree { shortcuts_across, wide_kind }
 pub fn open(bytes: [u8], far: u32 = from_root) -> Tree fails OpenError {
   header = Header.read(bytes) else fail :not_a_map
   if bytes.size != header.size { fail :wrong_size }
+  if header.link_width > 6 { fail :damaged }
 
   root = root_square(header.width, header.height)
   root_bits = u64(root.side).trailing_zeros()
@@ -26,6 +29,7 @@ pub fn open(bytes: [u8], far: u32 = from_root) -> Tree fails OpenError {
     direct_height: if is_direct { header.height.round_down(brick_side) } else { 0 },
     links: Packing.of(header.link_width),
     parts: Packing.of(header.part_width),
+    index_bits: header.index_bits,
     root: Link { number: header.root },
     root_bits,
     shortcut_bits: max(root_bits - shortcut_levels, 6),
@@ -35,7 +39,8 @@ pub fn open(bytes: [u8], far: u32 = from_root) -> Tree fails OpenError {
   var walked = 0
   check_subtree(opened, opened.root, root.side, edit walked)
   add_shortcuts(edit opened, Link { number: header.root }, root, far)
-  mark_wide_planes(edit opened)
+  widening.mark_shortcuts(edit opened)
+  opened.for_each_brick((leaf, square) => check_wide_cells(opened, leaf, square))
   opened
 }
 
@@ -62,31 +67,51 @@ fn check_subtree(opened: Tree, link: Link, side: Int, edit walked: Int) fails Op
   walked = link.start() + size
 }
 
-fn check_start(opened: Tree, start: Size) fails OpenError {
+inline fn check_start(opened: Tree, start: Int) fails OpenError {
   if not opened.records.has(start) { fail :damaged }
 }
 
 // Returns the size of its cells and parts.
 fn check_brick(opened: Tree, link: Link) -> Int fails OpenError {
   check_start(opened, link.start())
-  var last = u8(0)
-  for index in opened.records.at(link.start()) { last = max(last, index) }
-  size = cell_count + (Int(last) + 1) * opened.parts.width
-  check_start(opened, link.start() + size)
-  for index in 0..=Int(last) {
-    part = opened.part(link, u8(index))
+  var last = 0, index = 0
+  for cell in opened.records.at(link.start()) { last = max(last, cell & 63) }
+
+  // This ends, since no index is above 2,047.
+  while index <= last {
+    part = checked_part(opened, link, index)
     if part.kind() == brick.plane_kind {
       check_start(opened, part.start())
     } else if part.kind() == relief_kind {
       if not surface.is_relief_at(opened.records, part.start()) { fail :damaged }
+    } else if part.kind() == split_kind {
+      split = part.split(opened.index_bits)
+      check_start(opened, split.mask_start)
+      if checked_part(opened, link, split.inside).kind() == split_kind { fail :damaged }
+      if split.outside <= index and opened.part(link, split.outside).kind() == split_kind {
+        fail :damaged
+      }
+
+      last = max(last, max(split.inside, split.outside))
     } else {
-      if part.kind() != split_kind or max(part.inside(), part.outside()) >= index { fail :damaged }
-      if opened.part(link, part.inside()).kind() == split_kind { fail :damaged }
-      check_start(opened, part.mask_start())
+      fail :damaged
     }
+
+    index += 1
   }
 
-  size
+  cell_count + index * opened.parts.width
+}
+
+inline fn checked_part(opened: Tree, link: Link, index: brick.Index) -> PackedPart fails OpenError {
+  check_start(opened, link.start() + cell_count + index * opened.parts.width)
+  opened.part(link, index)
+}
+
+fn check_wide_cells(opened: Tree, leaf: Link, square: Square) fails OpenError {
+  cells = opened.records.at(leaf.start())
+  marked = masks.bitmask_x64(cell => cells[cell] >= brick.wide_flag)
+  if marked != 0 and marked & ~widening.wide_cells(opened, leaf, square) != 0 { fail :damaged }
 }
 
 fn add_shortcuts(edit opened: Tree, link: Link, square: Square, far: u32) {
@@ -103,23 +128,6 @@ fn add_shortcuts(edit opened: Tree, link: Link, square: Square, far: u32) {
     for row in square.y >> bits..(square.y >> bits) + across {
       first = row * shortcuts_across + (square.x >> bits)
       opened.shortcuts[first..first + across].fill(shortcut)
-    }
-  }
-}
-
-// A patch reaches at most seven rays into the squares to the right of its own, and below it.
-fn mark_wide_planes(edit opened: Tree) {
-  bits = opened.shortcut_bits
-  for row in 0..(opened.height - 7) >> bits {
-    for column in 0..(opened.width - 7) >> bits {
-      at = row * shortcuts_across + column
-      shortcut = opened.shortcuts[at]
-      if shortcut & 3 == plane_kind
-          and [1, shortcuts_across, shortcuts_across + 1].all(
-            step => opened.shortcuts[at + step] == shortcut
-          ) {
-        opened.shortcuts[at] = shortcut + wide_kind
-      }
     }
   }
 }

@@ -19,7 +19,9 @@ pub inline fn direct_shadows(
   y: DirectCoordinate,
 ) -> u64 {
   Patch { width, height, depth, slope_x, slope_y, .. } = patch
-  if only_plane(map, x, y, width, height) is some(start) {
+  leaf = map.direct_leaf(x, y)
+  if leaf.number == map.open_sky { return 0 }
+  if only_plane(map, leaf, x, y, width, height) is some(start) {
     points = Points { x, y, depth, slope_x, slope_y }
     if settle(points, surface.plane_at(map.records, start), width, height) is some(found) {
       return found
@@ -30,35 +32,25 @@ pub inline fn direct_shadows(
     return shadows(map, Patch { x, y, width, height, depth, slope_x, slope_y })
   }
 
-  windows.direct_shadows(map, Points { x, y, depth, slope_x, slope_y }, block(width, height))
+  windows.shadows(map, Points { x, y, depth, slope_x, slope_y }, leaf, block(width, height))
 }
 
 // Returns where a plane starts that has all of a patch, if that's quick to tell.
 inline fn only_plane(
   map: Tree,
+  leaf: Link,
   x: DirectCoordinate,
   y: DirectCoordinate,
   width: PatchSide,
   height: PatchSide,
-) -> Size? {
-  leaf = map.direct_leaf(x, y)
-  if leaf.kind() == wide_kind { return leaf.start() }
-  (left, top) = (x & 63, y & 63)
-  (right, bottom) = (left + width - 1, top + height - 1)
-  if right | bottom >= 64 { return none }
-  if leaf.is_plane() { return leaf.start() }
-
-  cells = map.records.at(leaf.start())
-  index = cells[(top & 56) + (left >> 3)]
-  if (cells[(top & 56) + (right >> 3)] ^ index)
-        | (cells[(bottom & 56) + (left >> 3)] ^ index)
-        | (cells[(bottom & 56) + (right >> 3)] ^ index)
-      != 0 {
-    return none
+) -> Int? {
+  if leaf.is_plane() {
+    is_whole = leaf.kind() == wide_kind or ((x & 63) + width - 1) | ((y & 63) + height - 1) < 64
+    return if is_whole { leaf.start() } else { none }
   }
 
-  part = map.part(leaf, index)
-  if part.kind() == brick.plane_kind { part.start() } else { none }
+  cell = map.cell(leaf, x, y)
+  if cell >= brick.wide_flag { map.part(leaf, cell & 63).start() } else { none }
 }
 
 // The gap from a plane to the points is linear, so if the corners agree, so does every point.
@@ -89,8 +81,12 @@ pub fn shadows(map: Tree, patch: Patch) -> u64 {
   var found = u64(0)
   for y in top..bottom by 4 {
     for x in left..right by 4 {
-      window =
-        windows.shadows(map, points_from(patch, x, y), block(min(right - x, 4), min(bottom - y, 4)))
+      window = windows.shadows(
+        map,
+        points_from(patch, x, y),
+        map.leaf(x, y),
+        block(min(right - x, 4), min(bottom - y, 4)),
+      )
       found |= window << (8 * (y - patch.y) + x - patch.x)
     }
   }

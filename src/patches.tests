@@ -28,12 +28,22 @@ fn any_brick(edit rng: random.Rng) -> Brick {
   }
 
   surfaces = made.parts.size
-  for _ in 0..rng.below(6) {
-    (inside, outside) = (u8(rng.below(surfaces)), u8(rng.below(made.parts.size)))
-    made.parts.push(:split(Split { mask: rng.next() & rng.next(), inside, outside }))
+  parts = surfaces + rng.below(6)
+  for index in surfaces..parts {
+    later = index + 1 + rng.below(3)
+    (inside, outside) =
+      (rng.below(surfaces), if later < parts { later } else { rng.below(surfaces) })
+    made.parts.push(:split(Split {
+      mask: rng.next() & rng.next(),
+      inside: u16(inside),
+      outside: u16(outside),
+    }))
   }
 
-  for edit cell in made.cells { cell = u8(rng.below(made.parts.size) * rng.below(2)) }
+  for edit cell in made.cells {
+    cell = if rng.chance(0.7) { 0 } else { u8(rng.below(parts)) }
+  }
+
   made
 }
 

@@ -18,7 +18,9 @@ fn expect_fits(set: u64, trend: Plane, cast: fn(Int) -> (Int, Int)) -> u8 {
   map = Records.of(bytes) else panic("the bytes are padded")
   expect surface.is_relief_at(map, surface.relief_padding)
   for_each_bit(set, ray => {
-    expect cast(ray).0 <= surface.relief_depth(map, surface.relief_padding, ray) <= cast(ray).1
+    expect cast(ray).0
+      <= surface.relief_depth(map, surface.relief_padding, ray % 8, ray / 8)
+      <= cast(ray).1
   })
 
   fitted.relief.bits

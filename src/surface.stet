@@ -14,7 +14,6 @@
 //   1 byte    32 times the first row that's stored, plus the shift: a height of 1 adds 2^shift
 //   the rest  eight heights, lowest bit first, for each row from the first that's used to the last
 
-import ./grid { Bit }
 import ./numbers
 import ./plane { Plane }
 import ./records { Records }
@@ -27,7 +26,7 @@ pub fn write_plane(written: Plane, edit out: List<u8>) {
   numbers.put(edit out, written.slope_y, 5)
 }
 
-pub inline fn plane_at(map: Records, at: Size) -> Plane {
+pub inline fn plane_at(map: Records, at: Int) -> Plane {
   // Each number is loaded as the top of a word, so that the shift extends its sign.
   record = map.at(at)
   Plane {
@@ -38,6 +37,7 @@ pub inline fn plane_at(map: Records, at: Size) -> Plane {
 }
 
 pub type Row = Int where 0 <= it < 8
+pub type HeightBits = Int where 0 <= it <= 32
 pub type Shift = Int where 0 <= it < 32
 pub type TiltBase = Int where -(1 << 39) <= it < 1 << 39
 
@@ -78,7 +78,7 @@ pub fn Relief.write(self, heights: [u32; 64], bottom: Row, edit out: List<u8>) {
   out.truncate(end)
 }
 
-pub inline fn Relief.at(map: Records, at: Size) -> Relief {
+pub inline fn Relief.at(map: Records, at: Int) -> Relief {
   record = map.at(at)
   Relief {
     base: Int.wrap(record.load_le64(0) <<% 24) >> 24,
@@ -91,7 +91,7 @@ pub inline fn Relief.at(map: Records, at: Size) -> Relief {
 }
 
 // Where a row's heights are, or would be, for the relief that starts at `at`.
-pub inline fn Relief.row_start(self, at: Size, row: Int) -> Int {
+pub inline fn Relief.row_start(self, at: Int, row: Int) -> Int {
   require -4 <= row <= 11
 
   at + relief_header_size + (row - @top) * @bits
@@ -100,8 +100,11 @@ pub inline fn Relief.row_start(self, at: Size, row: Int) -> Int {
 // The bits that a height has once it's shifted. A rise is a u32, so it has none above those.
 pub inline fn Relief.rise_mask(self) -> u32 { u32.wrap(((u64(1) << (@bits & 63)) - 1) <<% @shift) }
 
+// Returns what the height in a word's lowest bits adds to the tilt.
+pub inline fn Relief.rise(self, word: u64) -> u32 { u32((word <<% @shift) & @rise_mask()) }
+
 // Whether a relief starts at `at`, and all that a lookup may read of it is in the bytes.
-pub fn is_relief_at(map: Records, at: Size) -> Bool {
+pub fn is_relief_at(map: Records, at: Int) -> Bool {
   if not map.has(at) { return false }
   relief = Relief.at(map, at)
   stored_bits(relief.bits) == relief.bits
@@ -110,10 +113,9 @@ pub fn is_relief_at(map: Records, at: Size) -> Bool {
 }
 
 // Returns the depth that the relief which starts at `at` gives a ray of its cell.
-pub inline fn relief_depth(map: Records, at: Size, ray: Bit) -> Int {
+pub inline fn relief_depth(map: Records, at: Int, column: Row, row: Row) -> Int {
   relief = Relief.at(map, at)
-  first = (ray & 7) * relief.bits
-  heights = map.at(relief.row_start(at, ray >> 3) + (first >> 3)).load_le64(0) >> (first & 7)
-  rise = (heights <<% relief.shift) & relief.rise_mask()
-  relief.base + relief.slope_x * (ray & 7) + relief.slope_y * (ray >> 3) + Int(rise)
+  first = column * relief.bits
+  heights = map.at(relief.row_start(at, row) + (first >> 3)).load_le64(0) >> (first & 7)
+  relief.base + relief.slope_x * column + relief.slope_y * row + relief.rise(heights)
 }

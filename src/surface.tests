@@ -29,7 +29,8 @@ test "a relief of any width is read back as it was written" (
     expect is_relief_at(map, relief_padding)
     for ray in 8 * top..8 * bottom + 8 {
       tilt = base + slopes.0 * (ray % 8) + slopes.1 * (ray / 8)
-      expect relief_depth(map, relief_padding, ray) == tilt + (Int(heights[ray]) << shift)
+      expect relief_depth(map, relief_padding, ray % 8, ray / 8)
+        == tilt + (Int(heights[ray]) << shift)
     }
   }
 }

@@ -5,8 +5,9 @@
 // them.
 
 import hint
-import ./brick { PackedPart, cell_count, relief_kind, split_kind }
-import ./grid { has_bit, ray_bit }
+import ./brick { Index, PackedPart, PackedSplit, cell_count, relief_kind, split_kind }
+import ./grid { Square, has_bit, ray_bit }
+import ./layout { IndexBits }
 import ./numbers { Packing }
 import ./plane { Coordinate, fraction_bits, max_side }
 import ./records { Records }
@@ -51,12 +52,16 @@ pub data Tree {
   direct_height: DirectExtent,
   links: Packing,
   parts: Packing,
+  index_bits: IndexBits,
   root: Link,
   root_bits: SideBits,
 
   // For each square of a grid, the link that covers it. Up to 8,192 rays across, that's a leaf.
   shortcut_bits: SideBits,
   shortcuts: [u32; shortcuts_across * shortcuts_across],
+
+  // The wide shortcut to the sky. If there's none, it's a number that no leaf's shortcut has.
+  open_sky: u32 = from_root,
 }
 
 // A tree that has no rays.
@@ -69,6 +74,7 @@ pub fn Tree.empty() -> Tree {
     direct_height: 0,
     links: Packing.of(1),
     parts: Packing.of(1),
+    index_bits: 2,
     root: Link { number: 0 },
     root_bits: 6,
     shortcut_bits: 6,
@@ -95,7 +101,7 @@ pub inline fn Tree.direct_leaf(self, x: DirectCoordinate, y: DirectCoordinate) -
 pub inline fn Tree.child(self, node: Link, quarter: Int) -> Link {
   require 0 <= quarter < 4
 
-  Link { number: @links.load(@records.at(node.start() + quarter * @links.width)) }
+  Link { number: Int(@links.load(@records.at(node.start() + quarter * @links.width))) }
 }
 
 pub inline fn Tree.leaf(self, x: Coordinate, y: Coordinate) -> Link { @descend(x, y).0 }
@@ -114,26 +120,50 @@ pub inline fn Tree.descend(self, x: Coordinate, y: Coordinate) -> (Link, SideBit
   (link, bits)
 }
 
-pub inline fn Tree.part(self, brick: Link, index: u8) -> PackedPart {
+pub inline fn Tree.part(self, brick: Link, index: Index) -> PackedPart {
   PackedPart { number: @parts.load(@records.at(brick.start() + cell_count + index * @parts.width)) }
 }
 
-pub inline fn Tree.cell_part(self, brick: Link, x: Coordinate, y: Coordinate) -> PackedPart {
-  @part(brick, @records.at(brick.start())[(y & 56) + ((x >> 3) & 7)])
+// Returns the byte that a brick has for the cell that a ray is in.
+pub inline fn Tree.cell(self, brick: Link, x: Int, y: Int) -> u8 {
+  @records.at(brick.start())[(y & 56) + ((x >> 3) & 7)]
 }
 
-pub inline fn Tree.mask(self, split: PackedPart) -> u64 {
-  @records.at(split.mask_start()).load_le64(0)
+pub inline fn Tree.cell_part(self, brick: Link, x: Int, y: Int) -> PackedPart {
+  @part(brick, @cell(brick, x, y) & 63)
+}
+
+pub inline fn Tree.mask(self, split: PackedSplit) -> u64 {
+  @records.at(split.mask_start).load_le64(0)
+}
+
+pub fn Tree.for_each_brick<E>(self, visit: fn(Link, Square) fails E) fails E {
+  @visit_bricks(
+    @root,
+    Square { x: 0, y: 0, side: 1 << @root_bits },
+    (leaf, square) => visit(leaf, square),
+  )
+}
+
+fn Tree.visit_bricks<E>(self, link: Link, square: Square, visit: fn(Link, Square) fails E) fails E {
+  decreases square.side
+
+  if link.kind() == brick_kind { visit(link, square) }
+  if link.kind() != node_kind or square.side <= 64 { return }
+  for quarter in 0..4 {
+    @visit_bricks(@child(link, quarter), square.quarter(quarter), visit)
+  }
 }
 
 // Returns a ray's depth, which is `plane.sky_depth` if it hit nothing.
 pub inline fn Tree.depth(self, x: Coordinate, y: Coordinate) -> Int { @depth_in(@leaf(x, y), x, y) }
 
 pub inline fn Tree.depth_in(self, leaf: Link, x: Coordinate, y: Coordinate) -> Int {
-  var start = leaf.start()
+  var start: Int = leaf.start()
   if not leaf.is_plane() {
     part = @cell_part(leaf, x, y)
     if part.kind() != brick.plane_kind { return @depth_in_part(leaf, part, x, y) }
+
     start = part.start()
   }
 
@@ -143,12 +173,17 @@ pub inline fn Tree.depth_in(self, leaf: Link, x: Coordinate, y: Coordinate) -> I
 fn Tree.depth_in_part(self, leaf: Link, first: PackedPart, x: Coordinate, y: Coordinate) -> Int {
   hint.no_inline()
 
+  // This ends, since `open` checked that a split only leads on to a later one.
   var part = first
-  ray = ray_bit(x, y)
   while part.kind() == split_kind {
-    part = @part(leaf, if has_bit(@mask(part), ray) { part.inside() } else { part.outside() })
+    split = part.split(@index_bits)
+    part =
+      @part(leaf, if has_bit(@mask(split), ray_bit(x, y)) { split.inside } else { split.outside })
   }
 
-  if part.kind() == relief_kind { return surface.relief_depth(@records, part.start(), ray) }
+  if part.kind() == relief_kind {
+    return surface.relief_depth(@records, part.start(), x & 7, y & 7)
+  }
+
   surface.plane_at(@records, part.start()).level(x, y) >> fraction_bits
 }

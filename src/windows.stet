@@ -1,12 +1,12 @@
-// Tests up to 4 by 4 neighboring points a surface at a time, in vectors.
+// Tests a window of up to 4 by 4 neighboring points a surface at a time, in vectors.
 
 import hint
-import ./brick { PackedPart, relief_kind, split_kind }
+import ./brick { PackedPart, split_kind }
 import ./grid { block }
 import ./patch { PatchDepth }
 import ./plane { Coordinate, unit }
 import ./records { Records }
-import ./surface { Relief }
+import ./surface { Relief, relief_header_size }
 import ./tree { Link, Tree }
 
 // The depth of a point of a patch.
@@ -21,112 +21,79 @@ pub data Points {
   slope_y: PatchDepth,
 }
 
-// Returns those of a set of points that are in shadow. They're all on the map.
-pub simd fn shadows(map: Tree, points: Points, rays: u64) -> u64 {
-  points.by_cell(map, rays, (x, y) => map.leaf(x, y))
+// Returns those of a set of points that are in shadow. They're all on the map, and `leaf` has the
+// first.
+pub inline fn shadows(map: Tree, points: Points, leaf: Link, rays: u64) -> u64 {
+  if not leaf.is_plane() and ((points.x & 63) + 3) | ((points.y & 63) + 3) < 64 {
+    in_brick(map, points, leaf, rays)
+  } else {
+    in_leaves(map, points, leaf, rays)
+  }
 }
 
-// The same, for points that are all in the part of the map that has a shortcut to each leaf.
-pub simd fn direct_shadows(map: Tree, points: Points, rays: u64) -> u64 {
-  points.by_cell(map, rays, (x, y) => map.direct_leaf(x, y))
+// For each place in a cell, the points of a window that starts there which are in that cell, in the
+// one to its right, in the one below it, and in the one below and to the right.
+const quarters: [[u32; 4]; 64] = quarters_table()
+
+fn quarters_table() -> [[u32; 4]; 64] {
+  var table = [[u32(0); 4]; 64]
+  for place, edit sets in table {
+    (left, upper) = (block(min(8 - place % 8, 4), 4), block(4, min(8 - place / 8, 4)))
+    (right, lower) = (block(4, 4) ^ left, block(4, 4) ^ upper)
+    sets = [u32(left & upper), u32(right & upper), u32(left & lower), u32(right & lower)]
+  }
+
+  table
 }
 
-// A ray's place in a cell, where it may be up to three rays before the cell's first.
+simd fn in_leaves(map: Tree, points: Points, first: Link, rays: u64) -> u64 {
+  hint.no_inline()
+
+  // Only a window that starts in a brick's last cells can reach the next brick.
+  (column, row) = (max((points.x & 63) - 56, 0), max((points.y & 63) - 56, 0))
+  sets = quarters[8 * row + column]
+  var found = points.in_leaf(map, first, rays & sets[0])
+  for i in 1..4 {
+    if rays & sets[i] == 0 { continue }
+    leaf = map.leaf(points.x + i % 2 * (8 - column), points.y + i / 2 * (8 - row))
+    found |= points.in_leaf(map, leaf, rays & sets[i])
+  }
+
+  found
+}
+
+inline fn Points.in_leaf(self, map: Tree, leaf: Link, rays: u64) -> u64 {
+  if not leaf.is_plane() { return in_brick(map, self, leaf, rays) }
+  rays & @under_plane(map.records, leaf.start())
+}
+
+// The first point's column or row in a cell, which is negative if it's in the cell before.
 type Offset = Int where -8 <= it < 8
 
-const near_columns: [u64; 8] = [
-  block(8, 8),
-  block(7, 8),
-  block(6, 8),
-  block(5, 8),
-  block(4, 8),
-  block(3, 8),
-  block(2, 8),
-  block(1, 8),
-]
+// The points that are in `rays` are all in the brick.
+simd fn in_brick(map: Tree, points: Points, leaf: Link, rays: u64) -> u64 {
+  hint.no_inline()
 
-inline fn Points.by_cell(
-  self,
-  map: Tree,
-  rays: u64,
-  leaf_at: fn(Coordinate, Coordinate) -> Link,
-) -> u64 {
-  (column, row) = (@x & 7, @y & 7)
-  upper = rays & (u64.max_value() >> (8 * row))
-  var found = @in_row(map, upper, @y, column, row, (x, y) => leaf_at(x, y))
-  if upper != rays {
-    found |= @in_row(map, rays ^ upper, @y + 8 - row, column, row - 8, (x, y) => leaf_at(x, y))
-  }
-
+  sets = quarters[8 * (points.y & 7) + (points.x & 7)]
+  found = points.in_cell(map, leaf, 0, 0, rays & sets[0])
+    | points.in_cell(map, leaf, 8, 0, rays & sets[1])
+  if sets[2] == 0 { return found }
   found
+    | points.in_cell(map, leaf, 0, 8, rays & sets[2])
+    | points.in_cell(map, leaf, 8, 8, rays & sets[3])
 }
 
-inline fn Points.in_row(
-  self,
-  map: Tree,
-  rays: u64,
-  y: Coordinate,
-  column: Offset,
-  row: Offset,
-  leaf_at: fn(Coordinate, Coordinate) -> Link,
-) -> u64 {
-  left = rays & near_columns[column]
-  var found = @in_cell(map, leaf_at(@x, y), @x, y, column, row, left)
-  if left != rays {
-    x = @x + 8 - column
-    found |= @in_cell(map, leaf_at(x, y), x, y, column - 8, row, rays ^ left)
-  }
-
-  found
-}
-
-// Tests the points that are in the same cell as (x, y). The first of all is at a column and a row
-// of that cell.
-inline fn Points.in_cell(
-  self,
-  map: Tree,
-  leaf: Link,
-  x: Coordinate,
-  y: Coordinate,
-  column: Offset,
-  row: Offset,
-  rays: u64,
-) -> u64 {
-  var start = leaf.start()
-  if not leaf.is_plane() {
-    part = map.cell_part(leaf, x, y)
-    start = part.start()
-    if part.kind() == split_kind { return @in_split(map, leaf, part, column, row, rays) }
-    if part.kind() == relief_kind {
-      return rays & under_relief(map.records, self, start, column, row)
-    }
-  }
-
-  rays & @under_plane(map.records, start)
-}
-
-inline fn Points.in_split(
-  self,
-  map: Tree,
-  leaf: Link,
-  split: PackedPart,
-  column: Offset,
-  row: Offset,
-  rays: u64,
-) -> u64 {
-  // Cells and windows both have eight bits to a row, so a rotation lines up the rays that they
-  // share.
-  inside = rays & map.mask(split).rotate_right((8 * row + column) & 63)
-  var found = u64(0)
-  if inside != 0 {
-    found = @in_part(map, leaf, map.part(leaf, split.inside()), column, row, inside)
-  }
-
-  if inside != rays {
-    found |= @in_part(map, leaf, map.part(leaf, split.outside()), column, row, rays ^ inside)
-  }
-
-  found
+// Tests points in the cell that's some rays across and down from the first point's.
+inline fn Points.in_cell(self, map: Tree, leaf: Link, across: Int, down: Int, rays: u64) -> u64 {
+  if rays == 0 { return 0 }
+  @in_part(
+    map,
+    leaf,
+    map.cell_part(leaf, @x + across, @y + down),
+    (@x & 7) - across,
+    (@y & 7) - down,
+    rays,
+  )
 }
 
 inline fn Points.in_part(
@@ -139,41 +106,54 @@ inline fn Points.in_part(
   rays: u64,
 ) -> u64 {
   if part.kind() == brick.plane_kind { return rays & @under_plane(map.records, part.start()) }
-  if part.kind() == relief_kind {
-    return rays & under_relief(map.records, self, part.start(), column, row)
-  }
-
-  in_later_split(map, self, leaf, part, column, row, rays)
+  if part.kind() == split_kind { return in_split(map, self, leaf, part, column, row, rays) }
+  rays & under_relief(map.records, self, part.start(), column, row)
 }
 
-simd fn in_later_split(
+simd fn in_split(
   map: Tree,
   points: Points,
   leaf: Link,
-  split: PackedPart,
+  part: PackedPart,
   column: Offset,
   row: Offset,
   rays: u64,
 ) -> u64 {
   hint.no_inline()
 
-  points.in_split(map, leaf, split, column, row, rays)
+  // Cells and windows both have eight bits to a row, so a rotation lines up the rays that they
+  // share.
+  split = part.split(map.index_bits)
+  inside = rays & map.mask(split).rotate_right((8 * row + column) & 63)
+  var found = u64(0)
+  if inside != 0 {
+    found = points.in_part(map, leaf, map.part(leaf, split.inside), column, row, inside)
+  }
+
+  if inside == rays { return found }
+  found | points.in_part(map, leaf, map.part(leaf, split.outside), column, row, rays ^ inside)
 }
 
 const is_odd = [false, true, false, true]
 const is_high = [false, false, true, true]
 
-// Four numbers in a row. It takes no multiplication, which is slow in 64-bit lanes.
-inline fn ramp(first: Int, step: Int) -> [Int; 4] {
-  var lanes = [0; 4]
+// Returns the set of the points where a number is negative. It's `first` at the first point,
+// changes steadily across and down, and has `rise(row, column)` added.
+inline fn negatives(first: Int, across: Int, down: Int, rise: fn(Int, Int) -> u32) -> u64 {
+  // This takes no multiplication, which is slow in 64-bit lanes.
+  var top = [0; 4]
   for k in 0..4 {
-    lanes[k] = first + (if is_odd[k] { step } else { 0 }) + (if is_high[k] { 2 * step } else { 0 })
+    top[k] =
+      first + (if is_odd[k] { across } else { 0 }) + (if is_high[k] { 2 * across } else { 0 })
   }
 
-  lanes
+  in_row(k => top[k] + rise(0, k))
+    | (in_row(k => top[k] + down + rise(1, k)) << 8)
+    | (in_row(k => top[k] + down + down + rise(2, k)) << 16)
+    | (in_row(k => top[k] + down + down + down + rise(3, k)) << 24)
 }
 
-inline fn negatives(number: fn(Int) -> Int) -> u64 {
+inline fn in_row(number: fn(Int) -> Int) -> u64 {
   var found = u64(0)
   for k in 0..4 {
     found |= if number(k) < 0 { u64(1) << k } else { 0 }
@@ -183,92 +163,62 @@ inline fn negatives(number: fn(Int) -> Int) -> u64 {
 }
 
 // Returns which of 4 by 4 points are beyond the plane that starts at `at`.
-inline fn Points.under_plane(self, map: Records, at: Size) -> u64 {
+inline fn Points.under_plane(self, map: Records, at: Int) -> u64 {
   stored = surface.plane_at(map, at)
-  gaps = ramp(stored.level(@x, @y) - @depth * unit, stored.slope_x - @slope_x * unit)
-  down = stored.slope_y - @slope_y * unit
-  negatives(k => gaps[k])
-    | (negatives(k => gaps[k] + down) << 8)
-    | (negatives(k => gaps[k] + down + down) << 16)
-    | (negatives(k => gaps[k] + down + down + down) << 24)
+  first = stored.level(@x, @y) - @depth * unit
+  negatives(first, stored.slope_x - @slope_x * unit, stored.slope_y - @slope_y * unit, (_, _) => 0)
+}
+
+// Four heights of up to this many bits are in one word, whichever bit of a byte they start at.
+const narrow_bits = 14
+
+// For each number of bits, where each of four heights starts.
+const height_starts: [[u8; 4]; narrow_bits + 1] = height_starts_table()
+
+fn height_starts_table() -> [[u8; 4]; narrow_bits + 1] {
+  var table = [[u8(0); 4]; narrow_bits + 1]
+  for bits, edit starts in table { starts = [0, u8(bits), u8(2 * bits), u8(3 * bits)] }
+  table
 }
 
 // Returns which of 4 by 4 points are beyond the relief that starts at `at`. The first is at a
 // column and a row of its cell, and the bits of any outside that mean nothing.
-simd fn under_relief(map: Records, points: Points, at: Size, column: Offset, row: Offset) -> u64 {
+simd fn under_relief(map: Records, points: Points, at: Int, column: Offset, row: Offset) -> u64 {
   hint.no_inline()
 
   relief = Relief.at(map, at)
   first = relief.base + relief.slope_x * column + relief.slope_y * row - points.depth
   (across, down) = (relief.slope_x - points.slope_x, relief.slope_y - points.slope_y)
-  rise_mask = relief.rise_mask()
 
   // Most points are either on a sheet or far behind it.
-  if first + rise_mask < 0 and first + rise_mask + 3 * (max(across, 0) + max(down, 0)) < 0 {
-    return block(4, 4)
-  }
+  highest = first + relief.rise_mask()
+  if highest < 0 and highest + 3 * (max(across, 0) + max(down, 0)) < 0 { return block(4, 4) }
 
-  if relief.bits > 14 { return under_wide_relief(map, points, at, column, row) }
-
-  bits = Int(relief.bits)
+  bits: surface.HeightBits = relief.bits
   first_bit = (8 * (row - relief.top) + column) * bits
-  start = at + surface.relief_header_size + (first_bit >> 3)
-  rows = map.at(start)
-  gaps = ramp(first, across)
-  var shifts = [u64(0); 4]
-  for k in 0..4 { shifts[k] = (u64(first_bit & 7) + multiples[bits][k]) & 63 }
-  (a, b, c, d) =
-    (rows.load_le64(0), rows.load_le64(bits), rows.load_le64(2 * bits), rows.load_le64(3 * bits))
-  negatives(k => gaps[k] + Int(((a >> shifts[k]) <<% relief.shift) & rise_mask))
-    | (negatives(k => gaps[k] + down + Int(((b >> shifts[k]) <<% relief.shift) & rise_mask)) << 8)
-    | (negatives(k => gaps[k] + down + down + Int(((c >> shifts[k]) <<% relief.shift) & rise_mask))
-      << 16)
-    | (negatives(
-      k => gaps[k] + down + down + down + Int(((d >> shifts[k]) <<% relief.shift) & rise_mask)
-    ) << 24)
-}
-
-const multiples: [[u8; 4]; 15] = multiples_table()
-
-fn multiples_table() -> [[u8; 4]; 15] {
-  var rows = [[u8(0); 4]; 15]
-  for bits in 0..15 {
-    for k in 0..4 { rows[bits][k] = u8(k * bits) }
+  start = at + relief_header_size + (first_bit >> 3)
+  if bits <= narrow_bits {
+    rows = map.at(start)
+    words = [
+      rows.load_le64(0),
+      rows.load_le64(bits),
+      rows.load_le64(2 * bits),
+      rows.load_le64(3 * bits),
+    ]
+    var shifts = [0; 4]
+    for k in 0..4 { shifts[k] = (first_bit & 7) + height_starts[bits][k] }
+    return negatives(first, across, down, (i, k) => relief.rise(words[i] >> shifts[k]))
   }
 
-  rows
-}
-
-simd fn under_wide_relief(
-  map: Records,
-  points: Points,
-  at: Size,
-  column: Offset,
-  row: Offset,
-) -> u64 {
-  hint.no_inline()
-
-  relief = Relief.at(map, at)
-  first = relief.base + relief.slope_x * column + relief.slope_y * row - points.depth
-  (across, down) = (relief.slope_x - points.slope_x, relief.slope_y - points.slope_y)
-  rise_mask = relief.rise_mask()
-  bits = Int(relief.bits)
-  left = (8 * (row - relief.top) + column) * bits
-  right = left + 2 * bits
-  start = at + surface.relief_header_size
-  shifts = [left & 7, ((left & 7) + bits) & 63, right & 7, ((right & 7) + bits) & 63]
-  gaps = ramp(first, across)
-  var found = u64(0)
+  // Wider heights come two to a word.
+  (left, right) = (first_bit & 7, (first_bit & 7) + 2 * bits)
+  shifts = [left, left + bits, right & 7, (right & 7) + bits]
+  var words = [[u64(0); 4]; 4]
   for i in 0..4 {
-    (a, b) = (
-      map.at(start + i * bits + (left >> 3)).load_le64(0),
-      map.at(start + i * bits + (right >> 3)).load_le64(0),
-    )
-    words = [a, a, b, b]
-    found |= negatives(
-      k => gaps[k] + down * i + Int(((words[k] >> shifts[k]) <<% relief.shift) & rise_mask)
-    ) << (8 * i)
+    (a, b) =
+      (map.at(start + i * bits).load_le64(0), map.at(start + i * bits + (right >> 3)).load_le64(0))
+    words[i] = [a, a, b, b]
   }
 
-  found
+  negatives(first, across, down, (i, k) => relief.rise(words[i][k] >> shifts[k]))
 }

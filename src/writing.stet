@@ -1,7 +1,9 @@
 // Collects a map's planes, bricks and nodes, and then writes its bytes.
 
-import ./brick { Brick, cell_count, split_bits }
-import ./grid { Side }
+import ./brick { Brick, cell_count, wide_flag }
+import ./grid { Side, for_each_bit }
+import ./opening
+import ./widening
 import ./layout { Header, header_size }
 import ./numbers { Width, width_for }
 import ./plane { Plane }
@@ -20,6 +22,7 @@ pub type Builder {
   masks: Map<u64, Int> = Map(),
   link_count: Int = 0,
   part_count: Int = 0,
+  most_parts: Int = 1,
   cells_size: Int = 0,
   reliefs_size: Int = 0,
 }
@@ -34,6 +37,7 @@ pub fn Builder.add_plane(edit self, added: Plane) -> Int {
 pub fn Builder.add_brick(edit self, take added: Brick) -> Link {
   added.number_masks(edit @masks)
   @part_count += added.parts.size
+  @most_parts = max(@most_parts, added.parts.size)
   @cells_size += cell_count
   @reliefs_size += added.reliefs.size
   @items.push(:brick(added))
@@ -63,11 +67,12 @@ fn Builder.margin(self) -> Int {
 fn Builder.header(self, width: Side, height: Side) -> Header {
   padding = 2 * @margin() + records.record_size
   fixed = @planes_start() + plane_size * @planes.size + @cells_size + @reliefs_size + padding
+  index_bits = max(u64(@most_parts - 1).bit_width(), 2)
   for link_width in 1..=6 {
-    part_width = max(link_width, width_for(@masks.size << split_bits))
+    part_width = max(link_width, width_for(@masks.size << (2 + 2 * index_bits)))
     size = fixed + @link_count * link_width + @part_count * part_width
     if width_for(4 * size) <= link_width {
-      return Header { width, height, size, root: 0, link_width, part_width }
+      return Header { width, height, size, root: 0, link_width, part_width, index_bits }
     }
   }
 
@@ -75,6 +80,13 @@ fn Builder.header(self, width: Side, height: Side) -> Header {
 }
 
 pub fn Builder.finish(take self, width: Side, height: Side, root: Link) -> List<u8> {
+  var bytes = @write(width, height, root)
+  mark_wide_cells(edit bytes)
+  bytes
+}
+
+// Returns the map without its wide cells marked.
+pub fn Builder.write(take self, width: Side, height: Side, root: Link) -> List<u8> {
   var header = @header(width, height), out = List<u8>(), starts = List<Int>()
   (planes_start, margin) = (@planes_start(), @margin())
   out.reserve(header.size + 8)
@@ -85,7 +97,7 @@ pub fn Builder.finish(take self, width: Side, height: Side, root: Link) -> List<
   for item in take @items {
     starts.push(out.size)
     match item {
-      :brick(written) => written.write(header.part_width, planes_start, edit out)
+      :brick(written) => written.write(header, planes_start, edit out)
       :node(links) => for link in links {
         numbers.put(edit out, link.number(planes_start, starts), header.link_width)
       }
@@ -98,6 +110,18 @@ pub fn Builder.finish(take self, width: Side, height: Side, root: Link) -> List<
   header.write(edit first)
   out[..header_size].copy_from(first)
   out
+}
+
+// Whether a cell is wide depends on the bricks around its own, so it's read from the finished map.
+fn mark_wide_cells(edit bytes: [u8]) {
+  var marks = List<(Int, u64)>()
+  opened = opening.open(bytes) catch _ { panic("the builder wrote a damaged map") }
+  opened.for_each_brick(
+    (leaf, square) => marks.push((leaf.start(), widening.wide_cells(opened, leaf, square)))
+  )
+  for (start, cells) in marks {
+    for_each_bit(cells, cell => { bytes[start + cell] |= wide_flag })
+  }
 }
 
 fn Link.number(self, planes_start: Int, starts: [Int]) -> Int {

@@ -26,7 +26,8 @@ test "the format, worked by hand" {
   bytes = builder.finish(80, 8, root)
 
   var expected = copy "SHP2".bytes
-  for field in [80, 8, 952, 4 * 528 + 3, 2, 3] { numbers.put(edit expected, field, 6) }
+  for field in [80, 8, 948, 4 * 524 + 3] { numbers.put(edit expected, field, 6) }
+  for field in [u32(2), 2, 2] { expected.put_le32(field) }
   expected.put_le64(6)
   for depth in [u64(1), 2] {
     expected.put_le64(4 * depth * 4096)
@@ -35,7 +36,7 @@ test "the format, worked by hand" {
 
   expected.grow_by(352, 0)
   expected.extend(cells)
-  for part in [4 * 48, 4 * 66, 1024 + 2, 4 * 512 + 1] { numbers.put(edit expected, part, 3) }
+  for part in [4 * 48, 4 * 66, 16 + 2, 4 * 508 + 1] { numbers.put(edit expected, part, 2) }
   expected.extend([7, 0, 0, 0, 0, 10, 0, 0, 0, 255, 255, 255, 255, 1, 32 + 2, 255])
   for link in [4 * 66, 4 * 436 + 2, 4 * 48, 4 * 48] { numbers.put(edit expected, link, 2) }
   expected.grow_by(352 + 64, 0)
