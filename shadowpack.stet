@@ -55,7 +55,7 @@ pub type PatchSide = patch.PatchSide
 pub type PatchDepth = patch.PatchDepth
 
 // Tiles in a batch share their scratch space.
-const tiles_per_batch = 16
+const tiles_per_batch = 4
 
 // Packs a map, using every core. `cast(x, y)` returns what a ray hits, or none if it hits nothing,
 // and is called once for each ray. The rays are never all in memory together.
@@ -83,16 +83,48 @@ pub fn pack<E>(width: Side, height: Side, cast: pure fn(Int, Int) -> Hit? fails 
 // none.
 pub fn pack_tiles<E>(width: Side, height: Side, render: fn(Area, edit [Hit?]) fails E) -> List<u8>
     fails E | BackwardRay {
-  var loaded = Rays.new(), fitter = Fitter.new(), hits = List<Hit?>(), tiles = List<fitting.Tile>()
-  for area in packing.tile_areas(width, height) {
-    hits.clear()
-    hits.grow_by(area.width * area.height, none)
-    render(area, edit hits)
-    loaded.load(area, (column, row) => hits[row * area.width + column])
-    tiles.push(fitter.fit(loaded))
+  // `render` may wait, so nothing can run beside it. It takes turns with the cores instead.
+  var rendered = List<Rendered>(), tiles = List<fitting.Tile>()
+  for areas in packing.tile_areas(width, height).chunks(tiles_per_turn) {
+    rendered.grow_to(areas.size, Rendered { hits: [], tile: :sky })
+    for i, area in areas {
+      edit hits = rendered[i].hits
+      hits.grow_to(area.width * area.height, none)
+      render(area, edit hits[..area.width * area.height]) catch failure {
+        // An earlier tile's backward ray comes first.
+        fit_rendered(areas[..i], edit rendered[..i])
+        fail failure
+      }
+    }
+
+    fit_rendered(areas, edit rendered[..areas.size])
+    for edit done in rendered[..areas.size] { tiles.push(replace(edit done.tile, :sky)) }
   }
 
+  rendered = []
   packing.assemble(width, height, tiles)
+}
+
+// Enough tiles to keep several cores busy, though some take twenty times as long as others.
+const tiles_per_turn = 16
+
+data Rendered { hits: List<Hit?>, tile: fitting.Tile }
+
+// Leaves the hits as none, ready for other tiles.
+fn fit_rendered(areas: [Area], edit rendered: [Rendered]) fails BackwardRay {
+  rendered.parallel_each((i, edit next) => {
+    var loaded = Rays.new(), fitter = Fitter.new()
+    edit hits = next.hits[..areas[i].width * areas[i].height]
+    width = areas[i].width
+    loaded.load(areas[i], (column, row) => {
+      // These were last in another core's cache.
+      hits.prefetch(row * width + column + 512)
+      hits[row * width + column]
+    })
+
+    if loaded.misses < hits.size { hits.fill(none) }
+    next.tile = fitter.fit(loaded)
+  })
 }
 
 // A packed map. It borrows its bytes, and reads them where they are.

@@ -132,6 +132,23 @@ test "rays that come in tiles give the same bytes" {
   expect areas.size == 6
 }
 
+test "tiles are asked for in order over several turns, and start as none each time" {
+  var next = 0
+  bytes = pack_tiles(256 * 20 - 3, 260, (area, edit hits) => {
+    expect (area.x, area.y) == (next % 20 * 256, next / 20 * 256)
+    expect hits.size == area.width * area.height and hits.all(hit => hit is none)
+    if next % 3 > 0 { hits[area.width + 1] = solid(next, 0) }
+    next += 1
+  })
+
+  map = open(bytes)
+  expect next == 40
+  for tile in 0..40 {
+    depth = map.depth(tile % 20 * 256 + 1, tile / 20 * 256 + 1)
+    expect depth == if tile % 3 > 0 { u32(tile) } else { none }
+  }
+}
+
 // A header, the sky, one more plane and the padding.
 const one_plane_size = 40 + 18 + 18 + 64
 
@@ -195,6 +212,13 @@ type Unreadable {}
 test "the caller's own failure is passed on" {
   expect pack(9, 9, (x, _) => if x == 8 { fail Unreadable {} } else { none }) fails Unreadable {}
   expect pack_tiles(9, 9, (_, edit _) => { fail Unreadable {} }) fails Unreadable {}
+}
+
+test "of several failures in tiles, the first is reported" {
+  expect pack_tiles(1000, 2, (area, edit hits) => {
+    if area.x == 768 { fail Unreadable {} }
+    if area.x >= 256 { hits[5] = Hit { enter: 7, leave: 6 } }
+  }) fails BackwardRay { x: 261, y: 0 }
 }
 
 fn one_by_one(map: ShadowMap, patch: Patch) -> u64 {

@@ -154,8 +154,10 @@ fn Packer.share(edit self, slack: Slack) -> Int {
 }
 
 fn Packer.known_plane(edit self, slacks: [Slack]) -> Int? {
+  // One corner is enough to rule out nearly every plane.
+  first = slacks[0].corners()[0]
   at = try @recent.find_where(((known, _)) => {
-    slacks.all(slack => slack.corners().all(corner => known.fits(corner)))
+    known.fits(first) and slacks.all(slack => slack.corners().all(corner => known.fits(corner)))
   })
 
   used = @recent.remove(at)

@@ -26,7 +26,7 @@ pub inline fn Rays.load<E>(edit self, area: Area, cast: fn(Int, Int) -> Hit? fai
   require area.width <= tile_side, area.height <= tile_side
 
   @area = area
-  @rays.grow_to(stride * area.height.round_up(cell_side), miss)
+  @rays.grow_to(stride * area.height.round_up(cell_side), 0)
   var misses = 0
   for row in 0..area.height {
     for column, edit ray in @rays[row * stride..row * stride + area.width] {
