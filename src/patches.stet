@@ -10,16 +10,30 @@ import ./surface
 import ./tree { DirectCoordinate, Link, Tree, wide_kind }
 import ./windows { Points }
 
-// Returns a set that has the bit `8 * row + column` for each point that's in shadow. The patch's
-// first ray is (x, y).
+// Returns a set that has the bit `8 * row + column` for each point that's in shadow.
+pub inline fn shadows(map: Tree, patch: Patch) -> u64 {
+  Patch { x, y, width, height, .. } = patch
+  if not (0 <= x <= map.width - width and 0 <= y <= map.height - height) {
+    return in_windows(map, patch)
+  }
+
+  from_leaf(map, patch, map.leaf(x, y), x, y)
+}
+
+// The same, for a patch that starts at (x, y) in the direct part of the map.
 pub inline fn direct_shadows(
   map: Tree,
   patch: Patch,
   x: DirectCoordinate,
   y: DirectCoordinate,
 ) -> u64 {
+  from_leaf(map, patch, map.direct_leaf(x, y), x, y)
+}
+
+// The patch starts at (x, y) in the leaf, and any of it that's off the map is past the square of
+// 64 rays that it starts in.
+inline fn from_leaf(map: Tree, patch: Patch, leaf: Link, x: Coordinate, y: Coordinate) -> u64 {
   Patch { width, height, depth, slope_x, slope_y, .. } = patch
-  leaf = map.direct_leaf(x, y)
   if leaf.number == map.open_sky { return 0 }
   if only_plane(map, leaf, x, y, width, height) is some(start) {
     points = Points { x, y, depth, slope_x, slope_y }
@@ -28,8 +42,9 @@ pub inline fn direct_shadows(
     }
   }
 
-  if width > 4 or height > 4 or x + width > map.direct_width or y + height > map.direct_height {
-    return shadows(map, Patch { x, y, width, height, depth, slope_x, slope_y })
+  // Building these again here keeps them out of memory on the way above.
+  if width > 4 or height > 4 or x + width > map.width or y + height > map.height {
+    return in_windows(map, Patch { x, y, width, height, depth, slope_x, slope_y })
   }
 
   windows.shadows(map, Points { x, y, depth, slope_x, slope_y }, leaf, block(width, height))
@@ -39,8 +54,8 @@ pub inline fn direct_shadows(
 inline fn only_plane(
   map: Tree,
   leaf: Link,
-  x: DirectCoordinate,
-  y: DirectCoordinate,
+  x: Coordinate,
+  y: Coordinate,
   width: PatchSide,
   height: PatchSide,
 ) -> Int? {
@@ -63,21 +78,13 @@ inline fn settle(points: Points, stored: Plane, width: PatchSide, height: PatchS
 }
 
 // Handles any patch, even one that's partly off the map.
-pub fn shadows(map: Tree, patch: Patch) -> u64 {
+fn in_windows(map: Tree, patch: Patch) -> u64 {
   hint.no_inline()
 
   if not (-patch.width < patch.x < map.width and -patch.height < patch.y < map.height) { return 0 }
   (left, top) = (max(patch.x, 0), max(patch.y, 0))
   right = min(patch.x + patch.width, map.width)
   bottom = min(patch.y + patch.height, map.height)
-  (leaf, side_bits) = map.descend(left, top)
-  if leaf.is_plane() and ((left ^ (right - 1)) | (top ^ (bottom - 1))) >> side_bits == 0 {
-    stored = surface.plane_at(map.records, leaf.start())
-    if settle(points_from(patch, left, top), stored, right - left, bottom - top) is some(found) {
-      return found << (8 * (top - patch.y) + left - patch.x)
-    }
-  }
-
   var found = u64(0)
   for y in top..bottom by 4 {
     for x in left..right by 4 {

@@ -4,7 +4,7 @@ import ./plane { Slope }
 import ./records { Records, record_size }
 
 // Returns the bits that the relief takes for each ray.
-fn expect_fits(set: u64, trend: Plane, cast: fn(Int) -> (Int, Int)) -> u8 {
+fn expect_fits(set: u64, trend: Plane, cast: fn(Int) -> (Int, Int)) -> Int {
   var loaded = Rays.new(), bytes = List.filled(surface.relief_padding, u8(0xff))
   loaded.load(Area { x: 0, y: 0, width: 8, height: 8 }, (x, y) => {
     (nearest, farthest) = cast(8 * y + x)

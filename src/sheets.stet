@@ -46,7 +46,7 @@ pub simd fn joins_in(rays: Rays, square: Square, set: u64) -> Joins {
 }
 
 inline fn step(a: i32, b: i32, is_pair: Bool) -> i32 {
-  if is_pair { max(a, b) -% min(a, b) } else { 0 }
+  if is_pair { max(a, b) - min(a, b) } else { 0 }
 }
 
 // Returns the sheet that has the first ray of a set.

@@ -41,13 +41,20 @@ pub type HeightBits = Int where 0 <= it <= 32
 pub type Shift = Int where 0 <= it < 32
 pub type TiltBase = Int where -(1 << 39) <= it < 1 << 39
 
-pub data Relief { base: TiltBase, slope_x: i32, slope_y: i32, bits: u8, shift: Shift, top: Row }
+pub data Relief {
+  base: TiltBase,
+  slope_x: i32,
+  slope_y: i32,
+  bits: HeightBits,
+  shift: Shift,
+  top: Row,
+}
 
 pub const relief_header_size = 15
 
 // Patches load two heights at once, from any bit of a byte, so 29 to 31 bits would be too many.
-pub fn stored_bits(needed: Int) -> u8 {
-  if needed > 28 { 32 } else { u8(needed) }
+pub fn stored_bits(needed: Size) -> HeightBits {
+  if needed > 28 { 32 } else { needed }
 }
 
 // A patch may read the heights of rays that aren't stored, and then ignores them. So a map that has
@@ -56,14 +63,14 @@ pub const relief_padding = 11 * 32
 
 // Writes the heights of the rows from `top` to `bottom`.
 pub fn Relief.write(self, heights: [u32; 64], bottom: Row, edit out: List<u8>) {
-  (start, bits) = (out.size, Int(@bits))
+  (start, bits) = (out.size, @bits)
   end = start + relief_header_size + (bottom + 1 - @top) * bits
   out.grow_to(end + 8, 0)
   edit record = out[start..]
   record.store_le64(0, u64.wrap(@base))
   record.store_le32(5, u32.wrap(@slope_x))
   record.store_le32(9, u32.wrap(@slope_y))
-  (record[13], record[14]) = (@bits, u8(32 * @top + @shift))
+  (record[13], record[14]) = (u8(bits), u8(32 * @top + @shift))
 
   // Fewer than eight bits are left waiting after each pair of heights.
   var at = relief_header_size, waiting = u64(0), count = 0
@@ -98,22 +105,21 @@ pub inline fn Relief.row_start(self, at: Int, row: Int) -> Int {
 }
 
 // The bits that a height has once it's shifted. A rise is a u32, so it has none above those.
-pub inline fn Relief.rise_mask(self) -> u32 { u32.wrap(((u64(1) << (@bits & 63)) - 1) <<% @shift) }
+pub inline fn Relief.rise_mask(self) -> u32 { u32.wrap(((u64(1) << @bits) - 1) << @shift) }
 
 // Returns what the height in a word's lowest bits adds to the tilt.
 pub inline fn Relief.rise(self, word: u64) -> u32 { u32((word <<% @shift) & @rise_mask()) }
 
 // Whether a relief starts at `at`, and all that a lookup may read of it is in the bytes.
 pub fn is_relief_at(map: Records, at: Int) -> Bool {
-  if not map.has(at) { return false }
+  if not map.has(at) or stored_bits(map.at(at)[13]) != map.at(at)[13] { return false }
   relief = Relief.at(map, at)
-  stored_bits(relief.bits) == relief.bits
-    and map.has(relief.row_start(at, -4))
-    and map.has(relief.row_start(at, 11))
+  map.has(relief.row_start(at, -4)) and map.has(relief.row_start(at, 11))
 }
 
 // Returns the depth that the relief which starts at `at` gives a ray of its cell.
 pub inline fn relief_depth(map: Records, at: Int, column: Row, row: Row) -> Int {
+  map.bytes.prefetch(at + 64)
   relief = Relief.at(map, at)
   first = column * relief.bits
   heights = map.at(relief.row_start(at, row) + (first >> 3)).load_le64(0) >> (first & 7)

@@ -104,20 +104,18 @@ pub inline fn Tree.child(self, node: Link, quarter: Int) -> Link {
   Link { number: Int(@links.load(@records.at(node.start() + quarter * @links.width))) }
 }
 
-pub inline fn Tree.leaf(self, x: Coordinate, y: Coordinate) -> Link { @descend(x, y).0 }
-
-// Returns the plane or the brick that has a ray, and the side of a square around it that it covers.
-pub inline fn Tree.descend(self, x: Coordinate, y: Coordinate) -> (Link, SideBits) {
-  var bits = @shortcut_bits
+// Returns the plane or the brick that has a ray.
+pub inline fn Tree.leaf(self, x: Coordinate, y: Coordinate) -> Link {
+  var bits: Int = @shortcut_bits
   var link = Link { number: @shortcuts[(y >> bits) * shortcuts_across + (x >> bits)] }
-  if link.kind() != node_kind { return (link, bits) }
+  if link.kind() != node_kind { return link }
   if link.number == from_root { (link, bits) = (@root, @root_bits) }
   while link.kind() == node_kind {
     bits -= 1
     link = @child(link, ((x >> bits) & 1) + 2 * ((y >> bits) & 1))
   }
 
-  (link, bits)
+  link
 }
 
 pub inline fn Tree.part(self, brick: Link, index: Index) -> PackedPart {
@@ -161,6 +159,9 @@ pub inline fn Tree.depth(self, x: Coordinate, y: Coordinate) -> Int { @depth_in(
 pub inline fn Tree.depth_in(self, leaf: Link, x: Coordinate, y: Coordinate) -> Int {
   var start: Int = leaf.start()
   if not leaf.is_plane() {
+    // The part is most often in one of the next cache lines, which can be on their way already.
+    @records.bytes.prefetch(leaf.start() + cell_count + 16)
+    @records.bytes.prefetch(leaf.start() + cell_count + 80)
     part = @cell_part(leaf, x, y)
     if part.kind() != brick.plane_kind { return @depth_in_part(leaf, part, x, y) }
 

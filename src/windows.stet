@@ -194,7 +194,7 @@ simd fn under_relief(map: Records, points: Points, at: Int, column: Offset, row:
   highest = first + relief.rise_mask()
   if highest < 0 and highest + 3 * (max(across, 0) + max(down, 0)) < 0 { return block(4, 4) }
 
-  bits: surface.HeightBits = relief.bits
+  bits = relief.bits
   first_bit = (8 * (row - relief.top) + column) * bits
   start = at + relief_header_size + (first_bit >> 3)
   if bits <= narrow_bits {
