@@ -1,4 +1,5 @@
 import random
+import tasks
 import ./src/brick
 import ./tests/plain/packing as plain
 import ./tests/plain/writing as plain_writing
@@ -212,6 +213,15 @@ type Unreadable {}
 test "the caller's own failure is passed on" {
   expect pack(9, 9, (x, _) => if x == 8 { fail Unreadable {} } else { none }) fails Unreadable {}
   expect pack_tiles(9, 9, (_, edit _) => { fail Unreadable {} }) fails Unreadable {}
+}
+
+test "rendering a tile may wait, as it does for a file or a GPU" {
+  bytes = pack_tiles(300, 1, (_, edit hits) => {
+    _ = tasks.sleep(1s)
+    hits[0] = solid(5, 0)
+  })
+
+  expect open(bytes).depth(256, 0) == 5
 }
 
 test "of several failures in tiles, the first is reported" {

@@ -107,3 +107,26 @@ test "patches agree with single rays in any tree" (seed: u32, is_deep: Bool, has
     }
   }
 }
+
+// A patch reads furthest past a relief that has wide heights, and only its first row stored.
+test "a map with too little padding is refused, or else read without a panic" {
+  var builder = Builder.new(), reliefs = List<u8>()
+  Relief { base: middle, slope_x: 0, slope_y: 0, bits: 32, shift: 0, top: 0 }.write(
+    [0; 64],
+    0,
+    edit reliefs,
+  )
+  root = builder.add_brick(Brick { cells: [0; 64], parts: [:relief(0)], reliefs })
+  whole = builder.finish(64, 64, root)
+  for cut in 0..80 {
+    var bytes = copy whole[..whole.size - cut]
+    bytes.store_le32(16, u32(bytes.size))
+    map = opening.open(bytes) catch _ {
+      expect cut > 0
+      continue
+    }
+
+    patch = Patch { x: 7, y: 7, width: 4, height: 4, depth: middle + 1 }
+    expect shadows(map, patch) == ray_by_ray(map, patch)
+  }
+}

@@ -99,7 +99,7 @@ pub inline fn Relief.at(map: Records, at: Int) -> Relief {
 
 // Where a row's heights are, or would be, for the relief that starts at `at`.
 pub inline fn Relief.row_start(self, at: Int, row: Int) -> Int {
-  require -4 <= row <= 11
+  require -4 <= row <= 12
 
   at + relief_header_size + (row - @top) * @bits
 }
@@ -114,7 +114,7 @@ pub inline fn Relief.rise(self, word: u64) -> u32 { u32((word <<% @shift) & @ris
 pub fn is_relief_at(map: Records, at: Int) -> Bool {
   if not map.has(at) or stored_bits(map.at(at)[13]) != map.at(at)[13] { return false }
   relief = Relief.at(map, at)
-  map.has(relief.row_start(at, -4)) and map.has(relief.row_start(at, 11))
+  map.has(relief.row_start(at, -4)) and map.has(relief.row_start(at, 12))
 }
 
 // Returns the depth that the relief which starts at `at` gives a ray of its cell.

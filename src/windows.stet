@@ -183,9 +183,7 @@ fn height_starts_table() -> [[u8; 4]; narrow_bits + 1] {
 
 // Returns which of 4 by 4 points are beyond the relief that starts at `at`. The first is at a
 // column and a row of its cell, and the bits of any outside that mean nothing.
-simd fn under_relief(map: Records, points: Points, at: Int, column: Offset, row: Offset) -> u64 {
-  hint.no_inline()
-
+inline fn under_relief(map: Records, points: Points, at: Int, column: Offset, row: Offset) -> u64 {
   relief = Relief.at(map, at)
   first = relief.base + relief.slope_x * column + relief.slope_y * row - points.depth
   (across, down) = (relief.slope_x - points.slope_x, relief.slope_y - points.slope_y)
