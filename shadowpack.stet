@@ -6,22 +6,21 @@
 
 pub module
 
-import hint
 import parallel
 import ./src/fitting { Fitter }
 import ./src/grid
+import ./src/hits
 import ./src/opening
+import ./src/packing
+import ./src/patch
 import ./src/patches
+import ./src/plane { sky_depth }
+import ./src/rays { Rays }
+import ./src/refusal
 import ./src/tree { Tree }
 import ./src/v1/layout as v1_layout
 import ./src/v1/opening as v1_opening
 import ./src/v1/patches as v1_patches
-import ./src/packing
-import ./src/hits
-import ./src/patch
-import ./src/plane { sky_depth }
-import ./src/refusal
-import ./src/rays { Rays }
 import ./src/v1/tree as v1_tree
 
 // A map's width or height in rays, from 1 to 2^20.
@@ -80,7 +79,7 @@ pub fn pack<E>(width: Side, height: Side, cast: pure fn(Int, Int) -> Hit? fails 
 // Packs a map whose rays come a tile at a time, as from a GPU or a file, and gives the same bytes
 // as `pack`. `render(area, hits)` is called for tiles of up to 256 by 256 rays, in reading order
 // and on the caller's thread. It sets `hits[row * area.width + column]`, each of which starts as
-// none.
+// none. The tiles are packed on every core, sixteen at a time.
 pub fn pack_tiles<E>(width: Side, height: Side, render: fn(Area, edit [Hit?]) fails E) -> List<u8>
     fails E | BackwardRay {
   // `render` may wait, so nothing can run beside it. It takes turns with the cores instead.
@@ -180,8 +179,6 @@ inline fn ShadowMap.stored(self, x: Int, y: Int) -> Int {
 }
 
 fn ShadowMap.stored_elsewhere(self, x: Int, y: Int) -> Int {
-  hint.no_inline()
-
   if not (0 <= x < @width and 0 <= y < @height) { return sky_depth }
   if @first_format is some(map) { map.depth(x, y) } else { @tree.depth(x, y) }
 }
@@ -201,8 +198,6 @@ pub inline fn ShadowMap.shadows(self, patch: Patch) -> u64 {
 }
 
 fn ShadowMap.shadows_elsewhere(self, patch: Patch) -> u64 {
-  hint.no_inline()
-
   if @first_format is some(map) {
     v1_patches.shadows(map, patch)
   } else {

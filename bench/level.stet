@@ -1,6 +1,5 @@
 // Bakes and plays a game's level of four lamps, times each part, and checks every ray.
 
-import hint
 import random
 import shadowpack { Patch, ShadowMap, Side }
 import ./audit
@@ -95,8 +94,6 @@ fn play(scenery: Scenery, lamp: Int, frames: Int, edit times: Times) -> Int {
 }
 
 fn draw(map: ShadowMap, pixels: [Pixel]) -> (Int, Int) {
-  hint.no_inline()
-
   var hard = 0, soft = 0
   for pixel in pixels {
     Pixel { x, y, depth, slope_x, slope_y } = pixel
@@ -119,8 +116,6 @@ fn draw(map: ShadowMap, pixels: [Pixel]) -> (Int, Int) {
 }
 
 fn scatter(map: ShadowMap, places: [Pixel]) -> Int {
-  hint.no_inline()
-
   places.count(place => map.is_shadowed(place.x, place.y, place.depth))
 }
 

@@ -112,7 +112,7 @@ fn Divider.cover_sheets(
     sheet = if is_crowded { rest } else { joins.first_sheet(rest) }
     if sheet == set { return false }
 
-    // allow(may-not-terminate, deep-input): each call has fewer rays, and a cell has only 64.
+    // allow(may-not-terminate): each call has fewer rays, and a cell has only 64.
     @cover_sheet(rays, edit planes, cell, sheet, not is_crowded)
     rest &= ~sheet
   }
@@ -133,6 +133,7 @@ fn Divider.cover_sheet(
     :trend(found) => found
   }
 
+  // allow(may-not-terminate): each call has fewer rays, and a cell has only 64.
   if may_have_steps and @cover_sheets(rays, edit planes, cell, set) { return }
   relief = reliefs.fit(rays, cell, set, trend)
   if relief.size() < min_crease_size or not @cover_crease(rays, edit planes, cell, set) {

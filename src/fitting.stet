@@ -58,7 +58,7 @@ pub fn Fitter.new() -> Fitter {
 pub fn Fitter.fit(edit self, rays: Rays) -> Tile { @fit_whole(rays) else @fit_parts(rays) }
 
 // Returns none if the tile has to be divided.
-pub fn Fitter.fit_whole(edit self, rays: Rays) -> Tile? {
+fn Fitter.fit_whole(edit self, rays: Rays) -> Tile? {
   if rays.misses == rays.area.width * rays.area.height { return :sky }
   if rays.misses > 0 { return none }
   @planes.clear()
@@ -69,7 +69,7 @@ pub fn Fitter.fit_whole(edit self, rays: Rays) -> Tile? {
 fn square_of(rays: Rays) -> Square { Square { x: rays.area.x, y: rays.area.y, side: tile_side } }
 
 // Fits a tile that `fit_whole` couldn't.
-pub fn Fitter.fit_parts(edit self, rays: Rays) -> Tile {
+fn Fitter.fit_parts(edit self, rays: Rays) -> Tile {
   @planes.clear()
   @find_misses(rays)
   @fit_squares(rays)

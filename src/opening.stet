@@ -7,10 +7,10 @@ import ./layout { Header }
 import ./numbers { Packing }
 import ./records { Records }
 import ./refusal { OpenError }
-import ./widening
 import ./surface
 import ./tree { Link, Tree, brick_kind, from_root, node_kind, plane_kind, shortcut_levels }
 import ./tree { shortcuts_across, wide_kind }
+import ./widening
 
 // Only links below `far` get shortcuts. Tests lower it, since only a gigabyte's map would reach it.
 pub fn open(bytes: [u8], far: u32 = from_root) -> Tree fails OpenError {

@@ -5,8 +5,8 @@ import ./fitting { Division, Tile, bricks_across }
 import ./grid { Area, Side, Square, brick_side, root_square }
 import ./plane { Plane, Sample }
 import ./rays { tile_side }
-import ./slack { Slack }
 import ./search { Search }
+import ./slack { Slack }
 import ./writing { Builder, Link }
 
 // Returns the area of each of a map's tiles, in reading order.

@@ -1,7 +1,6 @@
 // Shadow tests for a block of neighboring rays. Most lie on one plane, and are settled by their
 // corners. The rest are tested a surface at a time, in windows of up to 4 by 4 rays.
 
-import hint
 import ./brick
 import ./grid { block }
 import ./patch { Patch, PatchSide }
@@ -79,8 +78,6 @@ inline fn settle(points: Points, stored: Plane, width: PatchSide, height: PatchS
 
 // Handles any patch, even one that's partly off the map.
 fn in_windows(map: Tree, patch: Patch) -> u64 {
-  hint.no_inline()
-
   if not (-patch.width < patch.x < map.width and -patch.height < patch.y < map.height) { return 0 }
   (left, top) = (max(patch.x, 0), max(patch.y, 0))
   right = min(patch.x + patch.width, map.width)

@@ -4,7 +4,6 @@
 // links, one for each quarter. Nodes and bricks are in the order that a depth-first walk finishes
 // them.
 
-import hint
 import ./brick { Index, PackedPart, PackedSplit, cell_count, relief_kind, split_kind }
 import ./grid { Square, has_bit, ray_bit }
 import ./layout { IndexBits }
@@ -172,8 +171,6 @@ pub inline fn Tree.depth_in(self, leaf: Link, x: Coordinate, y: Coordinate) -> I
 }
 
 fn Tree.depth_in_part(self, leaf: Link, first: PackedPart, x: Coordinate, y: Coordinate) -> Int {
-  hint.no_inline()
-
   // This ends, since `open` checked that a split only leads on to a later one.
   var part = first
   while part.kind() == split_kind {

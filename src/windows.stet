@@ -1,6 +1,5 @@
 // Tests a window of up to 4 by 4 neighboring points a surface at a time, in vectors.
 
-import hint
 import ./brick { PackedPart, split_kind }
 import ./grid { block }
 import ./patch { PatchDepth }
@@ -47,8 +46,6 @@ fn quarters_table() -> [[u32; 4]; 64] {
 }
 
 simd fn in_leaves(map: Tree, points: Points, first: Link, rays: u64) -> u64 {
-  hint.no_inline()
-
   // Only a window that starts in a brick's last cells can reach the next brick.
   (column, row) = (max((points.x & 63) - 56, 0), max((points.y & 63) - 56, 0))
   sets = quarters[8 * row + column]
@@ -72,8 +69,6 @@ type Offset = Int where -8 <= it < 8
 
 // The points that are in `rays` are all in the brick.
 simd fn in_brick(map: Tree, points: Points, leaf: Link, rays: u64) -> u64 {
-  hint.no_inline()
-
   sets = quarters[8 * (points.y & 7) + (points.x & 7)]
   found = points.in_cell(map, leaf, 0, 0, rays & sets[0])
     | points.in_cell(map, leaf, 8, 0, rays & sets[1])
@@ -86,28 +81,10 @@ simd fn in_brick(map: Tree, points: Points, leaf: Link, rays: u64) -> u64 {
 // Tests points in the cell that's some rays across and down from the first point's.
 inline fn Points.in_cell(self, map: Tree, leaf: Link, across: Int, down: Int, rays: u64) -> u64 {
   if rays == 0 { return 0 }
-  @in_part(
-    map,
-    leaf,
-    map.cell_part(leaf, @x + across, @y + down),
-    (@x & 7) - across,
-    (@y & 7) - down,
-    rays,
-  )
-}
-
-inline fn Points.in_part(
-  self,
-  map: Tree,
-  leaf: Link,
-  part: PackedPart,
-  column: Offset,
-  row: Offset,
-  rays: u64,
-) -> u64 {
-  if part.kind() == brick.plane_kind { return rays & @under_plane(map.records, part.start()) }
+  (column, row) = ((@x & 7) - across, (@y & 7) - down)
+  part = map.cell_part(leaf, @x + across, @y + down)
   if part.kind() == split_kind { return in_split(map, self, leaf, part, column, row, rays) }
-  rays & under_relief(map.records, self, part.start(), column, row)
+  rays & @under(map, part, column, row)
 }
 
 simd fn in_split(
@@ -119,19 +96,28 @@ simd fn in_split(
   row: Offset,
   rays: u64,
 ) -> u64 {
-  hint.no_inline()
+  // This ends, since `open` checked that a split only leads on to a later one.
+  var next = part, rest = rays, found = u64(0)
+  loop {
+    // Cells and windows both have eight bits to a row, so a rotation lines up the rays that they
+    // share.
+    split = next.split(map.index_bits)
+    inside = rest & map.mask(split).rotate_right((8 * row + column) & 63)
+    if inside != 0 {
+      found |= inside & points.under(map, map.part(leaf, split.inside), column, row)
+    }
 
-  // Cells and windows both have eight bits to a row, so a rotation lines up the rays that they
-  // share.
-  split = part.split(map.index_bits)
-  inside = rays & map.mask(split).rotate_right((8 * row + column) & 63)
-  var found = u64(0)
-  if inside != 0 {
-    found = points.in_part(map, leaf, map.part(leaf, split.inside), column, row, inside)
+    rest ^= inside
+    if rest == 0 { return found }
+    next = map.part(leaf, split.outside)
+    if next.kind() != split_kind { return found | (rest & points.under(map, next, column, row)) }
   }
+}
 
-  if inside == rays { return found }
-  found | points.in_part(map, leaf, map.part(leaf, split.outside), column, row, rays ^ inside)
+// Returns which of 4 by 4 points are beyond a part that's a plane or a relief.
+inline fn Points.under(self, map: Tree, part: PackedPart, column: Offset, row: Offset) -> u64 {
+  if part.kind() == brick.plane_kind { return @under_plane(map.records, part.start()) }
+  under_relief(map.records, self, part.start(), column, row)
 }
 
 const is_odd = [false, true, false, true]

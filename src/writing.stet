@@ -2,14 +2,14 @@
 
 import ./brick { Brick, cell_count, wide_flag }
 import ./grid { Side, for_each_bit }
-import ./opening
-import ./widening
 import ./layout { Header, header_size }
 import ./numbers { Width, width_for }
+import ./opening
 import ./plane { Plane }
 import ./records
 import ./surface { plane_size, relief_padding }
 import ./tree { brick_kind, node_kind, plane_kind }
+import ./widening
 
 // Planes are numbered in the order that they're added, and so are bricks and nodes, together.
 pub type Link = plane(Int) | brick(Int) | node(Int)

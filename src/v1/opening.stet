@@ -1,10 +1,10 @@
 // Checks packed bytes once, so that no lookup can leave them or overflow.
 
-import ./brick { fixed_size, max_layers }
 import ../grid { all_rays, brick_side, for_each_bit, root_square }
-import ./layout { Header, Layout }
 import ../numbers
 import ../refusal { OpenError }
+import ./brick { fixed_size, max_layers }
+import ./layout { Header, Layout }
 import ./surface
 import ./tree { Subtree, Tree, brick_kind, node_kind, surface_kind }
 

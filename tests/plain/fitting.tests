@@ -1,13 +1,13 @@
 // Covers a tile's rays with as few surfaces as it readily can.
 
 import ../../src/grid { Area, Square, all_rays, block, cell_side, for_each_bit, has_bit, ray_bit }
-import ../../src/plane { Plane, Sample }
-import ./rays { Rays, tile_side }
-import ../../src/slack { Slack }
 import ../../src/hits { Hit }
+import ../../src/plane { Plane, Sample }
+import ../../src/slack { Slack }
 import ../../src/v1/surface { plane_size }
 import ../scenes { random_scene }
 import ./bricks { Piece }
+import ./rays { Rays, tile_side }
 import ./search
 import ./surfaces { Surface }
 

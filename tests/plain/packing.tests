@@ -1,13 +1,13 @@
 // The plain packer, which the package had before it was tuned. It writes the first format, so tests
 // use it both to judge the fast packer and to make the maps that older programs saved.
 
-import ./fitting { Tile, sky_index }
 import ../../src/grid { Area, Side, Square, root_square }
-import ../../src/plane { Plane, Sample }
-import ./rays { Rays, tile_side }
-import ../../src/slack { Slack }
 import ../../src/hits { Hit }
+import ../../src/plane { Plane, Sample }
+import ../../src/slack { Slack }
 import ./bricks { Piece }
+import ./fitting { Tile, sky_index }
+import ./rays { Rays, tile_side }
 import ./search
 import ./surfaces { Surface }
 import ./writing { Builder, Link }

@@ -2,8 +2,8 @@
 // memory at a time, on each core, so a map can be far larger than memory.
 
 import ../../src/grid { Area, Square, cell_side, for_each_bit }
-import ../../src/plane { Coordinate, Plane, Sample, unit }
 import ../../src/hits { BackwardRay, Hit, allowed_depths }
+import ../../src/plane { Coordinate, Plane, Sample, unit }
 
 pub const tile_side = 256
 
