@@ -18,5 +18,7 @@
 - A point at exactly the stored depth is lit. A point strictly inside its ray's object may be either lit or in shadow.
 - If a ray passes through objects that touch or overlap, the caller may give them as one interval.
 - The same rays give the same bytes, on any number of cores, and from `pack` or `pack_tiles`.
+- Maps in the first format open, and give the answers that they always did. New maps are in the second, which older programs refuse. Packing the same rays again may store other depths inside the objects.
+- `pack_tiles` reports the first failure in reading order, but may ask for up to 15 more tiles before it reports a ray that leaves before it enters.
 - `open` refuses a map that has other bytes after it, so slice it out of a larger file first.
 - A width, a height or a patch that's outside its type's range is the caller's mistake, and panics.

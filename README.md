@@ -1,7 +1,7 @@
 # shadowpack
 Compresses the shadow map of a fixed lamp, and answers shadow tests straight from the packed bytes.
 
-For each ray from the lamp, you say where it enters and leaves the first solid object. Any depth between those casts the same shadow, so the package fits shared planes through the insides of things, and packs them into a quadtree. No shadow's edge moves. The demo's graveyard, at 65,536 by 65,536 rays, takes 1.9 MB in place of 17 GB.
+For each ray from the lamp, you say where it enters and leaves the first solid object. Any depth between those casts the same shadow, so the package fits shared planes through the insides of things, and packs them into a quadtree. No shadow's edge moves. The demo's graveyard, at 65,536 by 65,536 rays, takes 2.7 MB in place of 17 GB.
 
 ## Using it
 Add it with `stet add PATH_TO_THIS_FOLDER local/shadowpack`.
@@ -32,29 +32,41 @@ fn main() {
 | Call | What it does |
 |-|-|
 | `pack(width, height, cast)` | Packs a map of up to 2^20 rays each way, on every core, without holding all its rays. It fails if a ray leaves before it enters. |
-| `pack_tiles(width, height, render)` | The same, for rays that come a tile at a time, as from a GPU or a file. |
-| `open(bytes)` | Checks the bytes and borrows them. Do it once: it reads the whole tree, and the map that it returns has an 8 KB table of shortcuts into it. |
+| `pack_tiles(width, height, render)` | The same, for rays that come a tile at a time, as from a GPU or a file. It calls `render` on your thread, and packs sixteen tiles at a time on every core. |
+| `open(bytes)` | Checks the bytes and borrows them. Do it once: it reads the whole tree, and the map that it returns has 72 KB of shortcuts into it. |
 | `map.is_shadowed(x, y, depth)` | Tests one point. |
 | `map.shadows(patch)` | Tests up to 8 by 8 neighbors on a flat surface, and returns the bit `8 * row + column` for each that's in shadow. |
 | `map.depth(x, y)` | Returns the stored depth, or none if the ray hit nothing. |
 
 - **A depth is a `u32`** that grows away from the lamp. Maps are smallest if flat surfaces have depths that are linear in x and y. For a lamp at a point, that's a scaled `1 - near / distance`, as in a depth buffer.
-- **Thickness is what compresses.** Give a sheet as much as your scene allows. Noise with none takes about 4.5 bytes a ray, which is a little more than a plain map.
+- **Thickness is what compresses.** Give a sheet as much as your scene allows. Noise with none takes about 4.3 bytes a ray, which is a little more than a plain map.
 - **A lit surface may be exactly at the stored depth,** so keep the small bias that covers your own rounding, and give a patch its surface's slopes.
 - **There's no checksum.** Damage that leaves the tree well formed gives wrong shadows. src/layout.stet describes the bytes.
+- **Maps in the first format still open,** with the answers that they always gave. Pack them again for the faster lookups.
 
-## The demo and the benchmark
+## The demo and the benchmarks
     stet build demo/main.stet -o tmp/demo && tmp/demo            # bakes a graveyard, and draws graveyard.bmp
     stet build bench/main.stet -o tmp/bench && tmp/bench 16384   # times it, and checks every ray
+    stet build bench/level.stet -o tmp/level && tmp/level        # bakes and plays a game's level
 
-On four cores of a Xeon server:
+The graveyard, on four cores of a Xeon server:
 
-| Rays each way | Packed size | Baking, of which 85% or more is the demo's ray casting | One test | A 4 by 4 patch |
+| Rays each way | Packed size | Baking, of which 90% or more is the demo's ray casting | One test | A 4 by 4 patch |
 |-|-|-|-|-|
-| 16,384 | 625 KB | 4 s | 13 to 36 ns | 36 to 63 ns |
-| 65,536 | 1.9 MB | 51 s, in 76 MB of memory | 12 to 42 ns | 26 to 59 ns |
+| 16,384 | 720 KB | 2.7 s | 9 to 14 ns | 16 to 32 ns |
+| 65,536 | 2.7 MB | 44 s, in 38 MB of memory | 8 to 17 ns | 13 to 33 ns |
 
-The shorter times are for lookups in rows, and the longer for scattered ones. Thin, curved surfaces bake far more slowly, at about 12 million rays a second.
+The shorter times are for lookups in rows, and the longer for scattered ones. Thin, curved surfaces bake more slowly, at about 100 million rays a second.
+
+The level has four lamps of 8,192 by 8,192 rays, which are cast beforehand. A tenth of them are leaves and cloth, and the maps take 26 MB in all.
+
+| Part | Time |
+|-|-|
+| `pack`, two maps | 0.2 s |
+| `pack_tiles`, two maps | 0.5 s |
+| `open`, four maps | 0.015 s |
+| 60 frames of 1,920 by 1,080, with a test and a 4 by 4 patch for each pixel, on one core | 3.3 s |
+| 20 million scattered tests, on one core | 0.4 s |
 
 ## What's proved, and what's tested
 Proved:
@@ -66,6 +78,8 @@ Checked as it packs: each plane is tested in exact integers against every ray th
 
 Only tested:
 - Every decoded depth is inside its ray's interval, the same surfaces are lit, and a ray that hit nothing casts no shadow. Every ray is checked, in generated scenes, in the worst cases of test/hard.sh, and in maps of up to four billion rays (slow/huge.sh).
+- The packer's vector loops agree with testing one ray at a time.
+- A plain packer in tests/plain, which writes the first format, casts the same shadows, and its maps still open.
 - A square is subdivided only after the tested planes fail. The tests require that a square which sees one flat object, at least two units thick, is left whole, and that a wall of many tiles is one plane. The search can miss a plane that only just fits.
 - Patches agree exactly with single tests.
 - Damaged bytes are refused, or else read without a panic.
