@@ -182,6 +182,51 @@ test "a floor that's seen through bars shares its plane between tiles, and so do
   expect planes.size == 2
 }
 
+table Mesh           | max_size: Int {
+  diamonds           | 12_000
+  grille             | 12_000
+  checks             | 12_000
+  against_the_sky    | 14_000
+  before_a_screen    | 21_000
+  receding           | 62_000
+  specks             | 81_920
+  two_kinds_of_speck | 163_840
+}
+
+fn Mesh.cast(self, x: Int, y: Int) -> Hit? {
+  wire = solid(1_000_000 + 300 * x + 70 * y, 5000)
+  screen = solid(400_000_000 - 800 * x + 20 * y, 5000)
+  floor = solid(900_000_000 + 50 * x - 9000 * y, 1_000_000)
+  is_diamond = (x + y) % 6 == 0 or (x - y) % 6 == 0
+  is_grille = x % 3 == 0 or y % 3 == 0
+  hash = (7919 * x + 104_729 * y + 1).pow(2) % 1_000_003
+  match self {
+    :diamonds | :against_the_sky | :before_a_screen if is_diamond => wire
+    :grille if is_grille => wire
+    :checks if (x + y) % 2 == 0 => wire
+    :against_the_sky if y < 100 + x / 2 => none
+    :before_a_screen if is_grille => screen
+    :receding if [x + y, x - y + 512].any(s => s * (s + 2000) % 16_000 < 4000) => wire
+    :specks if hash % 2 == 0 => wire
+    :two_kinds_of_speck if hash % 3 == 0 => wire
+    :two_kinds_of_speck if hash % 3 == 1 => screen
+    else => floor
+  }
+}
+
+test "a fine mesh and what's behind it take little room" {
+  mesh = each(Mesh.all)
+  bytes = pack(512, 512, (x, y) => mesh.cast(x, y))
+  expect bytes.size <= mesh.max_size
+  expect_faithful(bytes, 512, 512, (x, y) => mesh.cast(x, y))
+  expect_patches_agree_in(bytes, 1)
+  expect bytes == pack_tiles(512, 512, (area, edit hits) => {
+    for i, edit hit in hits {
+      hit = mesh.cast(area.x + i % area.width, area.y + i / area.width)
+    }
+  })
+}
+
 // Each tile has a plane that's a little off the others, and the slack may or may not cover that.
 test "tiles share a plane only where it fits them" (seed: u32) {
   var rng = random.new(seed)
@@ -257,11 +302,15 @@ test "a patch has a bit for each point" {
   }
 }
 
-// Patches lie along the stored surfaces, where an error of one unit would show.
 fn expect_patches_agree(version: Version, seed: Int, width: Int, height: Int) {
   scene = random_scene(seed, width, height)
-  bytes = pack_as(version, width, height, (x, y) => scene.cast(x, y))
+  expect_patches_agree_in(pack_as(version, width, height, (x, y) => scene.cast(x, y)), seed)
+}
+
+// Patches lie along the stored surfaces, where an error of one unit would show.
+fn expect_patches_agree_in(bytes: [u8], seed: Int) {
   map = open(bytes)
+  (width, height) = (map.width(), map.height())
   var rng = random.new(seed)
   for _ in 0..400 {
     (x, y) = (rng.between(-9, width), rng.between(-9, height))
