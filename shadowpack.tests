@@ -1,6 +1,7 @@
 import random
 import tasks
 import ./src/brick
+import ./tests/mixes { Style, random_mix }
 import ./tests/plain/packing as plain
 import ./tests/plain/writing as plain_writing
 import ./tests/scenes { Scene, random_scene }
@@ -193,10 +194,17 @@ table Mesh           | max_size: Int {
   two_kinds_of_speck | 163_840
 }
 
+// Where a ray would meet a wire, a screen and a floor.
+fn layers(x: Int, y: Int) -> [Hit; 3] {
+  [
+    solid(1_000_000 + 300 * x + 70 * y, 5000),
+    solid(400_000_000 - 800 * x + 20 * y, 5000),
+    solid(900_000_000 + 50 * x - 9000 * y, 1_000_000),
+  ]
+}
+
 fn Mesh.cast(self, x: Int, y: Int) -> Hit? {
-  wire = solid(1_000_000 + 300 * x + 70 * y, 5000)
-  screen = solid(400_000_000 - 800 * x + 20 * y, 5000)
-  floor = solid(900_000_000 + 50 * x - 9000 * y, 1_000_000)
+  [wire, screen, floor] = layers(x, y)
   is_diamond = (x + y) % 6 == 0 or (x - y) % 6 == 0
   is_grille = x % 3 == 0 or y % 3 == 0
   hash = (7919 * x + 104_729 * y + 1).pow(2) % 1_000_003
@@ -225,6 +233,55 @@ test "a fine mesh and what's behind it take little room" {
       hit = mesh.cast(area.x + i % area.width, area.y + i / area.width)
     }
   })
+}
+
+type FewSurfaces = Int where 2 <= it <= 3
+
+// A little over a tile is the hardest size, since it leaves cells that are mostly off the map.
+type MixSide = Int where 256 <= it <= 270
+
+fn expect_compact(mix: mixes.Mix) {
+  bits = 8 * pack(mix.width, mix.height, (x, y) => mix.cast(x, y)).size
+  expect F64(bits) / F64(mix.width * mix.height) <= 2.5 * F64(mix.surfaces.size - 1)
+}
+
+test "flat surfaces take at most 2.5 bits a ray for each after the first, however they're mixed" (
+  seed: u32,
+  width: MixSide,
+  height: MixSide,
+  count: FewSurfaces,
+  style: Style,
+) {
+  expect_compact(random_mix(seed, width, height, count, style))
+}
+
+type MotifSide = Int where 1 <= it <= 6
+
+test "a pattern that repeats every few rays takes a fifth of that" (
+  seed: u32,
+  across: MotifSide,
+  down: MotifSide,
+  count: FewSurfaces,
+) {
+  var rng = random.new(seed)
+  motif = List.filled_by(across * down, _ => rng.below(count))
+  bytes = pack(256, 256, (x, y) => layers(x, y)[motif[y % down * across + x % across]])
+  expect F64(8 * bytes.size) / (256.0 * 256.0) <= 0.5 * F64(count - 1)
+}
+
+type ManySurfaces = Int where 1 <= it <= 10
+
+test "any number of mixed surfaces keep their depths, and patches agree" (
+  seed: u32,
+  width: SmallSide,
+  height: SmallSide,
+  count: ManySurfaces,
+  style: Style,
+) {
+  mix = random_mix(seed, width, height, count, style)
+  bytes = pack(width, height, (x, y) => mix.cast(x, y))
+  expect_faithful(bytes, width, height, (x, y) => mix.cast(x, y))
+  expect_patches_agree_in(bytes, seed)
 }
 
 // Each tile has a plane that's a little off the others, and the slack may or may not cover that.

@@ -1,0 +1,112 @@
+// Maps of a few flat solid surfaces, whose rays are finely mixed.
+
+import random
+import ../src/hits { Hit }
+
+pub type Weave = wires | stripes | checks | dots | specks | rare_specks | shards | receding
+
+// The surfaces are anywhere, or parallel and only just apart, or all cross in the map's middle.
+pub type Placing = anywhere | close | crossing
+
+// A surface's thickness is the same all over, grows across the map, or is different for each ray.
+pub type Backing = even | wedge | ragged
+
+pub data Style { weave: Weave, placing: Placing, backing: Backing }
+
+// Its depths are in sixteenths, from the map's middle, so they're rounded as a caller's would be.
+// The backing adds up to `extra` to its thickness.
+pub data Slab { depth: Int, slope_x: Int, slope_y: Int, thickness: Int, extra: Int }
+
+// A surface that's none is the sky.
+pub data Mix {
+  width: Int,
+  height: Int,
+  surfaces: List<Slab?>,
+  style: Style,
+  period: Int,
+  lean: Int,  // In sixteenths.
+  salt: Int,
+}
+
+// Each surface is at least 1,000 thick. The depths are in range for up to ten, and a side of 300.
+pub fn random_mix(seed: Int, width: Int, height: Int, count: Int, style: Style) -> Mix {
+  var rng = random.new(seed)
+  steepness = 1 << rng.below(25)
+  first = Slab {
+    depth: 16 << 30,
+    slope_x: rng.between(-steepness, steepness),
+    slope_y: rng.between(-steepness, steepness),
+    thickness: 1000 + rng.below(1 << rng.below(rng.between(1, 27))),
+    extra: rng.below(1 << rng.below(27)),
+  }
+
+  gap = first.thickness + rng.below(1 + 4 * (first.thickness >> rng.below(6)))
+  var surfaces: List<Slab?> = List.filled_by(count, i => {
+    spread = 1 << rng.below(24)
+    tilted = Slab {
+      ..first,
+      slope_x: first.slope_x + rng.between(-spread, spread),
+      slope_y: first.slope_y + rng.between(-spread, spread),
+      thickness: 1000 + rng.below(1 << rng.below(27)),
+    }
+
+    match style.placing {
+      :anywhere => Slab { ..tilted, depth: first.depth + 16 * rng.below(1 << 31) }
+      :close => Slab { ..first, depth: first.depth + 16 * i * min(gap, 1 << 28) }
+      :crossing => tilted
+    }
+  })
+
+  if rng.chance(0.25) { surfaces[0] = none }
+  rng.shuffle(edit surfaces)
+  period = 1 + rng.below(2 << rng.below(4))
+  lean = if rng.chance(0.5) { 16 * rng.between(-1, 1) } else { rng.between(-40, 40) }
+  Mix { width, height, surfaces, style, period, lean, salt: rng.below(1 << 20) }
+}
+
+fn Mix.hash(self, x: Int, y: Int) -> Int {
+  mixed = u64(x + (y << 20) + (@salt << 40)) *% 0x9e37_79b9_7f4a_7c15
+  Int(((mixed ^ (mixed >> 31)) *% 0xbf58_476d_1ce4_e5b9) >> 32)
+}
+
+// Returns the index of the surface that a ray meets.
+fn Mix.surface_at(self, x: Int, y: Int) -> Int {
+  (count, period) = (@surfaces.size, @period)
+  (u, v) = (x + (@lean * y).floor_div(16), y - (@lean * x).floor_div(16))
+  number = match @style.weave {
+    :wires => {
+      for i in 1..count {
+        if u % (period + i) == 0 or v % (period + i) == 0 { return i }
+      }
+
+      0
+    }
+    :stripes => (if @salt % 2 == 0 { u } else { v }).floor_div(period)
+    :checks => u.floor_div(period) + v.floor_div(period)
+    :dots => if y % period == 0 { min(x % (period + count), count) } else { 0 }
+    :specks => @hash(x / (1 + period / 4), y / (1 + period / 4))
+    :rare_specks => min(@hash(x, y) % (period * period * count), count)
+
+    // One straight edge crosses each square of 8 by 8, at an angle of its own.
+    :shards => {
+      cut = @hash(x / 8, y / 8)
+      (across, down) = (cut % 16 * 2 - 15, cut / 16 % 16 * 2 - 15)
+      cut / 65_536 + Int(across * (x % 8 * 2 - 7) + down * (y % 8 * 2 - 7) > cut / 256 % 64)
+    }
+    :receding => u * (u + 2000) / (1000 * period) + v * (v + 900) / (1000 * period)
+  }
+
+  number.floor_mod(count)
+}
+
+pub fn Mix.cast(self, x: Int, y: Int) -> Hit? {
+  slab = try @surfaces[@surface_at(x, y)]
+  enter = (slab.depth + slab.slope_x * (x - @width / 2) + slab.slope_y * (y - @height / 2)) / 16
+  extra = match @style.backing {
+    :even => 0
+    :wedge => slab.extra * (x + y) / (@width + @height)
+    :ragged => @hash(y, x + 7777) % (slab.extra + 1)
+  }
+
+  Hit { enter: u32(enter), leave: u32(enter + slab.thickness + extra) }
+}
