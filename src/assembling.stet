@@ -48,19 +48,47 @@ pub fn Assembler.add_divided(edit self, cell: Bit, shares: [Share], fitted: [Fit
   var surfaces = [u16(0); max_shares]
   for i, share in shares { surfaces[i] = @surface_part(share, fitted) }
 
+  // Straight edges and meshes have the same splits in cell after cell.
+  for index, part in reverse @named {
+    if @has_splits(part, shares, surfaces) {
+      @cells[cell] = u8(index)
+      return
+    }
+  }
+
   // Each split but the last leads on to the next.
   for i in reverse 1..shares.size {
     is_first = i == shares.size - 1
-    next = if i == 1 { surfaces[0] } else { u16(cell_count + @others.size + Int(not is_first)) }
-    var split = Split { mask: shares[i].rays, inside: surfaces[i], outside: next }
-
-    // An edge has the same mask whichever side is which.
-    if i == 1 and split.mask & 1 == 1 {
-      split = Split { mask: ~split.mask, inside: split.outside, outside: split.inside }
+    next = u16(cell_count + @others.size + Int(not is_first))
+    split = if i == 1 {
+      last_split(shares, surfaces)
+    } else {
+      Split { mask: shares[i].rays, inside: surfaces[i], outside: next }
     }
 
-    if is_first { @name_split(cell, split) } else { @others.push(:split(split)) }
+    if is_first { @name(cell, :split(split)) } else { @others.push(:split(split)) }
   }
+}
+
+// An edge has the same mask whichever side is which.
+inline fn last_split(shares: [Share], surfaces: [u16]) -> Split {
+  if shares[1].rays & 1 == 1 {
+    Split { mask: ~shares[1].rays, inside: surfaces[0], outside: surfaces[1] }
+  } else {
+    Split { mask: shares[1].rays, inside: surfaces[1], outside: surfaces[0] }
+  }
+}
+
+// Whether a part begins the splits that some shares need.
+inline fn Assembler.has_splits(self, first: Part, shares: [Share], surfaces: [u16]) -> Bool {
+  var part = first
+  for i in reverse 2..shares.size {
+    :split(Split { mask, inside, outside }) = part else return false
+    if mask != shares[i].rays or inside != surfaces[i] or outside < cell_count { return false }
+    part = @others[outside - cell_count]
+  }
+
+  part == :split(last_split(shares, surfaces))
 }
 
 fn Assembler.surface_part(edit self, share: Share, fitted: [Fitted]) -> u16 {
@@ -81,18 +109,6 @@ fn Assembler.relief(edit self, fitted: Fitted) -> Part {
   start = @reliefs.size
   fitted.write(edit @reliefs)
   :relief(start)
-}
-
-// A straight edge has the same split in cell after cell.
-fn Assembler.name_split(edit self, cell: Bit, split: Split) {
-  for index in reverse max(@named.size - 8, 0)..@named.size {
-    if @named[index] is :split(earlier) and earlier == split {
-      @cells[cell] = u8(index)
-      return
-    }
-  }
-
-  @name(cell, :split(split))
 }
 
 fn Assembler.name(edit self, cell: Bit, part: Part) {
