@@ -255,6 +255,30 @@ test "flat surfaces take at most 2.5 bits a ray for each after the first, howeve
   expect_compact(random_mix(seed, width, height, count, style))
 }
 
+// Any two neighboring columns are on one plane, but here that's too steep to be stored.
+test "parallel surfaces are told apart in a strip that's two rays wide" {
+  bytes = pack(2, 256, (x, y) => {
+    is_near = (y % 4 == 0) == (x == 0)
+    solid(9 * y + if is_near { 5000 } else { 1 << 30 }, 1000)
+  })
+
+  // A cell takes a mask and a part, and a relief would be over 100 bytes more.
+  expect bytes.size <= one_plane_size + 18 + 4 * 64 + 32 * 16
+}
+
+test "a mesh is parted from what's behind it, though one of them is too thin to be polled" {
+  (wire_thickness, bend, max_size) = each((0, 0, 3000), (5000, 100, 110_000))
+  size = expect_round_trip(256, 256, (x, y) => {
+    if x % 3 == 0 or y % 3 == 0 {
+      return solid(1_000_000 + (3001 * x + 707 * y) / 10, wire_thickness)
+    }
+
+    solid(900_000_000 + bend * (x * x + y * y), 5000 - wire_thickness)
+  })
+
+  expect size <= max_size
+}
+
 type MotifSide = Int where 1 <= it <= 6
 
 test "a pattern that repeats every few rays takes a fifth of that" (

@@ -119,6 +119,19 @@ pub fn Planes.largest_share(edit self, rays: Rays, cell: Square, set: u64) -> (I
   (best, share)
 }
 
+// Returns the index of the known plane that fits some samples with the most room.
+pub fn Planes.roomiest_known(self, samples: [Sample]) -> Int? {
+  var nearby = List<Int>(), best: Int? = none, best_room = -1
+  find_nearby(@groups, samples[0], 0, edit nearby)
+  for index in nearby {
+    var room = Int.max_value()
+    for sample in samples { room = min(room, @known[index].slack.plane.room(sample)) }
+    if room > best_room { (best, best_room) = (index, room) }
+  }
+
+  best
+}
+
 // Uses a known plane for a piece, if it fits.
 pub fn Planes.adopt(edit self, rays: Rays, index: Int, piece: Piece) -> Bool {
   known = @known[index].slack.plane
@@ -209,7 +222,8 @@ fn Planes.add_new(edit self, rays: Rays, piece: Piece) -> Int? {
   @add(rays, found, search, piece, room)
 }
 
-fn Planes.add(
+// Adds a plane that fits a piece with some room, and returns its index.
+pub fn Planes.add(
   edit self,
   rays: Rays,
   added: Plane,

@@ -3,7 +3,8 @@
 import ./assembling { Assembler, Share }
 import ./brick { Brick }
 import ./covering { Piece, Planes }
-import ./grid { Square, cell_side, for_each_bit }
+import ./flats { Flats }
+import ./grid { Square, cell_bit, cell_side }
 import ./plane { Plane }
 import ./rays { Rays }
 import ./reliefs { Fitted }
@@ -47,22 +48,31 @@ pub fn Divider.brick(
   whole: fn(Int, Int) -> Int?,
   misses: fn(Int, Int) -> u64,
 ) -> Brick {
-  var divided = u64(0)
+  var pieces = List<Piece>()
   for i in 0..brick.cell_count {
     cell = cell_of(square, i)
     if cell.within(rays.area) is none { continue }
     if whole(cell.x, cell.y) is some(number) {
       @assembler.add_whole(i, number)
     } else {
-      divided |= u64(1) << i
+      hits = rays.on_map(cell.x, cell.y) & ~misses(cell.x, cell.y)
+      pieces.push(Piece { square: cell, rays: hits })
     }
   }
 
-  for_each_bit(divided, i => {
-    cell = cell_of(square, i)
-    @divide(rays, edit planes, cell, misses(cell.x, cell.y))
-    @assembler.add_divided(i, @shares, @fitted)
-  })
+  var flats = Flats.new(rays, planes, pieces)
+  for at, piece in pieces {
+    (cell, missed) = (piece.square, misses(piece.square.x, piece.square.y))
+    @start(missed)
+    rest = flats.share_out(rays, edit planes, at, (set, index) => @add_plane(set, index + 1))
+    @cover_rest(rays, edit planes, piece, rest)
+    if @is_too_large() {
+      @start(missed)
+      @add_relief(piece.rays, reliefs.fit(rays, cell, piece.rays, Plane { base: 0 }))
+    }
+
+    @assembler.add_divided(cell_bit(cell.x, cell.y), @shares, @fitted)
+  }
 
   @assembler.finish()
 }
@@ -71,24 +81,24 @@ inline fn cell_of(square: Square, i: grid.Bit) -> Square {
   Square { x: square.x + (i & 7) * cell_side, y: square.y + (i >> 3) * cell_side, side: cell_side }
 }
 
-fn Divider.divide(edit self, rays: Rays, edit planes: Planes, cell: Square, misses: u64) {
-  hits = rays.on_map(cell.x, cell.y) & ~misses
-  @start(misses)
-  if not @cover_sheets(rays, edit planes, cell, hits) {
-    @cover_sheet(rays, edit planes, cell, hits, false)
+// Covers the rays of a cell that the flats left.
+fn Divider.cover_rest(edit self, rays: Rays, edit planes: Planes, hits: Piece, rest: u64) {
+  if rest == 0 { return }
+
+  // What's seen through a mesh is in too many scraps to cover them one by one.
+  if rest != hits.rays or not @cover_sheets(rays, edit planes, hits.square, rest) {
+    @cover_sheet(rays, edit planes, hits.square, rest, false)
   }
+}
 
-  if @shares.size <= 1 { return }
-
+// Whether one relief for all of the cell's hits would be better than its shares.
+fn Divider.is_too_large(self) -> Bool {
   var size = 0
   for share in @shares {
     size += split_size + if share.is_relief { @fitted[share.surface].size() } else { 0 }
   }
 
-  if size > raw_size + 2 * split_size or @shares.size > assembling.max_shares {
-    @start(misses)
-    @add_relief(hits, reliefs.fit(rays, cell, hits, Plane { base: 0 }))
-  }
+  size > raw_size + 2 * split_size or @shares.size > assembling.max_shares
 }
 
 fn Divider.start(edit self, misses: u64) {

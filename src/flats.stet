@@ -1,0 +1,135 @@
+// Finds the flat surfaces that some cells' rays are on, however finely they're mixed, and shares
+// the rays out between them. It polls the rays for one surface, then polls those that are left for
+// another, and so on.
+
+import random
+import ./covering { Piece, Planes }
+import ./grid { block }
+import ./plane { Plane, Sample, max_side }
+import ./polling { min_thickness, poll_size }
+import ./rays { Rays }
+import ./search { Search }
+
+// Each one can add a split to a lookup. A surface whose thickness varies may take two.
+const max_flats = 8
+
+// This many go through the middle of their voters, where other rays are likeliest to share them.
+// Later ones keep to the front, since they're often for thinner rays that those passed behind.
+const centered_flats = 3
+
+// A straight edge parts at most 14 pairs of neighbors in a cell, so two can't part this many.
+const min_mesh_border = 32
+
+// `fitted` has a set of rays for each piece. A new plane gets its index once it's used.
+data Flat { plane: Plane, index: Int?, fitted: List<u64> }
+
+pub type Flats {
+  pieces: List<Piece>,
+  found: List<Flat>,
+  rest: List<Piece>,  // The rays that none of them fits.
+
+  // Whether the rest are only a few strays. If not, the flats may be bands of a curved surface.
+  is_all_flat: Bool,
+}
+
+// Each piece has the rays of one cell that hit something.
+pub fn Flats.new(rays: Rays, planes: Planes, take pieces: List<Piece>) -> Flats {
+  // The same rays have to give the same bytes, but a pattern shouldn't repeat an unlucky poll.
+  seed = pieces.first().map(first => first.square.y * max_side + first.square.x) else 0
+  var found = List<Flat>(), rest = copy pieces, rng = random.new(seed)
+  while found.size < max_flats {
+    voters = polling.on_one_plane(rays, rest, edit rng) else break
+    index = planes.roomiest_known(voters)
+    plane = if index is some(known) {
+      planes.known[known].slack.plane
+    } else if found.size >= centered_flats and along_front(voters) is some(front) {
+      front
+    } else {
+      centered(voters) else break
+    }
+
+    fitted = pieces.map(piece => rays.fitted_by(plane, piece.square) & piece.rays)
+    for at, edit piece in rest { piece.rays &= ~fitted[at] }
+    found.push(Flat { plane, index, fitted })
+  }
+
+  is_all_flat = polling.ray_count(rest) < poll_size
+  Flats { pieces, found, rest, is_all_flat }
+}
+
+fn centered(samples: [Sample]) -> Plane? {
+  var search = Search.new(samples[0]), probes = copy samples
+  (found, _) = try search.run(edit probes, trial => {
+    samples.min_by(sample => trial.room(sample)) else panic("there are samples")
+  })
+
+  found
+}
+
+// If the samples' fronts are flat, returns a plane that's parallel, halfway through the thinnest.
+fn along_front(samples: [Sample]) -> Plane? {
+  skins = samples.map(sample => Sample { ..sample, high: sample.low + min_thickness })
+  front = try centered(skins)
+  thinnest = try samples.map(sample => sample.high - sample.low).min()
+  Plane { ..front, base: front.base + (thinnest - min_thickness) / 2 }
+}
+
+// Whether the flats are to have all of a piece's rays, however they're mixed.
+fn Flats.take_all(self, at: Int) -> Bool { @is_all_flat and @rest[at].rays == 0 }
+
+// Returns the first that fits all of a piece.
+fn Flats.only_one(self, at: Int) -> Int? {
+  @found.find_where(flat => flat.fitted[at] == @pieces[at].rays)
+}
+
+// Gives out the rays of the piece at some index, by calling `share` with each set and its plane's
+// index, and returns the rays that are left.
+pub fn Flats.share_out(
+  edit self,
+  rays: Rays,
+  edit planes: Planes,
+  at: Int,
+  share: fn(u64, Int),
+) -> u64 {
+  piece = @pieces[at]
+  var rest = piece.rays
+  for i in (@only_one(at) else 0)..@found.size {
+    // A flat isn't needed if later ones fit all that it would get.
+    var later = u64(0)
+    for other in @found[i + 1..] { later |= other.fitted[at] }
+    set = @found[i].fitted[at] & rest
+    if set == 0 or (set != rest and set & ~later == 0) { continue }
+
+    // Where not all is flat, it only takes a mesh, or all that's seen through one.
+    is_mesh = if set == rest {
+      rest != piece.rays
+    } else {
+      border(set, rest & ~set) >= min_mesh_border
+    }
+
+    if not (is_mesh or @take_all(at)) { continue }
+    index = @found[i].adopt(rays, edit planes, Piece { ..piece, rays: set }) else continue
+    share(set, index)
+    rest &= ~set
+  }
+
+  rest
+}
+
+// Returns the plane's index, or none if it has since been tilted away from the piece.
+fn Flat.adopt(edit self, rays: Rays, edit planes: Planes, piece: Piece) -> Int? {
+  if @index is some(known) {
+    return if planes.adopt(rays, known, piece) { known } else { none }
+  }
+
+  tightest = rays.tightest(@plane, piece.square, piece.rays)
+  @index = planes.add(rays, @plane, Search.new(tightest), piece, @plane.room(tightest))
+  @index
+}
+
+// Counts the pairs of neighbors that have a ray in each set.
+fn border(a: u64, b: u64) -> Int {
+  across = ((a & (b >> 1)) | (b & (a >> 1))) & block(7, 8)
+  down = (a & (b >> 8)) | (b & (a >> 8))
+  across.count_ones() + down.count_ones()
+}
