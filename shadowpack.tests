@@ -255,6 +255,13 @@ test "flat surfaces take at most 2.5 bits a ray for each after the first, howeve
   expect_compact(random_mix(seed, width, height, count, style))
 }
 
+test "surfaces that nearly touch don't get a plane for each cell that an edge crosses" {
+  mix = random_mix(1, 256, 256, 2, Style { weave: :shards, placing: :close, backing: :even })
+  front = mixes.Slab { depth: 16 << 30, slope_x: 333, slope_y: -77, thickness: 1000, extra: 0 }
+  back = mixes.Slab { ..front, depth: front.depth + 16 * each(1000, 1050, 1100, 1200) }
+  expect_compact(mixes.Mix { ..mix, surfaces: [front, back] })
+}
+
 // Any two neighboring columns are on one plane, but here that's too steep to be stored.
 test "parallel surfaces are told apart in a strip that's two rays wide" {
   bytes = pack(2, 256, (x, y) => {

@@ -54,8 +54,15 @@ pub fn Planes.clear(edit self) {
   @uses.clear()
 }
 
-// Returns the index of a plane for a square whose rays all hit something.
-pub fn Planes.for_square(edit self, rays: Rays, square: Square, area: Area) -> Int? {
+// Returns the index of a plane for a square whose rays all hit something. Without `may_search`,
+// only the known planes are tested.
+pub fn Planes.for_square(
+  edit self,
+  rays: Rays,
+  square: Square,
+  area: Area,
+  may_search: Bool = true,
+) -> Int? {
   // A plane's level at the middle of a line is the mean of those at its ends.
   (across, down) = ((area.width - 1) / 2, (area.height - 1) / 2)
   middle = rays.sample(area.x + across, area.y + down)
@@ -71,6 +78,7 @@ pub fn Planes.for_square(edit self, rays: Rays, square: Square, area: Area) -> I
   piece = Piece { square }
   match @best_known(rays, piece) {
     :fits(index) => index
+    _ if not may_search => none
     :near(index) => @tilt(rays, index, piece) else @add_new(rays, piece)
     :far => @add_new(rays, piece)
   }

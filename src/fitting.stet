@@ -1,8 +1,9 @@
 // Covers a tile's rays with as few surfaces as it readily can.
 
 import ./brick { Brick }
-import ./covering { Planes }
+import ./covering { Piece, Planes }
 import ./dividing { Divider, sky_number }
+import ./flats { Flats }
 import ./grid { Area, Square, brick_side, cell_side }
 import ./plane { Plane }
 import ./rays { Rays, tile_side }
@@ -115,14 +116,21 @@ fn Fitter.find_misses(edit self, rays: Rays) {
 fn Fitter.fit_squares(edit self, rays: Rays) {
   @squares.clear()
   for index in 0..4 { @squares.push(square_of(rays).quarter(index)) }
-  var next = 0
+  var next = 0, flats: Flats? = none
 
   // This ends, since a square only adds smaller ones, and a cell adds none.
   while next < @squares.size {
     square = @squares[next]
     next += 1
     area = square.within(rays.area) else continue
-    if @number_for(rays, square, area) is some(number) {
+    if flats is none and square.side == cell_side and @has_many_planes(rays.area) {
+      flats = Flats.new(rays, @planes, @cell_hits(rays))
+    }
+
+    // Where two surfaces nearly touch, cell after cell can bridge them with a plane of its own. A
+    // split between their two planes is smaller.
+    is_bridge = flats is some(found) and found.would_split(place_in(rays.area, square))
+    if @number_for(rays, square, area, not is_bridge) is some(number) {
       for y in area.y..area.y + area.height by cell_side {
         first = cell_index(area.x, y)
         @numbers[first..first + area.width.ceil_div(cell_side)].fill(u16(number))
@@ -135,8 +143,32 @@ fn Fitter.fit_squares(edit self, rays: Rays) {
   }
 }
 
+// Whether a tile has more than a plane for every four cells.
+fn Fitter.has_many_planes(self, tile: Area) -> Bool {
+  4 * cell_side * cell_side * @planes.known.size > tile.width * tile.height
+}
+
+// Returns the rays that hit something in each of a tile's cells, in reading order.
+fn Fitter.cell_hits(self, rays: Rays) -> List<Piece> {
+  var pieces = List<Piece>()
+  area = rays.area
+  for y in area.y..area.y + area.height by cell_side {
+    for x in area.x..area.x + area.width by cell_side {
+      hits = rays.on_map(x, y) & ~@misses[cell_index(x, y)]
+      pieces.push(Piece { square: Square { x, y, side: cell_side }, rays: hits })
+    }
+  }
+
+  pieces
+}
+
+// A cell's index in that order.
+fn place_in(tile: Area, cell: Square) -> Int {
+  (cell.y - tile.y) / cell_side * tile.width.ceil_div(cell_side) + (cell.x - tile.x) / cell_side
+}
+
 // Returns the number of a plane that fits a whole square.
-fn Fitter.number_for(edit self, rays: Rays, square: Square, area: Area) -> Int? {
+fn Fitter.number_for(edit self, rays: Rays, square: Square, area: Area, may_search: Bool) -> Int? {
   if rays.misses > 0 {
     var misses = 0
     for y in area.y..area.y + area.height by cell_side {
@@ -150,7 +182,7 @@ fn Fitter.number_for(edit self, rays: Rays, square: Square, area: Area) -> Int? 
     if misses > 0 { return none }
   }
 
-  (try @planes.for_square(rays, square, area)) + 1
+  (try @planes.for_square(rays, square, area, may_search)) + 1
 }
 
 // Returns none if the square is off the map.

@@ -82,6 +82,9 @@ fn Flats.only_one(self, at: Int) -> Int? {
   @found.find_where(flat => flat.fitted[at] == @pieces[at].rays)
 }
 
+// Whether `share_out` would part all of a piece between several flats.
+pub fn Flats.would_split(self, at: Int) -> Bool { @take_all(at) and @only_one(at) is none }
+
 // Gives out the rays of the piece at some index, by calling `share` with each set and its plane's
 // index, and returns the rays that are left.
 pub fn Flats.share_out(
