@@ -16,10 +16,20 @@ fn main() -> u8 {
     Hit { enter: depth, leave: depth + 40 }
   })
 
+  // Three surfaces may take 2.5 bits a ray for each after the first, at any size.
+  wrong += run("specks", 4096, 4096, (x, y) => specks(x, y), max_bits: 5.0)
+  wrong += run("specks on the widest map", 1 << 20, 256, (x, y) => specks(x, y), max_bits: 5.0)
+
   // Far from the origin, steep planes have the largest numbers that the format has to hold.
   wrong += run("the widest map", 1 << 20, 40, (x, y) => sawtooth(x, y))
   wrong += run("the tallest map", 40, 1 << 20, (x, y) => sawtooth(y, x))
   u8(wrong > 0)
+}
+
+fn specks(x: Int, y: Int) -> Hit {
+  layer = hash(x, y) % 3
+  enter = 1_000_000_000 * (layer + 1) + (7001 - 6500 * layer) * x / 10 + (23 + 900 * layer) * y
+  Hit { enter: u32(enter), leave: u32(enter + 1000) }
 }
 
 fn sawtooth(along: Int, across: Int) -> Hit? {
@@ -41,12 +51,19 @@ fn hash(x: Int, y: Int) -> Int {
   Int(((mixed ^ (mixed >> 31)) *% 0xbf58_476d_1ce4_e5b9) >> 32)
 }
 
-fn run(title: Str, width: Side, height: Side, cast: pure fn(Int, Int) -> Hit?) -> Int {
+// Returns the number of wrong answers, plus one if the map is too large.
+fn run(
+  title: Str,
+  width: Side,
+  height: Side,
+  cast: pure fn(Int, Int) -> Hit?,
+  max_bits: F64 = F64.infinity(),
+) -> Int {
   start = Clock.monotonic()
   bytes = shadowpack.pack(width, height, (x, y) => cast(x, y))
   took = Clock.monotonic() - start
   wrong = audit.wrong_answers(shadowpack.open(bytes), (x, y) => cast(x, y))
   bits = F64(8 * bytes.size) / F64(width * height)
   Console.print("{title}: {bits.to_fixed(2)} bits a ray, in {took}, with {wrong} wrong answers")
-  wrong
+  wrong + Int(bits > max_bits)
 }

@@ -1,5 +1,6 @@
 #!/bin/sh
-# Packs noise, thin surfaces and the longest maps with a built program, which checks every ray.
+# Packs noise, thin surfaces, specks and the longest maps with a built program, which checks every
+# ray.
 set -e
 mkdir -p tmp
 stet build bench/hard.stet -o tmp/hard
