@@ -264,13 +264,13 @@ test "surfaces that nearly touch don't get a plane for each cell that an edge cr
 
 // Any two neighboring columns are on one plane, but here that's too steep to be stored.
 test "parallel surfaces are told apart in a strip that's two rays wide" {
-  bytes = pack(2, 256, (x, y) => {
+  bytes = pack(2, 2048, (x, y) => {
     is_near = (y % 4 == 0) == (x == 0)
     solid(9 * y + if is_near { 5000 } else { 1 << 30 }, 1000)
   })
 
-  // A cell takes a mask and a part, and a relief would be over 100 bytes more.
-  expect bytes.size <= one_plane_size + 18 + 4 * 64 + 32 * 16
+  // Each cell has eight bytes of its brick, and a relief would be over 100 more.
+  expect bytes.size <= 2048 / 8 * 16
 }
 
 test "a mesh is parted from what's behind it, though one of them is too thin to be polled" {
