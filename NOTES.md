@@ -1,8 +1,7 @@
 # Notes
 
 ## Open questions about the spec
-- **What is a depth?** The spec doesn't say. Here it's a `u32` that grows away from the lamp, so that "inside the interval" is exact on every machine.
-- **Is the far side of an object lit?** The spec allows any stored depth in the interval, and also says that the lit surfaces don't change. Storing the very depth where a ray leaves would light that surface, so it's never stored, unless the ray enters there too.
+- **Must a lookup in a mesh be as fast as one in noise?** Here "no slower" is held for the level, for saved maps and for two mixed surfaces. Where three are mixed, and the map is small enough to stay in a cache, a lookup is up to about 1.7 times slower than if those rays were stored as noise, at seven to eighty times the size. Closing that gap would take a new format.
 
 ## Rules that must always hold
 1. Every depth that I read back lies inside the interval that I gave for its ray.
@@ -12,8 +11,11 @@
 5. Testing neighbors together gives exactly the answers of testing them one at a time.
 6. A lookup reads the packed bytes as they are, and never allocates.
 7. Damaged bytes never crash my game.
+8. A map of at least 256 by 256 rays that shows only two or three flat surfaces, each at least 1,000 units thick, takes at most 2.5 bits a ray for each after the first, in whatever pattern they're mixed. The sky counts as a surface. A pattern that repeats takes far less.
 
 ## Other rules
+- The depth where a ray leaves its object is stored only if it enters there too.
+- A surface whose depth changes by 2^27 or more from one ray to the next is too steep for a plane, so it doesn't count as flat. It can be at most 32 rays across.
 - Off the map there's no ray, so everything there is lit, including the part of a patch that hangs over the edge.
 - A point at exactly the stored depth is lit. A point strictly inside its ray's object may be either lit or in shadow.
 - If a ray passes through objects that touch or overlap, the caller may give them as one interval.

@@ -1,7 +1,7 @@
 # shadowpack
 Compresses the shadow map of a fixed lamp, and answers shadow tests straight from the packed bytes.
 
-For each ray from the lamp, you say where it enters and leaves the first solid object. Any depth between those casts the same shadow, so the package fits shared planes through the insides of things, and packs them into a quadtree. No shadow's edge moves. The demo's graveyard, at 65,536 by 65,536 rays, takes 2.7 MB in place of 17 GB.
+For each ray from the lamp, you say where it enters and leaves the first solid object. Any depth between those casts the same shadow, so the package fits shared planes through the insides of things, and packs them into a quadtree. No shadow's edge moves. The demo's graveyard, at 65,536 by 65,536 rays, takes 2.8 MB in place of 17 GB.
 
 ## Using it
 Add it with `stet add PATH_TO_THIS_FOLDER local/shadowpack`.
@@ -44,6 +44,21 @@ fn main() {
 - **There's no checksum.** Damage that leaves the tree well formed gives wrong shadows. src/layout.stet describes the bytes.
 - **Maps in the first format still open,** with the answers that they always gave. Pack them again for the faster lookups.
 
+## What a fine mesh costs
+Flat solid surfaces share their planes however finely their rays are mixed, in wires, stripes, checks or specks. A map of at least 256 by 256 rays that shows two or three of them, each at least 1,000 units thick, takes **at most 2.5 bits a ray for each surface after the first**. The sky counts as a surface.
+
+| 512 by 512 rays of | Bytes | Bits a ray |
+|-|-|-|
+| A wire mesh that repeats, before a floor | 5,902 | 0.18 |
+| Two such meshes, before a floor | 8,760 | 0.27 |
+| A mesh that recedes, and so doesn't repeat | 36,402 | 1.1 |
+| Random specks of two surfaces | 53,714 | 1.6 |
+| Random specks of three | 101,692 | 3.1 |
+
+- **The promise stops at three.** What counts is how many are mixed in one square of 64 by 64 rays. Four kept to the same rate in every trial, and five to eight usually do, unless their thickness varies from ray to ray. **From nine, not counting the sky, it doesn't hold,** and the mix can take as much as noise does, about 34 bits a ray.
+- **Thin or curved things are outside it.** A flat mesh is still parted from whatever is behind it, but that keeps its own cost. Two mixed sheets that are both under two units thick may be stored as noise.
+- **Each mixed surface adds a step to a lookup.** Where three are mixed, a patch takes up to 40% longer than where there are two.
+
 ## The demo and the benchmarks
     stet build demo/main.stet -o tmp/demo && tmp/demo            # bakes a graveyard, and draws graveyard.bmp
     stet build bench/main.stet -o tmp/bench && tmp/bench 16384   # times it, and checks every ray
@@ -53,8 +68,8 @@ The graveyard, on four cores of a Xeon server:
 
 | Rays each way | Packed size | Baking, of which 90% or more is the demo's ray casting | One test | A 4 by 4 patch |
 |-|-|-|-|-|
-| 16,384 | 720 KB | 2.7 s | 9 to 14 ns | 16 to 32 ns |
-| 65,536 | 2.7 MB | 44 s, in 38 MB of memory | 8 to 17 ns | 13 to 33 ns |
+| 16,384 | 722 KB | 2.7 s | 9 to 14 ns | 16 to 32 ns |
+| 65,536 | 2.8 MB | 44 s, in 38 MB of memory | 8 to 17 ns | 13 to 33 ns |
 
 The shorter times are for lookups in rows, and the longer for scattered ones. Thin, curved surfaces bake more slowly, at about 100 million rays a second.
 
@@ -81,5 +96,7 @@ Only tested:
 - The packer's vector loops agree with testing one ray at a time.
 - A plain packer in tests/plain, which writes the first format, casts the same shadows, and its maps still open.
 - A square is subdivided only after the tested planes fail. The tests require that a square which sees one flat object, at least two units thick, is left whole, and that a wall of many tiles is one plane. The search can miss a plane that only just fits.
+- The size of mixed surfaces, in generated mixes of two and three, and in random specks on the widest map. The packer finds them by polling rays, with a seed that comes from their place, so rays that were chosen to fool the poll could take more room. Their shadows would still be right.
+- The level's four maps don't grow (test/level.sh).
 - Patches agree exactly with single tests.
 - Damaged bytes are refused, or else read without a panic.
