@@ -129,7 +129,7 @@ fn Fitter.fit_squares(edit self, rays: Rays) {
 
     // Where two surfaces nearly touch, cell after cell can bridge them with a plane of its own. A
     // split between their two planes is smaller.
-    is_bridge = flats is some(found) and found.would_split(place_in(rays.area, square))
+    is_bridge = flats is some(found) and found.meet_in(rays, place_in(rays.area, square))
     if @number_for(rays, square, area, not is_bridge) is some(number) {
       for y in area.y..area.y + area.height by cell_side {
         first = cell_index(area.x, y)

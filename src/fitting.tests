@@ -18,6 +18,14 @@ test "a square that has a plane is never subdivided" (
   width: TileSide,
   height: TileSide,
 ) {
+  expect_flat_squares_whole(seed, width, height)
+}
+
+test "nor is it in a strip, where planes that cut across surfaces can cover every ray" {
+  expect_flat_squares_whole(each(0..200), each(1..=4), 46)
+}
+
+fn expect_flat_squares_whole(seed: Int, width: Int, height: Int) {
   scene = random_scene(seed, width, height)
   (fitter, _) = fitted(width, height, (x, y) => scene.cast(x, y))
   for square in fitter.squares {

@@ -4,7 +4,7 @@
 
 import random
 import ./covering { Piece, Planes }
-import ./grid { block }
+import ./grid { block, for_each_bit }
 import ./plane { Plane, Sample, max_side }
 import ./polling { min_thickness, poll_size }
 import ./rays { Rays }
@@ -82,8 +82,16 @@ fn Flats.only_one(self, at: Int) -> Int? {
   @found.find_where(flat => flat.fitted[at] == @pieces[at].rays)
 }
 
-// Whether `share_out` would part all of a piece between several flats.
-pub fn Flats.would_split(self, at: Int) -> Bool { @take_all(at) and @only_one(at) is none }
+// Whether a piece is all on the flats, and on more than one surface.
+pub fn Flats.meet_in(self, rays: Rays, at: Int) -> Bool {
+  piece = @pieces[at]
+  if piece.rays == 0 or not @take_all(at) or @only_one(at) is not none { return false }
+
+  // One surface can have several flats, as in a strip where each follows one of its columns.
+  var samples = List<Sample>()
+  for_each_bit(piece.rays, ray => samples.push(rays.sample_in(piece.square, ray)))
+  along_front(samples) is none
+}
 
 // Gives out the rays of the piece at some index, by calling `share` with each set and its plane's
 // index, and returns the rays that are left.
