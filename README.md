@@ -57,7 +57,7 @@ Flat solid surfaces share their planes however finely their rays are mixed, in w
 
 - **The promise stops at three.** What counts is how many are mixed in one square of 64 by 64 rays. Four kept to the same rate in every trial, and five to eight usually do, unless their thickness varies from ray to ray. **From nine, not counting the sky, it doesn't hold,** and the mix can take as much as noise does, about 34 bits a ray.
 - **Thin or curved things are outside it.** A flat mesh is still parted from whatever is behind it, but that keeps its own cost. Two mixed sheets that are both under two units thick may be stored as noise.
-- **Each mixed surface adds a step to a lookup.** Where three are mixed, a patch takes up to 40% longer than where there are two.
+- **Each mixed surface adds a step to a lookup.** Where three are mixed, a patch takes up to about 40% longer than where there are two, and a single test up to twice as long.
 
 ## The demo and the benchmarks
     stet build demo/main.stet -o tmp/demo && tmp/demo            # bakes a graveyard, and draws graveyard.bmp
