@@ -4,6 +4,7 @@ import ./src/brick
 import ./tests/mixes { Style, random_mix }
 import ./tests/plain/packing as plain
 import ./tests/plain/writing as plain_writing
+import ./tests/saved { one_by_one }
 import ./tests/scenes { Scene, random_scene }
 
 type SmallSide = Int where 1 <= it <= 140
@@ -362,20 +363,6 @@ test "of several failures in tiles, the first is reported" {
     if area.x == 768 { fail Unreadable {} }
     if area.x >= 256 { hits[5] = Hit { enter: 7, leave: 6 } }
   }) fails BackwardRay { x: 261, y: 0 }
-}
-
-fn one_by_one(map: ShadowMap, patch: Patch) -> u64 {
-  var found = u64(0)
-  for row in 0..patch.height {
-    for column in 0..patch.width {
-      depth = patch.depth + patch.slope_x * column + patch.slope_y * row
-      if map.is_shadowed(patch.x + column, patch.y + row, depth) {
-        found |= u64(1) << (8 * row + column)
-      }
-    }
-  }
-
-  found
 }
 
 test "a patch has a bit for each point" {
