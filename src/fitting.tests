@@ -59,3 +59,17 @@ test "a flat leaf with no thickness has one plane, though no cell of it shows it
 
   expect fitter.planes.known.size == 1
 }
+
+// `pack` uses them again for the next tile, and `pack_tiles` doesn't.
+test "a tile doesn't depend on what its rays and its fitter were last used for" (
+  seeds: (u32, u32),
+  width: TileSide,
+  height: TileSide,
+) {
+  (earlier, scene) = (random_scene(seeds.0, 104, 104), random_scene(seeds.1, width, height))
+  var loaded = Rays.new(), fitter = Fitter.new()
+  loaded.load(Area { x: 256, y: 0, width: 104, height: 104 }, (x, y) => earlier.cast(x, y))
+  _ = fitter.fit(loaded)
+  loaded.load(Area { x: 0, y: 0, width, height }, (x, y) => scene.cast(x, y))
+  expect fitter.fit(loaded) == fitted(width, height, (x, y) => scene.cast(x, y)).1
+}

@@ -1,0 +1,26 @@
+// Prints a digest of the bytes that some maps pack to, by each way of packing them.
+
+import codec
+import sha256
+import shadowpack { Hit, Side }
+import ./scenery { Scenery }
+
+fn main() {
+  // Neither map is a whole number of tiles, batches or turns.
+  scenery = Scenery.new(0, 4096)
+  print_digests("level", 4000, 3300, (x, y) => scenery.rays[y * scenery.side + x])
+  print_digests("specks", 1700, 1100, (x, y) => {
+    layer = (7919 * x + 104_729 * y + 1).pow(2) % 1_000_003 % 5
+    enter = 500_000_000 * layer + (7 + 60 * layer) * x + 23 * y
+    if layer == 0 { none } else { Hit { enter: u32(enter), leave: u32(enter + 1000) } }
+  })
+}
+
+fn print_digests(title: Str, width: Side, height: Side, cast: pure fn(Int, Int) -> Hit?) {
+  by_ray = shadowpack.pack(width, height, (x, y) => cast(x, y))
+  by_tile = shadowpack.pack_tiles(width, height, (area, edit hits) => {
+    for i, edit hit in hits { hit = cast(area.x + i % area.width, area.y + i / area.width) }
+  })
+
+  for bytes in [by_ray, by_tile] { Console.print("{title} {codec.hex(sha256.sha256(bytes))}") }
+}
