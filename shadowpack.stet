@@ -135,6 +135,11 @@ pub type ShadowMap {
   tree: Tree,
   first_format: v1_tree.Tree?,
 }
+  claim if @first_format is some(map) {
+    @tree.direct_width == 0 and map.width == @width and map.height == @height
+  } else {
+    @tree.is_checked() and @tree.width == @width and @tree.height == @height
+  }
 
 // Checks the bytes, in a time that grows with their size, so open a map once and keep it. There's
 // no checksum: damage that leaves the tree well formed gives wrong shadows, though never a panic.

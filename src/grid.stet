@@ -28,6 +28,38 @@ pub inline fn for_each_bit(set: u64, visit: fn(Bit)) {
   }
 }
 
+// A row or a column of a cell.
+pub type Place = Int where 0 <= it < 8
+
+// Returns the set of the rays of a cell that pass a test.
+pub inline fn set_where(passes: fn(Place, Place) -> Bool) -> u64 {
+  claim every bit in 0..64 { has_bit(result, bit) == passes(bit / 8, bit % 8) }
+
+  var found = u64(0)
+  for row in 0..8 {
+    invariant every bit in 0..64 {
+      has_bit(found, bit) == (bit < 8 * row and passes(bit / 8, bit % 8))
+    }
+
+    var in_row = u64(0)
+    for k in 0..8 {
+      invariant in_row < 256
+        and every bit in 0..8 { has_bit(in_row, bit) == (bit < k and passes(row, bit)) }
+
+      in_row |= if passes(row, k) { u64(1) << k } else { 0 }
+    }
+
+    prove every bit in 0..64 {
+      has_bit(found | (in_row <<% (8 * row)), bit)
+        == (has_bit(found, bit) or (bit / 8 == row and has_bit(in_row, bit % 8)))
+    } by bits
+
+    found |= in_row << (8 * row)
+  }
+
+  found
+}
+
 // The set of the first columns of the first rows.
 pub fn block(columns: Int, rows: Int) -> u64 {
   require 1 <= columns <= 8, 1 <= rows <= 8

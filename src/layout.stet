@@ -10,6 +10,7 @@
 // Links and parts say where their targets start in the map, in as few bytes as its size allows.
 // v1/layout.stet describes the first format, which is still read.
 
+import ./format
 import ./grid { Side }
 import ./numbers { Width }
 
@@ -36,6 +37,16 @@ pub fn Header.write(self, edit out: List<u8>) {
 
 // Returns none if the bytes don't begin with a header.
 pub fn Header.read(bytes: [u8]) -> Header? {
+  claim never panics
+  claim if result is some(header) {
+    header.width == format.width(bytes)
+      and header.height == format.height(bytes)
+      and header.root == format.root(bytes)
+      and header.link_width == format.link_width(bytes)
+      and header.part_width == format.part_width(bytes)
+      and header.index_bits == format.index_bits(bytes)
+  }
+
   if bytes.size < header_size + numbers.padding or not bytes.starts_with(magic) { return none }
   Header {
     width: try Side.of(numbers.load(bytes, 4, 6)),

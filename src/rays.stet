@@ -1,7 +1,7 @@
 // The rays of one tile, and the vector loops that test a cell of them at once. Only a few tiles of
 // rays are in memory at a time, so a map can be far larger than memory.
 
-import ./grid { Area, Bit, Square, all_rays, block, cell_side }
+import ./grid { Area, Bit, Place, Square, all_rays, block, cell_side, set_where }
 import ./hits { BackwardRay, Hit, allowed_depths }
 import ./plane { Coordinate, Plane, Sample, Slope, unit }
 
@@ -69,8 +69,6 @@ pub inline fn Rays.cell(self, x: Coordinate, y: Coordinate) -> Cell {
   Cell { rays: @rays[first..first + 7 * stride + 8] }
 }
 
-type Place = Int where 0 <= it < 8
-
 pub inline fn Cell.nearest(self, row: Place, column: Place) -> Int {
   nearest_of(@rays[row * stride + column])
 }
@@ -81,21 +79,6 @@ pub inline fn Cell.farthest(self, row: Place, column: Place) -> Int {
 
 pub inline fn is_in(set: u64, row: Place, column: Place) -> Bool {
   (set >> (8 * row)) & (u64(1) << column) != 0
-}
-
-// Returns the set of the rays of a cell that pass a test.
-pub inline fn set_where(passes: fn(Place, Place) -> Bool) -> u64 {
-  var found = u64(0)
-  for row in 0..8 {
-    var in_row = u64(0)
-    for k in 0..8 {
-      in_row |= if passes(row, k) { u64(1) << k } else { 0 }
-    }
-
-    found |= in_row << (8 * row)
-  }
-
-  found
 }
 
 // Returns the least of a number that each ray of a set has.

@@ -13,6 +13,8 @@ pub fn Records.of(bytes: [u8]) -> Records? {
 pub inline fn Records.has(self, start: Int) -> Bool { 0 <= start <= @last }
 
 pub inline fn Records.at(self, start: Int) -> [u8] {
+  claim result == @bytes[start..start + record_size]
+
   // As a u64, a negative number is too large.
   first = u64.wrap(start)
   if first > u64(@last) { panic("`open` checked all that a lookup reads") }

@@ -1,8 +1,8 @@
 // Parts a cell's rays into sheets, which are the pieces of objects that have no step in their
 // depth.
 
-import ./grid { Square, block }
-import ./rays { Rays, is_in, set_where }
+import ./grid { Square, block, set_where }
+import ./rays { Rays, is_in }
 
 // For each direction, the rays that are on the same sheet as their next neighbor.
 pub data Joins { across: u64, down: u64 }

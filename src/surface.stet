@@ -14,6 +14,7 @@
 //   1 byte    32 times the first row that's stored, plus the shift: a height of 1 adds 2^shift
 //   the rest  eight heights, lowest bit first, for each row from the first that's used to the last
 
+import ./format
 import ./numbers
 import ./plane { Plane }
 import ./records { Records }
@@ -26,7 +27,15 @@ pub fn write_plane(written: Plane, edit out: List<u8>) {
   numbers.put(edit out, written.slope_y, 5)
 }
 
+pub spec fn is_plane_at(bytes: [u8], at: Int, found: Plane) -> Bool {
+  found.base == Int.wrap(format.word(bytes, at)) >> 2
+    and found.slope_x == Int.wrap(format.word(bytes, at + 5)) >> 24
+    and found.slope_y == Int.wrap(format.word(bytes, at + 10)) >> 24
+}
+
 pub inline fn plane_at(map: Records, at: Int) -> Plane {
+  claim is_plane_at(map.bytes, at, result)
+
   // Each number is loaded as the top of a word, so that the shift extends its sign.
   record = map.at(at)
   Plane {
@@ -85,7 +94,18 @@ pub fn Relief.write(self, heights: [u32; 64], bottom: Row, edit out: List<u8>) {
   out.truncate(end)
 }
 
+pub spec fn Relief.is_at(self, bytes: [u8], at: Int) -> Bool {
+  @base == Int.wrap(format.word(bytes, at) <<% 24) >> 24
+    and @slope_x == i32.wrap(format.word(bytes, at + 5))
+    and @slope_y == i32.wrap(format.word(bytes, at + 9))
+    and @bits == format.byte(bytes, at + 13)
+    and @shift == format.byte(bytes, at + 14) & 31
+    and @top == format.byte(bytes, at + 14) >> 5
+}
+
 pub inline fn Relief.at(map: Records, at: Int) -> Relief {
+  claim result.is_at(map.bytes, at)
+
   record = map.at(at)
   Relief {
     base: Int.wrap(record.load_le64(0) <<% 24) >> 24,
@@ -108,10 +128,17 @@ pub inline fn Relief.row_start(self, at: Int, row: Int) -> Int {
 pub inline fn Relief.rise_mask(self) -> u32 { u32.wrap(((u64(1) << @bits) - 1) << @shift) }
 
 // Returns what the height in a word's lowest bits adds to the tilt.
-pub inline fn Relief.rise(self, word: u64) -> u32 { u32((word <<% @shift) & @rise_mask()) }
+pub inline fn Relief.rise(self, word: u64) -> u32 {
+  claim result == u32.wrap(format.low_bits(word, @bits) <<% @shift)
+
+  u32((word <<% @shift) & @rise_mask())
+}
 
 // Whether a relief starts at `at`, and all that a lookup may read of it is in the bytes.
 pub fn is_relief_at(map: Records, at: Int) -> Bool {
+  claim result == format.has_relief(map.bytes, at)
+  claim never panics
+
   if not map.has(at) or stored_bits(map.at(at)[13]) != map.at(at)[13] { return false }
   relief = Relief.at(map, at)
   map.has(relief.row_start(at, -4)) and map.has(relief.row_start(at, 12))
@@ -119,6 +146,10 @@ pub fn is_relief_at(map: Records, at: Int) -> Bool {
 
 // Returns the depth that the relief which starts at `at` gives a ray of its cell.
 pub inline fn relief_depth(map: Records, at: Int, column: Row, row: Row) -> Int {
+  proved require format.has_relief(map.bytes, at)
+  claim result == format.relief_depth(map.bytes, at, column, row)
+  claim never panics
+
   map.bytes.prefetch(at + 64)
   relief = Relief.at(map, at)
   first = column * relief.bits

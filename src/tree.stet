@@ -5,7 +5,8 @@
 // them.
 
 import ./brick { Index, PackedPart, PackedSplit, cell_count, relief_kind, split_kind }
-import ./grid { Square, has_bit, ray_bit }
+import ./format
+import ./grid { has_bit, ray_bit }
 import ./layout { IndexBits }
 import ./numbers { Packing }
 import ./plane { Coordinate, fraction_bits, max_side }
@@ -63,6 +64,85 @@ pub data Tree {
   open_sky: u32 = from_root,
 }
 
+// Whether its fields are those that the bytes' header gives.
+pub spec fn Tree.has_header(self) -> Bool {
+  bytes = @records.bytes
+  @width == format.width(bytes)
+    and @height == format.height(bytes)
+    and @links.width == format.link_width(bytes) <= 6
+    and @parts.width == format.part_width(bytes)
+    and @index_bits == format.index_bits(bytes)
+    and @root.number == format.root(bytes)
+    and @root_bits == format.root_bits(bytes)
+    and max(@width, @height) <= 1 << @root_bits
+    and @shortcut_bits == max(@root_bits - shortcut_levels, 6)
+}
+
+pub spec fn Tree.has_links(self) -> Bool { @has_header() and format.has_tree(@records.bytes) }
+
+// Whether the grid of shortcuts has a square for some index.
+pub spec fn Tree.uses_shortcut(self, at: Int) -> Bool {
+  max(at % shortcuts_across, at / shortcuts_across) < 1 << max(@root_bits - @shortcut_bits, 0)
+}
+
+// Whether a number will do as the shortcut at some index.
+pub spec fn Tree.is_shortcut(self, at: Int, shortcut: Int) -> Bool {
+  (column, row) = (at % shortcuts_across, at / shortcuts_across)
+  link = format.link_over(@records.bytes, @shortcut_bits, column, row)
+  if shortcut == from_root { return @direct_width == 0 }
+  if shortcut & 3 != wide_kind { return shortcut == link }
+  shortcut == link + wide_kind
+    and format.is_wide_square(@records.bytes, @shortcut_bits, column, row)
+}
+
+pub spec fn Tree.is_plain_shortcut(self, at: Int, shortcut: Int) -> Bool {
+  opaque
+  shortcut & 3 != wide_kind and @is_shortcut(at, shortcut)
+}
+
+pub spec fn Tree.has_shortcuts(self) -> Bool {
+  opaque
+  every at in 0..shortcuts_across * shortcuts_across {
+    if @uses_shortcut(at) { @is_shortcut(at, @shortcuts[at]) }
+  }
+}
+
+// What a single test relies on.
+pub spec fn Tree.is_readable(self) -> Bool {
+  @has_links()
+    and @has_shortcuts()
+    and (@direct_width == 0 or @shortcut_bits == 6)
+    and @direct_width <= @width / 64 * 64
+    and @direct_height <= @height / 64 * 64
+}
+
+pub spec fn Tree.knows_sky(self) -> Bool {
+  @open_sky == from_root
+    or (@open_sky & 3 == wide_kind
+      and surface.is_plane_at(@records.bytes, @open_sky >> 2, plane.sky))
+}
+
+pub spec fn Tree.has_true_marks(self) -> Bool {
+  opaque
+  every column in 0..(@width + 63) / 64 {
+    every row in 0..(@height + 63) / 64 { format.has_true_marks(@records.bytes, column, row) }
+  }
+}
+
+// What a patch relies on.
+pub spec fn Tree.is_checked(self) -> Bool { @is_readable() and @knows_sky() and @has_true_marks() }
+
+// Whether a link or a shortcut leads to the plane or the brick that has a ray.
+pub spec fn Link.is_leaf_at(self, bytes: [u8], x: Int, y: Int) -> Bool {
+  found = format.leaf(bytes, x, y)
+  format.has_leaf(bytes, found)
+    and if @number & 3 == wide_kind {
+      @number == found + wide_kind and format.covers_patches(bytes, format.start(found), x, y)
+    } else {
+      @number == found
+    }
+}
+
 // A tree that has no rays.
 pub fn Tree.empty() -> Tree {
   Tree {
@@ -83,6 +163,9 @@ pub fn Tree.empty() -> Tree {
 
 // Returns a ray's place if it's in the direct part of the map.
 pub inline fn Tree.direct(self, x: Int, y: Int) -> (DirectCoordinate, DirectCoordinate)? {
+  claim (result is not none) == (0 <= x < @direct_width and 0 <= y < @direct_height)
+  claim if result is some((column, row)) { column == x and row == y }
+
   // As a u64, a negative number is too large.
   (column, row) = (u64.wrap(x), u64.wrap(y))
   if column < u64(@direct_width) and row < u64(@direct_height) {
@@ -94,68 +177,205 @@ pub inline fn Tree.direct(self, x: Int, y: Int) -> (DirectCoordinate, DirectCoor
 
 // Returns the plane or the brick that has a ray in the direct part of the map.
 pub inline fn Tree.direct_leaf(self, x: DirectCoordinate, y: DirectCoordinate) -> Link {
+  proved require @is_readable() and x < @direct_width and y < @direct_height
+  claim result.is_leaf_at(@records.bytes, x, y)
+
+  proof shortcut_leads_on(self, x, y)
   Link { number: @shortcuts[(y >> 6) * shortcuts_across + (x >> 6)] }
+}
+
+proof fn shortcut_leads_on(map: Tree, x: Coordinate, y: Coordinate) {
+  require map.is_readable(), x < map.width, y < map.height
+
+  spec bits = map.shortcut_bits
+  spec at = (y >> bits) * shortcuts_across + (x >> bits)
+  claim 0 <= at < shortcuts_across * shortcuts_across
+  claim if map.shortcuts[at] & 3 != node_kind {
+    Link { number: map.shortcuts[at] }.is_leaf_at(map.records.bytes, x, y)
+  } else {
+    map.direct_width == 0
+      and (map.shortcuts[at] == from_root
+        or map.shortcuts[at] == format.link_over(map.records.bytes, bits, x >> bits, y >> bits))
+  }
+
+  bytes = map.records.bytes
+  prove max(x >> bits, y >> bits) < 1 << (map.root_bits - bits) <= shortcuts_across by {
+    cases map.root_bits
+  }
+
+  prove at % shortcuts_across == x >> bits and at / shortcuts_across == y >> bits
+  prove map.is_shortcut(at, map.shortcuts[at])
+  format.subtree_is_there(bytes, bits, x >> bits, y >> bits)
+  if map.shortcuts[at] & 3 != node_kind { format.leaf_is_found(bytes, bits, x, y) }
+  if map.shortcuts[at] & 3 == wide_kind { format.wide_square_covers(bytes, bits, x, y) }
 }
 
 pub inline fn Tree.child(self, node: Link, quarter: Int) -> Link {
   require 0 <= quarter < 4
+  proved require @has_header() and @records.has(node.start() + 4 * @links.width)
+  claim result.number == format.child(@records.bytes, node.number, quarter)
+  claim never panics
 
-  Link { number: Int(@links.load(@records.at(node.start() + quarter * @links.width))) }
+  Link { number: Int(@links.load(@records, node.start() + quarter * @links.width)) }
 }
 
 // Returns the plane or the brick that has a ray.
 pub inline fn Tree.leaf(self, x: Coordinate, y: Coordinate) -> Link {
+  proved require @is_readable() and x < @width and y < @height
+  claim result.is_leaf_at(@records.bytes, x, y)
+  claim never panics
+  claim terminates
+
+  proof shortcut_leads_on(self, x, y)
   var bits: Int = @shortcut_bits
   var link = Link { number: @shortcuts[(y >> bits) * shortcuts_across + (x >> bits)] }
   if link.kind() != node_kind { return link }
   if link.number == from_root { (link, bits) = (@root, @root_bits) }
   while link.kind() == node_kind {
+    invariant 6 <= bits <= @root_bits
+    invariant link.number == format.link_over(@records.bytes, bits, x >> bits, y >> bits)
+    decreases bits
+
+    proof {
+      format.subtree_is_there(@records.bytes, bits, x >> bits, y >> bits)
+      format.shifts_add(x, bits - 1, 1)
+      format.shifts_add(y, bits - 1, 1)
+    }
+
     bits -= 1
     link = @child(link, ((x >> bits) & 1) + 2 * ((y >> bits) & 1))
   }
 
+  proof format.leaf_is_found(@records.bytes, bits, x, y)
   link
 }
 
 pub inline fn Tree.part(self, brick: Link, index: Index) -> PackedPart {
-  PackedPart { number: @parts.load(@records.at(brick.start() + cell_count + index * @parts.width)) }
+  proved require @has_header()
+    and @records.has(format.part_start(@records.bytes, brick.number, index))
+  claim result.number == format.part_at(@records.bytes, brick.number, index)
+  claim never panics
+
+  PackedPart { number: @parts.load(@records, brick.start() + cell_count + index * @parts.width) }
 }
 
 // Returns the byte that a brick has for the cell that a ray is in.
 pub inline fn Tree.cell(self, brick: Link, x: Int, y: Int) -> u8 {
+  proved require format.has_brick(@records.bytes, brick.number)
+  claim result == format.cell(@records.bytes, brick.number, x, y)
+  claim @records.has(format.part_start(@records.bytes, brick.number, result & 63))
+  claim format.has_part(
+    @records.bytes,
+    brick.number,
+    format.cell_part(@records.bytes, brick.number, x, y),
+    format.max_parts,
+  )
+  claim never panics
+
+  prove y & 56 == 8 * ((y >> 3) & 7)
+  prove format.has_cell(@records.bytes, brick.number, (y & 56) + ((x >> 3) & 7))
+
   @records.at(brick.start())[(y & 56) + ((x >> 3) & 7)]
 }
 
 pub inline fn Tree.cell_part(self, brick: Link, x: Int, y: Int) -> PackedPart {
+  proved require @has_header() and format.has_brick(@records.bytes, brick.number)
+
   @part(brick, @cell(brick, x, y) & 63)
 }
 
+pub inline fn Tree.split(self, part: PackedPart) -> PackedSplit {
+  proved require @has_header()
+  claim format.split(@records.bytes, part.number) == format.Split {
+    inside: result.inside,
+    outside: result.outside,
+    mask_start: result.mask_start,
+  }
+
+  claim never panics
+
+  part.split(@index_bits)
+}
+
 pub inline fn Tree.mask(self, split: PackedSplit) -> u64 {
+  claim result == format.word(@records.bytes, split.mask_start)
+
   @records.at(split.mask_start).load_le64(0)
 }
 
-pub fn Tree.for_each_brick<E>(self, visit: fn(Link, Square) fails E) fails E {
-  @visit_bricks(
-    @root,
-    Square { x: 0, y: 0, side: 1 << @root_bits },
-    (leaf, square) => visit(leaf, square),
-  )
+// A link, and its square: one in a grid of them, whose side is 2^bits.
+pub data Subtree { link: Link, bits: SideBits, column: Coordinate, row: Coordinate }
+
+pub spec fn Subtree.is_in(self, map: Tree) -> Bool {
+  map.has_links()
+    and @bits <= map.root_bits
+    and max(@column, @row) < 1 << (map.root_bits - @bits)
+    and @link.number == format.link_over(map.records.bytes, @bits, @column, @row)
+    and format.has_subtree(map.records.bytes, @link.number, @bits)
 }
 
-fn Tree.visit_bricks<E>(self, link: Link, square: Square, visit: fn(Link, Square) fails E) fails E {
-  decreases square.side
+// Whether it has a smaller square, of side 2^bits.
+pub spec fn Subtree.has(self, bits: Int, column: Int, row: Int) -> Bool {
+  bits <= @bits and column >> (@bits - bits) == @column and row >> (@bits - bits) == @row
+}
 
-  if link.kind() == brick_kind { visit(link, square) }
-  if link.kind() != node_kind or square.side <= 64 { return }
-  for quarter in 0..4 {
-    @visit_bricks(@child(link, quarter), square.quarter(quarter), visit)
+pub fn Tree.whole(self) -> Subtree {
+  claim if @has_links() { result.is_in(self) }
+
+  Subtree { link: @root, bits: @root_bits, column: 0, row: 0 }
+}
+
+pub fn Tree.quarter(self, node: Subtree, index: Int) -> Subtree {
+  require 0 <= index < 4
+  proved require node.is_in(self) and node.link.kind() == node_kind
+  claim result.is_in(self) and result.bits == node.bits - 1
+  claim result.column == 2 * node.column + index % 2 and result.row == 2 * node.row + index / 2
+  claim never panics
+
+  Subtree {
+    link: @child(node.link, index),
+    bits: node.bits - 1,
+    column: 2 * node.column + index % 2,
+    row: 2 * node.row + index / 2,
+  }
+}
+
+// Which of a square's quarters has a smaller square.
+pub spec fn Subtree.quarter_with(self, bits: Int, column: Int, row: Int) -> Int {
+  levels = max(@bits - 1 - bits, 0)
+  ((column >> levels) & 1) + 2 * ((row >> levels) & 1)
+}
+
+pub proof fn quarters_share_out(node: Subtree, quarter: Subtree, index: Int, bits: Int) {
+  require 0 <= index < 4, 6 <= bits <= quarter.bits, quarter.bits == node.bits - 1
+  require quarter.column == 2 * node.column + index % 2, quarter.row == 2 * node.row + index / 2
+  claim every column in 0..max_side {
+    every row in 0..max_side {
+      quarter.has(bits, column, row)
+        == (node.has(bits, column, row) and node.quarter_with(bits, column, row) == index)
+    }
+  } by {
+    format.shifts_add(column, quarter.bits - bits, 1)
+    format.shifts_add(row, quarter.bits - bits, 1)
   }
 }
 
 // Returns a ray's depth, which is `plane.sky_depth` if it hit nothing.
-pub inline fn Tree.depth(self, x: Coordinate, y: Coordinate) -> Int { @depth_in(@leaf(x, y), x, y) }
+pub inline fn Tree.depth(self, x: Coordinate, y: Coordinate) -> Int {
+  proved require @is_readable() and x < @width and y < @height
+  claim result == format.depth(@records.bytes, x, y)
+  claim never panics
+  claim terminates
+
+  @depth_in(@leaf(x, y), x, y)
+}
 
 pub inline fn Tree.depth_in(self, leaf: Link, x: Coordinate, y: Coordinate) -> Int {
+  proved require @has_header() and leaf.is_leaf_at(@records.bytes, x, y)
+  claim result == format.depth(@records.bytes, x, y)
+  claim never panics
+  claim terminates
+
   var start: Int = leaf.start()
   if not leaf.is_plane() {
     // The part is most often in one of the next cache lines, which can be on their way already.
@@ -171,12 +391,25 @@ pub inline fn Tree.depth_in(self, leaf: Link, x: Coordinate, y: Coordinate) -> I
 }
 
 fn Tree.depth_in_part(self, leaf: Link, first: PackedPart, x: Coordinate, y: Coordinate) -> Int {
-  // This ends, since `open` checked that a split only leads on to a later one.
+  spec bytes = @records.bytes
+  spec found = format.surface(bytes, leaf.number, first.number, format.max_parts, x, y)
+  proved require @has_header()
+    and format.has_part(bytes, leaf.number, first.number, format.max_parts)
+  claim result == format.surface_depth(bytes, found, x, y)
+  claim never panics
+  claim terminates
+
   var part = first
+  spec var splits = format.max_parts
   while part.kind() == split_kind {
-    split = part.split(@index_bits)
+    invariant splits >= 0 and format.has_part(bytes, leaf.number, part.number, splits)
+    invariant format.surface(bytes, leaf.number, part.number, splits, x, y) == found
+    decreases splits
+
+    split = @split(part)
     part =
       @part(leaf, if has_bit(@mask(split), ray_bit(x, y)) { split.inside } else { split.outside })
+    spec splits -= 1
   }
 
   if part.kind() == relief_kind {
@@ -184,4 +417,21 @@ fn Tree.depth_in_part(self, leaf: Link, first: PackedPart, x: Coordinate, y: Coo
   }
 
   surface.plane_at(@records, part.start()).level(x, y) >> fraction_bits
+}
+
+pub proof fn leaf_fills_square(map: Tree, leaf: Subtree, bits: Int) {
+  require leaf.is_in(map),
+    6 <= bits <= leaf.bits,
+    leaf.link.kind() != node_kind or bits == leaf.bits
+  claim every column in 0..max_side {
+    every row in 0..max_side {
+      if leaf.has(bits, column, row) {
+        format.link_over(map.records.bytes, bits, column, row) == leaf.link.number
+      }
+    }
+  } by {
+    if bits < leaf.bits {
+      format.leaf_covers(map.records.bytes, bits, leaf.bits - bits, column, row)
+    }
+  }
 }

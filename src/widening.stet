@@ -2,76 +2,208 @@
 // or a cell. A patch reaches at most seven rays to the right of its first, and seven below.
 
 import ./brick
-import ./grid { Square, brick_side, cell_side }
+import ./format { no_plane }
+import ./grid { brick_side, cell_side, has_bit }
 import ./plane
 import ./surface
-import ./tree { Link, Tree, plane_kind, shortcuts_across, wide_kind }
+import ./tree {
+  Link, Subtree, Tree, brick_kind, node_kind, plane_kind, shortcuts_across, wide_kind,
+}
 
 pub fn mark_shortcuts(edit map: Tree) {
+  proved require map.is_readable() and map.knows_sky()
+  claim is_marking_of(old map, map)
+  claim never panics
+
   bits = map.shortcut_bits
   for row in 0..(map.height - 7) >> bits {
+    invariant is_marking_of(old map, map)
+
     for column in 0..(map.width - 7) >> bits {
-      at = row * shortcuts_across + column
-      shortcut = map.shortcuts[at]
-      if shortcut & 3 == plane_kind
-          and [1, shortcuts_across, shortcuts_across + 1].all(
-            step => map.shortcuts[at + step] == shortcut
-          ) {
-        map.shortcuts[at] = shortcut + wide_kind
-        if map.open_sky == tree.from_root
-            and surface.plane_at(map.records, Int(shortcut >> 2)) == plane.sky {
-          map.open_sky = shortcut + wide_kind
-        }
-      }
+      invariant is_marking_of(old map, map)
+
+      mark_shortcut(edit map, column, row)
     }
   }
 }
 
-// Where a cell has no one plane, or isn't all on the map, it has this in place of a plane's start.
-const no_plane = -1
+spec fn is_marking_of(before: Tree, map: Tree) -> Bool {
+  identical(map, Tree { ..before, shortcuts: map.shortcuts, open_sky: map.open_sky })
+    and map.has_shortcuts()
+    and map.knows_sky()
+}
+
+inline fn mark_shortcut(edit map: Tree, column: Int, row: Int) {
+  spec before = old map
+  spec bits = before.shortcut_bits
+  proved require before.is_readable() and before.knows_sky()
+  proved require 0 <= column < (before.width - 7) >> bits and 0 <= row < (before.height - 7) >> bits
+  claim is_marking_of(before, map)
+  claim never panics
+
+  prove max(column, row) + 1 < 1 << (map.root_bits - bits) <= shortcuts_across by {
+    cases map.root_bits
+  }
+
+  at = row * shortcuts_across + column
+  shortcut = map.shortcuts[at]
+  if shortcut & 3 != plane_kind
+      or map.shortcuts[at + 1] != shortcut
+      or map.shortcuts[at + shortcuts_across] != shortcut
+      or map.shortcuts[at + shortcuts_across + 1] != shortcut {
+    return
+  }
+
+  proof square_is_wide(map, column, row)
+  map.shortcuts[at] = shortcut + wide_kind
+  if map.open_sky == tree.from_root
+      and surface.plane_at(map.records, Int(shortcut >> 2)) == plane.sky {
+    map.open_sky = shortcut + wide_kind
+  }
+}
+
+proof fn square_is_wide(map: Tree, column: Int, row: Int) {
+  spec bits = map.shortcut_bits
+  spec at = row * shortcuts_across + column
+
+  require map.is_readable(),
+    0 <= column < (map.width - 7) >> bits,
+    0 <= row < (map.height - 7) >> bits
+  require max(column, row) + 1 < 1 << (map.root_bits - bits) <= shortcuts_across
+  require map.shortcuts[at] & 3 == plane_kind, map.shortcuts[at + 1] == map.shortcuts[at]
+  require map.shortcuts[at + shortcuts_across] == map.shortcuts[at]
+  require map.shortcuts[at + shortcuts_across + 1] == map.shortcuts[at]
+
+  claim map.is_shortcut(at, map.shortcuts[at] + wide_kind)
+    and map.records.has(map.shortcuts[at] >> 2)
+
+  prove format.is_on_map(
+    map.records.bytes,
+    ((column + 1) << bits) + 6,
+    ((row + 1) << bits) + 6,
+  ) by {
+    cases bits
+  }
+
+  plane_shortcut_is_link(map, column, row)
+  plane_shortcut_is_link(map, column + 1, row)
+  plane_shortcut_is_link(map, column, row + 1)
+  plane_shortcut_is_link(map, column + 1, row + 1)
+  format.subtree_is_there(map.records.bytes, bits, column, row)
+}
+
+proof fn plane_shortcut_is_link(map: Tree, column: Int, row: Int) {
+  spec at = row * shortcuts_across + column
+
+  require map.is_readable(), column >= 0, row >= 0
+  require max(column, row) < 1 << (map.root_bits - map.shortcut_bits) <= shortcuts_across
+  require map.shortcuts[at] & 3 == plane_kind
+
+  claim map.shortcuts[at] == format.link_over(map.records.bytes, map.shortcut_bits, column, row)
+
+  prove at % shortcuts_across == column and at / shortcuts_across == row
+}
+
+// Lists where each brick starts, with the set of its cells that are wide.
+pub fn find_wide_cells(map: Tree, subtree: Subtree, edit found: List<(Int, u64)>) {
+  decreases subtree.bits
+  proved require map.is_readable() and subtree.is_in(map)
+
+  if subtree.link.kind() == brick_kind {
+    found.push((subtree.link.start(), wide_cells(map, subtree)))
+  }
+
+  if subtree.link.kind() != node_kind { return }
+  for index in 0..4 {
+    find_wide_cells(map, map.quarter(subtree, index), edit found)
+  }
+}
 
 // Returns the set of a brick's cells that are wide.
-pub simd fn wide_cells(map: Tree, leaf: Link, square: Square) -> u64 {
-  // These take in the first row and column of the squares beyond the brick's.
-  var starts = [no_plane; 9 * 9]
-  columns = min((map.width - square.x) / cell_side, 9)
-  rows = min((map.height - square.y) / cell_side, 9)
-  for (top, bottom) in [(0, min(rows, 8)), (8, rows)] {
-    for (left, right) in [(0, min(columns, 8)), (8, columns)] {
-      if top >= bottom or left >= right { continue }
-      beside = if top + left == 0 {
-        leaf
-      } else {
-        map.leaf(square.x + cell_side * left, square.y + cell_side * top)
-      }
-
-      for row in top..bottom {
-        for column in left..right {
-          starts[9 * row + column] = plane_start(map, beside, cell_side * column, cell_side * row)
-        }
-      }
+pub simd fn wide_cells(map: Tree, leaf: Subtree) -> u64 {
+  spec bytes = map.records.bytes
+  proved require map.is_readable() and leaf.is_in(map) and leaf.link.kind() == brick_kind
+  claim every place in 0..64 {
+    if has_bit(result, place) {
+      format.is_wide_cell(bytes, 8 * leaf.column + place % 8, 8 * leaf.row + place / 8)
     }
   }
 
-  var wide = u64(0)
-  for row in 0..8 {
-    var in_row = u64(0)
-    for k in 0..8 {
-      (at, start) = (9 * row + k, starts[9 * row + k])
-      is_wide = (start != no_plane)
-        & (starts[at + 1] == start)
-        & (starts[at + 9] == start)
-        & (starts[at + 10] == start)
-      in_row |= if is_wide { u64(1) << k } else { 0 }
-    }
+  claim never panics
 
-    wide |= in_row << (8 * row)
+  starts = plane_starts(map, leaf)
+  wide = grid.set_where((row, k) => {
+    (at, start) = (9 * row + k, starts[9 * row + k])
+    (start != no_plane)
+      & (starts[at + 1] == start)
+      & (starts[at + 9] == start)
+      & (starts[at + 10] == start)
+  })
+
+  prove every place in 0..64 {
+    if has_bit(wide, place) {
+      format.is_wide_cell(bytes, 8 * leaf.column + place % 8, 8 * leaf.row + place / 8)
+    }
+  } by {
+    cases place
   }
 
   wide
 }
 
+// Whether each start that's been found is that of its cell's plane.
+spec fn are_plane_starts(bytes: [u8], leaf: Subtree, starts: [Int; 9 * 9]) -> Bool {
+  every at in 0..9 * 9 {
+    starts[at] == no_plane
+      or starts[at] == format.cell_plane(bytes, 8 * leaf.column + at % 9, 8 * leaf.row + at / 9)
+  }
+}
+
+// These take in the first row and column of the squares beyond the brick's.
+inline fn plane_starts(map: Tree, leaf: Subtree) -> [Int; 9 * 9] {
+  spec bytes = map.records.bytes
+  proved require map.is_readable() and leaf.is_in(map) and leaf.link.kind() == brick_kind
+  claim are_plane_starts(bytes, leaf, result)
+  claim never panics
+
+  var starts = [no_plane; 9 * 9]
+  (x, y) = (brick_side * leaf.column, brick_side * leaf.row)
+  (columns, rows) = (min((map.width - x) / cell_side, 9), min((map.height - y) / cell_side, 9))
+  for (top, bottom) in [(0, min(rows, 8)), (8, rows)] {
+    invariant are_plane_starts(bytes, leaf, starts)
+
+    for (left, right) in [(0, min(columns, 8)), (8, columns)] {
+      invariant are_plane_starts(bytes, leaf, starts)
+
+      if top >= bottom or left >= right { continue }
+      beside = if top + left == 0 {
+        leaf.link
+      } else {
+        map.leaf(x + cell_side * left, y + cell_side * top)
+      }
+
+      prove beside.is_leaf_at(bytes, x + cell_side * left, y + cell_side * top)
+      for row in top..bottom {
+        invariant are_plane_starts(bytes, leaf, starts)
+
+        for column in left..right {
+          invariant are_plane_starts(bytes, leaf, starts)
+
+          start = plane_start(map, beside, cell_side * column, cell_side * row)
+          prove start == format.cell_plane(bytes, 8 * leaf.column + column, 8 * leaf.row + row)
+          starts[9 * row + column] = start
+        }
+      }
+    }
+  }
+
+  starts
+}
+
 inline fn plane_start(map: Tree, leaf: Link, x: Int, y: Int) -> Int {
+  proved require map.has_header()
+    and (leaf.is_plane() or format.has_brick(map.records.bytes, leaf.number))
+
   if leaf.is_plane() { return leaf.start() }
   part = map.cell_part(leaf, x, y)
   if part.kind() == brick.plane_kind { part.start() } else { no_plane }

@@ -116,9 +116,7 @@ pub fn Builder.write(take self, width: Side, height: Side, root: Link) -> List<u
 fn mark_wide_cells(edit bytes: [u8]) {
   var marks = List<(Int, u64)>()
   opened = opening.open(bytes) catch _ { panic("the builder wrote a damaged map") }
-  opened.for_each_brick(
-    (leaf, square) => marks.push((leaf.start(), widening.wide_cells(opened, leaf, square)))
-  )
+  widening.find_wide_cells(opened, opened.whole(), edit marks)
   for (start, cells) in marks {
     for_each_bit(cells, cell => { bytes[start + cell] |= wide_flag })
   }
