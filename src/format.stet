@@ -150,7 +150,10 @@ pub spec fn leaf_depth(bytes: [u8], link: Int, x: Int, y: Int) -> Int {
 }
 
 // The depth that's stored for a ray on the map.
-pub spec fn depth(bytes: [u8], x: Int, y: Int) -> Int { leaf_depth(bytes, leaf(bytes, x, y), x, y) }
+pub spec fn depth(bytes: [u8], x: Int, y: Int) -> Int {
+  opaque
+  leaf_depth(bytes, leaf(bytes, x, y), x, y)
+}
 
 // A lookup takes 64 bytes from the start of anything that it reads.
 pub spec fn has_record(bytes: [u8], at: Int) -> Bool { 0 <= at <= bytes.size - 64 }

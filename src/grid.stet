@@ -18,7 +18,20 @@ pub const brick_side = 64
 // The bit that a ray's cell has in its brick.
 pub fn cell_bit(x: Coordinate, y: Coordinate) -> Bit { ray_bit(x >> 3, y >> 3) }
 
+// Whether a block of up to 8 by 8 rays is all in one brick's square.
+pub inline fn is_in_one_brick(x: Coordinate, y: Coordinate, width: Int, height: Int) -> Bool {
+  require 1 <= width <= 8, 1 <= height <= 8
+  claim result == (x % 64 + width <= 64 and y % 64 + height <= 64)
+
+  ((x & 63) + width - 1) | ((y & 63) + height - 1) < 64
+}
+
 pub fn has_bit(set: u64, bit: Bit) -> Bool { (set >> bit) & 1 == 1 }
+
+pub proof fn first_bit_is_set(set: u64) {
+  require set != 0
+  claim set.trailing_zeros() < 64 and has_bit(set, set.trailing_zeros())
+}
 
 pub inline fn for_each_bit(set: u64, visit: fn(Bit)) {
   var rest = set
@@ -63,8 +76,27 @@ pub inline fn set_where(passes: fn(Place, Place) -> Bool) -> u64 {
 // The set of the first columns of the first rows.
 pub fn block(columns: Int, rows: Int) -> u64 {
   require 1 <= columns <= 8, 1 <= rows <= 8
+  claim every bit in 0..64 {
+    has_bit(result, bit) == (bit % 8 < columns and bit / 8 < rows)
+  }
 
   (u64(0xff) >> (8 - columns)) * (u64(0x0101_0101_0101_0101) >> (64 - 8 * rows))
+}
+
+// Moves a set across and down. It has to stay in the cell.
+pub inline fn moved(set: u64, across: Place, down: Place) -> u64 {
+  proved require every bit in 0..64 {
+    if has_bit(set, bit) { bit % 8 + across < 8 and bit / 8 + down < 8 }
+  }
+
+  claim every bit in 0..64 {
+    has_bit(result, bit)
+      == (bit % 8 >= across and bit / 8 >= down and has_bit(set, bit - (8 * down + across)))
+  } by bits
+
+  claim never panics
+
+  set << (8 * down + across)
 }
 
 // Its side is a power of two, and x and y are multiples of that.

@@ -17,3 +17,14 @@ pub data Patch {
   slope_x: PatchDepth = 0,
   slope_y: PatchDepth = 0,
 }
+
+// Whether a bit of an answer stands for one of the patch's points.
+pub spec fn Patch.has(self, bit: Int) -> Bool { bit % 8 < @width and bit / 8 < @height }
+
+pub spec fn Patch.depth_at(self, bit: Int) -> Int {
+  opaque
+
+  claim if 0 <= bit < 64 { -(1 << 39) < result < 1 << 39 }
+
+  @depth + @slope_x * (bit % 8) + @slope_y * (bit / 8)
+}

@@ -38,3 +38,8 @@ pub fn Plane.room(self, sample: Sample) -> Int {
   level = @level(sample.x, sample.y)
   min(level - sample.low, sample.high - level)
 }
+
+pub proof fn is_between_ends(slope: Int, steps: Int, last: Int) {
+  require 0 <= steps <= last
+  claim min(slope * last, 0) <= slope * steps <= max(slope * last, 0)
+}

@@ -117,6 +117,11 @@ pub inline fn Relief.at(map: Records, at: Int) -> Relief {
   }
 }
 
+pub spec fn Relief.height_at(self, bytes: [u8], at: Int, column: Int, row: Int) -> u64 {
+  opaque
+  format.bits_at(bytes, 8 * (at + relief_header_size) + (8 * (row - @top) + column) * @bits, @bits)
+}
+
 // Where a row's heights are, or would be, for the relief that starts at `at`.
 pub inline fn Relief.row_start(self, at: Int, row: Int) -> Int {
   require -4 <= row <= 12
@@ -127,9 +132,23 @@ pub inline fn Relief.row_start(self, at: Int, row: Int) -> Int {
 // The bits that a height has once it's shifted. A rise is a u32, so it has none above those.
 pub inline fn Relief.rise_mask(self) -> u32 { u32.wrap(((u64(1) << @bits) - 1) << @shift) }
 
+pub spec fn Relief.rise_of(self, height: u64) -> u32 {
+  opaque
+  u32.wrap(height <<% @shift)
+}
+
+pub proof fn relief_is_tilt_and_rise(bytes: [u8], at: Int, relief: Relief, column: Int, row: Int) {
+  require relief.is_at(bytes, at)
+
+  spec rise = relief.rise_of(relief.height_at(bytes, at, column, row))
+  claim format.relief_depth(bytes, at, column, row)
+    == relief.base + relief.slope_x * column + relief.slope_y * row + rise
+  claim rise <= relief.rise_mask()
+}
+
 // Returns what the height in a word's lowest bits adds to the tilt.
 pub inline fn Relief.rise(self, word: u64) -> u32 {
-  claim result == u32.wrap(format.low_bits(word, @bits) <<% @shift)
+  claim result == @rise_of(format.low_bits(word, @bits))
 
   u32((word <<% @shift) & @rise_mask())
 }

@@ -298,6 +298,7 @@ pub inline fn Tree.split(self, part: PackedPart) -> PackedSplit {
 }
 
 pub inline fn Tree.mask(self, split: PackedSplit) -> u64 {
+  proved require @records.has(split.mask_start)
   claim result == format.word(@records.bytes, split.mask_start)
 
   @records.at(split.mask_start).load_le64(0)

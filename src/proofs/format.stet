@@ -59,7 +59,22 @@ pub proof fn wide_square_covers(bytes: [u8], bits: Int, x: Int, y: Int) {
   }
 }
 
-pub proof fn wide_cell_covers(bytes: [u8], x: Int, y: Int) {
+pub proof fn marked_cell_covers(bytes: [u8], x: Int, y: Int) {
+  spec brick = leaf(bytes, x, y)
+
+  require has_tree(bytes), 6 <= root_bits(bytes), 0 <= x < 1 << 20, 0 <= y < 1 << 20
+  require is_brick(brick), has_true_marks(bytes, x >> 6, y >> 6), cell(bytes, brick, x, y) >= 128
+
+  claim is_plane(cell_part(bytes, brick, x, y))
+  claim covers_patches(bytes, start(cell_part(bytes, brick, x, y)), x, y)
+
+  place = 8 * ((y >> 3) & 7) + ((x >> 3) & 7)
+  prove 8 * (x >> 6) + place % 8 == x >> 3 and 8 * (y >> 6) + place / 8 == y >> 3
+  prove byte(bytes, start(brick) + place) >= 128
+  wide_cell_covers(bytes, x, y)
+}
+
+proof fn wide_cell_covers(bytes: [u8], x: Int, y: Int) {
   require has_tree(bytes), 6 <= root_bits(bytes), 0 <= x < 1 << 20, 0 <= y < 1 << 20
   require is_wide_cell(bytes, x >> 3, y >> 3)
   claim covers_patches(bytes, cell_plane(bytes, x >> 3, y >> 3), x, y)
@@ -77,4 +92,38 @@ pub proof fn wide_cell_covers(bytes: [u8], x: Int, y: Int) {
 proof fn cell_has_plane(bytes: [u8], x: Int, y: Int) {
   require cell_plane(bytes, x >> 3, y >> 3) != no_plane
   claim depth(bytes, x, y) == plane_level(bytes, cell_plane(bytes, x >> 3, y >> 3), x, y) >> 12
+}
+
+// Any word that has all of some bits gives the same ones.
+pub proof fn bits_are_in_word(bytes: [u8], at: Int, shift: Int, count: Int) {
+  require 0 <= at <= bytes.size - 16, 0 <= shift < 64, 0 <= count <= 32, shift + count <= 64
+  claim low_bits(word(bytes, at) >> shift, count) == bits_at(bytes, 8 * at + shift, count)
+
+  words_overlap(bytes, at, shift >> 3)
+  overlap_has_bits(
+    word(bytes, at),
+    word(bytes, at + (shift >> 3)),
+    u8(shift >> 3),
+    u8(shift & 7),
+    u8(count),
+  )
+  prove (8 * at + shift) >> 3 == at + (shift >> 3) and (8 * at + shift) & 7 == shift & 7
+}
+
+proof fn words_overlap(bytes: [u8], at: Int, step: Int) {
+  require 0 <= at <= bytes.size - 16, 0 <= step < 8
+  claim word(bytes, at) >> (8 * step) == low_bits(word(bytes, at + step), 64 - 8 * step) by {
+    cases step
+  }
+
+  loaded_word_has_bytes(bytes, at)
+  loaded_word_has_bytes(bytes, at + step)
+}
+
+proof fn overlap_has_bits(first: u64, second: u64, step: u8, extra: u8, count: u8) {
+  require step < 8, extra < 8, count <= 32, 8 * step + extra + count <= 64
+  require first >> (8 * step) == low_bits(second, 64 - 8 * step)
+  claim low_bits(first >> (8 * step + extra), count) == low_bits(second >> extra, count) by {
+    cases step, extra
+  }
 }
