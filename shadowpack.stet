@@ -136,7 +136,7 @@ pub type ShadowMap {
   first_format: v1_tree.Tree?,
 }
   claim if @first_format is some(map) {
-    @tree.direct_width == 0 and map.width == @width and map.height == @height
+    @tree.direct_width == 0 and map.is_checked() and map.width == @width and map.height == @height
   } else {
     @tree.is_checked() and @tree.width == @width and @tree.height == @height
   }

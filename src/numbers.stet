@@ -8,7 +8,11 @@ pub type Width = Int where 1 <= it <= 8
 // `load` always reads eight bytes, so this many have to follow the last number.
 pub const padding = 7
 
-pub fn width_for(largest: Int) -> Width { max(1, u64(largest).bit_width().ceil_div(8)) }
+pub fn width_for(largest: Int) -> Width {
+  claim if largest < 1 << 56 { result < 8 }
+
+  max(1, u64(largest).bit_width().ceil_div(8))
+}
 
 // Appends a number's lowest bytes, in two's complement.
 pub fn put(edit out: List<u8>, number: Int, width: Width) {
@@ -18,7 +22,7 @@ pub fn put(edit out: List<u8>, number: Int, width: Width) {
 
 pub inline fn load(bytes: [u8], at: Int, width: Width) -> Size {
   require width < 8
-  claim result == format.number(bytes, at, width)
+  claim result == format.number(bytes, at, width) and result < 1 << (8 * width)
 
   Int(bytes.load_le64(at) & ((u64(1) << (8 * width)) - 1))
 }

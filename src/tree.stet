@@ -292,8 +292,6 @@ pub inline fn Tree.split(self, part: PackedPart) -> PackedSplit {
     mask_start: result.mask_start,
   }
 
-  claim never panics
-
   part.split(@index_bits)
 }
 

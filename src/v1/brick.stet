@@ -11,6 +11,8 @@
 //
 // Edges repeat, so the sets of rays are kept once for the whole map, as masks.
 
+import ../format as second
+import ./format
 import ../grid { Bit, all_rays, cell_bit, has_bit, ray_bit }
 import ./layout { Layout }
 import ../numbers
@@ -29,7 +31,21 @@ pub data PackedBrick {
   palette: Size,
 }
 
+pub spec fn PackedBrick.start(self) -> Int { @layers - fixed_size }
+
+pub spec fn PackedBrick.is_in(self, bytes: [u8], layout: Layout) -> Bool {
+  layout.is_of(bytes)
+    and @mixed == second.word(bytes, @start())
+    and @layer_count == format.layer_count(bytes, @start())
+    and @mask_indexes == format.mask_indexes(bytes, @start())
+    and @palette == format.palette(bytes, @start())
+}
+
 pub inline fn PackedBrick.at(bytes: [u8], layout: Layout, at: Int) -> PackedBrick {
+  proved require layout.is_of(bytes) and 0 <= at <= layout.end - fixed_size
+  claim result.start() == at and result.is_in(bytes, layout)
+  claim never panics
+
   mixed = bytes.load_le64(at)
   layer_count = bytes[at + 8]
   mask_indexes = at + fixed_size + 8 * Int(layer_count)
@@ -39,17 +55,36 @@ pub inline fn PackedBrick.at(bytes: [u8], layout: Layout, at: Int) -> PackedBric
 
 // Returns the rays of a cell whose choices have one layer's bit.
 pub inline fn PackedBrick.rays(self, bytes: [u8], layout: Layout, cell: Bit, layer: Int) -> u64 {
+  proved require @is_in(bytes, layout)
+    and format.has_layers(bytes, @start())
+    and 0 <= layer < @layer_count
+  claim result == format.layer_rays(bytes, @start(), cell, layer)
+  claim never panics
+
   if not has_bit(@mixed, cell) {
     return if has_bit(bytes.load_le64(@layers + 8 * layer), cell) { all_rays } else { 0 }
   }
 
   earlier_cells = (@mixed & ((u64(1) << cell) - 1)).count_ones()
-  index_at = @mask_indexes + (earlier_cells * Int(@layer_count) + layer) * layout.mask_width
-  bytes.load_le64(layout.masks + 8 * numbers.load(bytes, index_at, layout.mask_width))
+  prove earlier_cells < @mixed.count_ones() by bits
+  index = earlier_cells * Int(@layer_count) + layer
+  prove 0 <= index < format.mask_index_count(bytes, @start())
+  prove format.mask_index(bytes, @start(), index) < format.mask_count(bytes)
+  index_at = @mask_indexes + index * layout.mask_width
+  prove index_at < @palette
+  mask = numbers.load(bytes, index_at, layout.mask_width)
+  prove mask == format.mask_index(bytes, @start(), index)
+  prove layout.masks + 8 * mask + 8 <= bytes.size
+  bytes.load_le64(layout.masks + 8 * mask)
 }
 
 // Returns where the surface of a choice starts in the bytes.
 pub inline fn PackedBrick.surface(self, bytes: [u8], layout: Layout, choice: Int) -> Int {
+  proved require @is_in(bytes, layout) and choice >= 0
+  proved require @palette + (choice + 1) * layout.surface_width <= layout.end
+  claim result == format.chosen_surface(bytes, @start(), choice) and result >= 0
+  claim never panics
+
   width = layout.surface_width
   layout.surfaces + numbers.load(bytes, @palette + choice * width, width)
 }
@@ -61,8 +96,16 @@ pub inline fn PackedBrick.choice(
   x: Coordinate,
   y: Coordinate,
 ) -> Int {
+  spec cell = cell_bit(x, y)
+  proved require @is_in(bytes, layout) and format.has_layers(bytes, @start())
+  claim result == format.choice(bytes, @start(), cell, ray_bit(x, y), 0)
+  claim never panics
+
   var choice = u64(0)
   for layer in reverse 0..Int(@layer_count) {
+    invariant choice == format.choice(bytes, @start(), cell, ray_bit(x, y), layer)
+
+    prove choice < 1 << max_layers
     choice = (choice << 1) | ((@rays(bytes, layout, cell_bit(x, y), layer) >> ray_bit(x, y)) & 1)
   }
 

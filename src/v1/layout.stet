@@ -11,6 +11,8 @@
 //
 // A reference into a section takes as few bytes as that section's size allows.
 
+import ../format as second
+import ./format
 import ../grid { Side }
 import ../numbers { Width, width_for }
 
@@ -18,17 +20,31 @@ pub const magic = "SHP1"
 pub const field_width = 6
 pub const header_size = 4 + 6 * field_width
 
+pub type Field = Int where 0 <= it < 1 << (8 * field_width)
+
 pub data Header {
   width: Side,
   height: Side,
-  link_count: Size,
-  bricks_size: Size,
-  mask_count: Size,
-  surfaces_size: Size,
+  link_count: Field,
+  bricks_size: Field,
+  mask_count: Field,
+  surfaces_size: Field,
+}
+
+pub spec fn Header.is_of(self, bytes: [u8]) -> Bool {
+  @width == second.width(bytes)
+    and @height == second.height(bytes)
+    and @link_count == format.link_count(bytes)
+    and @bricks_size == format.bricks_size(bytes)
+    and @mask_count == format.mask_count(bytes)
+    and @surfaces_size == format.surfaces_size(bytes)
 }
 
 // Returns none if the bytes don't begin with a header.
 pub fn Header.read(bytes: [u8]) -> Header? {
+  claim if result is some(header) { header.is_of(bytes) }
+  claim never panics
+
   if bytes.size < header_size + numbers.padding or not bytes.starts_with(magic) { return none }
   Header {
     width: try Side.of(field(bytes, 0)),
@@ -40,7 +56,7 @@ pub fn Header.read(bytes: [u8]) -> Header? {
   }
 }
 
-fn field(bytes: [u8], index: Int) -> Size {
+fn field(bytes: [u8], index: Int) -> Field {
   numbers.load(bytes, magic.size + index * field_width, field_width)
 }
 
@@ -53,6 +69,16 @@ pub data Layout {
   masks: Size,
   surfaces: Size,
   end: Size,
+}
+
+pub spec fn Layout.is_of(self, bytes: [u8]) -> Bool {
+  @link_width == format.link_width(bytes) < 8
+    and @mask_width == format.mask_width(bytes) < 8
+    and @surface_width == format.surface_width(bytes) < 8
+    and @bricks == format.bricks(bytes)
+    and @masks == format.masks(bytes)
+    and @surfaces == format.surfaces(bytes) <= @end
+    and @end == format.end(bytes)
 }
 
 pub fn Layout.of(header: Header) -> Layout {

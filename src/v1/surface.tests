@@ -1,5 +1,4 @@
 import ../../tests/plain/surfaces { Surface, relief }
-import ../numbers
 import ../plane { Sample, max_side, unit }
 
 fn written(surface: Surface) -> List<u8> {
