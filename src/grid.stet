@@ -33,6 +33,18 @@ pub proof fn first_bit_is_set(set: u64) {
   claim set.trailing_zeros() < 64 and has_bit(set, set.trailing_zeros())
 }
 
+pub inline fn take_first(edit set: u64) -> Bit {
+  require set != 0
+  claim has_bit(old set, result) and set < old set
+  claim every bit in 0..64 {
+    has_bit(set, bit) == (has_bit(old set, bit) and bit != result)
+  } by bits
+
+  first = set.trailing_zeros()
+  set &= set - 1
+  first
+}
+
 pub inline fn for_each_bit(set: u64, visit: fn(Bit)) {
   var rest = set
   while rest != 0 {

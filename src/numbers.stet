@@ -22,6 +22,8 @@ pub fn put(edit out: List<u8>, number: Int, width: Width) {
 
 pub inline fn load(bytes: [u8], at: Int, width: Width) -> Size {
   require width < 8
+  proved require 0 <= at <= bytes.size - 8
+  claim never panics
   claim result == format.number(bytes, at, width) and result < 1 << (8 * width)
 
   Int(bytes.load_le64(at) & ((u64(1) << (8 * width)) - 1))

@@ -74,7 +74,6 @@ pub inline fn PackedBrick.rays(self, bytes: [u8], layout: Layout, cell: Bit, lay
   prove index_at < @palette
   mask = numbers.load(bytes, index_at, layout.mask_width)
   prove mask == format.mask_index(bytes, @start(), index)
-  prove layout.masks + 8 * mask + 8 <= bytes.size
   bytes.load_le64(layout.masks + 8 * mask)
 }
 

@@ -57,6 +57,8 @@ pub fn Header.read(bytes: [u8]) -> Header? {
 }
 
 fn field(bytes: [u8], index: Int) -> Field {
+  proved require 0 <= index < 6 and bytes.size >= header_size + numbers.padding
+
   numbers.load(bytes, magic.size + index * field_width, field_width)
 }
 
