@@ -8,8 +8,10 @@ pub module
 
 import parallel
 import ./src/fitting { Fitter }
+import ./src/format
 import ./src/grid
 import ./src/hits
+import ./src/meaning { is_in_shadow, stored_depth }
 import ./src/opening
 import ./src/packing
 import ./src/patch
@@ -135,15 +137,27 @@ pub type ShadowMap {
   tree: Tree,
   first_format: v1_tree.Tree?,
 }
+  // Every map has passed the checks that its lookups rely on.
   claim if @first_format is some(map) {
-    @tree.direct_width == 0 and map.is_checked() and map.width == @width and map.height == @height
+    map.is_checked() and @tree.direct_width == 0
   } else {
-    @tree.is_checked() and @tree.width == @width and @tree.height == @height
+    @tree.is_checked()
   }
+  claim (@first_format is not none) == meaning.is_first_format(@bytes())
+  claim @width == format.width(@bytes()) and @height == format.height(@bytes())
+
+pub spec fn ShadowMap.bytes(self) -> [u8] {
+  if @first_format is some(map) { map.bytes } else { @tree.records.bytes }
+}
 
 // Checks the bytes, in a time that grows with their size, so open a map once and keep it. There's
 // no checksum: damage that leaves the tree well formed gives wrong shadows, though never a panic.
 pub fn open(bytes: [u8]) -> ShadowMap fails OpenError {
+  claim if succeeds { result.bytes() == bytes }
+
+  // Its recursions go one call deeper for each level of the tree, and there are at most 15.
+  claim never panics except ["deep recursion"]
+  claim terminates
   claim never allocates
 
   if bytes.starts_with(v1_layout.magic) {
@@ -165,6 +179,15 @@ pub fn ShadowMap.height(self) -> Side { @height }
 
 // Returns the depth that's stored for a ray, or none if it hit nothing or is off the map.
 pub fn ShadowMap.depth(self, x: Int, y: Int) -> u32? {
+  spec stored = stored_depth(@bytes(), x, y)
+  claim if 0 <= stored < 1 << 32 {
+    result is some(depth) and depth == stored
+  } else {
+    result is none
+  }
+
+  claim never panics
+  claim terminates
   claim never allocates
 
   u32.of(@stored(x, y))
@@ -172,13 +195,22 @@ pub fn ShadowMap.depth(self, x: Int, y: Int) -> u32? {
 
 // Whether the point at some depth along a ray is in shadow. Off the map, everything is lit.
 pub inline fn ShadowMap.is_shadowed(self, x: Int, y: Int, depth: Int) -> Bool {
-  claim never allocates
+  claim result == is_in_shadow(@bytes(), x, y, depth)
+  claim if stored_depth(@bytes(), x, y) == sky_depth { not result }
+  claim if not (0 <= x < @width() and 0 <= y < @height()) { not result }
   claim if @depth(x, y) is some(stored) { result == (depth > stored) }
+  claim never panics
+  claim terminates
+  claim never allocates
 
   min(depth, sky_depth) > @stored(x, y)
 }
 
 inline fn ShadowMap.stored(self, x: Int, y: Int) -> Int {
+  claim result == stored_depth(@bytes(), x, y)
+  claim never panics
+  claim terminates
+
   (column, row) = @tree.direct(x, y) else return @stored_elsewhere(x, y)
   @tree.depth_in(@tree.direct_leaf(column, row), column, row)
 }
@@ -191,6 +223,15 @@ fn ShadowMap.stored_elsewhere(self, x: Int, y: Int) -> Int {
 // Tests all of a patch's points, and sets the bit `8 * row + column` for each that's in shadow. For
 // a soft edge, divide the result's `count_ones()` by the number of points.
 pub inline fn ShadowMap.shadows(self, patch: Patch) -> u64 {
+  // `is_shadowed` claims the same of one point.
+  claim every bit in 0..64 {
+    grid.has_bit(result, bit)
+      == (patch.has(bit)
+        and is_in_shadow(@bytes(), patch.x + bit % 8, patch.y + bit / 8, patch.depth_at(bit)))
+  }
+
+  claim never panics
+  claim terminates
   claim never allocates
 
   Patch { x, y, width, height, depth, slope_x, slope_y } = patch

@@ -267,7 +267,7 @@ pub inline fn Tree.cell(self, brick: Link, x: Int, y: Int) -> u8 {
   claim format.has_part(
     @records.bytes,
     brick.number,
-    format.cell_part(@records.bytes, brick.number, x, y),
+    format.part_at(@records.bytes, brick.number, result & 63),
     format.max_parts,
   )
   claim never panics
