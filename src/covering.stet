@@ -54,6 +54,11 @@ pub fn Planes.clear(edit self) {
   @uses.clear()
 }
 
+// Whether each plane that a call has tested on some rays has missed one of them.
+pub spec fn have_all_failed() -> Bool {
+  every Rays.tightest(_, tested, _, _) returned tightest { not tested.fits(tightest) }
+}
+
 // Returns the index of a plane for a square whose rays all hit something. Without `may_search`,
 // only the known planes are tested.
 pub fn Planes.for_square(
@@ -63,6 +68,8 @@ pub fn Planes.for_square(
   area: Area,
   may_search: Bool = true,
 ) -> Int? {
+  claim result is not none or have_all_failed()
+
   // A plane's level at the middle of a line is the mean of those at its ends.
   (across, down) = ((area.width - 1) / 2, (area.height - 1) / 2)
   middle = rays.sample(area.x + across, area.y + down)
@@ -79,7 +86,10 @@ pub fn Planes.for_square(
   match @best_known(rays, piece) {
     :fits(index) => index
     _ if not may_search => none
-    :near(index) => @tilt(rays, index, piece) else @add_new(rays, piece)
+    :near(index) => match @tilt(rays, index, piece) {
+      :done => index
+      :failed(spare) => @add_new(rays, piece) else @add_spare(rays, spare, piece)
+    }
     :far => @add_new(rays, piece)
   }
 }
@@ -89,6 +99,8 @@ pub type Found = plane(Int) | trend(Plane)
 
 // The rays have all hit something.
 pub fn Planes.for_rays(edit self, rays: Rays, cell: Square, set: u64) -> Found {
+  claim result is :plane(_) or have_all_failed()
+
   piece = Piece { square: cell, rays: set }
   corners = triangle(rays, cell, set)
   @probes.clear()
@@ -103,13 +115,21 @@ pub fn Planes.for_rays(edit self, rays: Rays, cell: Square, set: u64) -> Found {
   for corner in corners { thickest = max(thickest, corner.high - corner.low) }
   if least - most > 2 * thickest { return :trend(trend) }
 
-  if best is :near(near) and @tilt(rays, near, piece) is some(index) { return :plane(index) }
+  var spare: (Plane, Int)? = none
+  if best is :near(near) {
+    match @tilt(rays, near, piece) {
+      :done => return :plane(near)
+      :failed(tried) => spare = tried
+    }
+  }
+
   if least <= most {
     centered = Plane { ..trend, base: trend.base + (least + most) / 2 }
     return :plane(@add(rays, centered, Search.new(corners[0]), piece, (most - least) / 2))
   }
 
-  if @add_new(rays, piece) is some(index) { :plane(index) } else { :trend(trend) }
+  added = @add_new(rays, piece) else @add_spare(rays, spare, piece)
+  if added is some(index) { :plane(index) } else { :trend(trend) }
 }
 
 // Returns the known plane that fits the most of a set, out of those that fit its first or its last
@@ -152,6 +172,8 @@ type Match = fits(Int) | near(Int) | far
 
 // Uses a known plane for a piece, or else finds the one that comes nearest to the probes.
 fn Planes.best_known(edit self, rays: Rays, piece: Piece) -> Match {
+  claim result is :fits(_) or have_all_failed()
+
   find_nearby(@groups, @probes[0], near_miss, edit @nearby)
   var best: Match = :far, best_room = -near_miss
   for i in 0..@nearby.size {
@@ -198,32 +220,68 @@ simd fn find_nearby(groups: [Group], sample: Sample, distance: Int, edit nearby:
   }
 }
 
+// A tilt that fails may have tried a plane that fits the new piece alone, with some room. That's a
+// spare, for when a new search misses it.
+type Tilt = done | failed((Plane, Int)?)
+
 // Resumes a known plane's search, so that it fits another piece as well as all its own.
-fn Planes.tilt(edit self, rays: Rays, index: Int, piece: Piece) -> Int? {
-  var search = @known[index].search
+fn Planes.tilt(edit self, rays: Rays, index: Int, piece: Piece) -> Tilt {
+  claim result is not :failed(none) or have_all_failed()
+
+  var search = @known[index].search, spare: (Plane, Int)? = none
   (last_use, probe_count) = (@known[index].last_use, @probes.size)
   found = search.run(edit @probes, trial => {
-    var tightest = rays.tightest(trial, piece.square, piece.rays), at = last_use
-    while at >= 0 and trial.fits(tightest) {
-      earlier = @uses[at]
-      sample = rays.tightest(trial, earlier.piece.square, earlier.piece.rays)
-      if trial.room(sample) < trial.room(tightest) { tightest = sample }
-      at = earlier.previous
-    }
-
-    tightest
+    own = rays.tightest(trial, piece.square, piece.rays)
+    if not trial.fits(own) { return own }
+    spare = (trial, trial.room(own))
+    tightest_in_uses(rays, trial, @uses, last_use, own)
   })
 
   @probes.truncate(probe_count)
-  (tilted, room) = try found
+  (tilted, room) = found else return :failed(spare)
   edit known = @known[index]
   (known.search, known.slack.plane, known.slack.room) = (search, tilted, room)
   @place(rays, index)
   @add_use(rays, index, piece, room)
-  index
+  :done
+}
+
+// Goes on from one sample to the pieces of a list of uses, until the plane fails.
+inline fn tightest_in_uses(
+  rays: Rays,
+  trial: Plane,
+  uses: [Use],
+  last_use: Int,
+  first: Sample,
+) -> Sample {
+  var tightest = first, at = last_use
+  while at >= 0 and trial.fits(tightest) {
+    earlier = uses[at]
+    sample = rays.tightest(trial, earlier.piece.square, earlier.piece.rays)
+    if trial.room(sample) < trial.room(tightest) { tightest = sample }
+    at = earlier.previous
+  }
+
+  tightest
+}
+
+fn Planes.add_spare(edit self, rays: Rays, spare: (Plane, Int)?, piece: Piece) -> Int? {
+  (added, room) = try spare
+  @add(rays, added, Search.new(@probes[0]), piece, room)
+}
+
+// Adds a plane for a piece, if it fits.
+pub fn Planes.offer(edit self, rays: Rays, offered: Plane, piece: Piece) -> Int? {
+  claim result is not none or have_all_failed()
+
+  tightest = rays.tightest(offered, piece.square, piece.rays)
+  if not offered.fits(tightest) { return none }
+  @add(rays, offered, Search.new(tightest), piece, offered.room(tightest))
 }
 
 fn Planes.add_new(edit self, rays: Rays, piece: Piece) -> Int? {
+  claim result is not none or have_all_failed()
+
   var search = Search.new(@probes[0])
   (found, room) =
     try search.run(edit @probes, trial => rays.tightest(trial, piece.square, piece.rays))
@@ -231,7 +289,7 @@ fn Planes.add_new(edit self, rays: Rays, piece: Piece) -> Int? {
 }
 
 // Adds a plane that fits a piece with some room, and returns its index.
-pub fn Planes.add(
+fn Planes.add(
   edit self,
   rays: Rays,
   added: Plane,

@@ -63,6 +63,11 @@ pub fn Divider.brick(
   var flats = Flats.new(rays, planes, pieces)
   for at, piece in pieces {
     (cell, missed) = (piece.square, misses(piece.square.x, piece.square.y))
+    if missed == 0 and flats.take_whole(rays, edit planes, at) is some(index) {
+      @assembler.add_whole(cell_bit(cell.x, cell.y), index + 1)
+      continue
+    }
+
     @start(missed)
     rest = flats.share_out(rays, edit planes, at, (set, index) => @add_plane(set, index + 1))
     @cover_rest(rays, edit planes, piece, rest)

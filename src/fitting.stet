@@ -1,7 +1,7 @@
 // Covers a tile's rays with as few surfaces as it readily can.
 
 import ./brick { Brick }
-import ./covering { Piece, Planes }
+import ./covering { Piece, Planes, have_all_failed }
 import ./dividing { Divider, sky_number }
 import ./flats { Flats }
 import ./grid { Area, Square, brick_side, cell_side }
@@ -56,7 +56,11 @@ pub fn Fitter.new() -> Fitter {
   }
 }
 
-pub fn Fitter.fit(edit self, rays: Rays) -> Tile { @fit_whole(rays) else @fit_parts(rays) }
+pub fn Fitter.fit(edit self, rays: Rays) -> Tile {
+  claim before Fitter.fit_parts { have_all_failed() }
+
+  @fit_whole(rays) else @fit_parts(rays)
+}
 
 // Returns none if the tile has to be divided.
 fn Fitter.fit_whole(edit self, rays: Rays) -> Tile? {
@@ -114,8 +118,9 @@ fn Fitter.find_misses(edit self, rays: Rays) {
 // Works from the largest squares down. Their planes are the best placed, so the smaller squares
 // around them can often share them.
 fn Fitter.fit_squares(edit self, rays: Rays) {
+  @set_number(rays.area, divided)
   @squares.clear()
-  for index in 0..4 { @squares.push(square_of(rays).quarter(index)) }
+  @subdivide(square_of(rays))
   var next = 0, flats: Flats? = none
 
   // This ends, since a square only adds smaller ones, and a cell adds none.
@@ -127,19 +132,50 @@ fn Fitter.fit_squares(edit self, rays: Rays) {
       flats = Flats.new(rays, @planes, @cell_hits(rays))
     }
 
-    // Where two surfaces nearly touch, cell after cell can bridge them with a plane of its own. A
-    // split between their two planes is smaller.
-    is_bridge = flats is some(found) and found.meet_in(rays, place_in(rays.area, square))
-    if @number_for(rays, square, area, not is_bridge) is some(number) {
-      for y in area.y..area.y + area.height by cell_side {
-        first = cell_index(area.x, y)
-        @numbers[first..first + area.width.ceil_div(cell_side)].fill(u16(number))
-      }
-    } else if square.side > cell_side {
-      for index in 0..4 { @squares.push(square.quarter(index)) }
+    if edit flats is some(found) {
+      @fit_among_flats(rays, square, area, edit found)
     } else {
-      @numbers[cell_index(square.x, square.y)] = divided
+      _ = @fit_square(rays, square, area, true)
     }
+  }
+}
+
+fn Fitter.fit_among_flats(edit self, rays: Rays, cell: Square, area: Area, edit flats: Flats) {
+  // Where two surfaces nearly touch, cell after cell can bridge them with a plane of its own. A
+  // split between their two planes is smaller.
+  at = place_in(rays.area, cell)
+  is_bridge = flats.meet_in(rays, at)
+  if @fit_square(rays, cell, area, not is_bridge) or @misses[cell_index(cell.x, cell.y)] != 0 {
+    return
+  }
+
+  // The flats have been tested on the cell too, and the search may have missed one that fits.
+  if flats.take_whole(rays, edit @planes, at) is some(index) { @set_number(area, index + 1) }
+}
+
+// Gives a square a plane, or else subdivides it and returns false.
+fn Fitter.fit_square(edit self, rays: Rays, square: Square, area: Area, may_search: Bool) -> Bool {
+  claim before Fitter.subdivide { have_all_failed() }
+
+  if @number_for(rays, square, area, may_search) is some(number) {
+    @set_number(area, number)
+    return true
+  }
+
+  @subdivide(square)
+  false
+}
+
+// A cell stays marked as divided, and its rays are shared out later.
+inline fn Fitter.subdivide(edit self, square: Square) {
+  if square.side <= cell_side { return }
+  for index in 0..4 { @squares.push(square.quarter(index)) }
+}
+
+inline fn Fitter.set_number(edit self, area: Area, number: Int) {
+  for y in area.y..area.y + area.height by cell_side {
+    first = cell_index(area.x, y)
+    @numbers[first..first + area.width.ceil_div(cell_side)].fill(u16(number))
   }
 }
 

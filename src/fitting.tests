@@ -42,6 +42,18 @@ fn expect_flat_squares_whole(seed: Int, width: Int, height: Int) {
   }
 }
 
+// Here a plane that's tried in tilting a neighbor's fits the square, and a new search misses it.
+test "a square isn't subdivided if a tilt that failed had a plane for it" {
+  (slope, x, y) = each((3828, 0, 32), (5480, 32, 32), (6957, 32, 0), (7356, 32, 0))
+  (fitter, _) = fitted(64, 64, (column, row) => {
+    depth = u32((1_000_000 + slope * column + 1259 * row) / 1000)
+    Hit { enter: depth, leave: depth }
+  })
+
+  expect fitter.squares.has(Square { x, y, side: 32 })
+  expect not fitter.squares.has(Square { x, y, side: 16 })
+}
+
 test "one plane passes through a rough wall's slack" {
   expect fitted(256, 256, (x, y) => slab(1000 + 30 * x + 7 * y + (x * y) % 18)).1 is :whole(_)
 }

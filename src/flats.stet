@@ -82,6 +82,13 @@ fn Flats.only_one(self, at: Int) -> Int? {
   @found.find_where(flat => flat.fitted[at] == @pieces[at].rays)
 }
 
+// If one of the flats fits all of a piece, uses it, and returns its plane's index.
+pub fn Flats.take_whole(edit self, rays: Rays, edit planes: Planes, at: Int) -> Int? {
+  (piece, only) = (@pieces[at], try @only_one(at))
+  edit flat = @found[only]
+  flat.adopt(rays, edit planes, piece) else planes.offer(rays, flat.plane, piece)
+}
+
 // Whether a piece is all on the flats, and on more than one surface.
 pub fn Flats.meet_in(self, rays: Rays, at: Int) -> Bool {
   piece = @pieces[at]
@@ -133,8 +140,7 @@ fn Flat.adopt(edit self, rays: Rays, edit planes: Planes, piece: Piece) -> Int? 
     return if planes.adopt(rays, known, piece) { known } else { none }
   }
 
-  tightest = rays.tightest(@plane, piece.square, piece.rays)
-  @index = planes.add(rays, @plane, Search.new(tightest), piece, @plane.room(tightest))
+  @index = planes.offer(rays, @plane, piece)
   @index
 }
 

@@ -72,6 +72,8 @@ fn Packer.tile_index(self, x: Int, y: Int) -> Int {
 // Returns the number of a plane that fits an area of several tiles. If one of them has no plane
 // of its own, the planes have already failed there.
 fn Packer.plane_for(edit self, area: Area, tiles: [Tile]) -> Int? {
+  claim result is not none or every tightest(_, tested) returned corner { not tested.fits(corner) }
+
   var slacks = List<Slack>()
   for y in area.y..area.y + area.height by tile_side {
     for x in area.x..area.x + area.width by tile_side {
