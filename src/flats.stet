@@ -58,6 +58,10 @@ pub fn Flats.new(rays: Rays, planes: Planes, take pieces: List<Piece>) -> Flats 
 }
 
 fn centered(samples: [Sample]) -> Plane? {
+  claim if result is some(found) {
+    every sample in samples { found.fits(sample) }
+  }
+
   var search = Search.new(samples[0]), probes = copy samples
   (found, _) = try search.run(edit probes, trial => {
     samples.min_by(sample => trial.room(sample)) else panic("there are samples")

@@ -114,6 +114,10 @@ pub inline fn moved(set: u64, across: Place, down: Place) -> u64 {
 // Its side is a power of two, and x and y are multiples of that.
 pub data Square { x: Coordinate, y: Coordinate, side: Int }
 
+pub spec fn Square.is_of_cells(self) -> Bool {
+  @x % 8 == 0 and @y % 8 == 0 and @side % 8 == 0 and @side > 0
+}
+
 // Quarters are numbered in reading order.
 pub fn Square.quarter(self, index: Int) -> Square {
   half = @side / 2
@@ -131,6 +135,10 @@ pub fn root_square(width: Side, height: Side) -> Square {
 
 // A rectangle of rays on a map.
 pub data Area { x: Coordinate, y: Coordinate, width: Int, height: Int } where width > 0, height > 0
+
+pub spec fn Area.has(self, x: Int, y: Int) -> Bool {
+  @x <= x < @x + @width and @y <= y < @y + @height
+}
 
 // Returns the part of a square that's in an area, given that it doesn't start before the area does.
 pub fn Square.within(self, area: Area) -> Area? {

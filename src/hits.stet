@@ -13,6 +13,12 @@ BackwardRay is Shown {
   }
 }
 
+// Whether storing some depth for a ray keeps the same surfaces lit.
+pub spec fn allows(hit: Hit?, depth: Int) -> Bool {
+  Hit { enter, leave } = hit else return depth == sky_depth
+  depth == enter or enter < depth < leave
+}
+
 // Returns the nearest and the farthest depth that may be stored for a ray.
 pub fn allowed_depths(hit: Hit?) -> (Int, Int) {
   require if hit is some(solid) { solid.enter <= solid.leave }

@@ -22,7 +22,14 @@ pub data Plane { base: Base, slope_x: Slope = 0, slope_y: Slope = 0 }
 pub const sky_depth = 1 << 40
 pub const sky = Plane { base: sky_depth * unit }
 
+pub spec fn Plane.level_at(self, x: Int, y: Int) -> Int {
+  opaque
+  @base + @slope_x * x + @slope_y * y
+}
+
 pub fn Plane.level(self, x: Coordinate, y: Coordinate) -> Int {
+  claim result == @level_at(x, y)
+
   @base + @slope_x * x + @slope_y * y
 }
 

@@ -58,6 +58,10 @@ pub inline fn Search.run(
   edit probes: List<Sample>,
   tightest: fn(Plane) -> Sample,
 ) -> (Plane, Int)? {
+  claim if result is some((found, room)) {
+    found.fits(tightest(found)) and room == found.room(tightest(found))
+  }
+
   for _ in 0..max_exchanges {
     broken = @most_broken(probes) else {
       trial = try @plane()
