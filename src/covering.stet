@@ -46,9 +46,80 @@ pub type Planes {
   nearby: List<Int> = [],
 }
 
+pub spec fn Piece.has(self, rays: Rays, x: Int, y: Int) -> Bool {
+  @square.is_of_cells() and rays.has(@square, @rays, x, y)
+}
+
+// Whether a ray is in the use at some index, or in one that's linked before it.
+spec fn is_in_uses(rays: Rays, uses: [Use], at: Int, x: Int, y: Int) -> Bool {
+  decreases at
+
+  if not (0 <= at < uses.size) { return false }
+  Use { piece, previous } = uses[at]
+  piece.has(rays, x, y) or (0 <= previous < at and is_in_uses(rays, uses, previous, x, y))
+}
+
+proof fn earlier_uses_stay(rays: Rays, uses: [Use], added: Use, at: Int, x: Int, y: Int) {
+  require at < uses.size
+  decreases at
+  claim is_in_uses(rays, uses + [added], at, x, y) == is_in_uses(rays, uses, at, x, y)
+
+  if at >= 0 and 0 <= uses[at].previous < at {
+    earlier_uses_stay(rays, uses, added, uses[at].previous, x, y)
+  }
+}
+
+// Whether a ray has been given the plane at some index.
+pub spec fn Planes.covers(self, rays: Rays, index: Int, x: Int, y: Int) -> Bool {
+  0 <= index < @known.size and is_in_uses(rays, @uses, @known[index].last_use, x, y)
+}
+
+pub spec fn Planes.covers_piece(self, rays: Rays, index: Int, piece: Piece) -> Bool {
+  every x: Coordinate {
+    every y: Coordinate {
+      if piece.has(rays, x, y) { @covers(rays, index, x, y) }
+    }
+  }
+}
+
+// Whether each plane fits every ray that it's been given, with the room that its slack says.
+pub spec fn Planes.all_fit(self, rays: Rays) -> Bool {
+  (every known in @known { known.last_use < @uses.size and known.slack.room >= 0 })
+    and every index, known in @known {
+      every x: Coordinate {
+        every y: Coordinate {
+          if @covers(rays, index, x, y) {
+            known.slack.has(x, y, rays.room(known.slack.plane, x, y))
+          }
+        }
+      }
+    }
+}
+
+// Whether the planes still fit all of the rays that they had, though some may have been tilted.
+pub spec fn Planes.extends(self, before: Planes, rays: Rays) -> Bool {
+  @all_fit(rays) and every index: Size {
+    every x: Coordinate {
+      every y: Coordinate {
+        if before.covers(rays, index, x, y) { @covers(rays, index, x, y) }
+      }
+    }
+  }
+}
+
+spec fn fits_piece(rays: Rays, tested: Plane, piece: Piece, room: Int) -> Bool {
+  room >= 0 and every x: Coordinate {
+    every y: Coordinate {
+      if piece.has(rays, x, y) { room <= rays.room(tested, x, y) }
+    }
+  }
+}
+
 pub fn Planes.new() -> Planes { Planes {} }
 
 pub fn Planes.clear(edit self) {
+  claim @known.is_empty()
+
   @known.clear()
   @groups.clear()
   @uses.clear()
@@ -68,6 +139,9 @@ pub fn Planes.for_square(
   area: Area,
   may_search: Bool = true,
 ) -> Int? {
+  proved require @all_fit(rays)
+  claim @extends(old self, rays)
+  claim if result is some(index) { @covers_piece(rays, index, Piece { square }) }
   claim result is not none or have_all_failed()
 
   // A plane's level at the middle of a line is the mean of those at its ends.
@@ -99,6 +173,13 @@ pub type Found = plane(Int) | trend(Plane)
 
 // The rays have all hit something.
 pub fn Planes.for_rays(edit self, rays: Rays, cell: Square, set: u64) -> Found {
+  proved require cell.side == cell_side
+  proved require @all_fit(rays)
+  claim @extends(old self, rays)
+  claim if result is :plane(index) {
+    @covers_piece(rays, index, Piece { square: cell, rays: set })
+  }
+
   claim result is :plane(_) or have_all_failed()
 
   piece = Piece { square: cell, rays: set }
@@ -124,7 +205,7 @@ pub fn Planes.for_rays(edit self, rays: Rays, cell: Square, set: u64) -> Found {
   }
 
   if least <= most {
-    centered = Plane { ..trend, base: trend.base + (least + most) / 2 }
+    centered = trend.raised((least + most) / 2)
     return :plane(@add(rays, centered, Search.new(corners[0]), piece, (most - least) / 2))
   }
 
@@ -135,6 +216,9 @@ pub fn Planes.for_rays(edit self, rays: Rays, cell: Square, set: u64) -> Found {
 // Returns the known plane that fits the most of a set, out of those that fit its first or its last
 // ray, and the rays that it fits. Call `adopt` to use it for them.
 pub fn Planes.largest_share(edit self, rays: Rays, cell: Square, set: u64) -> (Int, u64) {
+  proved require @all_fit(rays)
+  claim @extends(old self, rays)
+
   var best = 0, share = u64(0)
   for ray in [set.trailing_zeros(), set.bit_width() - 1] {
     find_nearby(@groups, rays.sample_in(cell, ray), 0, edit @nearby)
@@ -162,6 +246,10 @@ pub fn Planes.roomiest_known(self, samples: [Sample]) -> Int? {
 
 // Uses a known plane for a piece, if it fits.
 pub fn Planes.adopt(edit self, rays: Rays, index: Int, piece: Piece) -> Bool {
+  proved require @all_fit(rays)
+  claim @extends(old self, rays)
+  claim if result { @covers_piece(rays, index, piece) }
+
   known = @known[index].slack.plane
   room = known.room(rays.tightest(known, piece.square, piece.rays))
   if room >= 0 { @add_use(rays, index, piece, room) }
@@ -172,6 +260,9 @@ type Match = fits(Int) | near(Int) | far
 
 // Uses a known plane for a piece, or else finds the one that comes nearest to the probes.
 fn Planes.best_known(edit self, rays: Rays, piece: Piece) -> Match {
+  proved require @all_fit(rays)
+  claim @extends(old self, rays)
+  claim if result is :fits(index) { @covers_piece(rays, index, piece) }
   claim result is :fits(_) or have_all_failed()
 
   find_nearby(@groups, @probes[0], near_miss, edit @nearby)
@@ -226,6 +317,10 @@ type Tilt = done | failed((Plane, Int)?)
 
 // Resumes a known plane's search, so that it fits another piece as well as all its own.
 fn Planes.tilt(edit self, rays: Rays, index: Int, piece: Piece) -> Tilt {
+  proved require @all_fit(rays)
+  claim @extends(old self, rays)
+  claim if result is :done { @covers_piece(rays, index, piece) }
+  claim if result is :failed(some((spare, room))) { fits_piece(rays, spare, piece, room) }
   claim result is not :failed(none) or have_all_failed()
 
   var search = @known[index].search, spare: (Plane, Int)? = none
@@ -239,11 +334,34 @@ fn Planes.tilt(edit self, rays: Rays, index: Int, piece: Piece) -> Tilt {
 
   @probes.truncate(probe_count)
   (tilted, room) = found else return :failed(spare)
+  @replace_plane(rays, index, tilted, search, room)
+  @add_use(rays, index, piece, room)
+  :done
+}
+
+inline fn Planes.replace_plane(
+  edit self,
+  rays: Rays,
+  index: Int,
+  tilted: Plane,
+  take search: Search,
+  room: Int,
+) {
+  proved require @all_fit(rays) and 0 <= index < @known.size
+  proved require fits_uses(rays, tilted, @uses, @known[index].last_use, room)
+  claim @extends(old self, rays) and index < @known.size and @known[index].slack.plane == tilted
+
   edit known = @known[index]
   (known.search, known.slack.plane, known.slack.room) = (search, tilted, room)
   @place(rays, index)
-  @add_use(rays, index, piece, room)
-  :done
+}
+
+spec fn fits_uses(rays: Rays, tested: Plane, uses: [Use], last_use: Int, room: Int) -> Bool {
+  room >= 0 and every x: Coordinate {
+    every y: Coordinate {
+      if is_in_uses(rays, uses, last_use, x, y) { room <= rays.room(tested, x, y) }
+    }
+  }
 }
 
 // Goes on from one sample to the pieces of a list of uses, until the plane fails.
@@ -254,8 +372,21 @@ inline fn tightest_in_uses(
   last_use: Int,
   first: Sample,
 ) -> Sample {
+  claim trial.room_at(result) <= trial.room_at(first)
+  claim if trial.fits(result) {
+    fits_uses(rays, trial, uses, last_use, trial.room_at(result))
+  }
+
   var tightest = first, at = last_use
   while at >= 0 and trial.fits(tightest) {
+    invariant trial.room_at(tightest) <= trial.room_at(first)
+    invariant every x: Coordinate {
+      every y: Coordinate {
+        is_done = is_in_uses(rays, uses, last_use, x, y) and not is_in_uses(rays, uses, at, x, y)
+        if is_done and trial.fits(tightest) { trial.room_at(tightest) <= rays.room(trial, x, y) }
+      }
+    }
+
     earlier = uses[at]
     sample = rays.tightest(trial, earlier.piece.square, earlier.piece.rays)
     if trial.room(sample) < trial.room(tightest) { tightest = sample }
@@ -266,12 +397,20 @@ inline fn tightest_in_uses(
 }
 
 fn Planes.add_spare(edit self, rays: Rays, spare: (Plane, Int)?, piece: Piece) -> Int? {
+  proved require if spare is some((added, room)) { fits_piece(rays, added, piece, room) }
+  proved require @all_fit(rays)
+  claim @extends(old self, rays)
+  claim if result is some(index) { @covers_piece(rays, index, piece) }
+
   (added, room) = try spare
   @add(rays, added, Search.new(@probes[0]), piece, room)
 }
 
 // Adds a plane for a piece, if it fits.
 pub fn Planes.offer(edit self, rays: Rays, offered: Plane, piece: Piece) -> Int? {
+  proved require @all_fit(rays)
+  claim @extends(old self, rays)
+  claim if result is some(index) { @covers_piece(rays, index, piece) }
   claim result is not none or have_all_failed()
 
   tightest = rays.tightest(offered, piece.square, piece.rays)
@@ -280,6 +419,9 @@ pub fn Planes.offer(edit self, rays: Rays, offered: Plane, piece: Piece) -> Int?
 }
 
 fn Planes.add_new(edit self, rays: Rays, piece: Piece) -> Int? {
+  proved require @all_fit(rays)
+  claim @extends(old self, rays)
+  claim if result is some(index) { @covers_piece(rays, index, piece) }
   claim result is not none or have_all_failed()
 
   var search = Search.new(@probes[0])
@@ -297,6 +439,11 @@ fn Planes.add(
   piece: Piece,
   room: Int,
 ) -> Int {
+  proved require fits_piece(rays, added, piece, room)
+  proved require @all_fit(rays)
+  claim @extends(old self, rays)
+  claim @covers_piece(rays, result, piece)
+
   index = @known.size
   slack = Slack { plane: added, area: area_of(rays, piece), room }
   @known.push(Known { slack, cells: 0, last_use: -1, search })
@@ -322,8 +469,27 @@ fn Planes.place(edit self, rays: Rays, index: Int) {
 }
 
 fn Planes.add_use(edit self, rays: Rays, index: Int, piece: Piece, room: Int) {
+  proved require 0 <= index < @known.size
+    and fits_piece(rays, @known[index].slack.plane, piece, room)
+  proved require @all_fit(rays)
+  claim @extends(old self, rays)
+  claim @covers_piece(rays, index, piece)
+
+  added = Use { piece, previous: @known[index].last_use }
+  prove every at: Int {
+    every x: Coordinate {
+      every y: Coordinate {
+        if at < @uses.size {
+          is_in_uses(rays, @uses + [added], at, x, y) == is_in_uses(rays, @uses, at, x, y)
+        }
+      }
+    }
+  } by {
+    earlier_uses_stay(rays, @uses, added, at, x, y)
+  }
+
+  @uses.push(added)
   edit known = @known[index]
-  @uses.push(Use { piece, previous: known.last_use })
   known.last_use = @uses.size - 1
   known.cells += piece.square.side * piece.square.side / (cell_side * cell_side)
   known.slack.extend(area_of(rays, piece), room)

@@ -40,8 +40,14 @@ pub fn Plane.fits(self, sample: Sample) -> Bool {
   sample.low <= @level(sample.x, sample.y) <= sample.high
 }
 
+pub spec fn Plane.room_at(self, sample: Sample) -> Int {
+  min(@level_at(sample.x, sample.y) - sample.low, sample.high - @level_at(sample.x, sample.y))
+}
+
 // How far the plane could move either way and still fit. It's negative if the plane doesn't fit.
 pub fn Plane.room(self, sample: Sample) -> Int {
+  claim result == @room_at(sample)
+
   level = @level(sample.x, sample.y)
   min(level - sample.low, sample.high - level)
 }
@@ -49,4 +55,12 @@ pub fn Plane.room(self, sample: Sample) -> Int {
 pub proof fn is_between_ends(slope: Int, steps: Int, last: Int) {
   require 0 <= steps <= last
   claim min(slope * last, 0) <= slope * steps <= max(slope * last, 0)
+}
+
+pub fn Plane.raised(self, lift: Int) -> Plane {
+  claim every x: Coordinate {
+    every y: Coordinate { result.level_at(x, y) == @level_at(x, y) + lift }
+  }
+
+  Plane { ..self, base: @base + lift }
 }

@@ -233,7 +233,13 @@ inline fn Cell.fits(self, levels: Levels, row: Place, k: Place) -> Bool {
   claim never panics
 
   level = levels.first + levels.slope_x * k + levels.slope_y * row
-  ((level - @nearest(row, k) * unit) | (@farthest(row, k) * unit + unit - 1 - level)) >= 0
+  neither_is_negative(level - @nearest(row, k) * unit, @farthest(row, k) * unit + unit - 1 - level)
+}
+
+inline fn neither_is_negative(a: Int, b: Int) -> Bool {
+  claim result == (a >= 0 and b >= 0) by bits
+
+  a | b >= 0
 }
 
 spec fn Cell.room(self, levels: Levels, bit: Int) -> Int {
@@ -281,7 +287,7 @@ pub simd fn Rays.tightest(self, plane: Plane, square: Square, set: u64) -> Sampl
   claim every x: Coordinate {
     every y: Coordinate {
       if square.is_of_cells() and @has(square, set, x, y) and plane.fits(result) {
-        plane.room(result) <= @room(plane, x, y)
+        plane.room_at(result) <= @room(plane, x, y)
       }
     }
   }
@@ -362,29 +368,19 @@ inline fn Rays.tightest_in_cell(
   }
 
   (cell, levels) = (@cell(left, top), Levels.of(plane, left, top))
-  prove every x in left..left + 8 {
-    every y in top..top + 8 {
-      if left % 8 == 0 and top % 8 == 0 {
-        @room(plane, x, y) == cell.room(levels, 8 * (y % 8) + x % 8)
-      }
-    }
-  } by {
-    bit = 8 * (y % 8) + x % 8
-    prove left + bit % 8 == x and top + bit / 8 == y
-    prove cell.at(bit) == @at(x, y) and levels.at(bit) == plane.level_at(x, y)
-  }
-
+  proof cell_has_rays(self, plane, left, top, cell, levels)
   cell.tightest(levels, set)
 }
 
 // Returns the least and the most that a plane could be raised, and fit a set of a cell's rays. If
 // the least is the greater, the plane has the wrong slopes.
 pub simd fn Rays.lift_range(self, plane: Plane, square: Square, set: u64) -> (Int, Int) {
-  claim every bit in 0..64 {
-    (x, y) = (square.x + bit % 8, square.y + bit / 8)
-    if square.is_of_cells() and has_bit(set, bit) {
-      @nearest(x, y) * unit <= plane.level_at(x, y) + result.0
-        and plane.level_at(x, y) + result.1 < (@farthest(x, y) + 1) * unit
+  claim every x in square.x..square.x + 8 {
+    every y in square.y..square.y + 8 {
+      if square.is_of_cells() and has_bit(set, 8 * (y % 8) + x % 8) {
+        @nearest(x, y) * unit <= plane.level_at(x, y) + result.0
+          and plane.level_at(x, y) + result.1 < (@farthest(x, y) + 1) * unit
+      }
     }
   }
 
@@ -397,5 +393,37 @@ pub simd fn Rays.lift_range(self, plane: Plane, square: Square, set: u64) -> (In
     cell.farthest(row, k) * unit - (levels.first + levels.slope_x * k + levels.slope_y * row)
   })
 
+  proof cell_has_rays(self, plane, square.x, square.y, cell, levels)
   (-above, below + unit - 1)
+}
+
+proof fn cell_has_rays(
+  rays: Rays,
+  plane: Plane,
+  left: Coordinate,
+  top: Coordinate,
+  cell: Cell,
+  levels: Levels,
+) {
+  spec is_aligned = left % 8 == 0 and top % 8 == 0
+
+  require not is_aligned or cell.is_at(rays, left, top)
+  require every bit in 0..64 {
+    levels.at(bit) == plane.level_at(left + bit % 8, top + bit / 8)
+  }
+
+  claim every x in left..left + 8 {
+    every y in top..top + 8 {
+      bit = 8 * (y % 8) + x % 8
+      if is_aligned {
+        rays.at(x, y) == cell.at(bit)
+          and plane.level_at(x, y) == levels.at(bit)
+          and rays.room(plane, x, y) == cell.room(levels, bit)
+      }
+    }
+  } by {
+    bit = 8 * (y % 8) + x % 8
+    prove left + bit % 8 == x and top + bit / 8 == y
+    prove cell.at(bit) == rays.at(x, y) and levels.at(bit) == plane.level_at(x, y)
+  }
 }

@@ -59,7 +59,7 @@ pub inline fn Search.run(
   tightest: fn(Plane) -> Sample,
 ) -> (Plane, Int)? {
   claim if result is some((found, room)) {
-    found.fits(tightest(found)) and room == found.room(tightest(found))
+    found.fits(tightest(found)) and room == found.room_at(tightest(found))
   }
 
   for _ in 0..max_exchanges {

@@ -8,6 +8,11 @@ import ./plane { Plane, Sample }
 // the area's corners fits all of those rays too.
 pub data Slack { plane: Plane, area: Area, room: Int }
 
+// Whether it speaks for a ray, at which the plane has some room.
+pub spec fn Slack.has(self, x: Int, y: Int, room: Int) -> Bool {
+  @area.has(x, y) and 0 <= @room <= room
+}
+
 pub fn Slack.corners(self) -> [Sample; 4] {
   (right, bottom) = (@area.x + @area.width - 1, @area.y + @area.height - 1)
   [@at(@area.x, @area.y), @at(right, @area.y), @at(@area.x, bottom), @at(right, bottom)]
