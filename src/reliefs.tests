@@ -1,4 +1,4 @@
-import ./grid { Area, Bit, all_rays, for_each_bit }
+import ./grid { Area, all_rays, for_each_bit }
 import ./hits { Hit }
 import ./plane { Slope }
 import ./records { Records, record_size }

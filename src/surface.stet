@@ -14,6 +14,7 @@
 //   1 byte    32 times the first row that's stored, plus the shift: a height of 1 adds 2^shift
 //   the rest  eight heights, lowest bit first, for each row from the first that's used to the last
 
+import ./bit_fields { bit_at, bit_of, holds, store }
 import ./format
 import ./numbers
 import ./plane { Plane }
@@ -70,28 +71,213 @@ pub fn stored_bits(needed: Size) -> HeightBits {
 // reliefs has this many more zeros on each side of its tree.
 pub const relief_padding = 11 * 32
 
-// Writes the heights of the rows from `top` to `bottom`.
-pub fn Relief.write(self, heights: [u32; 64], bottom: Row, edit out: List<u8>) {
-  (start, bits) = (out.size, @bits)
-  end = start + relief_header_size + (bottom + 1 - @top) * bits
-  out.grow_to(end + 8, 0)
-  edit record = out[start..]
-  record.store_le64(0, u64.wrap(@base))
-  record.store_le32(5, u32.wrap(@slope_x))
-  record.store_le32(9, u32.wrap(@slope_y))
-  (record[13], record[14]) = (u8(bits), u8(32 * @top + @shift))
+// Whether a height is one that the relief can store.
+pub spec fn Relief.can_hold(self, height: Int) -> Bool {
+  (@bits <= 28 or @bits == 32) and 0 <= height < 1 << @bits and height << @shift < 1 << 32
+}
 
-  // Fewer than eight bits are left waiting after each pair of heights.
-  var at = relief_header_size, waiting = u64(0), count = 0
-  for ray in 8 * @top..8 * bottom + 8 by 2 {
-    waiting |= (u64(heights[ray]) | (u64(heights[ray + 1]) << bits)) << count
-    count += 2 * bits
-    record.store_le64(at, waiting)
-    waiting = if count == 64 { 0 } else { waiting >> (count & ~7) }
-    (at, count) = (at + (count >> 3), count & 7)
+pub spec fn Relief.depth_at(self, bit: Int, height: Int) -> Int {
+  opaque
+  @base + @slope_x * (bit % 8) + @slope_y * (bit / 8) + (height << @shift)
+}
+
+// Whether a relief that starts at `at` gives a ray some depth, in any map that has those bytes.
+pub spec fn gives_depth(written: [u8], at: Int, bit: Int, depth: Int) -> Bool {
+  opaque
+  every bytes: List<u8> {
+    every offset: Size {
+      if appears_at(bytes, written, offset) and offset + written.size + 8 <= bytes.size {
+        format.relief_depth(bytes, offset + at, bit % 8, bit / 8) == depth
+      }
+    }
+  }
+}
+
+pub proof fn depths_stay(before: [u8], after: [u8]) {
+  require before.is_prefix_of(after)
+  claim every at: Int {
+    every bit in 0..64 {
+      every depth: Int {
+        if gives_depth(before, at, bit, depth) { gives_depth(after, at, bit, depth) }
+      }
+    }
   }
 
-  out.truncate(end)
+  prove every bytes: List<u8> {
+    every offset: Size {
+      if appears_at(bytes, after, offset) { appears_at(bytes, before, offset) }
+    }
+  }
+}
+
+spec fn Relief.has_header_at(self, bytes: [u8], at: Int) -> Bool {
+  holds(bytes, 8 * at, 40, u64.wrap(@base))
+    and holds(bytes, 8 * (at + 5), 32, u64.wrap(@slope_x))
+    and holds(bytes, 8 * (at + 9), 32, u64.wrap(@slope_y))
+    and holds(bytes, 8 * (at + 13), 16, u64(@bits + 256 * (32 * @top + @shift)))
+}
+
+// Where a ray's height is, counted in bits.
+spec fn Relief.place(self, at: Int, bit: Int) -> Int {
+  opaque
+  8 * (at + relief_header_size) + (bit - 8 * @top) * @bits
+}
+
+proof fn relief_is_read(relief: Relief, written: [u8], at: Int, bit: Int, height: u32) {
+  require relief.has_header_at(written, at), 0 <= bit < 64, relief.can_hold(height)
+  require holds(written, relief.place(at, bit), relief.bits, height)
+  claim gives_depth(written, at, bit, relief.depth_at(bit, height))
+
+  prove every bytes: List<u8> {
+    every offset: Size {
+      if appears_at(bytes, written, offset) and offset + written.size + 8 <= bytes.size {
+        format.relief_depth(bytes, offset + at, bit % 8, bit / 8) == relief.depth_at(bit, height)
+      }
+    }
+  } by {
+    bit_fields.copies_hold(written, bytes, offset, 8 * at, 40, u64.wrap(relief.base))
+    bit_fields.copies_hold(written, bytes, offset, 8 * (at + 5), 32, u64.wrap(relief.slope_x))
+    bit_fields.copies_hold(written, bytes, offset, 8 * (at + 9), 32, u64.wrap(relief.slope_y))
+    bit_fields.copies_hold(
+      written,
+      bytes,
+      offset,
+      8 * (at + 13),
+      16,
+      u64(relief.bits + 256 * (32 * relief.top + relief.shift)),
+    )
+    bit_fields.copies_hold(written, bytes, offset, relief.place(at, bit), relief.bits, height)
+    header_is_read(relief, bytes, offset + at)
+    bit_fields.held_bits_are_read(bytes, 8 * offset + relief.place(at, bit), relief.bits, height)
+    prove relief.height_at(bytes, offset + at, bit % 8, bit / 8) == height
+    prove relief.rise_of(height) == Int(height) << relief.shift
+    relief_is_tilt_and_rise(bytes, offset + at, relief, bit % 8, bit / 8)
+  }
+}
+
+proof fn header_is_read(relief: Relief, bytes: [u8], at: Int) {
+  require relief.has_header_at(bytes, at), at + relief_header_size + 8 <= bytes.size
+  claim relief.is_at(bytes, at)
+
+  bit_fields.held_bytes_are_read(bytes, at, 5, u64.wrap(relief.base))
+  bit_fields.held_bytes_are_read(bytes, at + 5, 4, u64.wrap(relief.slope_x))
+  bit_fields.held_bytes_are_read(bytes, at + 9, 4, u64.wrap(relief.slope_y))
+  bit_fields.held_bytes_are_read(
+    bytes,
+    at + 13,
+    2,
+    u64(relief.bits + 256 * (32 * relief.top + relief.shift)),
+  )
+  loaded_word_has_bytes(bytes, at + 13)
+}
+
+inline fn Relief.write_header(self, edit bytes: [u8], at: Int) {
+  claim @has_header_at(bytes, at)
+
+  store(edit bytes, at, u64.wrap(@base))
+  store(edit bytes, at + 5, u64.wrap(@slope_x))
+  store(edit bytes, at + 9, u64.wrap(@slope_y))
+  store(edit bytes, at + 13, u64(@bits + 256 * (32 * @top + @shift)))
+}
+
+// The end of the heights so far, with the bits that they have in its byte.
+data Pen { at: Size, count: Int where 0 <= it < 8, waiting: u64 }
+
+spec fn Pen.place(self) -> Int { 8 * @at + @count }
+
+spec fn Pen.is_on(self, bytes: [u8]) -> Bool {
+  @waiting >> @count == 0 and every place in 8 * @at..@place() {
+    bit_at(bytes, place) == bit_of(@waiting, place - 8 * @at)
+  }
+}
+
+inline fn Pen.write_pair(edit self, edit bytes: [u8], first: u32, second: u32, bits: HeightBits) {
+  spec start = (old self).place()
+  proved require @is_on(bytes) and max(first, second) < 1 << bits and @count + 2 * bits <= 64
+  claim @is_on(bytes) and @place() == start + 2 * bits
+  claim holds(bytes, start, bits, first) and holds(bytes, start + bits, bits, second)
+  claim every place in 0..start { bit_at(bytes, place) == bit_at(old bytes, place) }
+
+  word = joined(joined(@waiting, @count, first, bits), @count + bits, second, bits)
+  count = @count + 2 * bits
+  store(edit bytes, @at, word)
+  self = Pen { at: @at + (count >> 3), count: count & 7, waiting: last_byte(word, count) }
+}
+
+inline fn joined(low: u64, low_bits: Size, high: u32, high_bits: HeightBits) -> u64 {
+  proved require low_bits < 64
+    and low >> low_bits == 0
+    and high < 1 << high_bits
+    and low_bits + high_bits <= 64
+  claim low_bits + high_bits == 64 or result >> (low_bits + high_bits) == 0 by { cases low_bits }
+  claim every bit in 0..64 {
+    bit_of(result, bit)
+      == if bit < low_bits { bit_of(low, bit) } else { bit_of(high, bit - low_bits) }
+  } by {
+    cases low_bits
+  }
+
+  low | (u64(high) << low_bits)
+}
+
+// Returns the bits of a word that come after the whole bytes among some number of them.
+inline fn last_byte(word: u64, count: Size) -> u64 {
+  proved require count == 64 or (count < 64 and word >> count == 0)
+  claim result >> (count & 7) == 0 by { cases count }
+  claim every bit in 0..count & 7 {
+    bit_of(result, bit) == bit_of(word, 8 * (count >> 3) + bit)
+  } by {
+    cases count
+  }
+
+  if count == 64 { 0 } else { word >> (count & ~7) }
+}
+
+// Writes the heights of the rows from `top` to `bottom`.
+pub fn Relief.write(self, heights: [u32; 64], bottom: Row, edit out: List<u8>) {
+  proved require @top <= bottom and every height in heights { @can_hold(height) }
+  claim (old out).is_prefix_of(out)
+  claim every bit in 8 * @top..8 * bottom + 8 {
+    gives_depth(out, (old out).size, bit, @depth_at(bit, heights[bit]))
+  }
+
+  var record = [u8(0); relief_header_size + 4 * 64 + 8]
+  @write_header(edit record, 0)
+  var pen = Pen { at: relief_header_size, count: 0, waiting: 0 }
+  for pair in 4 * @top..4 * bottom + 4 {
+    invariant @has_header_at(record, 0) and pen.is_on(record) and pen.place() == @place(0, 2 * pair)
+    invariant pen.at >= relief_header_size and (@bits <= 28 or pen.count == 0)
+    invariant every bit in 8 * @top..2 * pair {
+      holds(record, @place(0, bit), @bits, heights[bit]) and @place(0, bit) + @bits <= pen.place()
+    }
+
+    pen.write_pair(edit record, heights[2 * pair], heights[2 * pair + 1], @bits)
+  }
+
+  prove pen.count == 0
+  written = record[..pen.at]
+  prove every place in 0..pen.place() { bit_at(written, place) == bit_at(record, place) }
+  prove every bit in 8 * @top..8 * bottom + 8 {
+    gives_depth(out + written, out.size, bit, @depth_at(bit, heights[bit]))
+  } by {
+    relief_is_read(self, written, 0, bit, heights[bit])
+    depth_moves(out, written, bit, @depth_at(bit, heights[bit]))
+  }
+
+  out.extend(written)
+}
+
+proof fn depth_moves(before: [u8], written: [u8], bit: Int, depth: Int) {
+  require gives_depth(written, 0, bit, depth)
+  claim gives_depth(before + written, before.size, bit, depth)
+
+  prove every bytes: List<u8> {
+    every offset: Size {
+      if appears_at(bytes, before + written, offset) {
+        appears_at(bytes, written, offset + before.size)
+      }
+    }
+  }
 }
 
 pub spec fn Relief.is_at(self, bytes: [u8], at: Int) -> Bool {
