@@ -9,6 +9,7 @@
 // index of the part for the rays outside, which is a later one if it's a split, and then the mask's
 // number. Edges repeat, so masks are kept once for the whole map.
 
+import ./grid { Bit, has_bit }
 import ./layout { Header, IndexBits, header_size }
 import ./numbers
 import ./surface { plane_size }
@@ -27,6 +28,38 @@ pub const split_kind = 2
 pub type Part = plane(Int) | relief(Int) | split(Split)
 pub data Split { mask: u64, inside: u16, outside: u16 }
 pub data Brick { cells: [u8; cell_count], parts: List<Part>, reliefs: List<u8> }
+
+// For claims, this is what a ray gets: a plane, by its number, or else the depth from a relief.
+pub type Source = plane(Int) | depth(Int)
+
+pub spec fn Part.gives(self, reliefs: [u8], bit: Bit, source: Source) -> Bool {
+  match source {
+    :plane(number) => self is :plane(own) and own == number
+    :depth(depth) => self is :relief(start)
+      and 0 <= start <= reliefs.size
+      and surface.gives_depth(reliefs, start, bit, depth)
+  }
+}
+
+// The packer puts no more splits than this in a cell.
+pub const max_splits = 15
+
+// Follows up to some number of splits, and returns the index of a ray's plane or relief.
+pub spec fn last_part(parts: [Part], index: Int, bit: Bit, splits: Int) -> Int? {
+  decreases splits
+  claim if result is some(last) { 0 <= last < parts.size }
+
+  :split(Split { mask, inside, outside, .. }) = (try parts.get(index)) else return index
+  if splits <= 0 { return none }
+  last_part(parts, if has_bit(mask, bit) { inside } else { outside }, bit, splits - 1)
+}
+
+pub spec fn Brick.gives(self, cell: Bit, bit: Bit, source: Source) -> Bool {
+  opaque
+  @cells[cell] < cell_count
+    and last_part(@parts, @cells[cell], bit, max_splits) is some(last)
+    and @parts[last].gives(@reliefs, bit, source)
+}
 
 // Puts each mask's number in its place. `masks` gives the numbers, and gets those that it lacks.
 pub fn Brick.number_masks(edit self, edit masks: Map<u64, Int>) {
