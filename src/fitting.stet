@@ -1,11 +1,12 @@
 // Covers a tile's rays with as few surfaces as it readily can.
 
-import ./brick { Brick }
+import ./brick { Brick, Source }
+import ./cells { Cells, divided, is_square_of, sky_number, suits }
 import ./covering { Piece, Planes, have_all_failed }
-import ./dividing { Divider, sky_number }
+import ./dividing { Divider }
 import ./flats { Flats }
 import ./grid { Area, Square, brick_side, cell_side }
-import ./plane { Plane }
+import ./plane { Coordinate, Plane, Sample }
 import ./rays { Rays, tile_side }
 import ./slack { Slack }
 
@@ -29,34 +30,65 @@ pub fn Leaf.renumber(edit self, new_number: fn(Int) -> Int) {
 // A plane that's large enough to be worth sharing with other tiles has the index of its slack.
 pub type TilePlane = own(Plane) | shared(Int)
 
-const min_shared_cells = 12
-
-pub const bricks_across = tile_side / brick_side
-const cells_across = tile_side / cell_side
-
-// In place of a plane's number, a cell that's to be divided has this.
-const divided = u16.max_value()
-
-// Space that's used again for each tile.
-pub type Fitter {
-  planes: Planes,
-  divider: Divider,
-  squares: List<Square>,
-  misses: [u64; cells_across * cells_across],
-  numbers: [u16; cells_across * cells_across],
+pub inline fn leaf_index(x: Coordinate, y: Coordinate) -> Int {
+  y % tile_side / brick_side * bricks_across + x % tile_side / brick_side
 }
 
-pub fn Fitter.new() -> Fitter {
-  Fitter {
-    planes: Planes.new(),
-    divider: Divider.new(),
-    squares: [],
-    misses: [0; cells_across * cells_across],
-    numbers: [0; cells_across * cells_across],
+pub spec fn Leaf.gives(self, x: Coordinate, y: Coordinate, source: Source) -> Bool {
+  match self {
+    :plane(number) => source == :plane(number)
+    :brick(made) => made.gives(grid.cell_bit(x, y), grid.ray_bit(x, y), source)
   }
 }
 
+pub spec fn Division.source_keeps(self, source: Source, ray: Sample) -> Bool {
+  opaque
+  match source {
+    :depth(depth) => ray.allows(depth)
+    :plane(cells.sky_number) => plane.sky.room_at(ray) >= 0
+    :plane(number) => match @planes.get(number - 1) {
+      some(:own(own)) => own.room_at(ray) >= 0
+      some(:shared(at)) => @slacks.get(at) is some(found) and found.keeps(ray)
+      none => false
+    }
+  }
+}
+
+// Whether a tile keeps a ray within its limits, with any planes that its slacks allow.
+pub spec fn Tile.keeps(self, ray: Sample) -> Bool {
+  opaque
+  match self {
+    :sky => plane.sky.room_at(ray) >= 0
+    :whole(found) => found.keeps(ray)
+    :divided(division) => division.leaves.get(leaf_index(ray.x, ray.y)) is some(some(leaf))
+      and any source: Source {
+        leaf.gives(ray.x, ray.y, source) and division.source_keeps(source, ray)
+      }
+  }
+}
+
+pub spec fn Tile.keeps_all(self, rays: Rays) -> Bool {
+  every x: Coordinate {
+    every y: Coordinate {
+      if rays.area.has(x, y) { @keeps(rays.limits(x, y)) }
+    }
+  }
+}
+
+const min_shared_cells = 12
+
+pub const bricks_across = tile_side / brick_side
+
+// Space that's used again for each tile.
+pub type Fitter { planes: Planes, divider: Divider, squares: List<Square>, cells: Cells }
+
+pub fn Fitter.new() -> Fitter {
+  Fitter { planes: Planes.new(), divider: Divider.new(), squares: [], cells: Cells {} }
+}
+
 pub fn Fitter.fit(edit self, rays: Rays) -> Tile {
+  proved require rays.is_tile() and rays.is_loaded()
+  claim result.keeps_all(rays)
   claim before Fitter.fit_parts { have_all_failed() }
 
   @fit_whole(rays) else @fit_parts(rays)
@@ -64,6 +96,10 @@ pub fn Fitter.fit(edit self, rays: Rays) -> Tile {
 
 // Returns none if the tile has to be divided.
 fn Fitter.fit_whole(edit self, rays: Rays) -> Tile? {
+  proved require rays.is_tile() and rays.is_loaded()
+  claim if result is some(tile) { tile.keeps_all(rays) }
+  claim result is not none or have_all_failed()
+
   if rays.misses == rays.area.width * rays.area.height { return :sky }
   if rays.misses > 0 { return none }
   @planes.clear()
@@ -75,20 +111,63 @@ fn square_of(rays: Rays) -> Square { Square { x: rays.area.x, y: rays.area.y, si
 
 // Fits a tile that `fit_whole` couldn't.
 fn Fitter.fit_parts(edit self, rays: Rays) -> Tile {
-  @planes.clear()
-  @find_misses(rays)
-  @fit_squares(rays)
+  proved require rays.is_tile() and rays.is_loaded()
+  claim result.keeps_all(rays)
 
-  var division = Division { planes: [], slacks: [], leaves: [] }
-  division.leaves.reserve(bricks_across * bricks_across)
-  for i in 0..bricks_across * bricks_across {
-    (x, y) =
-      (rays.area.x + i % bricks_across * brick_side, rays.area.y + i / bricks_across * brick_side)
-    division.leaves.push(@leaf(rays, Square { x, y, side: brick_side }))
+  @planes.clear()
+  @cells.find_misses(rays)
+  @fit_squares(rays)
+  leaves = @leaves(rays)
+  division = Division.of(@planes, leaves)
+  prove every x: Coordinate {
+    every y: Coordinate {
+      every source: Source {
+        if suits(source, @planes, rays, x, y) { division.source_keeps(source, rays.limits(x, y)) }
+      }
+    }
+  } by {
+    suitable_source_keeps(division, @planes, rays, source, x, y)
   }
 
-  division.planes.reserve(@planes.known.size)
-  for known in @planes.known {
+  :divided(division)
+}
+
+proof fn suitable_source_keeps(
+  division: Division,
+  planes: Planes,
+  rays: Rays,
+  source: Source,
+  x: Coordinate,
+  y: Coordinate,
+) {
+  require planes.all_fit(rays), suits(source, planes, rays, x, y)
+  require every index, known in planes.known { division.has_plane(index, known.slack) }
+  claim division.source_keeps(source, rays.limits(x, y))
+
+  if source is :plane(number) and number != sky_number {
+    own = planes.known[number - 1].slack
+    prove own.has(x, y, rays.room(own.plane, x, y)) and division.has_plane(number - 1, own)
+  }
+}
+
+spec fn Division.has_plane(self, index: Int, own: Slack) -> Bool {
+  match @planes.get(index) {
+    some(:own(found)) => found == own.plane
+    some(:shared(at)) => @slacks.get(at) == own
+    none => false
+  }
+}
+
+fn Division.of(planes: Planes, take leaves: List<Leaf?>) -> Division {
+  claim result.leaves == leaves
+    and every index, known in planes.known { result.has_plane(index, known.slack) }
+
+  var division = Division { planes: [], slacks: [], leaves }
+  division.planes.reserve(planes.known.size)
+  for index, known in planes.known {
+    invariant division.planes.size == index
+      and every done in 0..index { division.has_plane(done, planes.known[done].slack) }
+
     if known.cells < min_shared_cells {
       division.planes.push(:own(known.slack.plane))
     } else {
@@ -97,34 +176,33 @@ fn Fitter.fit_parts(edit self, rays: Rays) -> Tile {
     }
   }
 
-  :divided(division)
+  division
 }
 
-inline fn cell_index(x: Int, y: Int) -> Int {
-  (y & (tile_side - 1)) / cell_side * cells_across + (x & (tile_side - 1)) / cell_side
-}
-
-fn Fitter.find_misses(edit self, rays: Rays) {
-  if rays.misses == 0 { return @misses.fill(0) }
-  area = rays.area
-  for y in area.y..area.y + area.height by cell_side {
-    for x in area.x..area.x + area.width by cell_side {
-      @misses[cell_index(x, y)] =
-        rays.misses_in(Square { x, y, side: cell_side }) & rays.on_map(x, y)
-    }
-  }
+// Whether all that's been found so far is right.
+spec fn Fitter.is_right(self, rays: Rays) -> Bool {
+  @planes.all_fit(rays)
+    and @cells.have_misses(rays)
+    and @cells.have_planes(@planes, rays)
+    and every square in @squares { is_square_of(rays, square) }
 }
 
 // Works from the largest squares down. Their planes are the best placed, so the smaller squares
 // around them can often share them.
 fn Fitter.fit_squares(edit self, rays: Rays) {
-  @set_number(rays.area, divided)
+  proved require rays.is_tile() and @planes.all_fit(rays) and @cells.have_misses(rays)
+  claim @is_right(rays)
+
+  proof cells.area_has_own_cells(rays, square_of(rays), rays.area)
+  @cells.set_number(rays.area, divided)
   @squares.clear()
-  @subdivide(square_of(rays))
+  subdivide(square_of(rays), edit @squares)
   var next = 0, flats: Flats? = none
 
   // This ends, since a square only adds smaller ones, and a cell adds none.
   while next < @squares.size {
+    invariant @is_right(rays)
+
     square = @squares[next]
     next += 1
     area = square.within(rays.area) else continue
@@ -141,42 +219,57 @@ fn Fitter.fit_squares(edit self, rays: Rays) {
 }
 
 fn Fitter.fit_among_flats(edit self, rays: Rays, cell: Square, area: Area, edit flats: Flats) {
+  proved require @is_right(rays) and is_square_of(rays, cell) and cell.within(rays.area) == area
+  claim @is_right(rays)
+
   // Where two surfaces nearly touch, cell after cell can bridge them with a plane of its own. A
   // split between their two planes is smaller.
   at = place_in(rays.area, cell)
   is_bridge = flats.meet_in(rays, at)
-  if @fit_square(rays, cell, area, not is_bridge) or @misses[cell_index(cell.x, cell.y)] != 0 {
-    return
-  }
+  if @fit_square(rays, cell, area, not is_bridge) or @cells.have_a_miss(area) { return }
 
   // The flats have been tested on the cell too, and the search may have missed one that fits.
-  if flats.take_whole(rays, edit @planes, at) is some(index) { @set_number(area, index + 1) }
+  if flats.take_whole(rays, edit @planes, at, cell) is some(index) {
+    @give(rays, cell, area, index + 1)
+  }
 }
 
 // Gives a square a plane, or else subdivides it and returns false.
 fn Fitter.fit_square(edit self, rays: Rays, square: Square, area: Area, may_search: Bool) -> Bool {
-  claim before Fitter.subdivide { have_all_failed() }
+  proved require @is_right(rays) and is_square_of(rays, square) and square.within(rays.area) == area
+  claim @is_right(rays)
+  claim before subdivide { have_all_failed() }
 
   if @number_for(rays, square, area, may_search) is some(number) {
-    @set_number(area, number)
+    @give(rays, square, area, number)
     return true
   }
 
-  @subdivide(square)
+  subdivide(square, edit @squares)
   false
 }
 
 // A cell stays marked as divided, and its rays are shared out later.
-inline fn Fitter.subdivide(edit self, square: Square) {
+inline fn subdivide(square: Square, edit squares: List<Square>) {
   if square.side <= cell_side { return }
-  for index in 0..4 { @squares.push(square.quarter(index)) }
+  squares.extend([square.quarter(0), square.quarter(1), square.quarter(2), square.quarter(3)])
 }
 
-inline fn Fitter.set_number(edit self, area: Area, number: Int) {
-  for y in area.y..area.y + area.height by cell_side {
-    first = cell_index(area.x, y)
-    @numbers[first..first + area.width.ceil_div(cell_side)].fill(u16(number))
+spec fn suits_area(number: Int, planes: Planes, rays: Rays, area: Area) -> Bool {
+  every x: Coordinate {
+    every y: Coordinate {
+      if area.has(x, y) { suits(:plane(number), planes, rays, x, y) }
+    }
   }
+}
+
+inline fn Fitter.give(edit self, rays: Rays, square: Square, area: Area, number: Int) {
+  proved require @is_right(rays) and is_square_of(rays, square) and square.within(rays.area) == area
+  proved require suits_area(number, @planes, rays, area)
+  claim @is_right(rays)
+
+  proof cells.area_has_own_cells(rays, square, area)
+  @cells.set_number(area, u16(number))
 }
 
 // Whether a tile has more than a plane for every four cells.
@@ -190,8 +283,7 @@ fn Fitter.cell_hits(self, rays: Rays) -> List<Piece> {
   area = rays.area
   for y in area.y..area.y + area.height by cell_side {
     for x in area.x..area.x + area.width by cell_side {
-      hits = rays.on_map(x, y) & ~@misses[cell_index(x, y)]
-      pieces.push(Piece { square: Square { x, y, side: cell_side }, rays: hits })
+      pieces.push(@cells.hits(rays, Square { x, y, side: cell_side }))
     }
   }
 
@@ -205,45 +297,67 @@ fn place_in(tile: Area, cell: Square) -> Int {
 
 // Returns the number of a plane that fits a whole square.
 fn Fitter.number_for(edit self, rays: Rays, square: Square, area: Area, may_search: Bool) -> Int? {
-  if rays.misses > 0 {
-    var misses = 0
-    for y in area.y..area.y + area.height by cell_side {
-      first = cell_index(area.x, y)
-      for set in @misses[first..first + area.width.ceil_div(cell_side)] {
-        misses += set.count_ones()
-      }
-    }
+  proved require @is_right(rays) and is_square_of(rays, square) and square.within(rays.area) == area
+  claim @is_right(rays)
+  claim if result is some(number) { suits_area(number, @planes, rays, area) }
+  claim result is not none or have_all_failed()
 
-    if misses == area.width * area.height { return sky_number }
-    if misses > 0 { return none }
+  if rays.misses > 0 and @cells.have_a_miss(area) {
+    return if @cells.are_all_sky(rays, area) { sky_number } else { none }
   }
 
   (try @planes.for_square(rays, square, area, may_search)) + 1
 }
 
-// Returns none if the square is off the map.
-fn Fitter.leaf(edit self, rays: Rays, square: Square) -> Leaf? {
-  area = try square.within(rays.area)
-  number = @numbers[cell_index(area.x, area.y)]
-  var is_whole = number != divided
-  for y in area.y..area.y + area.height by cell_side {
-    first = cell_index(area.x, y)
-    is_whole = is_whole
-      and @numbers[first..first + area.width.ceil_div(cell_side)].all(other => other == number)
+spec fn leaf_suits(leaf: Leaf?, planes: Planes, rays: Rays, x: Coordinate, y: Coordinate) -> Bool {
+  leaf is some(found) and any source: Source {
+    found.gives(x, y, source) and suits(source, planes, rays, x, y)
+  }
+}
+
+spec fn leaves_suit(leaves: [Leaf?], planes: Planes, rays: Rays) -> Bool {
+  every x: Coordinate {
+    every y: Coordinate {
+      if rays.area.has(x, y) and leaf_index(x, y) < leaves.size {
+        leaf_suits(leaves[leaf_index(x, y)], planes, rays, x, y)
+      }
+    }
+  }
+}
+
+fn Fitter.leaves(edit self, rays: Rays) -> List<Leaf?> {
+  proved require @is_right(rays) and rays.is_tile() and rays.is_loaded()
+  claim @planes.all_fit(rays)
+    and result.size == bricks_across * bricks_across
+    and leaves_suit(result, @planes, rays)
+
+  var leaves = List<Leaf?>()
+  leaves.reserve(bricks_across * bricks_across)
+  for i in 0..bricks_across * bricks_across {
+    invariant @is_right(rays) and leaves.size == i and leaves_suit(leaves, @planes, rays)
+
+    (x, y) =
+      (rays.area.x + i % bricks_across * brick_side, rays.area.y + i / bricks_across * brick_side)
+    leaves.push(@leaf(rays, Square { x, y, side: brick_side }))
   }
 
-  if is_whole { return :plane(number) }
-  :brick(
-    @divider.brick(
-      rays,
-      edit @planes,
-      square,
-      (x, y) => if @numbers[cell_index(x, y)] == divided {
-        none
-      } else {
-        Int(@numbers[cell_index(x, y)])
-      },
-      (x, y) => @misses[cell_index(x, y)],
-    )
-  )
+  leaves
+}
+
+// Returns none if the square is off the map.
+fn Fitter.leaf(edit self, rays: Rays, square: Square) -> Leaf? {
+  proved require @is_right(rays) and rays.is_loaded() and dividing.is_brick_of(rays, square)
+  claim @is_right(rays) and @planes.extends(old @planes, rays)
+  claim every x: Coordinate {
+    every y: Coordinate {
+      if rays.area.has(x, y) and square.has(x, y) { leaf_suits(result, @planes, rays, x, y) }
+    }
+  } by {
+    grid.ray_is_in_brick(square, x, y)
+  }
+
+  area = try square.within(rays.area)
+  proof cells.area_has_own_cells(rays, square, area)
+  if @cells.common_number(area) is some(number) { return :plane(number) }
+  :brick(@divider.brick(rays, edit @planes, square, @cells))
 }

@@ -36,7 +36,8 @@ fn expect_flat_squares_whole(seed: Int, width: Int, height: Int) {
       side,
     })
 
-    if square.side == cell_side and fitter.numbers[cell_index(square.x, square.y)] == divided {
+    if square.side == cell_side
+        and fitter.cells.numbers[cells.cell_index(square.x, square.y)] == divided {
       expect not scene.has_known_plane(square)
     }
   }

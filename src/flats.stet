@@ -4,7 +4,7 @@
 
 import random
 import ./covering { Piece, Planes }
-import ./grid { block, for_each_bit }
+import ./grid { Square, block, for_each_bit }
 import ./plane { Plane, Sample, max_side }
 import ./polling { min_thickness, poll_size }
 import ./rays { Rays }
@@ -86,9 +86,13 @@ fn Flats.only_one(self, at: Int) -> Int? {
   @found.find_where(flat => flat.fitted[at] == @pieces[at].rays)
 }
 
-// If one of the flats fits all of a piece, uses it, and returns its plane's index.
-pub fn Flats.take_whole(edit self, rays: Rays, edit planes: Planes, at: Int) -> Int? {
-  (piece, only) = (@pieces[at], try @only_one(at))
+// If one of the flats fits all of the cell at some index, uses it, and returns its plane's index.
+pub fn Flats.take_whole(edit self, rays: Rays, edit planes: Planes, at: Int, cell: Square) -> Int? {
+  proved require planes.all_fit(rays)
+  claim planes.extends(old planes, rays)
+  claim if result is some(index) { planes.covers_piece(rays, index, Piece { square: cell }) }
+
+  (piece, only) = (Piece { square: cell }, try @only_one(at))
   edit flat = @found[only]
   flat.adopt(rays, edit planes, piece) else planes.offer(rays, flat.plane, piece)
 }
@@ -104,42 +108,52 @@ pub fn Flats.meet_in(self, rays: Rays, at: Int) -> Bool {
   along_front(samples) is none
 }
 
-// Gives out the rays of the piece at some index, by calling `share` with each set and its plane's
-// index, and returns the rays that are left.
-pub fn Flats.share_out(
+// Returns the first flat that may get some of the piece at an index, and the number of flats.
+pub fn Flats.candidates(self, at: Int) -> (Int, Int) { (@only_one(at) else 0, @found.size) }
+
+// Offers one flat what's left of the piece at some index. Returns any rays that it takes, and its
+// plane's index.
+pub inline fn Flats.take_share(
   edit self,
   rays: Rays,
   edit planes: Planes,
+  flat: Int,
   at: Int,
-  share: fn(u64, Int),
-) -> u64 {
-  piece = @pieces[at]
-  var rest = piece.rays
-  for i in (@only_one(at) else 0)..@found.size {
-    // A flat isn't needed if later ones fit all that it would get.
-    var later = u64(0)
-    for other in @found[i + 1..] { later |= other.fitted[at] }
-    set = @found[i].fitted[at] & rest
-    if set == 0 or (set != rest and set & ~later == 0) { continue }
-
-    // Where not all is flat, it only takes a mesh, or all that's seen through one.
-    is_mesh = if set == rest {
-      rest != piece.rays
-    } else {
-      border(set, rest & ~set) >= min_mesh_border
-    }
-
-    if not (is_mesh or @take_all(at)) { continue }
-    index = @found[i].adopt(rays, edit planes, Piece { ..piece, rays: set }) else continue
-    share(set, index)
-    rest &= ~set
+  rest: Piece,
+) -> (u64, Int)? {
+  proved require planes.all_fit(rays)
+  claim planes.extends(old planes, rays)
+  claim if result is some((set, index)) {
+    planes.covers_piece(rays, index, Piece { ..rest, rays: set })
   }
 
-  rest
+  set = try @share_of(flat, at, rest.rays)
+  (set, try @found[flat].adopt(rays, edit planes, Piece { ..rest, rays: set }))
+}
+
+inline fn Flats.share_of(self, flat: Int, at: Int, rest: u64) -> u64? {
+  // A flat isn't needed if later ones fit all that it would get.
+  var later = u64(0)
+  for other in @found[flat + 1..] { later |= other.fitted[at] }
+  set = @found[flat].fitted[at] & rest
+  if set == 0 or (set != rest and set & ~later == 0) { return none }
+
+  // Where not all is flat, it only takes a mesh, or all that's seen through one.
+  is_mesh = if set == rest {
+    rest != @pieces[at].rays
+  } else {
+    border(set, rest & ~set) >= min_mesh_border
+  }
+
+  if is_mesh or @take_all(at) { set } else { none }
 }
 
 // Returns the plane's index, or none if it has since been tilted away from the piece.
 fn Flat.adopt(edit self, rays: Rays, edit planes: Planes, piece: Piece) -> Int? {
+  proved require planes.all_fit(rays)
+  claim planes.extends(old planes, rays)
+  claim if result is some(index) { planes.covers_piece(rays, index, piece) }
+
   if @index is some(known) {
     return if planes.adopt(rays, known, piece) { known } else { none }
   }

@@ -118,6 +118,22 @@ pub spec fn Square.is_of_cells(self) -> Bool {
   @x % 8 == 0 and @y % 8 == 0 and @side % 8 == 0 and @side > 0
 }
 
+pub proof fn ray_is_at_bit(cell: Square, x: Int, y: Int) {
+  require cell.is_of_cells(), cell.x <= x < cell.x + 8, cell.y <= y < cell.y + 8
+
+  spec bit = 8 * (y % 8) + x % 8
+  claim 0 <= bit < 64 and cell.x + bit % 8 == x and cell.y + bit / 8 == y
+}
+
+pub proof fn ray_is_in_brick(square: Square, x: Coordinate, y: Coordinate) {
+  require square.x % 64 == 0,
+    square.y % 64 == 0,
+    square.x <= x < square.x + 64,
+    square.y <= y < square.y + 64
+  claim square.x + 8 * (cell_bit(x, y) % 8) + ray_bit(x, y) % 8 == x
+  claim square.y + 8 * (cell_bit(x, y) / 8) + ray_bit(x, y) / 8 == y
+}
+
 // Quarters are numbered in reading order.
 pub fn Square.quarter(self, index: Int) -> Square {
   half = @side / 2

@@ -1,6 +1,6 @@
 // Puts a map's fitted tiles together as one tree, sharing planes between them.
 
-import ./dividing
+import ./cells { sky_number }
 import ./fitting { Division, Tile, bricks_across }
 import ./grid { Area, Side, Square, brick_side, root_square }
 import ./plane { Plane, Sample }
@@ -115,7 +115,7 @@ fn Packer.add_division(edit self, square: Square, take division: Division) -> Li
   for edit leaf in leaves {
     if edit leaf is some(found) {
       found.renumber(number => {
-        if number == dividing.sky_number { return @sky }
+        if number == sky_number { return @sky }
         if numbers[number - 1] is some(known) { return known }
         added = match division.planes[number - 1] {
           :own(own) => @builder.add_plane(own)

@@ -36,6 +36,11 @@ pub fn Plane.level(self, x: Coordinate, y: Coordinate) -> Int {
 // The levels, from low to high inclusive, that a plane may have at one place.
 pub data Sample { x: Coordinate, y: Coordinate, low: Int, high: Int }
 
+// Whether one of its levels rounds down to some depth.
+pub spec fn Sample.allows(self, depth: Int) -> Bool {
+  @low >> fraction_bits <= depth <= @high >> fraction_bits
+}
+
 pub fn Plane.fits(self, sample: Sample) -> Bool {
   sample.low <= @level(sample.x, sample.y) <= sample.high
 }

@@ -34,6 +34,17 @@ pub spec fn Rays.allows(self, x: Int, y: Int, depth: Int) -> Bool {
   if @is_miss(x, y) { depth == sky_depth } else { @nearest(x, y) <= depth <= @farthest(x, y) }
 }
 
+// The same depths, as levels.
+pub spec fn Rays.limits(self, x: Coordinate, y: Coordinate) -> Sample {
+  (low, high) = if @is_miss(x, y) {
+    (sky_depth, sky_depth)
+  } else {
+    (@nearest(x, y), @farthest(x, y))
+  }
+
+  Sample { x, y, low: low * unit, high: high * unit + unit - 1 }
+}
+
 // How far a plane could move either way and still fit a ray. It's negative if it doesn't fit.
 pub spec fn Rays.room(self, tested: Plane, x: Int, y: Int) -> Int {
   opaque

@@ -7,8 +7,12 @@ import ./rays { Rays, is_in }
 // For each direction, the rays that are on the same sheet as their next neighbor.
 pub data Joins { across: u64, down: u64 }
 
+pub spec fn Joins.rays(self) -> u64 { @across | (@across <<% 1) | @down | (@down <<% 8) }
+
 // Cuts a set at its largest steps. Whatever is left of them is found by cutting a sheet again.
 pub simd fn joins_in(rays: Rays, square: Square, set: u64) -> Joins {
+  claim result.rays() & ~set == 0
+
   cell = rays.cell(square.x, square.y)
   pairs = Joins { across: set & (set >> 1) & block(7, 8), down: set & (set >> 8) }
   if pairs.across | pairs.down == 0 { return pairs }
@@ -51,8 +55,12 @@ inline fn step(a: i32, b: i32, is_pair: Bool) -> i32 {
 
 // Returns the sheet that has the first ray of a set.
 pub fn Joins.first_sheet(self, set: u64) -> u64 {
+  claim result & ~(set | @rays()) == 0
+
   var sheet = set & ~(set - 1)
   loop {
+    invariant sheet & ~(set | @rays()) == 0
+
     // Adding to a run of joins carries a ray to the run's end.
     var grown = sheet | ((@across +% (sheet & @across)) ^ @across)
     grown |= (grown & @down) <<% 8

@@ -13,6 +13,8 @@ pub spec fn Slack.has(self, x: Int, y: Int, room: Int) -> Bool {
   @area.has(x, y) and 0 <= @room <= room
 }
 
+pub spec fn Slack.keeps(self, ray: Sample) -> Bool { @has(ray.x, ray.y, @plane.room_at(ray)) }
+
 pub fn Slack.corners(self) -> [Sample; 4] {
   (right, bottom) = (@area.x + @area.width - 1, @area.y + @area.height - 1)
   [@at(@area.x, @area.y), @at(right, @area.y), @at(@area.x, bottom), @at(right, bottom)]
