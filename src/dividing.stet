@@ -8,7 +8,7 @@ import ./cells { Cells, cell_index, divided, sky_number, suits }
 import ./covering { Piece, Planes }
 import ./flats { Flats }
 import ./grid { Bit, Square, cell_bit, cell_side, has_bit }
-import ./plane { Plane }
+import ./plane { Coordinate, Plane }
 import ./rays { Rays }
 import ./reliefs { Fitted, are_hits }
 import ./sheets
@@ -39,6 +39,18 @@ pub type Divider {
 
 pub fn Divider.new() -> Divider { Divider {} }
 
+pub spec fn brick_suits(
+  made: Brick,
+  planes: Planes,
+  rays: Rays,
+  x: Coordinate,
+  y: Coordinate,
+) -> Bool {
+  any source: Source {
+    made.gives(cell_bit(x, y), grid.ray_bit(x, y), source) and suits(source, planes, rays, x, y)
+  }
+}
+
 pub fn Divider.brick(
   edit self,
   rays: Rays,
@@ -49,14 +61,9 @@ pub fn Divider.brick(
   proved require planes.all_fit(rays) and rays.is_loaded() and is_brick_of(rays, square)
   proved require known.have_misses(rays) and known.have_planes(planes, rays)
   claim planes.extends(old planes, rays)
-  claim every cell in 0..64 {
-    every bit in 0..64 {
-      (x, y) = (square.x + 8 * (cell % 8) + bit % 8, square.y + 8 * (cell / 8) + bit / 8)
-      if rays.area.has(x, y) {
-        any source: Source {
-          result.gives(cell, bit, source) and suits(source, planes, rays, x, y)
-        }
-      }
+  claim every x: Coordinate {
+    every y: Coordinate {
+      if rays.area.has(x, y) and square.has(x, y) { brick_suits(result, planes, rays, x, y) }
     }
   }
 
@@ -92,7 +99,18 @@ pub fn Divider.brick(
     at += 1
   }
 
-  @assembler.finish()
+  spec finished = @assembler
+  made = @assembler.finish()
+  prove every x: Coordinate {
+    every y: Coordinate {
+      if rays.area.has(x, y) and square.has(x, y) { brick_suits(made, planes, rays, x, y) }
+    }
+  } by {
+    grid.ray_is_in_brick(square, x, y)
+    cell_has_ray(finished, planes, rays, square, cell_bit(x, y), grid.ray_bit(x, y), x, y)
+  }
+
+  made
 }
 
 inline fn Divider.add_whole(

@@ -352,8 +352,6 @@ fn Fitter.leaf(edit self, rays: Rays, square: Square) -> Leaf? {
     every y: Coordinate {
       if rays.area.has(x, y) and square.has(x, y) { leaf_suits(result, @planes, rays, x, y) }
     }
-  } by {
-    grid.ray_is_in_brick(square, x, y)
   }
 
   area = try square.within(rays.area)

@@ -1,6 +1,6 @@
 // What a caller says of each ray.
 
-import ./plane { sky_depth }
+import ./plane { Coordinate, Sample, sky_depth, unit }
 
 // The depths at which a ray enters and leaves the first solid object that it meets.
 pub data Hit { enter: u32, leave: u32 }
@@ -17,6 +17,23 @@ BackwardRay is Shown {
 pub spec fn allows(hit: Hit?, depth: Int) -> Bool {
   Hit { enter, leave } = hit else return depth == sky_depth
   depth == enter or enter < depth < leave
+}
+
+// The same depths, as the levels that a plane may have at the ray.
+pub spec fn limits(hit: Hit?, x: Coordinate, y: Coordinate) -> Sample {
+  opaque
+
+  claim result.x == x
+    and result.y == y
+    and every depth: Int { result.allows(depth) == allows(hit, depth) }
+
+  (low, high) = if hit is some(Hit { enter, leave }) {
+    (Int(enter), max(Int(enter), Int(leave) - 1))
+  } else {
+    (sky_depth, sky_depth)
+  }
+
+  Sample { x, y, low: low * unit, high: high * unit + unit - 1 }
 }
 
 // Returns the nearest and the farthest depth that may be stored for a ray.

@@ -75,25 +75,90 @@ pub spec fn Rays.is_loaded(self) -> Bool {
 // Replaces the rays with those of another area, and asks for each once, by its column and row.
 pub inline fn Rays.load<E>(edit self, area: Area, cast: fn(Int, Int) -> Hit? fails E)
     fails E | BackwardRay {
+  require area.x % tile_side == 0, area.y % tile_side == 0
   require area.width <= tile_side, area.height <= tile_side
+  claim if succeeds { @area == area and @is_loaded() }
+  claim if succeeds {
+    every x in area.x..area.x + area.width {
+      every y in area.y..area.y + area.height {
+        if cast(x - area.x, y - area.y) returns hit { @limits(x, y) == hits.limits(hit, x, y) }
+      }
+    }
+  }
 
   @area = area
   @rays.grow_to(stride * area.height.round_up(cell_side), 0)
   var misses = 0
   for row in 0..area.height {
-    for column, edit ray in @rays[row * stride..row * stride + area.width] {
-      if cast(column, row) is some(hit) {
-        if hit.enter > hit.leave { fail BackwardRay { x: area.x + column, y: area.y + row } }
-        (nearest, farthest) = allowed_depths(hit)
-        ray = u64(nearest) | (u64(farthest) << 32)
-      } else {
-        ray = miss
-        misses += 1
+    invariant 0 <= misses <= row * area.width
+    invariant every at in 0..row * stride {
+      if at % stride < area.width {
+        is_counted(@rays[at], misses, row * area.width)
+          and if cast(at % stride, at / stride) returns hit { stands_for(@rays[at], hit) }
       }
     }
+
+    edit line = @rays[row * stride..row * stride + area.width]
+    misses += load_row(edit line, area.x, area.y + row, column => cast(column, row))
   }
 
   @misses = misses
+  prove every x in area.x..area.x + area.width {
+    every y in area.y..area.y + area.height {
+      is_counted(@at(x, y), misses, area.height * area.width)
+        and if cast(x - area.x, y - area.y) returns hit { stands_for(@at(x, y), hit) }
+    }
+  } by {
+    at = y % tile_side * stride + x % tile_side
+    prove at % stride == x - area.x and at / stride == y - area.y and @at(x, y) == @rays[at]
+  }
+}
+
+// Whether a ray is in order, and agrees with how many missed out of some number.
+spec fn is_counted(ray: u64, misses: Int, count: Int) -> Bool {
+  if ray == miss { misses > 0 } else { misses < count and nearest_of(ray) <= farthest_of(ray) }
+}
+
+spec fn stands_for(ray: u64, hit: Hit?) -> Bool {
+  opaque
+  Hit { enter, leave } = hit else return ray == miss
+  ray != miss and nearest_of(ray) == enter and farthest_of(ray) == max(Int(enter), Int(leave) - 1)
+}
+
+// Loads a row whose first ray is at (x, y), and returns how many missed.
+inline fn load_row<E>(edit line: [u64], x: Int, y: Int, cast: fn(Int) -> Hit? fails E) -> Int
+    fails E | BackwardRay {
+  claim if succeeds {
+    0 <= result <= line.size and every column, ray in line {
+      is_counted(ray, result, line.size) and if cast(column) returns hit { stands_for(ray, hit) }
+    }
+  }
+
+  var misses = 0
+  for column in 0..line.size {
+    invariant 0 <= misses <= column
+    invariant every done in 0..column {
+      is_counted(line[done], misses, column)
+        and if cast(done) returns hit { stands_for(line[done], hit) }
+    }
+
+    if cast(column) is some(hit) {
+      if hit.enter > hit.leave { fail BackwardRay { x: x + column, y } }
+      line[column] = packed(hit)
+    } else {
+      line[column] = miss
+      misses += 1
+    }
+  }
+
+  misses
+}
+
+inline fn packed(hit: Hit) -> u64 {
+  claim stands_for(result, hit)
+
+  (nearest, farthest) = allowed_depths(hit)
+  u64(nearest) | (u64(farthest) << 32)
 }
 
 inline fn nearest_of(ray: u64) -> Int { Int(ray & 0xffff_ffff) }

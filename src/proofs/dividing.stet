@@ -132,3 +132,20 @@ proof fn hits_and_misses(rays: Rays, known: Cells, cell: Square, hits: u64, miss
     prove cell_index(x, y) == cell_index(cell.x, cell.y) and 8 * (y % 8) + x % 8 == bit
   }
 }
+
+proof fn cell_has_ray(
+  assembler: Assembler,
+  planes: Planes,
+  rays: Rays,
+  square: Square,
+  cell: Bit,
+  bit: Bit,
+  x: Int,
+  y: Int,
+) {
+  require has_cell(assembler, planes, rays, square, cell), rays.area.has(x, y)
+  require x == square.x + 8 * (cell % 8) + bit % 8, y == square.y + 8 * (cell / 8) + bit / 8
+  claim any source: Source {
+    assembler.gives(cell, bit, source) and suits(source, planes, rays, x, y)
+  }
+}
