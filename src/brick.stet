@@ -9,9 +9,11 @@
 // index of the part for the rays outside, which is a later one if it's a split, and then the mask's
 // number. Edges repeat, so masks are kept once for the whole map.
 
-import ./grid { Bit, has_bit }
+import ./format
+import ./grid { Bit, cell_bit, has_bit, ray_bit }
 import ./layout { Header, IndexBits, header_size }
-import ./numbers
+import ./output { Output }
+import ./plane { Coordinate }
 import ./surface { plane_size }
 
 pub const cell_count = 64
@@ -26,7 +28,7 @@ pub const split_kind = 2
 // Before it's written, a plane is known by its number, and a relief by where it starts in
 // `reliefs`.
 pub type Part = plane(Int) | relief(Int) | split(Split)
-pub data Split { mask: u64, inside: u16, outside: u16 }
+pub data Split { mask: u64, inside: u16, outside: u16, mask_number: u32 = 0 }
 pub data Brick { cells: [u8; cell_count], parts: List<Part>, reliefs: List<u8> }
 
 // For claims, this is what a ray gets: a plane, by its number, or else the depth from a relief.
@@ -61,33 +63,275 @@ pub spec fn Brick.gives(self, cell: Bit, bit: Bit, source: Source) -> Bool {
     and @parts[last].gives(@reliefs, bit, source)
 }
 
-// Puts each mask's number in its place. `masks` gives the numbers, and gets those that it lacks.
-pub fn Brick.number_masks(edit self, edit masks: Map<u64, Int>) {
-  for edit part in @parts {
-    if edit part is :split(split) {
-      split.mask = u64(masks.get_or_insert(split.mask, masks.size))
+pub spec fn have_same_splits(a: [Part], b: [Part]) -> Bool {
+  a.size == b.size and every i in 0..a.size {
+    if a[i] is :split(was) {
+      b[i] is :split(now)
+        and now.mask == was.mask
+        and now.inside == was.inside
+        and now.outside == was.outside
+    } else {
+      b[i] is not :split(_)
     }
   }
 }
 
-// The masks have to be numbered first.
-pub fn Brick.write(self, header: Header, planes_start: Int, edit out: List<u8>) {
-  out.extend(@cells)
-  bits = header.index_bits
-  reliefs_start = out.size + @parts.size * header.part_width
-  for part in @parts {
-    number = match part {
-      :plane(index) => 4 * (planes_start + plane_size * index) + plane_kind
-      :relief(start) => 4 * (reliefs_start + start) + relief_kind
-      :split(Split { mask, inside, outside }) => {
-        4 * ((((Int(mask) << bits) + outside) << bits) + inside) + split_kind
+pub proof fn same_splits_lead_alike(a: [Part], b: [Part], index: Int, bit: Bit, splits: Int) {
+  require have_same_splits(a, b)
+  decreases splits
+  claim last_part(a, index, bit, splits) == last_part(b, index, bit, splits)
+
+  if splits > 0 and a.get(index) is some(:split(Split { mask, inside, outside, .. })) {
+    same_splits_lead_alike(a, b, if has_bit(mask, bit) { inside } else { outside }, bit, splits - 1)
+  }
+}
+
+// A map's distinct masks, in the order of their numbers.
+pub type Masks { pub readonly list: List<u64> = [], numbers: Map<u64, u32> = Map() }
+  claim every mask, number in @numbers { @list.get(number) == mask }
+
+pub fn Masks.new() -> Masks { Masks {} }
+
+inline fn Masks.number(edit self, mask: u64) -> u32 {
+  claim (old @list).is_prefix_of(@list) and @list.get(result) == mask
+
+  number = @numbers.get_or_insert(mask, u32(@list.size))
+  if number == @list.size { @list.push(mask) }
+  number
+}
+
+pub spec fn Part.has_number_in(self, masks: [u64]) -> Bool {
+  if self is :split(split) { masks.get(split.mask_number) == split.mask } else { true }
+}
+
+// `masks` gives the numbers, and gets those that it lacks.
+pub fn Brick.number_masks(edit self, edit masks: Masks) {
+  claim (old masks).list.is_prefix_of(masks.list)
+    and every part in @parts { part.has_number_in(masks.list) }
+  claim every cell: Bit {
+    every bit: Bit {
+      every source: Source {
+        if (old self).gives(cell, bit, source) { @gives(cell, bit, source) }
       }
     }
-
-    numbers.put(edit out, number, header.part_width)
+  } by {
+    same_splits_lead_alike(old @parts, @parts, @cells[cell], bit, max_splits)
   }
 
-  out.extend(@reliefs)
+  for i in 0..@parts.size {
+    invariant (old masks).list.is_prefix_of(masks.list) and have_same_splits(old @parts, @parts)
+    invariant every at, part in @parts {
+      (part is :split(_) or part == (old @parts)[at])
+        and (at >= i or part.has_number_in(masks.list))
+    }
+
+    if edit @parts[i] is :split(split) { split.mask_number = masks.number(split.mask) }
+  }
+}
+
+// Whether a number is how a part is stored in a map.
+spec fn Part.is_stored_as(
+  self,
+  number: u64,
+  bits: Int,
+  planes_start: Int,
+  reliefs_start: Int,
+) -> Bool {
+  opaque
+  match self {
+    :plane(index) => number == 4 * (planes_start + plane_size * index) + plane_kind
+    :relief(start) => number == 4 * (reliefs_start + start) + relief_kind
+    :split(split) => format.is_split(number)
+      and format.split_with(bits, number) == format.Split {
+        inside: split.inside,
+        outside: split.outside,
+        mask_start: header_size + 8 * Int(split.mask_number),
+      }
+  }
+}
+
+inline fn Part.number(self, bits: IndexBits, planes_start: Int, reliefs_start: Int) -> u64 {
+  claim @is_stored_as(result, bits, planes_start, reliefs_start)
+
+  match self {
+    :plane(index) => u64(4 * (planes_start + plane_size * index) + plane_kind)
+    :relief(start) => u64(4 * (reliefs_start + start) + relief_kind)
+    :split(split) => split.number(bits)
+  }
+}
+
+inline fn Split.number(self, bits: IndexBits) -> u64 {
+  require max(@inside, @outside) >> bits == 0
+  claim Part.split(self).is_stored_as(result, bits, 0, 0) by { cases bits }
+
+  4 * ((((u64(@mask_number) << bits) + @outside) << bits) + @inside) + split_kind
+}
+
+spec fn Brick.has_parts_at(
+  self,
+  map: [u8],
+  start: Int,
+  header: Header,
+  planes_start: Int,
+  count: Int,
+) -> Bool {
+  reliefs_start = start + cell_count + @parts.size * header.part_width
+  every i in 0..min(count, @parts.size) {
+    number = format.number(map, part_place(start, header.part_width, i), header.part_width)
+    @parts[i].is_stored_as(number, header.index_bits, planes_start, reliefs_start)
+  }
+}
+
+spec fn part_place(start: Int, width: Int, index: Int) -> Int {
+  opaque
+  start + cell_count + index * width
+}
+
+pub spec fn Brick.is_at(self, map: [u8], start: Int, header: Header, planes_start: Int) -> Bool {
+  opaque
+  reliefs_start = start + cell_count + @parts.size * header.part_width
+  (every place in 0..cell_count { format.byte(map, start + place) & 63 == @cells[place] & 63 })
+    and @has_parts_at(map, start, header, planes_start, @parts.size)
+    and appears_at(map, @reliefs, reliefs_start)
+    and reliefs_start + @reliefs.size + 8 <= map.size
+}
+
+// The masks have to be numbered first.
+pub fn Brick.write(self, header: Header, planes_start: Int, edit out: Output) {
+  spec start = (old out).size()
+  claim out.extends(old out)
+  claim every map: List<u8> {
+    if out.may_become(map) { @is_at(map, start, header, planes_start) }
+  }
+
+  out.start_brick(@cells)
+  spec with_cells = out
+  reliefs_start = out.size() + @parts.size * header.part_width
+  for i, part in @parts {
+    invariant out.extends(with_cells) and out.size() == part_place(start, header.part_width, i)
+    invariant every map: List<u8> {
+      if out.may_become(map) { @has_parts_at(map, start, header, planes_start, i) }
+    }
+
+    out.put(part.number(header.index_bits, planes_start, reliefs_start), header.part_width)
+  }
+
+  prove out.size() == reliefs_start
+  out.put_bytes(@reliefs)
+}
+
+// Where a brick has been written, with all that its parts refer to.
+pub spec data Placed {
+  map: List<u8>,
+  start: Int,
+  header: Header,
+  planes_start: Int,
+  masks: List<u64>,
+}
+
+pub spec fn Placed.has(self, written: Brick) -> Bool {
+  @map.size <= 1 << 48
+    and @start >= 0
+    and format.part_width(@map) == @header.part_width
+    and format.index_bits(@map) == @header.index_bits
+    and written.is_at(@map, @start, @header, @planes_start)
+    and (every part in written.parts { part.has_number_in(@masks) })
+    and every number, mask in @masks { format.number(@map, header_size + 8 * number, 8) == mask }
+}
+
+spec fn Placed.link(self) -> Int { 4 * @start + 2 }
+spec fn Placed.part(self, index: Int) -> u64 { format.part_at(@map, @link(), index) }
+
+proof fn part_is_read(written: Brick, placed: Placed, index: Int) {
+  require placed.has(written), 0 <= index < written.parts.size
+
+  spec reliefs_start = placed.start + cell_count + written.parts.size * placed.header.part_width
+  claim written.parts[index].is_stored_as(
+    placed.part(index),
+    placed.header.index_bits,
+    placed.planes_start,
+    reliefs_start,
+  )
+
+  prove format.part_start(placed.map, placed.link(), index)
+    == part_place(placed.start, placed.header.part_width, index)
+}
+
+proof fn splits_are_read(
+  written: Brick,
+  placed: Placed,
+  index: Int,
+  splits: Int,
+  x: Coordinate,
+  y: Coordinate,
+) {
+  require placed.has(written), splits >= 0
+  decreases splits
+  claim if last_part(written.parts, index, ray_bit(x, y), splits) is some(last) {
+    format.surface(
+      placed.map,
+      placed.link(),
+      placed.part(index),
+      splits + format.max_parts - max_splits,
+      x,
+      y,
+    ) == placed.part(last)
+  }
+
+  if written.parts.get(index) is some(part) {
+    part_is_read(written, placed, index)
+    prove format.is_split(placed.part(index)) == (part is :split(_))
+    if splits > 0 and part is :split(Split { mask, inside, outside, mask_number }) {
+      stored = format.split(placed.map, placed.part(index))
+      prove stored.inside == inside
+        and stored.outside == outside
+        and stored.mask_start == header_size + 8 * Int(mask_number)
+      prove placed.masks.get(mask_number) == mask
+        and format.word(placed.map, stored.mask_start) == mask
+      splits_are_read(
+        written,
+        placed,
+        if has_bit(mask, ray_bit(x, y)) { inside } else { outside },
+        splits - 1,
+        x,
+        y,
+      )
+    }
+  }
+}
+
+pub proof fn brick_is_read(
+  written: Brick,
+  placed: Placed,
+  source: Source,
+  x: Coordinate,
+  y: Coordinate,
+) {
+  require placed.has(written), written.gives(cell_bit(x, y), ray_bit(x, y), source)
+  claim format.leaf_depth(placed.map, 4 * placed.start + 2, x, y) == match source {
+    :plane(number) =>
+      format.plane_level(placed.map, placed.planes_start + plane_size * number, x, y) >> 12
+    :depth(depth) => depth
+  }
+
+  first = written.cells[cell_bit(x, y)]
+  prove format.byte(placed.map, placed.start + cell_bit(x, y)) & 63 == first
+  prove format.cell_part(placed.map, placed.link(), x, y) == placed.part(first)
+  splits_are_read(written, placed, first, max_splits, x, y)
+  if last_part(written.parts, first, ray_bit(x, y), max_splits) is some(last) {
+    part_is_read(written, placed, last)
+    if written.parts[last] is :relief(start) and source is :depth(depth) {
+      reliefs_start = placed.start + cell_count + written.parts.size * placed.header.part_width
+      prove surface.gives_depth(written.reliefs, start, ray_bit(x, y), depth)
+      prove appears_at(placed.map, written.reliefs, reliefs_start)
+      prove format.relief_depth(
+        placed.map,
+        reliefs_start + start,
+        ray_bit(x, y) % 8,
+        ray_bit(x, y) / 8,
+      ) == depth
+    }
+  }
 }
 
 // A part in a packed map.

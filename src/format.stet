@@ -84,9 +84,11 @@ pub spec fn cell_part(bytes: [u8], brick: Int, x: Int, y: Int) -> u64 {
 
 pub spec data Split { inside: Int, outside: Int, mask_start: Int }
 
-pub spec fn split(bytes: [u8], part: u64) -> Split {
+pub spec fn split(bytes: [u8], part: u64) -> Split { split_with(index_bits(bytes), part) }
+
+pub spec fn split_with(bits_in_index: Int, part: u64) -> Split {
   opaque
-  bits = min(index_bits(bytes), 63)
+  bits = min(max(bits_in_index, 0), 63)
   Split {
     inside: low_bits(part >> 2, bits),
     outside: low_bits(part >> 2 >> bits, bits),

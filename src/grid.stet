@@ -144,9 +144,15 @@ pub fn Square.has(self, x: Int, y: Int) -> Bool { @x <= x < @x + @side and @y <=
 
 pub type Side = Int where 1 <= it <= max_side
 
+pub fn root_bits(width: Side, height: Side) -> Int {
+  claim 6 <= result <= 20 and max(width, height) <= 1 << result
+
+  u64(max(max(width, height), brick_side) - 1).bit_width()
+}
+
 // The square at the top of a map's tree. It may reach past the map.
 pub fn root_square(width: Side, height: Side) -> Square {
-  Square { x: 0, y: 0, side: 1 << u64(max(max(width, height), brick_side) - 1).bit_width() }
+  Square { x: 0, y: 0, side: 1 << root_bits(width, height) }
 }
 
 // A rectangle of rays on a map.

@@ -35,17 +35,20 @@ pub fn Header.write(self, edit out: List<u8>) {
   for number in [@link_width, @part_width, @index_bits] { numbers.put(edit out, number, 4) }
 }
 
+pub spec fn Header.is_of(self, bytes: [u8]) -> Bool {
+  appears_at(bytes, "SHP2", 0)
+    and @width == format.width(bytes)
+    and @height == format.height(bytes)
+    and @root == format.root(bytes)
+    and @link_width == format.link_width(bytes)
+    and @part_width == format.part_width(bytes)
+    and @index_bits == format.index_bits(bytes)
+}
+
 // Returns none if the bytes don't begin with a header.
 pub fn Header.read(bytes: [u8]) -> Header? {
   claim never panics
-  claim if result is some(header) {
-    header.width == format.width(bytes)
-      and header.height == format.height(bytes)
-      and header.root == format.root(bytes)
-      and header.link_width == format.link_width(bytes)
-      and header.part_width == format.part_width(bytes)
-      and header.index_bits == format.index_bits(bytes)
-  }
+  claim if result is some(header) { header.is_of(bytes) }
 
   if bytes.size < header_size + numbers.padding or not bytes.starts_with(magic) { return none }
   Header {

@@ -14,10 +14,40 @@ pub fn width_for(largest: Int) -> Width {
   max(1, u64(largest).bit_width().ceil_div(8))
 }
 
+// Whether a map has the bytes that were written from some place on, and a word more.
+pub spec fn agree_from(start: Int, written: [u8], map: [u8]) -> Bool {
+  written.size + 8 <= map.size
+    and every at in max(start, 0)..written.size { map[at] == written[at] }
+}
+
 // Appends a number's lowest bytes, in two's complement.
 pub fn put(edit out: List<u8>, number: Int, width: Width) {
+  spec start = (old out).size
+  claim (old out).is_prefix_of(out) and out.size == start + width
+  claim every map: List<u8> {
+    if agree_from(start, out, map) {
+      format.number(map, start, width) == format.low_bits(u64.wrap(number), 8 * width)
+    }
+  }
+
   out.put_le64(u64.wrap(number))
+  prove every k in 0..8 { out[start + k] == u8.wrap(u64.wrap(number) >> (8 * k)) }
   out.truncate(out.size - 8 + width)
+  prove every map: List<u8> {
+    if agree_from(start, out, map) {
+      format.number(map, start, width) == format.low_bits(u64.wrap(number), 8 * width)
+    }
+  } by {
+    bytes_make_number(map, start, width, u64.wrap(number))
+  }
+}
+
+proof fn bytes_make_number(map: [u8], start: Int, width: Width, word: u64) {
+  require 0 <= start <= map.size - 8,
+    every k in 0..width { map[start + k] == u8.wrap(word >> (8 * k)) }
+  claim format.number(map, start, width) == format.low_bits(word, 8 * width) by { cases width }
+
+  loaded_word_has_bytes(map, start)
 }
 
 pub inline fn load(bytes: [u8], at: Int, width: Width) -> Size {

@@ -9,6 +9,11 @@ fn with_two_planes() -> Builder {
   builder
 }
 
+// Marking wide cells needs a map that opens, and many of these don't.
+fn Builder.write(take self, width: Int, height: Int, root: writing.Link) -> List<u8> {
+  @finish(width, height, root, marks_wide_cells: false)
+}
+
 test "a tree that would take 4^14 steps to walk is refused at once" {
   var builder = with_two_planes()
   var link = builder.join([:plane(0), :plane(1), :plane(0), :plane(0)])

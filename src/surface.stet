@@ -23,9 +23,37 @@ import ./records { Records }
 pub const plane_size = 18
 
 pub fn write_plane(written: Plane, edit out: List<u8>) {
-  out.put_le64(u64.wrap(4 * written.base))
+  spec start = (old out).size
+  claim (old out).is_prefix_of(out) and out.size == start + plane_size
+  claim every map: List<u8> {
+    if numbers.agree_from(start, out, map) { is_plane_at(map, start, written) }
+  }
+
+  numbers.put(edit out, 4 * written.base, 8)
+  spec with_base = out
   numbers.put(edit out, written.slope_x, 5)
+  spec with_slope = out
   numbers.put(edit out, written.slope_y, 5)
+  prove every map: List<u8> {
+    if numbers.agree_from(start, out, map) { is_plane_at(map, start, written) }
+  } by {
+    prove numbers.agree_from(start, with_base, map)
+      and numbers.agree_from(start + 8, with_slope, map)
+    plane_is_read(map, start, written)
+  }
+}
+
+proof fn plane_is_read(map: [u8], at: Int, written: Plane) {
+  require 0 <= at <= map.size - plane_size - 8
+  require format.number(map, at, 8) == u64.wrap(4 * written.base)
+  require format.number(map, at + 8, 5) == format.low_bits(u64.wrap(written.slope_x), 40)
+  require format.number(map, at + 13, 5) == format.low_bits(u64.wrap(written.slope_y), 40)
+  claim is_plane_at(map, at, written)
+
+  format.bits_are_in_word(map, at + 5, 24, 40)
+  format.bits_are_in_word(map, at + 10, 24, 40)
+  prove format.word(map, at + 5) >> 24 == format.low_bits(u64.wrap(written.slope_x), 40)
+  prove format.word(map, at + 10) >> 24 == format.low_bits(u64.wrap(written.slope_y), 40)
 }
 
 pub spec fn is_plane_at(bytes: [u8], at: Int, found: Plane) -> Bool {

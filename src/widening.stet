@@ -104,14 +104,12 @@ proof fn plane_shortcut_is_link(map: Tree, column: Int, row: Int) {
   prove at % shortcuts_across == column and at / shortcuts_across == row
 }
 
-// Lists where each brick starts, with the set of its cells that are wide.
-pub fn find_wide_cells(map: Tree, subtree: Subtree, edit found: List<(Int, u64)>) {
+// Lists the set of wide cells of each brick, in the order that the bricks are stored.
+pub fn find_wide_cells(map: Tree, subtree: Subtree, edit found: List<u64>) {
   decreases subtree.bits
   proved require map.is_readable() and subtree.is_in(map)
 
-  if subtree.link.kind() == brick_kind {
-    found.push((subtree.link.start(), wide_cells(map, subtree)))
-  }
+  if subtree.link.kind() == brick_kind { found.push(wide_cells(map, subtree)) }
 
   if subtree.link.kind() != node_kind { return }
   for index in 0..4 {

@@ -96,7 +96,7 @@ proof fn cell_has_plane(bytes: [u8], x: Int, y: Int) {
 
 // Any word that has all of some bits gives the same ones.
 pub proof fn bits_are_in_word(bytes: [u8], at: Int, shift: Int, count: Int) {
-  require 0 <= at <= bytes.size - 16, 0 <= shift < 64, 0 <= count <= 32, shift + count <= 64
+  require 0 <= at <= bytes.size - 16, 0 <= shift < 64, 0 <= count <= 40, shift + count <= 64
   claim low_bits(word(bytes, at) >> shift, count) == bits_at(bytes, 8 * at + shift, count)
 
   words_overlap(bytes, at, shift >> 3)
@@ -121,7 +121,7 @@ proof fn words_overlap(bytes: [u8], at: Int, step: Int) {
 }
 
 proof fn overlap_has_bits(first: u64, second: u64, step: u8, extra: u8, count: u8) {
-  require step < 8, extra < 8, count <= 32, 8 * step + extra + count <= 64
+  require step < 8, extra < 8, count <= 40, 8 * step + extra + count <= 64
   require first >> (8 * step) == low_bits(second, 64 - 8 * step)
   claim low_bits(first >> (8 * step + extra), count) == low_bits(second >> extra, count) by {
     cases step, extra
