@@ -17,16 +17,6 @@ pub type Tile = sky | whole(Slack) | divided(Division)
 pub data Division { planes: List<TilePlane>, slacks: List<Slack>, leaves: List<Leaf?> }
 pub type Leaf = plane(Int) | brick(Brick)
 
-// Replaces each plane's number with another.
-pub fn Leaf.renumber(edit self, new_number: fn(Int) -> Int) {
-  match edit self {
-    :plane(number) => number = new_number(number)
-    :brick(made) => for edit part in made.parts {
-      if edit part is :plane(number) { number = new_number(number) }
-    }
-  }
-}
-
 // A plane that's large enough to be worth sharing with other tiles has the index of its slack.
 pub type TilePlane = own(Plane) | shared(Int)
 
@@ -54,6 +44,12 @@ pub spec fn Division.source_keeps(self, source: Source, ray: Sample) -> Bool {
   }
 }
 
+pub spec fn Division.leaf_keeps(self, leaf: Leaf, ray: Sample) -> Bool {
+  any source: Source {
+    leaf.gives(ray.x, ray.y, source) and @source_keeps(source, ray)
+  }
+}
+
 // Whether a tile keeps a ray within its limits, with any planes that its slacks allow.
 pub spec fn Tile.keeps(self, ray: Sample) -> Bool {
   opaque
@@ -61,9 +57,7 @@ pub spec fn Tile.keeps(self, ray: Sample) -> Bool {
     :sky => plane.sky.room_at(ray) >= 0
     :whole(found) => found.keeps(ray)
     :divided(division) => division.leaves.get(leaf_index(ray.x, ray.y)) is some(some(leaf))
-      and any source: Source {
-        leaf.gives(ray.x, ray.y, source) and division.source_keeps(source, ray)
-      }
+      and division.leaf_keeps(leaf, ray)
   }
 }
 

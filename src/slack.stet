@@ -15,7 +15,40 @@ pub spec fn Slack.has(self, x: Int, y: Int, room: Int) -> Bool {
 
 pub spec fn Slack.keeps(self, ray: Sample) -> Bool { @has(ray.x, ray.y, @plane.room_at(ray)) }
 
+spec fn Slack.is_near(self, other: Plane, x: Int, y: Int) -> Bool {
+  -@room <= other.level_at(x, y) - @plane.level_at(x, y) <= @room
+}
+
+// Whether another plane is within `room` of this one at the area's corners.
+pub spec fn Slack.allows(self, other: Plane) -> Bool {
+  opaque
+  (right, bottom) = (@area.x + @area.width - 1, @area.y + @area.height - 1)
+  @is_near(other, @area.x, @area.y)
+    and @is_near(other, right, @area.y)
+    and @is_near(other, @area.x, bottom)
+    and @is_near(other, right, bottom)
+}
+
+pub proof fn allowed_plane_fits(own: Slack, other: Plane) {
+  require own.allows(other)
+  claim every ray: Sample {
+    if own.keeps(ray) { other.room_at(ray) >= 0 }
+  } by {
+    plane.is_between_ends(other.slope_x - own.plane.slope_x, ray.x - own.area.x, own.area.width - 1)
+    plane.is_between_ends(
+      other.slope_y - own.plane.slope_y,
+      ray.y - own.area.y,
+      own.area.height - 1,
+    )
+    prove own.is_near(other, ray.x, ray.y)
+  }
+}
+
 pub fn Slack.corners(self) -> [Sample; 4] {
+  claim every other: Plane {
+    @allows(other) == every corner in result { other.room_at(corner) >= 0 }
+  }
+
   (right, bottom) = (@area.x + @area.width - 1, @area.y + @area.height - 1)
   [@at(@area.x, @area.y), @at(right, @area.y), @at(@area.x, bottom), @at(right, bottom)]
 }
