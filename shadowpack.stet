@@ -6,8 +6,8 @@
 
 pub module
 
-import parallel
-import ./src/fitting { Fitter }
+import ./src/batches
+import ./src/fitting
 import ./src/format
 import ./src/grid
 import ./src/hits
@@ -17,7 +17,6 @@ import ./src/packing
 import ./src/patch
 import ./src/patches
 import ./src/plane { sky_depth }
-import ./src/rays { Rays }
 import ./src/refusal
 import ./src/tree { Tree }
 import ./src/v1/layout as v1_layout
@@ -55,26 +54,28 @@ pub type PatchSide = patch.PatchSide
 // A patch's depth or slope, from -2^35 to 2^35.
 pub type PatchDepth = patch.PatchDepth
 
-// Tiles in a batch share their scratch space.
-const tiles_per_batch = 4
-
 // Packs a map, using every core. `cast(x, y)` returns what a ray hits, or none if it hits nothing,
 // and is called once for each ray. The rays are never all in memory together.
 pub fn pack<E>(width: Side, height: Side, cast: pure fn(Int, Int) -> Hit? fails E) -> List<u8>
     fails E | BackwardRay {
-  areas = packing.tile_areas(width, height)
-  batches = parallel.filled_by(areas.size.ceil_div(tiles_per_batch), batch => {
-    var loaded = Rays.new(), fitter = Fitter.new(), tiles = List<fitting.Tile>()
-    for area in areas[batch * tiles_per_batch..].first_items(tiles_per_batch) {
-      loaded.load(area, (column, row) => cast(area.x + column, area.y + row))
-      tiles.push(fitter.fit(loaded))
+  claim if succeeds {
+    every x in 0..width {
+      every y in 0..height {
+        if cast(x, y) returns hit { hits.allows(hit, stored_depth(result, x, y)) }
+      }
     }
+  }
 
-    tiles
-  })
+  areas = packing.tile_areas(width, height)
+  tiles = batches.fit_all(areas, (x, y) => cast(x, y))
+  prove every x in 0..width {
+    every y in 0..height {
+      if cast(x, y) returns hit {
+        packing.tiles_keep(width, height, tiles, hits.limits(hit, x, y))
+      }
+    }
+  }
 
-  var tiles = List<fitting.Tile>()
-  for batch in take batches { tiles.append(batch) }
   packing.assemble(width, height, tiles)
 }
 
@@ -114,17 +115,9 @@ data Rendered { hits: List<Hit?>, tile: fitting.Tile }
 // Leaves the hits as none, ready for other tiles.
 fn fit_rendered(areas: [Area], edit rendered: [Rendered]) fails BackwardRay {
   rendered.parallel_each((i, edit next) => {
-    var loaded = Rays.new(), fitter = Fitter.new()
-    edit hits = next.hits[..areas[i].width * areas[i].height]
-    width = areas[i].width
-    loaded.load(areas[i], (column, row) => {
-      // These were last in another core's cache.
-      hits.prefetch(row * width + column + 512)
-      hits[row * width + column]
-    })
-
-    if loaded.misses < hits.size { hits.fill(none) }
-    next.tile = fitter.fit(loaded)
+    edit given = next.hits[..areas[i].width * areas[i].height]
+    next.tile = batches.fit_hits(areas[i], given)
+    if next.tile is not :sky { given.fill(none) }
   })
 }
 

@@ -16,7 +16,7 @@ BackwardRay is Shown {
 // Whether storing some depth for a ray keeps the same surfaces lit.
 pub spec fn allows(hit: Hit?, depth: Int) -> Bool {
   Hit { enter, leave } = hit else return depth == sky_depth
-  depth == enter or enter < depth < leave
+  enter <= depth < leave or (depth == enter and depth == leave)
 }
 
 // The same depths, as the levels that a plane may have at the ray.
@@ -28,7 +28,7 @@ pub spec fn limits(hit: Hit?, x: Coordinate, y: Coordinate) -> Sample {
     and every depth: Int { result.allows(depth) == allows(hit, depth) }
 
   (low, high) = if hit is some(Hit { enter, leave }) {
-    (Int(enter), max(Int(enter), Int(leave) - 1))
+    (Int(enter), if enter == leave { Int(leave) } else { Int(leave) - 1 })
   } else {
     (sky_depth, sky_depth)
   }

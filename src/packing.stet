@@ -15,19 +15,19 @@ import ./writing { Builder, Link, quarter_of }
 
 // Returns the area of each of a map's tiles, in reading order.
 pub fn tile_areas(width: Side, height: Side) -> List<Area> {
-  var areas = List<Area>()
-  for y in 0..height by tile_side {
-    for x in 0..width by tile_side {
-      areas.push(Area {
-        x,
-        y,
-        width: min(tile_side, width - x),
-        height: min(tile_side, height - y),
-      })
+  claim every x in 0..width {
+    every y in 0..height {
+      result.get(tile_number(width, x, y)) is some(area) and area.has(x, y)
     }
+  } by {
+    tile_number_gives_place(width, height, x, y)
   }
 
-  areas
+  across = width.ceil_div(tile_side)
+  List.filled_by(across * height.ceil_div(tile_side), i => {
+    (x, y) = (i % across * tile_side, i / across * tile_side)
+    Area { x, y, width: min(tile_side, width - x), height: min(tile_side, height - y) }
+  })
 }
 
 // How many of the planes that were used last are tested before a new one is stored.

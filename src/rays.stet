@@ -122,7 +122,10 @@ spec fn is_counted(ray: u64, misses: Int, count: Int) -> Bool {
 spec fn stands_for(ray: u64, hit: Hit?) -> Bool {
   opaque
   Hit { enter, leave } = hit else return ray == miss
-  ray != miss and nearest_of(ray) == enter and farthest_of(ray) == max(Int(enter), Int(leave) - 1)
+  ray != miss
+    and enter <= leave
+    and nearest_of(ray) == enter
+    and farthest_of(ray) == max(Int(enter), Int(leave) - 1)
 }
 
 // Loads a row whose first ray is at (x, y), and returns how many missed.

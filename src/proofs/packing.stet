@@ -215,3 +215,12 @@ proof fn half_has_place(start: Coordinate, bits: Int, half: Int, place: Coordina
     cases bits
   }
 }
+
+proof fn tile_number_gives_place(width: Side, height: Side, x: Int, y: Int) {
+  require 0 <= x < width, 0 <= y < height
+
+  spec across = (width + tile_side - 1) / tile_side
+  claim 0 <= tile_number(width, x, y) < across * ((height + tile_side - 1) / tile_side)
+  claim tile_number(width, x, y) % across == x / tile_side
+    and tile_number(width, x, y) / across == y / tile_side
+}

@@ -1,0 +1,117 @@
+// Fits tiles to the caller's rays.
+
+import parallel
+import ./fitting { Fitter, Tile }
+import ./grid { Area }
+import ./hits { BackwardRay, Hit, limits }
+import ./plane { Coordinate }
+import ./rays { Rays }
+
+// Tiles in a batch share their scratch space.
+const tiles_per_batch = 4
+
+// Uses every core.
+pub fn fit_all<E>(areas: [Area], cast: pure fn(Int, Int) -> Hit? fails E) -> List<Tile>
+    fails E | BackwardRay {
+  claim if succeeds {
+    result.size == areas.size and every i, area in areas {
+      every x: Coordinate {
+        every y: Coordinate {
+          if area.has(x, y) and cast(x, y) returns hit { result[i].keeps(limits(hit, x, y)) }
+        }
+      }
+    }
+  }
+
+  batches = parallel.filled_by(areas.size.ceil_div(tiles_per_batch), batch => {
+    fit_batch(areas, batch * tiles_per_batch, (x, y) => cast(x, y))
+  })
+
+  prove every at, batch in batches {
+    every i, tile in batch {
+      every x: Coordinate {
+        every y: Coordinate {
+          if areas[at * tiles_per_batch + i].has(x, y) and cast(x, y) returns hit {
+            tile.keeps(limits(hit, x, y))
+          }
+        }
+      }
+    }
+  }
+
+  joined(batches, areas.size)
+}
+
+fn joined(take batches: List<List<Tile>>, count: Int) -> List<Tile> {
+  spec all = old batches
+  proved require all.size == (count + tiles_per_batch - 1) / tiles_per_batch and count >= 0
+  proved require every at, batch in all {
+    batch.size == min(count - at * tiles_per_batch, tiles_per_batch)
+  }
+
+  claim result.size == count
+    and every i, tile in result { tile == all[i / tiles_per_batch][i % tiles_per_batch] }
+
+  var tiles = List<Tile>()
+  tiles.reserve(count)
+  for at, batch in take batches {
+    invariant tiles.size == min(at * tiles_per_batch, count)
+    invariant every i, tile in tiles { tile == all[i / tiles_per_batch][i % tiles_per_batch] }
+
+    tiles.append(batch)
+  }
+
+  tiles
+}
+
+fn fit_batch<E>(areas: [Area], first: Size, cast: pure fn(Int, Int) -> Hit? fails E) -> List<Tile>
+    fails E | BackwardRay {
+  require first <= areas.size
+  claim if succeeds {
+    result.size == min(areas.size - first, tiles_per_batch) and every i, tile in result {
+      every x: Coordinate {
+        every y: Coordinate {
+          if areas[first + i].has(x, y) and cast(x, y) returns hit { tile.keeps(limits(hit, x, y)) }
+        }
+      }
+    }
+  }
+
+  var loaded = Rays.new(), fitter = Fitter.new(), tiles = List<Tile>()
+  for at in 0..min(areas.size - first, tiles_per_batch) {
+    invariant tiles.size == at
+    invariant every i, tile in tiles {
+      every x: Coordinate {
+        every y: Coordinate {
+          if areas[first + i].has(x, y) and cast(x, y) returns hit { tile.keeps(limits(hit, x, y)) }
+        }
+      }
+    }
+
+    area = areas[first + at]
+    loaded.load(area, (column, row) => cast(area.x + column, area.y + row))
+    tiles.push(fitter.fit(loaded))
+  }
+
+  tiles
+}
+
+// The hits are in reading order.
+pub fn fit_hits(area: Area, given: [Hit?]) -> Tile fails BackwardRay {
+  claim every x in area.x..area.x + area.width {
+    every y in area.y..area.y + area.height {
+      if succeeds and given.get((y - area.y) * area.width + (x - area.x)) is some(hit) {
+        result.keeps(limits(hit, x, y))
+      }
+    }
+  }
+
+  var loaded = Rays.new(), fitter = Fitter.new()
+  loaded.load(area, (column, row) => {
+    // These were last in another core's cache.
+    given.prefetch(row * area.width + column + 512)
+    given[row * area.width + column]
+  })
+
+  fitter.fit(loaded)
+}
