@@ -84,19 +84,39 @@ The level has four lamps of 8,192 by 8,192 rays, which are cast beforehand. A te
 | 20 million scattered tests, on one core | 0.4 s |
 
 ## What's proved, and what's tested
-Proved:
-- `open`, `depth`, `is_shadowed` and `shadows` never allocate.
-- Where `depth` gives a depth, `is_shadowed` is true exactly for the points beyond it.
-- The depths that the packer allows itself for a hit are inside its interval, and stop short of where it leaves, unless it enters there too. That the packed bytes keep to those is only tested.
+The main claims are in shadowpack.stet, and proved.stet puts them together.
 
-Checked as it packs: each plane is tested in exact integers against every ray that uses it. A plane from another tile is tested against bounds that were kept from those rays.
+### Proved
+**Of every map that `pack` returns:**
+- Every depth that's read back is inside its ray's interval.
+- The same surfaces are lit. A point at or before where its ray enters is lit, and any other at or past where it leaves is in shadow.
+- A ray that hit nothing has no depth, and casts no shadow.
 
-Only tested:
-- Every decoded depth is inside its ray's interval, the same surfaces are lit, and a ray that hit nothing casts no shadow. Every ray is checked, in generated scenes, in the worst cases of test/hard.sh, and in maps of up to four billion rays (slow/huge.sh).
-- The packer's vector loops agree with testing one ray at a time.
-- A plain packer in tests/plain, which writes the first format, casts the same shadows, and its maps still open.
-- A square is subdivided only after the tested planes fail. The tests require that a square which sees one flat object, at least two units thick, is left whole, and that a wall of many tiles is one plane. The search can miss a plane that only just fits.
+**Of any bytes at all, in either format:**
+- `open` doesn't panic, loop forever or allocate, and nor do `depth`, `is_shadowed` and `shadows` on a map that it accepts.
+- Each bit of a patch is what a single test of that point gives, and the unused bits are 0.
+- Where `depth` gives a depth, `is_shadowed` is true exactly for the points beyond it. Off the map, everything is lit.
+- The lookups give the depths that src/format.stet or src/v1/format.stet defines. Those share no code with them.
+
+**Of the search for planes:**
+- A plane that's found fits every ray that it's used for, even after it's tilted or shared between tiles.
+- A tile of 256 by 256 rays, or a square in it, is only quartered if each plane that was tested on its rays has missed one.
+
+### Where the proofs stop
+- **Packing isn't proved to finish,** or not to panic or refuse good rays, and `open` isn't proved to accept its bytes. Those are tested.
+- **`pack`'s proof is made for each `cast` in this project.** One of them reads any table of rays, so it covers every map.
+- **`pack_tiles` is proved in two parts:** fitting one tile's hits, and putting fitted tiles together. The loop between them is only tested, by giving the same bytes as `pack`.
+- **`open` needs stack** for 15 nested calls and its shortcuts. The proof leaves out running out of that, and a `Patch` that's outside its type's range.
+- **A damaged map that opens** may hold a depth that isn't a `u32`. `depth` then gives none, though the ray may cast a shadow.
+- **Which planes get tested isn't proved.** The search can miss one that only just fits. For a square of several tiles, and for sharing out the rays of an 8 by 8 cell, the search is proved to return a plane if it tested one that fits. That the square then stays whole is only tested, and so is using a polled flat surface that fits a whole cell.
+
+### Checked as it packs
+Each link and part has to fit its field, the header has to read back, and the map has to open before its wide cells are marked. Otherwise packing panics, and returns no bytes.
+
+### Only tested
+- Real maps pack, open and keep every ray: generated scenes, the worst cases of test/hard.sh, and up to four billion rays (slow/huge.sh).
+- Six maps that earlier versions saved, three in each format, still open and give every ray the depth that they did (tests/saved.tests). Fresh maps from the plain packer in tests/plain, which writes the first format, open and cast the same shadows.
+- The same rays give the same bytes on 1, 2, 3, 4, 7 and 16 cores, from `pack` and from `pack_tiles` (test/cores.sh).
+- A square that sees one flat object, at least two units thick, is left whole, and a wall of many tiles is one plane.
 - The size of mixed surfaces, in generated mixes of two and three, and in random specks on the widest map. The packer finds them by polling rays, with a seed that comes from their place, so rays that were chosen to fool the poll could take more room. Their shadows would still be right.
 - The level's four maps don't grow (test/level.sh).
-- Patches agree exactly with single tests.
-- Damaged bytes are refused, or else read without a panic.
