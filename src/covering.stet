@@ -1,6 +1,8 @@
 // The planes of one tile, and how a piece of it gets one: a plane that's known already, a known one
 // that's been tilted to take the piece in, or else a new one.
 
+part proofs/covering
+
 import ./grid { Area, Square, all_rays, cell_side, for_each_bit }
 import ./plane { Coordinate, Plane, Sample, unit }
 import ./rays { Rays, tile_side }
@@ -57,16 +59,6 @@ spec fn is_in_uses(rays: Rays, uses: [Use], at: Int, x: Int, y: Int) -> Bool {
   if not (0 <= at < uses.size) { return false }
   Use { piece, previous } = uses[at]
   piece.has(rays, x, y) or (0 <= previous < at and is_in_uses(rays, uses, previous, x, y))
-}
-
-proof fn earlier_uses_stay(rays: Rays, uses: [Use], added: Use, at: Int, x: Int, y: Int) {
-  require at < uses.size
-  decreases at
-  claim is_in_uses(rays, uses + [added], at, x, y) == is_in_uses(rays, uses, at, x, y)
-
-  if at >= 0 and 0 <= uses[at].previous < at {
-    earlier_uses_stay(rays, uses, added, uses[at].previous, x, y)
-  }
 }
 
 // Whether a ray has been given the plane at some index.

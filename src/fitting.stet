@@ -1,5 +1,7 @@
 // Covers a tile's rays with as few surfaces as it readily can.
 
+part proofs/fitting
+
 import ./brick { Brick, Source }
 import ./cells { Cells, divided, is_square_of, sky_number, suits }
 import ./covering { Piece, Planes, have_all_failed }
@@ -124,24 +126,6 @@ fn Fitter.fit_parts(edit self, rays: Rays) -> Tile {
   }
 
   :divided(division)
-}
-
-proof fn suitable_source_keeps(
-  division: Division,
-  planes: Planes,
-  rays: Rays,
-  source: Source,
-  x: Coordinate,
-  y: Coordinate,
-) {
-  require planes.all_fit(rays), suits(source, planes, rays, x, y)
-  require every index, known in planes.known { division.has_plane(index, known.slack) }
-  claim division.source_keeps(source, rays.limits(x, y))
-
-  if source is :plane(number) and number != sky_number {
-    own = planes.known[number - 1].slack
-    prove own.has(x, y, rays.room(own.plane, x, y)) and division.has_plane(number - 1, own)
-  }
 }
 
 spec fn Division.has_plane(self, index: Int, own: Slack) -> Bool {

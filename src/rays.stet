@@ -1,6 +1,8 @@
 // The rays of one tile, and the vector loops that test a cell of them at once. Only a few tiles of
 // rays are in memory at a time, so a map can be far larger than memory.
 
+part proofs/rays
+
 import ./grid { Area, Bit, Place, Square, all_rays, block, cell_side, has_bit, set_where }
 import ./hits { BackwardRay, Hit, allowed_depths }
 import ./plane { Coordinate, Plane, Sample, Slope, sky_depth, unit }
@@ -474,35 +476,4 @@ pub simd fn Rays.lift_range(self, plane: Plane, square: Square, set: u64) -> (In
 
   proof cell_has_rays(self, plane, square.x, square.y, cell, levels)
   (-above, below + unit - 1)
-}
-
-proof fn cell_has_rays(
-  rays: Rays,
-  plane: Plane,
-  left: Coordinate,
-  top: Coordinate,
-  cell: Cell,
-  levels: Levels,
-) {
-  spec is_aligned = left % 8 == 0 and top % 8 == 0
-
-  require not is_aligned or cell.is_at(rays, left, top)
-  require every bit in 0..64 {
-    levels.at(bit) == plane.level_at(left + bit % 8, top + bit / 8)
-  }
-
-  claim every x in left..left + 8 {
-    every y in top..top + 8 {
-      bit = 8 * (y % 8) + x % 8
-      if is_aligned {
-        rays.at(x, y) == cell.at(bit)
-          and plane.level_at(x, y) == levels.at(bit)
-          and rays.room(plane, x, y) == cell.room(levels, bit)
-      }
-    }
-  } by {
-    bit = 8 * (y % 8) + x % 8
-    prove left + bit % 8 == x and top + bit / 8 == y
-    prove cell.at(bit) == rays.at(x, y) and levels.at(bit) == plane.level_at(x, y)
-  }
 }

@@ -1,5 +1,7 @@
 // Fits a relief to rays of one cell, whatever their depths.
 
+part proofs/reliefs
+
 import ./grid { Bit, Square, all_rays, has_bit }
 import ./plane { Plane, Slope, fraction_bits, unit }
 import ./rays { Cell, Rays, is_in, least_in }
@@ -214,14 +216,4 @@ spec fn has_need(
   differing: Int,
 ) -> Bool {
   needed == need(cell, tilt, set, bit) and differs_by(needed, room(cell, tilt, bit), differing)
-}
-
-proof fn height_is_between(needed: Int, most: Int, shift: Shift) {
-  require 0 <= needed <= most < 1 << 41, differs_by(needed, most, 1 << shift)
-  claim needed <= height_for(needed, shift) << shift <= most by { cases shift }
-}
-
-proof fn lower_height_fits(relief: Relief, needed: Int, most: Int) {
-  require 0 <= needed <= most, relief.can_hold(height_for(most, relief.shift))
-  claim relief.can_hold(height_for(needed, relief.shift)) by { cases relief.shift }
 }

@@ -1,5 +1,7 @@
 // Tests a window of up to 4 by 4 neighboring points a surface at a time, in vectors.
 
+part proofs/windows
+
 import ./brick { PackedPart, split_kind }
 import ./format
 import ./grid { block, has_bit }
@@ -137,24 +139,6 @@ simd fn in_leaves(map: Tree, points: Points, first: Link, rays: u64) -> u64 {
   }
 
   found
-}
-
-proof fn quarter_has_one_leaf(map: Tree, points: Points, rays: u64, set: u64, i: Int) {
-  spec column = max((points.x & 63) - 56, 0)
-  spec row = max((points.y & 63) - 56, 0)
-  spec x = points.x + i % 2 * (8 - column)
-  spec y = points.y + i / 2 * (8 - row)
-
-  require 0 <= i < 4, points.are_on_map(map, rays)
-  require every bit in 0..64 {
-    has_bit(set, bit) == is_in_cell(column - i % 2 * 8, row - i / 2 * 8, bit)
-  }
-
-  claim points.are_in_leaf(map, format.leaf(map.records.bytes, x, y), rays & set) by { cases i }
-  claim if rays & set != 0 { x < map.width and y < map.height } by {
-    grid.first_bit_is_set(rays & set)
-    cases i
-  }
 }
 
 inline fn Points.in_leaf(self, map: Tree, leaf: Link, rays: u64) -> u64 {
