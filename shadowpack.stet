@@ -116,8 +116,7 @@ data Rendered { hits: List<Hit?>, tile: fitting.Tile }
 fn fit_rendered(areas: [Area], edit rendered: [Rendered]) fails BackwardRay {
   rendered.parallel_each((i, edit next) => {
     edit given = next.hits[..areas[i].width * areas[i].height]
-    next.tile = batches.fit_hits(areas[i], given)
-    if next.tile is not :sky { given.fill(none) }
+    next.tile = batches.fit_hits(areas[i], edit given)
   })
 }
 

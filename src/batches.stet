@@ -96,22 +96,25 @@ fn fit_batch<E>(areas: [Area], first: Size, cast: pure fn(Int, Int) -> Hit? fail
   tiles
 }
 
-// The hits are in reading order.
-pub fn fit_hits(area: Area, given: [Hit?]) -> Tile fails BackwardRay {
+// The hits are in reading order. It leaves them as none.
+pub fn fit_hits(area: Area, edit given: [Hit?]) -> Tile fails BackwardRay {
   claim every x in area.x..area.x + area.width {
     every y in area.y..area.y + area.height {
-      if succeeds and given.get((y - area.y) * area.width + (x - area.x)) is some(hit) {
+      if succeeds and (old given).get((y - area.y) * area.width + (x - area.x)) is some(hit) {
         result.keeps(limits(hit, x, y))
       }
     }
   }
 
   var loaded = Rays.new(), fitter = Fitter.new()
+  width = area.width
   loaded.load(area, (column, row) => {
     // These were last in another core's cache.
-    given.prefetch(row * area.width + column + 512)
-    given[row * area.width + column]
+    given.prefetch(row * width + column + 512)
+    given[row * width + column]
   })
 
+  // This is quicker now, while they're still in the cache.
+  if loaded.misses < given.size { given.fill(none) }
   fitter.fit(loaded)
 }

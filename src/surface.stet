@@ -193,7 +193,26 @@ pub fn Relief.write(self, heights: [u32; 64], bottom: Row, edit out: List<u8>) {
     gives_depth(out, (old out).size, bit, @depth_at(bit, heights[bit]))
   }
 
-  var record = [u8(0); relief_header_size + 4 * 64 + 8]
+  start = out.size
+  out.grow_by(relief_header_size + (bottom + 1 - @top) * @bits + 8, 0)
+  size = @fill(heights, bottom, edit out[start..])
+  spec written = out[start..][..size]
+  out.truncate(start + size)
+  prove out == old out + written
+  prove every bit in 8 * @top..8 * bottom + 8 {
+    gives_depth(out, start, bit, @depth_at(bit, heights[bit]))
+  } by {
+    depth_moves(old out, written, bit, @depth_at(bit, heights[bit]))
+  }
+}
+
+// Returns the relief's size. The record needs eight bytes more.
+inline fn Relief.fill(self, heights: [u32; 64], bottom: Row, edit record: [u8]) -> Size {
+  proved require @top <= bottom and every height in heights { @can_hold(height) }
+  claim result <= record.size and every bit in 8 * @top..8 * bottom + 8 {
+    gives_depth(record[..result], 0, bit, @depth_at(bit, heights[bit]))
+  }
+
   @write_header(edit record, 0)
   var pen = Pen { at: relief_header_size, count: 0, waiting: 0 }
   for pair in 4 * @top..4 * bottom + 4 {
@@ -210,13 +229,12 @@ pub fn Relief.write(self, heights: [u32; 64], bottom: Row, edit out: List<u8>) {
   written = record[..pen.at]
   prove every place in 0..pen.place() { bit_at(written, place) == bit_at(record, place) }
   prove every bit in 8 * @top..8 * bottom + 8 {
-    gives_depth(out + written, out.size, bit, @depth_at(bit, heights[bit]))
+    gives_depth(written, 0, bit, @depth_at(bit, heights[bit]))
   } by {
     relief_is_read(self, written, 0, bit, heights[bit])
-    depth_moves(out, written, bit, @depth_at(bit, heights[bit]))
   }
 
-  out.extend(written)
+  written.size
 }
 
 pub spec fn Relief.is_at(self, bytes: [u8], at: Int) -> Bool {
