@@ -263,6 +263,17 @@ test "surfaces that nearly touch don't get a plane for each cell that an edge cr
   expect_compact(mixes.Mix { ..mix, surfaces: [front, back] })
 }
 
+// A plane through the middle of the ground misses a few of its thinnest rays in each brick.
+test "specks before ground of very uneven thickness keep to their size" {
+  size = expect_round_trip(257, 257, (x, y) => {
+    hash = (7919 * x + 104_729 * y + 11).pow(2) % 1_000_003
+    if hash % 15 == 0 { return solid(100_000_000 + 300 * x + 70 * y, 1000) }
+    solid(1_000_000_000 + 50 * x - 900 * y, 1000 + 1000 * hash)
+  })
+
+  expect F64(8 * size) / (257.0 * 257.0) <= 2.5
+}
+
 // Any two neighboring columns are on one plane, but here that's too steep to be stored.
 test "parallel surfaces are told apart in a strip that's two rays wide" {
   bytes = pack(2, 2048, (x, y) => {
