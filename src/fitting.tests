@@ -1,3 +1,4 @@
+import ../tests/mixes { Backing, Placing, Style, Weave, random_mix }
 import ../tests/scenes { random_scene }
 import ./hits { Hit }
 
@@ -71,6 +72,36 @@ test "a flat leaf with no thickness has one plane, though no cell of it shows it
   })
 
   expect fitter.planes.known.size == 1
+}
+
+type FewSurfaces = Int where 2 <= it <= 3
+
+// One large relief takes the room of many split cells, so a mix's size has little to spare for
+// them.
+test "at most one cell in 64 of a flat mix takes a byte a ray, whatever its backs are like" (
+  seed: u32,
+  count: FewSurfaces,
+  weave: Weave,
+  placing: Placing,
+) {
+  mix = random_mix(seed, 256, 256, count, Style { weave, placing, backing: each(Backing.all) })
+  :divided(division) = fitted(256, 256, (x, y) => mix.cast(x, y)).1 else return
+  var large = 0
+  for leaf in division.leaves {
+    if leaf is some(:brick(made)) { large += relief_sizes(made).count(size => size > 64) }
+  }
+
+  expect large <= 32 * 32 / 64
+}
+
+fn relief_sizes(made: Brick) -> List<Int> {
+  var bounds: List<Int> = [made.reliefs.size]
+  for part in made.parts {
+    if part is :relief(start) { bounds.push(start) }
+  }
+
+  bounds.sort()
+  List.filled_by(bounds.size - 1, i => bounds[i + 1] - bounds[i])
 }
 
 // `pack` uses them again for the next tile, and `pack_tiles` doesn't.

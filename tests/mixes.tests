@@ -9,7 +9,8 @@ pub type Weave = wires | stripes | checks | dots | specks | rare_specks | shards
 pub type Placing = anywhere | close | crossing
 
 // A surface's thickness is the same all over, grows across the map, or is different for each ray.
-pub type Backing = even | wedge | ragged
+// Or the first surface is deep, ragged ground, with pits in it that are too few for a poll to find.
+pub type Backing = even | wedge | ragged | pitted
 
 pub data Style { weave: Weave, placing: Placing, backing: Backing }
 
@@ -100,13 +101,16 @@ fn Mix.surface_at(self, x: Int, y: Int) -> Int {
 }
 
 pub fn Mix.cast(self, x: Int, y: Int) -> Hit? {
-  slab = try @surfaces[@surface_at(x, y)]
+  index = @surface_at(x, y)
+  slab = try @surfaces[index]
   enter = (slab.depth + slab.slope_x * (x - @width / 2) + slab.slope_y * (y - @height / 2)) / 16
   extra = match @style.backing {
     :even => 0
     :wedge => slab.extra * (x + y) / (@width + @height)
     :ragged => @hash(y, x + 7777) % (slab.extra + 1)
+    :pitted if index > 0 or @hash(y, x + 3333) % 1000 == 0 => 0
+    :pitted => (1 << 27) + @hash(y, x + 7777) / 2
   }
 
-  Hit { enter: u32(enter), leave: u32(enter + slab.thickness + extra) }
+  Hit { enter: u32(enter), leave: u32(min(enter + slab.thickness + extra, u32.max_value())) }
 }
