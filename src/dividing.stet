@@ -26,6 +26,9 @@ const raw_size = surface.relief_header_size + 4 * 64
 // A relief that's larger than this is worth trying to replace with two planes.
 const min_crease_size = 40
 
+// About the size of a cell that three flats share with one stray, which has a plane of its own.
+const stray_cell_size = 4 * split_size + plane_size
+
 // A known plane that fits fewer of a cell's rays than this probably fits them by chance.
 const min_shared_rays = 6
 
@@ -155,6 +158,12 @@ inline fn Divider.divide(
 
   proof hits_and_misses(rays, known, cell, hits.rays, missed)
   @share_out(rays, edit planes, edit flats, at, hits, missed)
+
+  // A cell that has a stray is most often smallest as sheets, but a ragged back can hide those.
+  if @size() > stray_cell_size and flats.overlook_strays(at) {
+    @share_out(rays, edit planes, edit flats, at, hits, missed)
+  }
+
   proof cells_stay(@assembler, old planes, planes, rays, square)
   @add_divided(rays, planes, square, i)
 }
@@ -251,14 +260,19 @@ fn Divider.cover_rest(edit self, rays: Rays, edit planes: Planes, hits: Piece, r
   }
 }
 
-// Whether one relief for all of the cell's hits would be better than its shares.
-fn Divider.is_too_large(self) -> Bool {
+// About what the cell's shares add to a map, without their planes.
+fn Divider.size(self) -> Int {
   var size = 0
   for share in @shares {
     size += split_size + if share.is_relief { @fitted[share.surface].size() } else { 0 }
   }
 
-  size > raw_size + 2 * split_size or @shares.size > assembling.max_shares
+  size
+}
+
+// Whether one relief for all of the cell's hits would be better than its shares.
+fn Divider.is_too_large(self) -> Bool {
+  @size() > raw_size + 2 * split_size or @shares.size > assembling.max_shares
 }
 
 inline fn Divider.start(edit self, rays: Rays, planes: Planes, cell: Square, misses: u64) {

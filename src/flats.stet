@@ -81,6 +81,11 @@ fn along_front(samples: [Sample]) -> Plane? {
 // Whether the flats are to have all of a piece's rays, however they're mixed.
 fn Flats.take_all(self, at: Int) -> Bool { @is_all_flat and @rest[at].rays == 0 }
 
+// Lets the flats have the rest of a piece that has strays. Returns false if that changes nothing.
+pub fn Flats.overlook_strays(edit self, at: Int) -> Bool {
+  @is_all_flat and replace(edit @rest[at].rays, 0) != 0
+}
+
 // Returns the first that fits all of a piece.
 fn Flats.only_one(self, at: Int) -> Int? {
   @found.find_where(flat => flat.fitted[at] == @pieces[at].rays)
