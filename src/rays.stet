@@ -222,7 +222,8 @@ pub inline fn least_in(set: u64, number: fn(Place, Place) -> Int) -> Int {
     if has_bit(set, bit) { result <= number(bit / 8, bit % 8) }
   }
 
-  claim result == Int.max_value() or any bit in 0..64 { result == number(bit / 8, bit % 8) }
+  claim result == Int.max_value()
+    or any bit in 0..64 { has_bit(set, bit) and result == number(bit / 8, bit % 8) }
 
   var lanes = [Int.max_value(); 8], least = Int.max_value()
   spec var rows = [0; 8]
@@ -233,7 +234,8 @@ pub inline fn least_in(set: u64, number: fn(Place, Place) -> Int) -> Int {
 
     invariant every lane in 0..8 {
       0 <= rows[lane] < 8
-        and (lanes[lane] == Int.max_value() or lanes[lane] == number(rows[lane], lane))
+        and (lanes[lane] == Int.max_value()
+          or (has_bit(set, 8 * rows[lane] + lane) and lanes[lane] == number(rows[lane], lane)))
     }
 
     for k in 0..8 {
@@ -243,7 +245,8 @@ pub inline fn least_in(set: u64, number: fn(Place, Place) -> Int) -> Int {
 
       invariant every lane in 0..8 {
         0 <= rows[lane] < 8
-          and (lanes[lane] == Int.max_value() or lanes[lane] == number(rows[lane], lane))
+          and (lanes[lane] == Int.max_value()
+            or (has_bit(set, 8 * rows[lane] + lane) and lanes[lane] == number(rows[lane], lane)))
       }
 
       lower = min(lanes[k], number(row, k))
@@ -339,7 +342,8 @@ inline fn Cell.tightest(self, levels: Levels, set: u64) -> Int {
     }
   }
 
-  claim result == Int.max_value() or result >> 6 == @room(levels, result & 63)
+  claim result == Int.max_value()
+    or (has_bit(set, result & 63) and result >> 6 == @room(levels, result & 63))
 
   least_in(set, (row, k) => @room_and_bit(levels, row, k))
 }
@@ -369,6 +373,16 @@ pub simd fn Rays.tightest(self, plane: Plane, square: Square, set: u64) -> Sampl
     every y: Coordinate {
       if square.is_of_cells() and @has(square, set, x, y) and plane.fits(result) {
         plane.room_at(result) <= @room(plane, x, y)
+      }
+    }
+  }
+
+  // No other ray can count against the plane.
+  claim every x: Coordinate {
+    every y: Coordinate {
+      if square.is_of_cells() and @has(square, set, x, y) {
+        @has(square, set, result.x, result.y)
+          and plane.room_at(result) == @room(plane, result.x, result.y)
       }
     }
   }
@@ -412,6 +426,10 @@ spec fn Least.is_of(self, rays: Rays, plane: Plane) -> Bool {
     or @number >> 6 == rays.room(plane, @x + (@number & 7), @y + ((@number >> 3) & 7))
 }
 
+spec fn Least.is_among(self, rays: Rays, square: Square, set: u64) -> Bool {
+  @number == Int.max_value() or rays.has(square, set, @x + (@number & 7), @y + ((@number >> 3) & 7))
+}
+
 // Whether it's the least for the cells that come before the one at (left, top).
 spec fn Least.is_least_before(
   self,
@@ -422,7 +440,7 @@ spec fn Least.is_least_before(
   left: Int,
   top: Int,
 ) -> Bool {
-  @is_of(rays, plane) and every x: Coordinate {
+  @is_of(rays, plane) and @is_among(rays, square, set) and every x: Coordinate {
     every y: Coordinate {
       if rays.has(square, set, x, y) and (y < top or (y < top + 8 and x < left)) {
         @number < Int.max_value() and @number >> 6 <= rays.room(plane, x, y)
@@ -447,6 +465,8 @@ inline fn Rays.tightest_in_cell(
       }
     }
   }
+
+  claim result == Int.max_value() or has_bit(set, result & 63)
 
   (cell, levels) = (@cell(left, top), Levels.of(plane, left, top))
   proof cell_has_rays(self, plane, left, top, cell, levels)
