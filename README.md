@@ -39,7 +39,7 @@ fn main() {
 | `map.depth(x, y)` | Returns the stored depth, or none if the ray hit nothing. |
 
 - **A depth is a `u32`** that grows away from the lamp. Maps are smallest if flat surfaces have depths that are linear in x and y. For a lamp at a point, that's a scaled `1 - near / distance`, as in a depth buffer.
-- **Thickness is what compresses.** Give a sheet as much as your scene allows. Noise with none takes about 4.3 bytes a ray, which is a little more than a plain map.
+- **Thickness is what compresses.** Give a sheet as much as your scene allows. Noise with none takes about 4.3 bytes a ray, which is a little more than a plain map. The worst that's been found, thin and very steep scraps, takes 7.
 - **A lit surface may be exactly at the stored depth,** so keep the small bias that covers your own rounding, and give a patch its surface's slopes.
 - **There's no checksum.** Damage that leaves the tree well formed gives wrong shadows. src/layout.stet describes the bytes.
 - **Maps in the first format still open,** with the answers that they always gave. Pack them again for the faster lookups.
@@ -100,7 +100,7 @@ The main claims are in shadowpack.stet, and proved.stet puts them together.
 
 **Of the search for planes:**
 - A plane that's found fits every ray that it's used for, even after it's tilted or shared between tiles.
-- A tile of 256 by 256 rays, or a square in it, is only quartered if each plane that was tested on its rays has missed one.
+- A tile of 256 by 256 rays, or a square in it, is only quartered if each plane that was tested has missed one of the rays that it was tested on.
 
 ### Where the proofs stop
 - **Packing isn't proved to finish,** or not to panic or refuse good rays, and `open` isn't proved to accept its bytes. Those are tested.
@@ -108,7 +108,9 @@ The main claims are in shadowpack.stet, and proved.stet puts them together.
 - **`pack_tiles` is proved in two parts:** fitting one tile's hits, and putting fitted tiles together. The loop between them is only tested, by giving the same bytes as `pack`.
 - **`open` needs stack** for 15 nested calls and its shortcuts. The proof leaves out running out of that, and a `Patch` that's outside its type's range.
 - **A damaged map that opens** may hold a depth that isn't a `u32`. `depth` then gives none, though the ray may cast a shadow.
-- **Which planes get tested isn't proved.** The search can miss one that only just fits. For a square of several tiles, and for sharing out the rays of an 8 by 8 cell, the search is proved to return a plane if it tested one that fits. That the square then stays whole is only tested, and so is using a polled flat surface that fits a whole cell.
+- **Which planes get tested isn't proved,** or that any is. The search can miss one that only just fits.
+- **A square of several tiles can be quartered though a tested plane fits all its rays.** There a plane is only compared with each tile's own, and has to be as near to it as that tile's tightest ray allows. This costs up to about 26 bytes a tile.
+- **For those squares, and inside an 8 by 8 cell,** the search is proved to return a plane if one passed its test. That the square then stays whole is only tested, and so is using a polled flat surface that fits a whole cell.
 
 ### Checked as it packs
 Each link and part has to fit its field, the header has to read back, and the map has to open before its wide cells are marked. Otherwise packing panics, and returns no bytes.
@@ -117,6 +119,6 @@ Each link and part has to fit its field, the header has to read back, and the ma
 - Real maps pack, open and keep every ray: generated scenes, the worst cases of test/hard.sh, and up to four billion rays (slow/huge.sh).
 - Six maps that earlier versions saved, three in each format, still open and give every ray the depth that they did (tests/saved.tests). Fresh maps from the plain packer in tests/plain, which writes the first format, open and cast the same shadows.
 - The same rays give the same bytes on 1, 2, 3, 4, 7 and 16 cores, from `pack` and from `pack_tiles` (test/cores.sh).
-- A square that sees one flat object, at least two units thick, is left whole, and a wall of many tiles is one plane.
+- A tile or a smaller square that sees one flat object, at least two units thick, is left whole. A wall of many tiles is usually one plane if it's smooth and evenly thick.
 - The size of mixed surfaces, in generated mixes of two and three, and in random specks on the widest map. The packer finds them by polling rays, with a seed that comes from their place, so rays that were chosen to fool the poll could take more room. Their shadows would still be right.
 - The level's four maps don't grow (test/level.sh).
