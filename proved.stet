@@ -24,6 +24,7 @@ pub fn keeps_shadow(
     rays[row][column]
   })
 
+  // This is `pack`'s claim, for one ray. The lookups' claims give the rest.
   prove allows(given, stored_depth(bytes, x, y))
   map = shadowpack.open(bytes)
   is_shadowed = map.is_shadowed(x, y, depth)

@@ -126,9 +126,7 @@ inline fn Assembler.add_shares(edit self, shares: [Share], fitted: [Fitted]) -> 
   }
 
   surfaces = @surface_parts(shares, fitted)
-  spec before = @parts()
   index = @find_splits(shares, surfaces) else @add_splits(shares, surfaces)
-  proof sources_stay(before, @parts())
   prove every bit in 0..64 {
     @parts().last(index, bit, max_splits) == Int(surfaces[owner(shares, shares.size, bit)])
   } by {
@@ -149,9 +147,6 @@ inline fn Assembler.surface_parts(
 
   var surfaces = [u16(0); max_shares]
   for i, share in shares {
-    invariant @parts().extends((old self).parts()) and @cells == old @cells
-    invariant every done in 0..i { @parts().has_share(surfaces[done], shares[done], fitted) }
-
     spec before = @parts()
     surfaces[i] = @surface_part(share, fitted)
     proof sources_stay(before, @parts())
@@ -183,13 +178,8 @@ inline fn Assembler.add_splits(edit self, shares: [Share], surfaces: [u16; max_s
   // The split for the share at i has the index `end - i`, unless it's the first.
   end = cell_count + @others.size + shares.size - 2
   first = @add_named(:split(split_for(shares, surfaces, shares.size - 1, end)))
-  spec named = @named
   for i in reverse 1..shares.size - 1 {
-    invariant @parts().extends((old self).parts()) and @cells == old @cells and @named == named
     invariant cell_count + @others.size == end - i + 1
-    invariant every done in i..shares.size - 1 {
-      @parts().has_split(end - done, shares, surfaces, done, end - done + 1)
-    }
 
     _ = @add_other(:split(split_for(shares, surfaces, i, end)))
   }
@@ -229,9 +219,6 @@ inline fn Assembler.has_splits(
   spec var index = first
   for i in reverse 2..shares.size {
     invariant @parts().at(index) == part
-    invariant if @parts().has_splits(index, shares, surfaces, i) {
-      @parts().has_splits(first, shares, surfaces, shares.size)
-    }
 
     :split(Split { mask, inside, outside, .. }) = part else return false
     if mask != shares[i].rays or inside != surfaces[i] or outside < cell_count { return false }
@@ -294,15 +281,9 @@ pub fn Assembler.finish(edit self) -> Brick {
     }
   }
 
-  spec joined = @named + @others
   unused = u16(cell_count - @named.size)
   var parts = @named[..] + @others[..], plane_parts = replace(edit @plane_parts, [])
   for i in 0..parts.size {
-    invariant parts.size == joined.size
-    invariant every at in 0..parts.size {
-      if at < i { @parts().is_closed_up(joined[at], parts[at]) } else { parts[at] == joined[at] }
-    }
-
     invariant every number, index in plane_parts {
       index == no_part or (@parts().has_plane(index, number) and @parts().closed_up(index) >= i)
     }

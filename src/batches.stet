@@ -56,7 +56,6 @@ fn joined(take batches: List<List<Tile>>, count: Int) -> List<Tile> {
   tiles.reserve(count)
   for at, batch in take batches {
     invariant tiles.size == min(at * tiles_per_batch, count)
-    invariant every i, tile in tiles { tile == all[i / tiles_per_batch][i % tiles_per_batch] }
 
     tiles.append(batch)
   }
@@ -80,13 +79,6 @@ fn fit_batch<E>(areas: [Area], first: Size, cast: pure fn(Int, Int) -> Hit? fail
   var loaded = Rays.new(), fitter = Fitter.new(), tiles = List<Tile>()
   for at in 0..min(areas.size - first, tiles_per_batch) {
     invariant tiles.size == at
-    invariant every i, tile in tiles {
-      every x: Coordinate {
-        every y: Coordinate {
-          if areas[first + i].has(x, y) and cast(x, y) returns hit { tile.keeps(limits(hit, x, y)) }
-        }
-      }
-    }
 
     area = areas[first + at]
     loaded.load(area, (column, row) => cast(area.x + column, area.y + row))

@@ -23,7 +23,6 @@ pub inline fn store(edit bytes: [u8], at: Int, word: u64) {
   claim every place in 8 * at..8 * at + 64 { bit_at(bytes, place) == bit_of(word, place - 8 * at) }
 
   bytes.store_le64(at, word)
-  proof word_has_bits(bytes, at)
 }
 
 proof fn word_has_bits(bytes: [u8], at: Int) {
@@ -34,7 +33,6 @@ proof fn word_has_bits(bytes: [u8], at: Int) {
     loaded_word_has_bytes(bytes, at)
     bit = place - 8 * at
     prove place >> 3 == at + (bit >> 3) and place & 7 == bit & 7
-    cases bit
   }
 }
 
@@ -44,10 +42,6 @@ pub proof fn held_bits_are_read(bytes: [u8], place: Int, count: Int, word: u64) 
 
   word_has_bits(bytes, place >> 3)
   loaded = format.word(bytes, place >> 3)
-  prove every bit in 0..count { bit_of(loaded >> (place & 7), bit) == bit_of(word, bit) } by {
-    prove bit_at(bytes, place + bit) == bit_of(word, bit)
-    prove bit_at(bytes, place + bit) == bit_of(loaded, (place & 7) + bit)
-  }
 
   same_bits_are_equal(loaded >> (place & 7), word, count)
 }
@@ -74,10 +68,4 @@ proof fn same_bits_are_equal(a: u64, b: u64, count: Int) {
 pub proof fn copies_hold(part: [u8], whole: [u8], offset: Int, place: Int, count: Int, word: u64) {
   require holds(part, place, count, word), appears_at(whole, part, offset)
   claim holds(whole, 8 * offset + place, count, word)
-
-  prove every at in 8 * offset + place..8 * offset + place + count {
-    bit_at(whole, at) == bit_at(part, at - 8 * offset)
-  } by {
-    prove (at - 8 * offset) >> 3 == (at >> 3) - offset and (at - 8 * offset) & 7 == at & 7
-  }
 }

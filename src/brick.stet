@@ -111,7 +111,6 @@ pub fn Brick.number_masks(edit self, edit masks: Masks) {
   }
 
   for i in 0..@parts.size {
-    invariant (old masks).list.is_prefix_of(masks.list) and have_same_splits(old @parts, @parts)
     invariant every at, part in @parts {
       (part is :split(_) or part == (old @parts)[at])
         and (at >= i or part.has_number_in(masks.list))
@@ -154,7 +153,7 @@ inline fn Part.number(self, bits: IndexBits, planes_start: Int, reliefs_start: I
 
 inline fn Split.number(self, bits: IndexBits) -> u64 {
   require max(@inside, @outside) >> bits == 0
-  claim Part.split(self).is_stored_as(result, bits, 0, 0) by { cases bits }
+  claim Part.split(self).is_stored_as(result, bits, 0, 0)
 
   4 * ((((u64(@mask_number) << bits) + @outside) << bits) + @inside) + split_kind
 }
@@ -208,7 +207,6 @@ pub fn Brick.write(self, header: Header, planes_start: Int, edit out: Output) {
     out.put(part.number(header.index_bits, planes_start, reliefs_start), header.part_width)
   }
 
-  prove out.size() == reliefs_start
   out.put_bytes(@reliefs)
 }
 

@@ -96,8 +96,6 @@ inline fn misses_on_map(rays: Rays, cell: Square) -> u64 {
     every y in cell.y..cell.y + 8 {
       if rays.area.has(x, y) { has_bit(result, 8 * (y % 8) + x % 8) == rays.is_miss(x, y) }
     }
-  } by {
-    grid.ray_is_at_bit(cell, x, y)
   }
 
   rays.misses_in(cell) & rays.on_map(cell.x, cell.y)
@@ -123,8 +121,6 @@ pub fn Cells.are_all_sky(self, rays: Rays, area: Area) -> Bool {
   claim if result { is_sky_before(rays, area, 0, cells_across) }
 
   for row in 0..area.height.ceil_div(cell_side) {
-    invariant is_sky_before(rays, area, 0, row)
-
     for column in 0..area.width.ceil_div(cell_side) {
       invariant is_sky_before(rays, area, column, row)
 
@@ -142,9 +138,6 @@ inline fn Cells.is_sky(self, rays: Rays, cell: Square) -> Bool {
     every y in cell.y..cell.y + 8 {
       if result and rays.area.has(x, y) { rays.is_miss(x, y) }
     }
-  } by {
-    grid.ray_is_at_bit(cell, x, y)
-    prove cell_index(x, y) == cell_index(cell.x, cell.y)
   }
 
   @hits(rays, cell).rays == 0
@@ -175,10 +168,6 @@ pub inline fn Cells.set_number(edit self, area: Area, number: u16) {
   }
 
   for row in 0..area.height.ceil_div(cell_side) {
-    invariant every index, own in @numbers {
-      own == if is_among(area, row, index) { number } else { (old @numbers)[index] }
-    }
-
     first = cell_index(area.x, area.y) + row * cells_across
     @numbers[first..first + area.width.ceil_div(cell_side)].fill(number)
   }
@@ -196,10 +185,6 @@ pub fn Cells.common_number(self, area: Area) -> u16? {
   number = @numbers[cell_index(area.x, area.y)]
   if number == divided { return none }
   for row in 0..area.height.ceil_div(cell_side) {
-    invariant every index, own in @numbers {
-      if is_among(area, row, index) { own == number }
-    }
-
     first = cell_index(area.x, area.y) + row * cells_across
     if @numbers[first..first + area.width.ceil_div(cell_side)].any(other => other != number) {
       return none

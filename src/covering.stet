@@ -1,8 +1,6 @@
 // The planes of one tile, and how a piece of it gets one: a plane that's known already, a known one
 // that's been tilted to take the piece in, or else a new one.
 
-part proofs/covering
-
 import ./grid { Area, Square, all_rays, cell_side, for_each_bit }
 import ./plane { Coordinate, Plane, Sample, unit }
 import ./rays { Rays, tile_side }
@@ -476,8 +474,6 @@ fn Planes.add_use(edit self, rays: Rays, index: Int, piece: Piece, room: Int) {
         }
       }
     }
-  } by {
-    earlier_uses_stay(rays, @uses, added, at, x, y)
   }
 
   @uses.push(added)

@@ -93,7 +93,6 @@ pub fn Divider.brick(
 
   var flats = Flats.new(rays, planes, pieces), at = 0
   while left != 0 {
-    invariant planes.extends(old planes, rays)
     invariant every done in 0..64 {
       has_bit(left, done) or has_cell(@assembler, planes, rays, square, done)
     }
@@ -109,7 +108,6 @@ pub fn Divider.brick(
       if rays.area.has(x, y) and square.has(x, y) { brick_suits(made, planes, rays, x, y) }
     }
   } by {
-    grid.ray_is_in_brick(square, x, y)
     cell_has_ray(finished, planes, rays, square, cell_bit(x, y), grid.ray_bit(x, y), x, y)
   }
 
@@ -215,8 +213,6 @@ inline fn Divider.share_out(
   var rest = hits.rays
   (first, count) = flats.candidates(at)
   for flat in first..count {
-    invariant planes.extends(old planes, rays) and identical(@assembler, old @assembler)
-    invariant @is_right(planes, rays, cell)
     invariant rest & ~hits.rays == 0 and (hits.rays | missed) & ~(@shared | rest) == 0
 
     spec before = planes
@@ -304,7 +300,6 @@ fn Divider.cover_sheets(
   joins = sheets.joins_in(rays, cell, set)
   var rest = set
   while rest != 0 {
-    invariant planes.extends(old planes, rays) and identical(@assembler, old @assembler)
     invariant @is_right(planes, rays, cell)
       and rest & ~set == 0
       and @shared == old @shared | (set & ~rest)
@@ -336,7 +331,6 @@ fn Divider.cover_sheet(
   claim @shared == old @shared | set
 
   found = planes.for_rays(rays, cell, set)
-  proof shares_stay(self, old planes, planes, rays, cell)
   trend = match found {
     :plane(index) => return @add_plane(rays, planes, cell, set, index + 1)
     :trend(slopes) => slopes

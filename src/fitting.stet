@@ -142,10 +142,7 @@ fn Division.of(planes: Planes, take leaves: List<Leaf?>) -> Division {
 
   var division = Division { planes: [], slacks: [], leaves }
   division.planes.reserve(planes.known.size)
-  for index, known in planes.known {
-    invariant division.planes.size == index
-      and every done in 0..index { division.has_plane(done, planes.known[done].slack) }
-
+  for known in planes.known {
     if known.cells < min_shared_cells {
       division.planes.push(:own(known.slack.plane))
     } else {
@@ -179,8 +176,6 @@ fn Fitter.fit_squares(edit self, rays: Rays) {
 
   // This ends, since a square only adds smaller ones, and a cell adds none.
   while next < @squares.size {
-    invariant @is_right(rays)
-
     square = @squares[next]
     next += 1
     area = square.within(rays.area) else continue

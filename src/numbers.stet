@@ -31,7 +31,6 @@ pub fn put(edit out: List<u8>, number: Int, width: Width) {
   }
 
   out.put_le64(u64.wrap(number))
-  prove every k in 0..8 { out[start + k] == u8.wrap(u64.wrap(number) >> (8 * k)) }
   out.truncate(out.size - 8 + width)
   prove every map: List<u8> {
     if agree_from(start, out, map) {
@@ -45,9 +44,7 @@ pub fn put(edit out: List<u8>, number: Int, width: Width) {
 proof fn bytes_make_number(map: [u8], start: Int, width: Width, word: u64) {
   require 0 <= start <= map.size - 8,
     every k in 0..width { map[start + k] == u8.wrap(word >> (8 * k)) }
-  claim format.number(map, start, width) == format.low_bits(word, 8 * width) by { cases width }
-
-  loaded_word_has_bytes(map, start)
+  claim format.number(map, start, width) == format.low_bits(word, 8 * width)
 }
 
 pub inline fn load(bytes: [u8], at: Int, width: Width) -> Size {

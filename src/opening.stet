@@ -123,7 +123,6 @@ fn check_brick(opened: Tree, link: Link) -> Int fails OpenError {
   }
 
   prove every place in 0..64 { format.has_cell(bytes, link.number, place) } by {
-    prove opened.records.at(link.start())[place] & 63 <= named
     splits_end(
       bytes,
       link.number,
@@ -248,10 +247,6 @@ fn check_wide_cells(opened: Tree, leaf: Subtree) fails OpenError {
 
   cells = opened.records.at(leaf.link.start())
   marked = masks.bitmask_x64(cell => cells[cell] >= brick.wide_flag)
-  prove every place in 0..64 {
-    grid.has_bit(marked, place)
-      == (format.byte(opened.records.bytes, leaf.link.start() + place) >= 128)
-  }
 
   if marked != 0 and marked & ~widening.wide_cells(opened, leaf) != 0 { fail :damaged }
 }
@@ -281,7 +276,6 @@ fn add_shortcuts(edit opened: Tree, subtree: Subtree, far: u32) {
   }
 
   for index in 0..4 {
-    invariant identical(opened, Tree { ..before, shortcuts: opened.shortcuts })
     invariant every at in 0..shortcuts_across * shortcuts_across {
       (column, row) = (at % shortcuts_across, at / shortcuts_across)
       if subtree.has(bits, column, row) and subtree.quarter_with(bits, column, row) < index {
@@ -315,13 +309,6 @@ inline fn fill_square(
   claim never panics
 
   (left, top, across) = (column << levels, row << levels, 1 << levels)
-  prove max(left, top) + across <= shortcuts_across by { cases levels }
-  prove every n in 0..shortcuts_across {
-    (n >> levels == column) == (left <= n < left + across)
-      and (n >> levels == row) == (top <= n < top + across)
-  } by {
-    cases levels
-  }
 
   for y in top..top + across {
     invariant every at in 0..shortcuts_across * shortcuts_across {

@@ -45,21 +45,6 @@ pub spec fn Output.extends(self, before: Output) -> Bool {
   }
 }
 
-// Whether only some number of bytes have been added, and no brick.
-spec fn Output.has_added(self, before: Output, count: Int) -> Bool {
-  before.bytes.is_prefix_of(@bytes)
-    and @bytes.size == before.bytes.size + count
-    and @brick_starts == before.brick_starts
-}
-
-proof fn added_bytes_stay(before: Output, after: Output, count: Int) {
-  require after.has_added(before, count)
-  claim after.extends(before)
-  claim every map: List<u8> {
-    if after.may_become(map) { numbers.agree_from(before.bytes.size, after.bytes, map) }
-  }
-}
-
 // A number that's too large for its width panics, and isn't cut short.
 pub inline fn Output.put(edit self, number: u64, width: Width) {
   require width == 8 or number >> (8 * width) == 0
@@ -69,8 +54,7 @@ pub inline fn Output.put(edit self, number: u64, width: Width) {
   }
 
   numbers.put(edit @bytes, Int.wrap(number), width)
-  proof added_bytes_stay(old self, self, width)
-  prove format.low_bits(u64.wrap(Int.wrap(number)), 8 * width) == number by { cases width }
+  prove format.low_bits(u64.wrap(Int.wrap(number)), 8 * width) == number
 }
 
 pub inline fn Output.put_plane(edit self, written: Plane) {
@@ -80,7 +64,6 @@ pub inline fn Output.put_plane(edit self, written: Plane) {
   }
 
   surface.write_plane(written, edit @bytes)
-  proof added_bytes_stay(old self, self, surface.plane_size)
 }
 
 pub inline fn Output.put_bytes(edit self, written: [u8]) {
@@ -93,14 +76,12 @@ pub inline fn Output.put_bytes(edit self, written: [u8]) {
   }
 
   @bytes.extend(written)
-  proof added_bytes_stay(old self, self, written.size)
 }
 
 pub fn Output.put_zeros(edit self, count: Size) {
   claim @extends(old self)
 
   @bytes.grow_by(count, 0)
-  proof added_bytes_stay(old self, self, count)
 }
 
 pub inline fn Output.start_brick(edit self, cells: [u8; cell_count]) {
@@ -131,6 +112,7 @@ pub fn Output.finish(take self, header: Header, marks_wide_cells: Bool) -> List<
   map[..header_size].copy_from(first)
   if marks_wide_cells {
     for i, cells in wide_cells(map) {
+      // A mark changes nothing that a depth is read from.
       invariant has_same_body(written, brick_starts, map)
 
       mark(edit map, brick_starts[i], cells)
@@ -155,12 +137,5 @@ inline fn mark(edit map: [u8], start: Size, cells: u64) {
       or (byte == (old map)[at] | wide_flag and start <= at < start + cell_count)
   }
 
-  grid.for_each_bit(cells, cell => {
-    invariant every at, byte in map {
-      byte == (old map)[at]
-        or (byte == (old map)[at] | wide_flag and start <= at < start + cell_count)
-    }
-
-    map[start + cell] |= wide_flag
-  })
+  grid.for_each_bit(cells, cell => { map[start + cell] |= wide_flag })
 }

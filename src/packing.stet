@@ -19,8 +19,6 @@ pub fn tile_areas(width: Side, height: Side) -> List<Area> {
     every y in 0..height {
       result.get(tile_number(width, x, y)) is some(area) and area.has(x, y)
     }
-  } by {
-    tile_number_gives_place(width, height, x, y)
   }
 
   across = width.ceil_div(tile_side)
@@ -95,7 +93,6 @@ fn Packer.add_square(edit self, square: Square, edit tiles: [Tile]) -> Link? {
 
   var quarters: [Link?; 4] = [none; 4]
   for index in 0..4 {
-    invariant @builder.extends(old @builder) and @map == old @map
     invariant every ray: Sample {
       if @needs(old tiles, ray) {
         if is_done(square, index, ray) {
@@ -115,10 +112,8 @@ fn Packer.add_square(edit self, square: Square, edit tiles: [Tile]) -> Link? {
 inline fn quarter(square: Square, index: Int) -> Square {
   proved require is_in_tree(square) and square.side > brick_side and 0 <= index < 4
   claim is_in_tree(result)
-      and result.side == square.side / 2
-      and bits_of(result) == bits_of(square) - 1 by {
-    cases bits_of(square)
-  }
+    and result.side == square.side / 2
+    and bits_of(result) == bits_of(square) - 1
 
   claim every ray: Sample {
     result.has(ray.x, ray.y)
@@ -126,7 +121,6 @@ inline fn quarter(square: Square, index: Int) -> Square {
   } by {
     half_has_place(square.x, bits_of(square), index % 2, ray.x)
     half_has_place(square.y, bits_of(square), index / 2, ray.y)
-    cases index
   }
 
   square.quarter(index)
@@ -177,12 +171,6 @@ fn Packer.slacks_in(self, area: Area, tiles: [Tile]) -> List<Slack>? {
     while x < area.x + area.width {
       invariant x % tile_side == 0 and x >= 0 and @has_slacks_before(slacks, area, tiles, x, y)
 
-      prove every ray: Sample {
-        if x <= ray.x < x + tile_side and y <= ray.y < y + tile_side {
-          tile_number(@map.width, ray.x, ray.y) == tile_number(@map.width, x, y)
-        }
-      }
-
       :whole(own) = tiles[@tile_index(x, y)] else return none
       slacks.push(own)
       x += tile_side
@@ -200,11 +188,7 @@ fn tightest(slacks: [Slack], trial: Plane) -> Sample {
   }
 
   var found = slacks[0].corners()[0]
-  for i, own in slacks {
-    invariant if trial.room_at(found) >= 0 {
-      every done in 0..i { slacks[done].allows(trial) }
-    }
-
+  for own in slacks {
     for corner in own.corners() {
       if trial.room(corner) < trial.room(found) { found = corner }
     }
@@ -247,9 +231,7 @@ fn Packer.renumbered(edit self, take division: Division) -> List<Leaf?> {
   }
 
   for i in 0..leaves.size {
-    invariant @builder.extends(old @builder)
-      and @has_numbers(division, numbers)
-      and leaves.size == given.leaves.size
+    // The leaves before this one have the map's numbers, and the rest still have the tile's.
     invariant every at, leaf in leaves {
       if at < i {
         @stands_for_leaf(leaf, division, given.leaves[at])
@@ -275,17 +257,6 @@ inline fn Packer.renumber(edit self, division: Division, edit numbers: [Int?], e
   claim @has_numbers(division, numbers) and @stands_for_leaf(:brick(made), division, :brick(given))
 
   for i in 0..made.parts.size {
-    invariant @builder.extends(old @builder)
-      and @has_numbers(division, numbers)
-      and made.parts.size == given.parts.size
-    invariant every at, part in made.parts {
-      if at < i {
-        @stands_for_part(part, division, given.parts[at])
-      } else {
-        part == given.parts[at]
-      }
-    }
-
     if edit made.parts[i] is :plane(number) { number = @new_number(division, edit numbers, number) }
   }
 
@@ -336,7 +307,6 @@ fn Packer.add_leaves(edit self, square: Square, edit leaves: [Leaf?]) -> Link? {
 
   var quarters: [Link?; 4] = [none; 4]
   for index in 0..4 {
-    invariant @builder.extends(old @builder) and @map == old @map
     invariant every ray: Sample {
       if is_done(square, index, ray) {
         if leaf_keeps(planes, leaf_of(old leaves, ray), ray) {

@@ -125,7 +125,6 @@ inline fn only_plane(
 
   cell = map.cell(leaf, x, y)
   if cell < brick.wide_flag { return none }
-  prove format.has_true_marks(bytes, x >> 6, y >> 6)
   proof format.marked_cell_covers(bytes, x, y)
   map.part(leaf, cell & 63).start()
 }
@@ -178,14 +177,8 @@ fn in_windows(map: Tree, patch: Patch) -> u64 {
   bottom = min(patch.y + patch.height, map.height)
   var found = u64(0), y = top
   while y < bottom {
-    invariant top <= y < bottom + 4
-    invariant every bit in 0..64 {
-      has_bit(found, bit) == (patch.y + bit / 8 < y and is_beyond(map, patch, bit))
-    }
-
     var x = left
     while x < right {
-      invariant left <= x < right + 4
       invariant every bit in 0..64 {
         (u, v) = (patch.x + bit % 8, patch.y + bit / 8)
         has_bit(found, bit) == ((v < y or (v < y + 4 and u < x)) and is_beyond(map, patch, bit))

@@ -112,10 +112,6 @@ simd fn on_tilt(rays: Rays, square: Square, set: u64, slope_x: i32, slope_y: i32
     }
 
     for k in 0..8 {
-      invariant every bit in 0..8 * row + k {
-        heights[bit] == height_for(need(cell, tilt, set, bit), shift)
-      }
-
       heights[8 * row + k] = u32((needs[row][k] + ((1 << shift) - 1)) >> shift)
     }
   }

@@ -34,13 +34,15 @@ pub proof fn allowed_plane_fits(own: Slack, other: Plane) {
   claim every ray: Sample {
     if own.keeps(ray) { other.room_at(ray) >= 0 }
   } by {
+    // The gap between the planes is linear across the area,
     plane.is_between_ends(other.slope_x - own.plane.slope_x, ray.x - own.area.x, own.area.width - 1)
+
+    // and down it.
     plane.is_between_ends(
       other.slope_y - own.plane.slope_y,
       ray.y - own.area.y,
       own.area.height - 1,
     )
-    prove own.is_near(other, ray.x, ray.y)
   }
 }
 

@@ -32,15 +32,11 @@ pub fn write_plane(written: Plane, edit out: List<u8>) {
   }
 
   numbers.put(edit out, 4 * written.base, 8)
-  spec with_base = out
   numbers.put(edit out, written.slope_x, 5)
-  spec with_slope = out
   numbers.put(edit out, written.slope_y, 5)
   prove every map: List<u8> {
     if numbers.agree_from(start, out, map) { is_plane_at(map, start, written) }
   } by {
-    prove numbers.agree_from(start, with_base, map)
-      and numbers.agree_from(start + 8, with_slope, map)
     plane_is_read(map, start, written)
   }
 }
@@ -161,12 +157,10 @@ inline fn joined(low: u64, low_bits: Size, high: u32, high_bits: HeightBits) -> 
     and low >> low_bits == 0
     and high < 1 << high_bits
     and low_bits + high_bits <= 64
-  claim low_bits + high_bits == 64 or result >> (low_bits + high_bits) == 0 by { cases low_bits }
+  claim low_bits + high_bits == 64 or result >> (low_bits + high_bits) == 0
   claim every bit in 0..64 {
     bit_of(result, bit)
       == if bit < low_bits { bit_of(low, bit) } else { bit_of(high, bit - low_bits) }
-  } by {
-    cases low_bits
   }
 
   low | (u64(high) << low_bits)
@@ -175,12 +169,8 @@ inline fn joined(low: u64, low_bits: Size, high: u32, high_bits: HeightBits) -> 
 // Returns the bits of a word that come after the whole bytes among some number of them.
 inline fn last_byte(word: u64, count: Size) -> u64 {
   proved require count == 64 or (count < 64 and word >> count == 0)
-  claim result >> (count & 7) == 0 by { cases count }
-  claim every bit in 0..count & 7 {
-    bit_of(result, bit) == bit_of(word, 8 * (count >> 3) + bit)
-  } by {
-    cases count
-  }
+  claim result >> (count & 7) == 0
+  claim every bit in 0..count & 7 { bit_of(result, bit) == bit_of(word, 8 * (count >> 3) + bit) }
 
   if count == 64 { 0 } else { word >> (count & ~7) }
 }
@@ -198,7 +188,6 @@ pub fn Relief.write(self, heights: [u32; 64], bottom: Row, edit out: List<u8>) {
   size = @fill(heights, bottom, edit out[start..])
   spec written = out[start..][..size]
   out.truncate(start + size)
-  prove out == old out + written
   prove every bit in 8 * @top..8 * bottom + 8 {
     gives_depth(out, start, bit, @depth_at(bit, heights[bit]))
   } by {

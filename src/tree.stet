@@ -208,7 +208,6 @@ pub inline fn Tree.leaf(self, x: Coordinate, y: Coordinate) -> Link {
   if link.kind() != node_kind { return link }
   if link.number == from_root { (link, bits) = (@root, @root_bits) }
   while link.kind() == node_kind {
-    invariant 6 <= bits <= @root_bits
     invariant link.number == format.link_over(@records.bytes, bits, x >> bits, y >> bits)
     decreases bits
 
@@ -247,9 +246,6 @@ pub inline fn Tree.cell(self, brick: Link, x: Int, y: Int) -> u8 {
     format.max_parts,
   )
   claim never panics
-
-  prove y & 56 == 8 * ((y >> 3) & 7)
-  prove format.has_cell(@records.bytes, brick.number, (y & 56) + ((x >> 3) & 7))
 
   @records.at(brick.start())[(y & 56) + ((x >> 3) & 7)]
 }

@@ -21,11 +21,7 @@ pub fn mark_shortcuts(edit map: Tree) {
   for row in 0..(map.height - 7) >> bits {
     invariant is_marking_of(old map, map)
 
-    for column in 0..(map.width - 7) >> bits {
-      invariant is_marking_of(old map, map)
-
-      mark_shortcut(edit map, column, row)
-    }
+    for column in 0..(map.width - 7) >> bits { mark_shortcut(edit map, column, row) }
   }
 }
 
@@ -43,9 +39,7 @@ inline fn mark_shortcut(edit map: Tree, column: Int, row: Int) {
   claim is_marking_of(before, map)
   claim never panics
 
-  prove max(column, row) + 1 < 1 << (map.root_bits - bits) <= shortcuts_across by {
-    cases map.root_bits
-  }
+  prove max(column, row) + 1 < 1 << (map.root_bits - bits) <= shortcuts_across
 
   at = row * shortcuts_across + column
   shortcut = map.shortcuts[at]
@@ -98,14 +92,6 @@ pub simd fn wide_cells(map: Tree, leaf: Subtree) -> u64 {
       & (starts[at + 10] == start)
   })
 
-  prove every place in 0..64 {
-    if has_bit(wide, place) {
-      format.is_wide_cell(bytes, 8 * leaf.column + place % 8, 8 * leaf.row + place / 8)
-    }
-  } by {
-    cases place
-  }
-
   wide
 }
 
@@ -128,11 +114,7 @@ inline fn plane_starts(map: Tree, leaf: Subtree) -> [Int; 9 * 9] {
   (x, y) = (brick_side * leaf.column, brick_side * leaf.row)
   (columns, rows) = (min((map.width - x) / cell_side, 9), min((map.height - y) / cell_side, 9))
   for (top, bottom) in [(0, min(rows, 8)), (8, rows)] {
-    invariant are_plane_starts(bytes, leaf, starts)
-
     for (left, right) in [(0, min(columns, 8)), (8, columns)] {
-      invariant are_plane_starts(bytes, leaf, starts)
-
       if top >= bottom or left >= right { continue }
       beside = if top + left == 0 {
         leaf.link
@@ -142,11 +124,7 @@ inline fn plane_starts(map: Tree, leaf: Subtree) -> [Int; 9 * 9] {
 
       prove beside.is_leaf_at(bytes, x + cell_side * left, y + cell_side * top)
       for row in top..bottom {
-        invariant are_plane_starts(bytes, leaf, starts)
-
         for column in left..right {
-          invariant are_plane_starts(bytes, leaf, starts)
-
           start = plane_start(map, beside, cell_side * column, cell_side * row)
           prove start == format.cell_plane(bytes, 8 * leaf.column + column, 8 * leaf.row + row)
           starts[9 * row + column] = start

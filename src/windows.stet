@@ -119,7 +119,6 @@ simd fn in_leaves(map: Tree, points: Points, first: Link, rays: u64) -> u64 {
   // Only a window that starts in a brick's last cells can reach the next brick.
   (column, row) = (max((points.x & 63) - 56, 0), max((points.y & 63) - 56, 0))
   sets = quarters_at(column, row)
-  proof quarter_has_one_leaf(map, points, rays, sets[0], 0)
   var found = points.in_leaf(map, first, rays & sets[0])
   spec var done = rays & sets[0]
   for i in 1..4 {
@@ -196,7 +195,7 @@ inline fn Points.in_cell(self, map: Tree, leaf: Link, across: Int, down: Int, ra
   if rays == 0 { return 0 }
   (column, row) = ((@x & 7) - across, (@y & 7) - down)
   part = map.cell_part(leaf, @x + across, @y + down)
-  prove @is_at(column, row) by { grid.first_bit_is_set(rays) }
+  prove @is_at(column, row)
   prove @are_in_part(bytes, leaf.number, part.number, format.max_parts, rays)
   if part.kind() == split_kind { return in_split(map, self, leaf, part, column, row, rays) }
   @in_surface(map, part, column, row, rays)
@@ -254,13 +253,6 @@ simd fn in_split(
 
     split = map.split(next)
     inside = rest & points.lined_up(map.mask(split), column, row)
-    prove points.are_in_part(
-      bytes,
-      leaf.number,
-      format.part_at(bytes, leaf.number, split.inside),
-      splits - 1,
-      inside,
-    )
     if inside != 0 {
       found |= points.in_surface(map, map.part(leaf, split.inside), column, row, inside)
     }

@@ -181,14 +181,7 @@ fn write_masks(masks: [u64], edit out: Output) {
     if out.may_become(map) { has_masks(map, masks, masks.size) }
   }
 
-  for i, mask in masks {
-    invariant out.size() == header_size + 8 * i
-    invariant every map: List<u8> {
-      if out.may_become(map) { has_masks(map, masks, i) }
-    }
-
-    out.put(mask, 8)
-  }
+  for mask in masks { out.put(mask, 8) }
 }
 
 fn write_planes(planes: [Plane], edit out: Output) {
@@ -200,9 +193,6 @@ fn write_planes(planes: [Plane], edit out: Output) {
 
   for i, written in planes {
     invariant out.extends(old out) and out.size() == start + plane_size * i
-    invariant every map: List<u8> {
-      if out.may_become(map) { has_planes(map, start, planes, i) }
-    }
 
     out.put_plane(written)
   }
@@ -226,9 +216,6 @@ fn write_items(
   var starts = List<Size>()
   for i, item in take items {
     invariant out.extends(old out) and starts.size == i
-    invariant every map: List<u8> {
-      if out.may_become(map) { Written { map, header, planes_start, starts }.has_items(all) }
-    }
 
     start = out.size()
     match item {
@@ -259,11 +246,6 @@ inline fn write_node(
 
   for i, link in links {
     invariant out.extends(old out) and out.size() == link_place(start, header.link_width, i)
-    invariant every map: List<u8> {
-      if out.may_become(map) {
-        Written { map, header, planes_start, starts }.has_links(start, links, i)
-      }
-    }
 
     out.put(u64(link.number(planes_start, starts)), header.link_width)
   }

@@ -144,7 +144,6 @@ proof fn splits_are_linked(
   claim parts.has_splits(index, shares, surfaces, count)
 
   if count > 2 {
-    prove parts.has_split(end - (count - 2), shares, surfaces, count - 2, end - (count - 2) + 1)
     splits_are_linked(parts, end - count + 2, shares, surfaces, count - 1, end)
   }
 }
@@ -201,8 +200,6 @@ proof fn closing_up_keeps_splits(
   }
 
   if parts.at(index) is some(part) {
-    prove joined[parts.closed_up(index)] == part
-      and parts.is_closed_up(part, finished[parts.closed_up(index)])
     if splits > 0 and part is :split(Split { mask, inside, outside, .. }) {
       closing_up_keeps_splits(
         parts,

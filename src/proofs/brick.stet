@@ -20,9 +20,6 @@ proof fn part_is_read(written: Brick, placed: Placed, index: Int) {
     placed.planes_start,
     reliefs_start,
   )
-
-  prove format.part_start(placed.map, placed.link(), index)
-    == part_place(placed.start, placed.header.part_width, index)
 }
 
 proof fn splits_are_read(
@@ -48,7 +45,6 @@ proof fn splits_are_read(
 
   if written.parts.get(index) is some(part) {
     part_is_read(written, placed, index)
-    prove format.is_split(placed.part(index)) == (part is :split(_))
     if splits > 0 and part is :split(Split { mask, inside, outside, mask_number }) {
       stored = format.split(placed.map, placed.part(index))
       prove stored.inside == inside
@@ -84,7 +80,6 @@ pub proof fn brick_is_read(
 
   first = written.cells[cell_bit(x, y)]
   prove format.byte(placed.map, placed.start + cell_bit(x, y)) & 63 == first
-  prove format.cell_part(placed.map, placed.link(), x, y) == placed.part(first)
   splits_are_read(written, placed, first, max_splits, x, y)
   if last_part(written.parts, first, ray_bit(x, y), max_splits) is some(last) {
     part_is_read(written, placed, last)

@@ -123,14 +123,6 @@ proof fn hits_and_misses(rays: Rays, known: Cells, cell: Square, hits: u64, miss
     (x, y) = (cell.x + bit % 8, cell.y + bit / 8)
     if has_bit(missed, bit) and rays.area.has(x, y) { rays.is_miss(x, y) }
   }
-
-  prove every bit in 0..64 {
-    (x, y) = (cell.x + bit % 8, cell.y + bit / 8)
-    if rays.area.has(x, y) { has_bit(missed, bit) == rays.is_miss(x, y) }
-  } by {
-    (x, y) = (cell.x + bit % 8, cell.y + bit / 8)
-    prove cell_index(x, y) == cell_index(cell.x, cell.y) and 8 * (y % 8) + x % 8 == bit
-  }
 }
 
 proof fn cell_has_ray(

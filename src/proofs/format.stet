@@ -36,8 +36,6 @@ pub proof fn leaf_is_found(bytes: [u8], bits: Int, x: Int, y: Int) {
   claim leaf(bytes, x, y) == link_over(bytes, bits, x >> bits, y >> bits)
   claim has_leaf(bytes, leaf(bytes, x, y))
 
-  shifts_add(x, 6, bits - 6)
-  shifts_add(y, 6, bits - 6)
   leaf_covers(bytes, 6, bits - 6, x >> 6, y >> 6)
   subtree_is_there(bytes, 6, x >> 6, y >> 6)
 }
@@ -68,9 +66,6 @@ pub proof fn marked_cell_covers(bytes: [u8], x: Int, y: Int) {
   claim is_plane(cell_part(bytes, brick, x, y))
   claim covers_patches(bytes, start(cell_part(bytes, brick, x, y)), x, y)
 
-  place = 8 * ((y >> 3) & 7) + ((x >> 3) & 7)
-  prove 8 * (x >> 6) + place % 8 == x >> 3 and 8 * (y >> 6) + place / 8 == y >> 3
-  prove byte(bytes, start(brick) + place) >= 128
   wide_cell_covers(bytes, x, y)
 }
 
@@ -84,7 +79,6 @@ proof fn wide_cell_covers(bytes: [u8], x: Int, y: Int) {
       depth(bytes, u, v) == plane_level(bytes, cell_plane(bytes, x >> 3, y >> 3), u, v) >> 12
     }
   } by {
-    prove cell_plane(bytes, u >> 3, v >> 3) == cell_plane(bytes, x >> 3, y >> 3)
     cell_has_plane(bytes, u, v)
   }
 }
@@ -107,14 +101,11 @@ pub proof fn bits_are_in_word(bytes: [u8], at: Int, shift: Int, count: Int) {
     u8(shift & 7),
     u8(count),
   )
-  prove (8 * at + shift) >> 3 == at + (shift >> 3) and (8 * at + shift) & 7 == shift & 7
 }
 
 proof fn words_overlap(bytes: [u8], at: Int, step: Int) {
   require 0 <= at <= bytes.size - 16, 0 <= step < 8
-  claim word(bytes, at) >> (8 * step) == low_bits(word(bytes, at + step), 64 - 8 * step) by {
-    cases step
-  }
+  claim word(bytes, at) >> (8 * step) == low_bits(word(bytes, at + step), 64 - 8 * step)
 
   loaded_word_has_bytes(bytes, at)
   loaded_word_has_bytes(bytes, at + step)
@@ -123,7 +114,5 @@ proof fn words_overlap(bytes: [u8], at: Int, step: Int) {
 proof fn overlap_has_bits(first: u64, second: u64, step: u8, extra: u8, count: u8) {
   require step < 8, extra < 8, count <= 40, 8 * step + extra + count <= 64
   require first >> (8 * step) == low_bits(second, 64 - 8 * step)
-  claim low_bits(first >> (8 * step + extra), count) == low_bits(second >> extra, count) by {
-    cases step, extra
-  }
+  claim low_bits(first >> (8 * step + extra), count) == low_bits(second >> extra, count)
 }

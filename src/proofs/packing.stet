@@ -51,23 +51,6 @@ proof fn square_has_own_tile(map: Area, square: Square) {
           == (tile_number(map.width, ray.x, ray.y) == tile_number(map.width, square.x, square.y))
         or square.x >= map.width
     }
-  } by {
-    tile_numbers_differ(map.width, ray.x, ray.y, square.x, square.y)
-  }
-
-  prove square.x % tile_side == 0 and square.y % tile_side == 0
-}
-
-proof fn tile_numbers_differ(
-  width: Int,
-  x: Coordinate,
-  y: Coordinate,
-  u: Coordinate,
-  v: Coordinate,
-) {
-  claim if x < width and u < width {
-    (tile_number(width, x, y) == tile_number(width, u, v))
-      == (x / tile_side == u / tile_side and y / tile_side == v / tile_side)
   }
 }
 
@@ -188,21 +171,14 @@ proof fn square_has_own_leaf(square: Square) {
       == (is_in_same_tile(square, ray)
         and leaf_index(ray.x, ray.y) == leaf_index(square.x, square.y))
   }
-
-  prove square.side == 64 and square.x % 64 == 0 and square.y % 64 == 0
 }
 
 proof fn quarter_is_in_same_tile(square: Square, inner: Square) {
   require is_in_tree(square), square.side <= tile_side, square.has(inner.x, inner.y)
-  claim inner.x / tile_side == square.x / tile_side
-      and inner.y / tile_side == square.y / tile_side by {
-    cases bits_of(square)
-  }
+  claim inner.x / tile_side == square.x / tile_side and inner.y / tile_side == square.y / tile_side
 
   claim every ray: Sample {
     if square.has(ray.x, ray.y) { is_in_same_tile(square, ray) }
-  } by {
-    cases bits_of(square)
   }
 }
 
@@ -211,16 +187,5 @@ proof fn half_has_place(start: Coordinate, bits: Int, half: Int, place: Coordina
 
   spec first = if half == 0 { Int(start) } else { start + (1 << bits) / 2 }
   claim (first <= place < first + (1 << bits) / 2)
-      == (start <= place < start + (1 << bits) and (place >> (bits - 1)) & 1 == half) by {
-    cases bits
-  }
-}
-
-proof fn tile_number_gives_place(width: Side, height: Side, x: Int, y: Int) {
-  require 0 <= x < width, 0 <= y < height
-
-  spec across = (width + tile_side - 1) / tile_side
-  claim 0 <= tile_number(width, x, y) < across * ((height + tile_side - 1) / tile_side)
-  claim tile_number(width, x, y) % across == x / tile_side
-    and tile_number(width, x, y) / across == y / tile_side
+    == (start <= place < start + (1 << bits) and (place >> (bits - 1)) & 1 == half)
 }

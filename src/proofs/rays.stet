@@ -24,9 +24,5 @@ proof fn cell_has_rays(
           and rays.room(plane, x, y) == cell.room(levels, bit)
       }
     }
-  } by {
-    bit = 8 * (y % 8) + x % 8
-    prove left + bit % 8 == x and top + bit / 8 == y
-    prove cell.at(bit) == rays.at(x, y) and levels.at(bit) == plane.level_at(x, y)
   }
 }

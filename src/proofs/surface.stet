@@ -6,11 +6,6 @@ proof fn plane_is_read(map: [u8], at: Int, written: Plane) {
   require format.number(map, at + 8, 5) == format.low_bits(u64.wrap(written.slope_x), 40)
   require format.number(map, at + 13, 5) == format.low_bits(u64.wrap(written.slope_y), 40)
   claim is_plane_at(map, at, written)
-
-  format.bits_are_in_word(map, at + 5, 24, 40)
-  format.bits_are_in_word(map, at + 10, 24, 40)
-  prove format.word(map, at + 5) >> 24 == format.low_bits(u64.wrap(written.slope_x), 40)
-  prove format.word(map, at + 10) >> 24 == format.low_bits(u64.wrap(written.slope_y), 40)
 }
 
 pub proof fn depths_stay(before: [u8], after: [u8]) {
@@ -20,12 +15,6 @@ pub proof fn depths_stay(before: [u8], after: [u8]) {
       every depth: Int {
         if gives_depth(before, at, bit, depth) { gives_depth(after, at, bit, depth) }
       }
-    }
-  }
-
-  prove every bytes: List<u8> {
-    every offset: Size {
-      if appears_at(bytes, after, offset) { appears_at(bytes, before, offset) }
     }
   }
 }
@@ -75,20 +64,11 @@ proof fn header_is_read(relief: Relief, bytes: [u8], at: Int) {
     2,
     u64(relief.bits + 256 * (32 * relief.top + relief.shift)),
   )
-  loaded_word_has_bytes(bytes, at + 13)
 }
 
 proof fn depth_moves(before: [u8], written: [u8], bit: Int, depth: Int) {
   require gives_depth(written, 0, bit, depth)
   claim gives_depth(before + written, before.size, bit, depth)
-
-  prove every bytes: List<u8> {
-    every offset: Size {
-      if appears_at(bytes, before + written, offset) {
-        appears_at(bytes, written, offset + before.size)
-      }
-    }
-  }
 }
 
 pub proof fn relief_is_tilt_and_rise(bytes: [u8], at: Int, relief: Relief, column: Int, row: Int) {

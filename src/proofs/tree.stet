@@ -15,12 +15,9 @@ proof fn shortcut_leads_on(map: Tree, x: Coordinate, y: Coordinate) {
   }
 
   bytes = map.records.bytes
-  prove max(x >> bits, y >> bits) < 1 << (map.root_bits - bits) <= shortcuts_across by {
-    cases map.root_bits
-  }
+  prove max(x >> bits, y >> bits) < 1 << (map.root_bits - bits) <= shortcuts_across
 
   prove at % shortcuts_across == x >> bits and at / shortcuts_across == y >> bits
-  prove map.is_shortcut(at, map.shortcuts[at])
   format.subtree_is_there(bytes, bits, x >> bits, y >> bits)
   if map.shortcuts[at] & 3 != node_kind { format.leaf_is_found(bytes, bits, x, y) }
   if map.shortcuts[at] & 3 == wide_kind { format.wide_square_covers(bytes, bits, x, y) }
@@ -36,7 +33,7 @@ pub proof fn quarters_share_out(node: Subtree, quarter: Subtree, index: Int, bit
     }
   } by {
     format.shifts_add(column, quarter.bits - bits, 1)
-    format.shifts_add(row, quarter.bits - bits, 1)
+    format.shifts_add(row, quarter.bits - bits, 1)  // Rows are shared out as columns are.
   }
 }
 

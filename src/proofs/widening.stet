@@ -15,14 +15,6 @@ proof fn square_is_wide(map: Tree, column: Int, row: Int) {
   claim map.is_shortcut(at, map.shortcuts[at] + wide_kind)
     and map.records.has(map.shortcuts[at] >> 2)
 
-  prove format.is_on_map(
-    map.records.bytes,
-    ((column + 1) << bits) + 6,
-    ((row + 1) << bits) + 6,
-  ) by {
-    cases bits
-  }
-
   plane_shortcut_is_link(map, column, row)
   plane_shortcut_is_link(map, column + 1, row)
   plane_shortcut_is_link(map, column, row + 1)
@@ -38,6 +30,4 @@ proof fn plane_shortcut_is_link(map: Tree, column: Int, row: Int) {
   require map.shortcuts[at] & 3 == plane_kind
 
   claim map.shortcuts[at] == format.link_over(map.records.bytes, map.shortcut_bits, column, row)
-
-  prove at % shortcuts_across == column and at / shortcuts_across == row
 }

@@ -11,9 +11,6 @@ proof fn quarter_has_one_leaf(map: Tree, points: Points, rays: u64, set: u64, i:
     has_bit(set, bit) == is_in_cell(column - i % 2 * 8, row - i / 2 * 8, bit)
   }
 
-  claim points.are_in_leaf(map, format.leaf(map.records.bytes, x, y), rays & set) by { cases i }
-  claim if rays & set != 0 { x < map.width and y < map.height } by {
-    grid.first_bit_is_set(rays & set)
-    cases i
-  }
+  claim points.are_in_leaf(map, format.leaf(map.records.bytes, x, y), rays & set)
+  claim if rays & set != 0 { x < map.width and y < map.height }
 }

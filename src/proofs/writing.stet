@@ -130,16 +130,10 @@ proof fn subtree_is_read(whole: Contents, written: Written, link: Link, bits: In
     format.shifts_add(ray.x, 6, bits - 6)
     format.shifts_add(ray.y, 6, bits - 6)
     format.leaf_covers(map, 6, bits - 6, ray.x >> 6, ray.y >> 6)
-    plane_keeps_ray(whole, written, index, ray)
-    prove format.depth(map, ray.x, ray.y)
-      == format.plane_level(map, planes_start + plane_size * index, ray.x, ray.y) >> 12
   }
 
   if link is :brick(index) and whole.items.get(index) is some(:brick(made)) {
     placed = brick.Placed { map, start: starts[index], header, planes_start, masks: whole.masks }
-    prove placed.has(made)
-    prove format.depth(map, ray.x, ray.y)
-      == format.leaf_depth(map, 4 * placed.start + 2, ray.x, ray.y)
     prove every source: Source {
       if made.gives(cell_bit(ray.x, ray.y), ray_bit(ray.x, ray.y), source)
           and source_keeps(whole.planes, source, ray) {
@@ -147,7 +141,6 @@ proof fn subtree_is_read(whole: Contents, written: Written, link: Link, bits: In
       }
     } by {
       brick.brick_is_read(made, placed, source, ray.x, ray.y)
-      if source is :plane(own) { plane_keeps_ray(whole, written, own, ray) }
     }
   }
 
@@ -155,23 +148,6 @@ proof fn subtree_is_read(whole: Contents, written: Written, link: Link, bits: In
     quarter = quarter_of(bits, ray)
     format.shifts_add(ray.x, bits - 1, 1)
     format.shifts_add(ray.y, bits - 1, 1)
-    prove format.link_over(map, bits - 1, ray.x >> (bits - 1), ray.y >> (bits - 1))
-      == format.child(map, number, quarter)
-    prove format.child(map, number, quarter) == format.number(
-      map,
-      link_place(starts[index], header.link_width, quarter),
-      header.link_width,
-    )
     subtree_is_read(whole, written, links[quarter], bits - 1, ray)
   }
-}
-
-proof fn plane_keeps_ray(whole: Contents, written: Written, number: Int, ray: Sample) {
-  require whole.is_in(written), whole.planes.get(number) is some(found) and found.room_at(ray) >= 0
-
-  spec level =
-    format.plane_level(written.map, written.planes_start + plane_size * number, ray.x, ray.y)
-  claim ray.allows(level >> 12)
-
-  prove level == whole.planes[number].level_at(ray.x, ray.y)
 }

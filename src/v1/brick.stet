@@ -69,7 +69,6 @@ pub inline fn PackedBrick.rays(self, bytes: [u8], layout: Layout, cell: Bit, lay
   prove earlier_cells < @mixed.count_ones() by bits
   index = earlier_cells * Int(@layer_count) + layer
   prove 0 <= index < format.mask_index_count(bytes, @start())
-  prove format.mask_index(bytes, @start(), index) < format.mask_count(bytes)
   index_at = @mask_indexes + index * layout.mask_width
   prove index_at < @palette
   mask = numbers.load(bytes, index_at, layout.mask_width)

@@ -54,14 +54,6 @@ fn check_subtree(opened: Tree, header: Header, subtree: Subtree, edit walked: Wa
   } else if subtree.kind() == node_kind and not is_bottom {
     if subtree.start() + 4 >= header.link_count { fail :damaged }
     for quarter in 0..4 {
-      invariant every done in 0..quarter {
-        format.has_subtree(
-          opened.bytes,
-          format.child(opened.bytes, subtree.link, done),
-          subtree.side_bits - 1,
-        )
-      }
-
       check_subtree(opened, header, opened.child(subtree, quarter), edit walked)
     }
 
@@ -140,7 +132,6 @@ fn largest_choice(opened: Tree, packed: PackedBrick) -> Int {
 
   var found = largest_in(opened, packed, none)
   for cell in 0..64 {
-    invariant 0 <= found < 1 << max_layers
     invariant every done in 0..64 {
       if done < cell or not has_bit(packed.mixed, done) {
         has_choices_up_to(opened, packed, done, found)
@@ -165,7 +156,6 @@ inline fn largest_in(opened: Tree, packed: PackedBrick, mixed_cell: Bit?) -> Int
 
   // The leaders are the rays, or else the cells, whose choices have had the largest bits so far.
   var leaders = if mixed_cell is none { ~packed.mixed } else { all_rays }, choice = 0
-  prove packed.layer_count <= max_layers and packed.mask_indexes <= opened.layout.end
   for layer in reverse 0..Int(packed.layer_count) {
     invariant 0 <= choice < 1 << (packed.layer_count - layer)
     invariant every cell in 0..64 {

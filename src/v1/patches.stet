@@ -107,15 +107,9 @@ inline fn Window.shadows(self, map: Tree) -> u64 {
 
   var found = u64(0), y: Int = @top
   while y <= @bottom {
-    invariant @top <= y <= @bottom + 1
-    invariant every bit in 0..64 {
-      has_bit(found, bit) == (@has(bit) and @top + bit / 8 < y and @is_beyond(map, bit))
-    }
-
     last_y = min(y | 7, @bottom)
     var x: Int = @left
     while x <= @right {
-      invariant @left <= x <= @right + 1
       invariant every bit in 0..64 {
         is_done = @top + bit / 8 < y or (@top + bit / 8 <= last_y and @left + bit % 8 < x)
         has_bit(found, bit) == (@has(bit) and is_done and @is_beyond(map, bit))
@@ -170,7 +164,7 @@ inline fn Window.common_subtree(self, map: Tree) -> Subtree {
 
 proof fn ends_share_bits(first: Coordinate, last: Coordinate, few: Int, more: Int) {
   require 0 <= few <= more <= 20, first >> few == last >> few
-  claim every n in first..last + 1 { n >> more == first >> more } by { cases more }
+  claim every n in first..last + 1 { n >> more == first >> more }
 
   second.shifts_add(first, few, more - few)
   second.shifts_add(last, few, more - few)
@@ -191,12 +185,6 @@ inline fn Window.in_cell(
   claim @are_shadows(map, rays, result)
   claim never panics
   claim terminates
-
-  prove every bit in 0..64 {
-    if has_bit(rays, bit) {
-      format.leaf(map.bytes, @left + bit % 8, @top + bit / 8) == leaf.link
-    }
-  }
 
   if leaf.kind() == surface_kind { return @under_surface(map, map.surface(leaf), rays) }
 
@@ -277,7 +265,6 @@ inline fn Window.first_choice(
     alike &= if has_bit(with_bit, first) { with_bit } else { ~with_bit }
   }
 
-  prove rays & ~alike < rays by bits
   (choice, alike)
 }
 

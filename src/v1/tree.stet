@@ -96,9 +96,6 @@ pub fn Tree.find_shortcuts(edit self) {
 
   bits = @root.side_bits - shortcut_levels
   for i in 0..@shortcuts.size {
-    invariant identical(self, Tree { ..old self, shortcuts: @shortcuts })
-    invariant every at in 0..i { is_shortcut(@bytes, at, @shortcuts[at]) }
-
     found = @descend(@root, (i % shortcuts_across) << bits, (i / shortcuts_across) << bits, bits)
     @shortcuts[i] = 32 * found.link + found.side_bits
   }
@@ -138,18 +135,15 @@ proof fn shortcut_is_over(map: Tree, x: Coordinate, y: Coordinate) {
   claim 0 <= map.shortcuts[at] >> 5 <= 1 << 56 and map.shortcuts[at] & 31 >= bits
   claim is_over(map.bytes, map.shortcuts[at] >> 5, map.shortcuts[at] & 31, x, y)
 
-  prove max(x >> bits, y >> bits) < shortcuts_across by { cases map.root.side_bits }
-  prove at % shortcuts_across == x >> bits and at / shortcuts_across == y >> bits
-  prove is_shortcut(map.bytes, at, map.shortcuts[at])
+  prove max(x >> bits, y >> bits) < shortcuts_across
   own_bits = map.shortcuts[at] & 31
-  prove bits <= own_bits <= 20
   low_bits_are_dropped(x, bits, own_bits)
   low_bits_are_dropped(y, bits, own_bits)
 }
 
 proof fn low_bits_are_dropped(n: Coordinate, few: Int, more: Int) {
   require 0 <= few <= more <= 20
-  claim n >> few << few >> more == n >> more by { cases few, more }
+  claim n >> few << few >> more == n >> more
 }
 
 // Descends toward a ray, as far as a leaf or a square of side 2^side_bits.
@@ -173,7 +167,6 @@ pub inline fn Tree.descend(
   var subtree = top
   while subtree.kind() == node_kind and subtree.side_bits > side_bits {
     invariant is_over(@bytes, subtree.link, subtree.side_bits, x, y)
-    invariant subtree.side_bits >= min(side_bits, top.side_bits)
     decreases subtree.side_bits
 
     proof {
@@ -188,7 +181,6 @@ pub inline fn Tree.descend(
 
   proof {
     bits = subtree.side_bits
-    format.subtree_is_there(@bytes, bits, x >> bits, y >> bits)
     if subtree.kind() != node_kind { format.leaf_is_found(@bytes, bits, x, y) }
   }
 
