@@ -1,20 +1,23 @@
 # Notes
 
 ## Open questions about the spec
-- **Across tiles, may a plane fail though it fits every ray (rule 4)?** A tile's rays are gone by then, so a plane passes only if it's near enough to the tile's own. A wall that's rough or of uneven thickness can then take a plane for each tile: 5,410 bytes in place of 140, at 4,096 by 4,096 rays. An exact test would have to keep far more of each tile, and a closer one would bake more slowly.
-- **Must rule 8 hold for rays that were chosen to break it?** Surfaces are found by a poll whose seed is known. Choosing which surface 512 rays see, out of 65,536, takes three mixed surfaces from 3.2 bits a ray to 22. The shadows stay right. Ruling that out would take a slower search.
-- **Should `open` refuse all damage?** There's no checksum, so in a map of one wall, 100 of the 1,120 single flipped bits open and give a wrong shadow. With some, `depth` gives none for a ray that casts one. A checksum would take a new format, and `open` would have to read every byte.
-- **Must a lookup in a mesh be as fast as one in noise?** Here "no slower" is held for the level, for saved maps and for two mixed surfaces. Where three are mixed, and the map is small enough to stay in a cache, a lookup is up to about 1.7 times slower than if those rays were stored as noise, at seven to eighty times the size. Closing that gap would take a new format.
+None.
 
 ## Rules that must always hold
+Rules 1, 2 and 8 are about plain maps. A lamp has rule 9 in place of the first two.
+
 1. Every depth that I read back lies inside the interval that I gave for its ray.
 2. Packing never changes which surfaces are lit: a point at or before where its ray enters the object is lit, and any other point at or past where it leaves is in shadow.
 3. A ray that hit nothing never casts a shadow.
-4. A square is subdivided only after the planes that were tested on it have failed.
+4. A square is subdivided only after the planes that were tested on it have failed. Across tiles the test is cautious, so a plane may fail it though it fits every ray.
 5. Testing neighbors together gives exactly the answers of testing them one at a time.
 6. A lookup reads the packed bytes as they are, and never allocates.
 7. Damaged bytes never crash my game.
-8. A map of at least 256 by 256 rays that shows only two or three flat surfaces, each at least 1,000 units thick, takes at most 2.5 bits a ray for each after the first, in whatever pattern they're mixed. The sky counts as a surface. A pattern that repeats every few rays takes far less.
+8. A map of at least 256 by 256 rays that shows only two or three flat surfaces, each at least 1,000 units thick, takes at most 2.5 bits a ray for each after the first, in whatever pattern they're mixed. The sky counts as a surface. A pattern that repeats every few rays takes far less. This leaves out rays that were chosen to defeat it.
+9. A lamp lights what each ray meets first and nothing behind it, in every direction, seams included, within these margins:
+   - A ray reaches a surface's plane if it hit nothing, or meets the plane within 1.0001 times the distance where it enters its solid.
+   - A ray that hit something is blocked if it never meets the plane, or meets it at or past both where it leaves and 1.001 times where it enters.
+10. Testing a lamp never allocates, and no point, normal or damaged bytes can crash my game.
 
 ## Other rules
 - The depth where a ray leaves its object is stored only if it enters there too.
@@ -26,4 +29,15 @@
 - Maps in the first format open, and give the answers that they always did. New maps are in the second, which older programs refuse. Packing the same rays again may store other depths inside the objects.
 - Of several failures, the one that's reported is in the first tile that has any, in reading order. `pack_tiles` may ask for up to 15 more tiles before it reports a ray that leaves before it enters.
 - `open` refuses a map that has other bytes after it, so slice it out of a larger file first.
-- A width, a height or a patch that's outside its type's range is the caller's mistake, and panics.
+- A width, a height or a patch that's outside its type's range is the caller's mistake, and panics. So is the width of a lamp's test.
+- There's no checksum, in a map or in a lamp.
+- A lookup in a mesh may be slower than one in noise.
+
+### Lamps
+- Four extra rays are cast past each edge of a face. They can fail a bake like any other, and so can a spot's rays in the corners of its face, outside the beam.
+- A test's block is all on one face: the one that the point is in. On a seam or between two rays, a tie may go either way.
+- A point on the very rim of a beam is inside it.
+- How a spot's face is turned about its aim isn't the caller's choice.
+- A ray is checked before it's dropped for being too far, so one that leaves before it enters fails at any distance. One that enters at infinity counts as nothing.
+- Of several bad rays, the same one is reported on any number of cores.
+- On a surface that's within about a billionth of a radian of edge-on, the rounding of 64-bit floats can outweigh the margins.
