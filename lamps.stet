@@ -5,11 +5,11 @@
 
 pub module
 
-import ./shadowpack { BackwardRay, ShadowMap }
+import ./shadowpack { BackwardRay, PatchSide, ShadowMap }
 import ./src/lamp/depths { infinite_depth }
-import ./src/lamp/faces { Faces }
+import ./src/lamp/faces { Block, Faces }
 import ./src/lamp/header
-import ./src/lamp/settings
+import ./src/lamp/settings { is_direction, rescaled }
 
 // A `vectors.Vec3<F64>`.
 pub type Vector = settings.Vector
@@ -93,4 +93,72 @@ pub fn open(bytes: [u8]) -> Lamp fails OpenError {
     scale: infinite_depth / faces.longest_ray(),
     map,
   }
+}
+
+// Returns the share, from 0 to 1, of the width by width rays nearest to a point that reach its
+// surface, which is taken as an endless plane. The normal can have any length. Without one, the
+// point faces the lamp.
+//
+// It's 0 outside a spot's beam, at the lamp's own position, on a surface that's edge-on or faces
+// away, for a zero normal, and for a number that isn't finite.
+pub fn Lamp.light(self, point: Vector, normal: Vector?, width: PatchSide) -> F64 {
+  offset = point - @position
+  outward = normal else -offset
+  if not (is_moderate(offset) and is_moderate(outward)) {
+    return @rescaled_light(point, normal, width)
+  }
+
+  @light_at(offset, outward, @near, width)
+}
+
+// Products of such vectors are far from overflowing or underflowing.
+inline fn is_moderate(vector: Vector) -> Bool { 1e-60 < vector.length_squared() < 1e60 }
+
+// The light is the same if the offset and the near distance are scaled together.
+fn Lamp.rescaled_light(self, point: Vector, normal: Vector?, width: PatchSide) -> F64 {
+  var offset = point - @position, halvings = 0
+  if not offset.is_finite() {
+    (offset, halvings) = (point.scale(0.5) - @position.scale(0.5), 1)
+  }
+
+  outward = normal else -offset
+  if not (is_direction(offset) and is_direction(outward)) { return 0.0 }
+  (scaled, exponent) = rescaled(offset)
+  @light_at(scaled, rescaled(outward).0, @near.ldexp(-exponent - halvings), width)
+}
+
+inline fn Lamp.light_at(self, offset: Vector, normal: Vector, near: F64, width: PatchSide) -> F64 {
+  // An edge-on surface's dot product may be a rounding error away from 0.
+  facing = normal.dot(offset)
+  if not (facing < -1e-15 * normal.abs().dot(offset.abs())) { return 0.0 }
+
+  block = @faces.block(offset, normal, width) else return 0.0
+  shadows = if depths.patch_on(block, @scale * (near / facing), width) is some(patch) {
+    @map.shadows(patch)
+  } else {
+    @shadows_one_by_one(block, normal, facing, near, width)
+  }
+
+  F64(width * width - shadows.count_ones()) / F64(width * width)
+}
+
+// For a plane that passes so near to the lamp that a patch can't hold its depths.
+fn Lamp.shadows_one_by_one(
+  self,
+  block: Block,
+  normal: Vector,
+  facing: F64,
+  near: F64,
+  width: PatchSide,
+) -> u64 {
+  var found = u64(0)
+  for row in 0..width {
+    for column in 0..width {
+      (x, y) = (block.x + column, block.y + row)
+      depth = depths.depth_at(@scale * (near * (normal.dot(@faces.ray(x, y)) / facing)))
+      found |= u64(@map.is_shadowed(x, y, depth)) << (8 * row + column)
+    }
+  }
+
+  found
 }

@@ -1,6 +1,7 @@
+import random
 import vectors { vec3 }
 import ./shadowpack { Hit }
-import ./tests/rooms { baked, bulb, cell, first_passage, table_top }
+import ./tests/rooms { baked, bulb, cell, first_passage, inside, table_top }
 
 const small = Settings { ..bulb, side: 16 }
 const downward = Beam { aim: vec3(0.0, -1.0, 0.0), degrees: 90.0 }
@@ -88,4 +89,155 @@ test "a lamp is refused if its settings are bad, or aren't its map's" {
     each(Settings { ..small, near: 0.0 }, Settings { ..small, side: 17 }, spot(downward.aim, 9.0))
   expect open(header.write(small) + map).near == 0.1
   expect open(header.write(other) + map) fails :damaged
+}
+
+const up = vec3(0.0, 1.0, 0.0)
+
+fn Lamp.expect_light(self, point: Vector, normal: Vector?, share: F64) {
+  for width in 1..=8 { expect @light(point, normal, width) == share }
+}
+
+// The directions of a cube's faces, seams and corners, and many others.
+fn all_round() -> List<Vector> {
+  var rng = random.new(1)
+  exact = List.filled_by(27, i => vec3(F64(i % 3 - 1), F64(i / 3 % 3 - 1), F64(i / 9 - 1)))
+  others = List.filled_by(2000, _ => vec3(rng.normal(), rng.normal(), rng.normal()))
+  (exact + others).filter_map(direction => direction.normalize())
+}
+
+test "no surface shadows itself" {
+  bytes = baked(bulb, cell())
+  lamp = open(bytes)
+  for point in [vec3(2.0, 0.0, 0.0), vec3(2.0, 0.0, 2.0)] { lamp.expect_light(point, up, 1.0) }
+
+  // The grid starts and ends 0.25 from the room's edges.
+  var rng = random.new(1)
+  pad = vec3(0.25, 0.25, 0.25)
+  for i in 0..41 * 41 * 41 {
+    place = vec3(F64(i % 41), F64(i / 41 % 41), F64(i / 41 / 41)).scale(1.0 / 40.0)
+    middle = inside.low + pad + (inside.high - inside.low - pad - pad).times(place)
+    axis = [vec3(1.0, 0.0, 0.0), up, vec3(0.0, 0.0, 1.0)][rng.below(3)]
+    (wall, normal) = if rng.chance(0.5) { (inside.low, axis) } else { (inside.high, -axis) }
+    point = middle + (wall - middle).times(axis)
+    lamp.expect_light(point, normal, 1.0)
+    lamp.expect_light(point.map(to_f32), normal, 1.0)
+  }
+}
+
+test "no light leaks out of a closed room" {
+  bytes = baked(bulb, cell())
+  lamp = open(bytes)
+  for toward in all_round() {
+    lamp.expect_light(bulb.position + toward.scale(10.0), none, 0.0)
+  }
+}
+
+test "a table's shadow has a soft edge, wherever the room is" {
+  shift = each(vec3(0.0, 0.0, 0.0), vec3(1000.0, 0.0, -2000.0))
+  solids = (cell() + [table_top]).map(solid => rooms.Cuboid {
+    low: solid.low + shift,
+    high: solid.high + shift,
+  })
+
+  bytes = baked(Settings { ..bulb, position: bulb.position + shift }, solids)
+  lamp = open(bytes)
+  for normal in [up, up.scale(50.0), up.scale(5e-324), up.scale(F64.max_value())] {
+    lamp.expect_light(shift + vec3(-0.1, 0.0, 0.0), normal, 1.0)
+    lamp.expect_light(shift + vec3(0.1, 0.0, 0.0), normal, 0.0)
+    for (width, share) in [(2, 0.0), (4, 0.25), (8, 0.375)] {
+      expect lamp.light(shift, normal, width) == 0.5
+      expect lamp.light(shift + vec3(0.0, 0.0, 2.0), normal, width) == 0.5
+      expect lamp.light(shift + vec3(1.0 / 256.0, 0.0, 0.0), normal, width) == share
+    }
+  }
+}
+
+test "a thin sheet is lit, and casts a shadow just behind it" {
+  bytes = thin_cell()
+  lamp = open(bytes)
+  lamp.expect_light(vec3(0.0, 2.0, 4.0003), vec3(0.0, 0.0, -1.0), 1.0)
+  lamp.expect_light(vec3(0.0, 2.0, 4.005), vec3(0.0, 0.0, -1.0), 0.0)
+}
+
+test "a spot on the ceiling lights only what's in its beam" {
+  bytes = baked(Settings { ..bulb, shape: :spot(downward) }, cell() + [table_top])
+  lamp = open(bytes)
+  for x in [-1.0, -1.999, -2.0] { lamp.expect_light(vec3(x, 0.0, 0.0), up, 1.0) }
+  for x in [1.0, 1.999, -2.1] { lamp.expect_light(vec3(x, 0.0, 0.0), up, 0.0) }
+  lamp.expect_light(vec3(-1.5, 0.0, -1.5), up, 0.0)
+  lamp.expect_light(vec3(0.0, 3.0, 0.0), -up, 0.0)
+}
+
+test "with nothing to hit, only odd points and surfaces are dark" {
+  bytes = bake(bulb, _ => none)
+  lamp = open(bytes)
+  origin = vec3(0.0, 0.0, 0.0)
+  for z in [1e30, F64.max_value(), 5e-324] { lamp.expect_light(vec3(0.0, 2.0, z), none, 1.0) }
+  lamp.expect_light(origin, up, 1.0)
+  for normal in [-up, vec3(1.0, 0.0, 0.0), origin] { lamp.expect_light(origin, normal, 0.0) }
+  lamp.expect_light(bulb.position, none, 0.0)
+  lamp.expect_light(bulb.position, up, 0.0)
+  for odd in [F64.nan(), F64.infinity(), -F64.infinity()] {
+    for vector in [vec3(odd, 1.0, 0.0), vec3(0.0, odd, 0.0), vec3(0.0, 1.0, odd)] {
+      lamp.expect_light(vector, none, 0.0)
+      lamp.expect_light(vector, up, 0.0)
+      lamp.expect_light(origin, vector, 0.0)
+    }
+  }
+}
+
+test "a slanting surface that's edge-on is dark, though its dot product is rounded" {
+  bytes = bake(small, _ => none)
+  lamp = open(bytes)
+  normal = try vec3(1.0, 1.0, 1.0).normalize()
+  for i in 0..400 {
+    (x, y) = (F64(i % 20 - 10), F64(i / 20 - 10))
+    lamp.expect_light(bulb.position + vec3(x, y, -x - y), normal, 0.0)
+  }
+}
+
+test "a far solid counts as nothing, and an endless one is lit" {
+  (enter, leave, z, share) = each(
+    (900.0, 901.0, 5000.0, 0.0),
+    (1100.0, 1101.0, 5000.0, 1.0),
+    (2.0, F64.infinity(), 1.9, 1.0),
+  )
+  bytes = shell(bulb, enter, leave)
+  open(bytes).expect_light(vec3(0.0, 2.0, z), none, share)
+}
+
+test "a solid may be at exactly the near distance, toward the cube's corners too" {
+  bytes = shell(bulb, 0.1, 0.2)
+  lamp = open(bytes)
+  for toward in all_round() {
+    for (distance, share) in [(1e-9, 1.0), (0.05, 1.0), (0.3, 0.0), (1e300, 0.0)] {
+      lamp.expect_light(bulb.position + toward.scale(distance), none, share)
+    }
+  }
+}
+
+test "a point may be farther from its lamp than a float can hold" {
+  far = vec3(1e308, 0.0, 0.0)
+  lamp = Settings { position: -far, near: 1e308, side: 64 }
+  (empty, walled) = (bake(lamp, _ => none), shell(lamp, 1.7e308, 1.7e308))
+  open(empty).expect_light(far, none, 1.0)
+  open(walled).expect_light(far, none, 0.0)
+  open(walled).expect_light(far.scale(0.5), none, 1.0)
+}
+
+test "a lamp with any one bit flipped is refused, or else gives shares from 0 to 1" {
+  var bytes = baked(bulb, cell() + [table_top])
+  directions = all_round()[..60]
+  for bit in 0..8 * bytes.size {
+    bytes[bit / 8] ^= u8(1) << (bit % 8)
+    expect_refused_or_usable(bytes, directions)
+    bytes[bit / 8] ^= u8(1) << (bit % 8)
+  }
+}
+
+fn expect_refused_or_usable(bytes: [u8], directions: [Vector]) {
+  lamp = open(bytes) catch _ { return }
+  for i, toward in directions {
+    expect 0.0 <= lamp.light(bulb.position + toward.scale(3.0), none, 1 + i % 8) <= 1.0
+  }
 }

@@ -88,3 +88,9 @@ pub inline fn patch_on(block: Block, gain: F64, width: PatchSide) -> Patch? {
 }
 
 inline fn rounded(depth: F64) -> PatchDepth? { depth.round_half_even().to_int(-(1 << 35), 1 << 35) }
+
+// One point's depth. Before the map's first depth it's lit anyway, and if its ray never meets its
+// plane, the nearness is below 0 or isn't a number.
+pub fn depth_at(nearness: F64) -> Int {
+  u32.max_value() - nearness.to_int_clamped(0, u32.max_value())
+}
