@@ -5,6 +5,7 @@ import random
 import shadowpack { Patch, ShadowMap, Side }
 import ../demo/graveyard
 import ./audit
+import ./by_hand
 
 const lookups = 4_000_000
 
@@ -18,14 +19,14 @@ fn main() -> u8 {
   var start = Clock.monotonic()
   hits = parallel.filled_by(side, y => {
     var count = 0
-    for x in 0..side { count += Int(graveyard.cast(lamp, x, y) is not none) }
+    for x in 0..side { count += Int(by_hand.cast(lamp, x, y) is not none) }
     count
   })
 
   Console.print("casting alone: {Clock.monotonic() - start}, for {hits.sum().with_commas()} hits")
 
   start = Clock.monotonic()
-  bytes = shadowpack.pack(side, side, (x, y) => graveyard.cast(lamp, x, y))
+  bytes = shadowpack.pack(side, side, (x, y) => by_hand.cast(lamp, x, y))
   Console.print("casting and packing: {Clock.monotonic() - start}")
   Console.print(
     "size: {bytes.size.with_commas()} bytes, 1/{4 * side * side / bytes.size} of a plain map"
@@ -49,13 +50,13 @@ fn main() -> u8 {
     List.filled_by(lookups, i => (i32(i % 2000 * side / 2000), i32(i / 2000 * side / 2000))),
   )
 
-  wrong = audit.wrong_answers(map, (x, y) => graveyard.cast(lamp, x, y))
+  wrong = audit.wrong_answers(map, (x, y) => by_hand.cast(lamp, x, y))
   Console.print("wrong answers: {wrong}")
   u8(wrong > 0)
 }
 
 fn time_lookups(title: Str, map: ShadowMap, places: [(i32, i32)]) {
-  depth = graveyard.depth_of(9.0).to_int() else panic("a depth is finite")
+  depth = by_hand.depth_of(9.0).to_int() else panic("a depth is finite")
   time("{title}, one ray", places, (x, y) => Int(map.is_shadowed(x, y, depth)))
   for side in [2, 4, 8] {
     time("{title}, {side} by {side}", places, (x, y) => {

@@ -1,7 +1,8 @@
 // Casts a grid of rays from one point. Both the lamp and the picture use one.
 
 import vectors { vec3 }
-import ./solids { Passage, Solid, Vector, unit }
+import shadowpack/lamps { Passage }
+import ./solids { Solid, Vector, unit }
 
 // The grid is divided into this many bins each way, and each lists the solids that it may see.
 const bins_across = 128
@@ -77,7 +78,17 @@ pub fn Camera.place(self, point: Vector) -> (F64, F64)? {
 }
 
 pub inline fn Camera.first_solid(self, x: Int, y: Int) -> (Passage, read Solid)? {
-  direction = @direction(x, y)
+  @first_in_bin(x, y, @direction(x, y))
+}
+
+// For any direction that's in front of the camera. The outer bins have all that's off the grid.
+pub fn Camera.first_passage(self, direction: Vector) -> Passage? {
+  (x, y) = @place(@position + direction) else panic("the direction is behind the camera")
+  (column, row) = (x.to_int_clamped(0, @width - 1), y.to_int_clamped(0, @height - 1))
+  (try @first_in_bin(column, row, direction)).0
+}
+
+inline fn Camera.first_in_bin(self, x: Int, y: Int, direction: Vector) -> (Passage, read Solid)? {
   bin = @bins[(y >> @bin_bits) * bins_across + (x >> @bin_bits)]
   var first = Passage { enter: F64.infinity(), leave: 0.0 }, index = -1
   for i, solid in bin {

@@ -1,8 +1,8 @@
 // A graveyard that's lit through its railings by one low lamp. Lengths are in meters, and y is up.
 
 import random
-import shadowpack { Hit }
 import vectors { vec3 }
+import shadowpack/lamps { Beam, Settings }
 import ./camera { Camera }
 import ./solids { Solid, Vector, beam, unit }
 
@@ -89,22 +89,20 @@ fn add_visitor(foot: Vector, edit solids: List<Solid>) {
   }
 }
 
+// What the lamp sees.
 pub fn lamp(side: Int, solids: [Solid]) -> Camera {
   Camera.new(vec3(0.0, 1.1, -3.2), vec3(0.0, 1.3, 8.0), 1.5, side, side, solids)
 }
 
-// Nothing is nearer to the lamp than this.
-const near = 1.0
-
-// Going by 1 / distance, as a depth buffer does, keeps flat surfaces flat in the map.
-pub fn depth_of(distance: F64) -> F64 { (1.0 - near / distance) * F64(u32.max_value()) }
-
-// This is all that the package needs to know of a scene.
-pub fn cast(light: Camera, x: Int, y: Int) -> Hit? {
-  (passage, _) = try light.first_solid(x, y)
-  Hit { enter: whole_depth(passage.enter), leave: whole_depth(passage.leave) }
+pub fn spot(view: Camera) -> Settings {
+  Settings {
+    position: view.position,
+    near: 1.0,
+    side: view.width,
+    shape: :spot(Beam { aim: view.forward, degrees: 73.0 }),
+  }
 }
 
-fn whole_depth(distance: F64) -> u32 {
-  u32(depth_of(distance).to_int(0, u32.max_value()) else panic("a solid is too near the lamp"))
+pub fn eye(width: Int, height: Int, solids: [Solid]) -> Camera {
+  Camera.new(vec3(-5.5, 5.0, -6.0), vec3(0.0, 1.7, 6.5), 1.25, width, height, solids)
 }

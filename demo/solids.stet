@@ -1,14 +1,12 @@
 // Balls and boxes, and where a ray passes through them.
 
 import vectors { Vec3, vec3 }
+import shadowpack/lamps { Passage }
 
 pub type Vector = Vec3<F64>
 
 // Each of a box's axes is scaled so that the box runs from -1 to 1 along it.
 pub type Solid = ball(Vector, F64) | box(Vector, [Vector; 3])
-
-// How far along a ray, in multiples of its direction, it enters and leaves a solid.
-pub data Passage { enter: F64, leave: F64 }
 
 // A box that runs between two points.
 pub fn beam(start: Vector, end: Vector, width: F64, depth: F64) -> Solid {
@@ -23,7 +21,8 @@ pub fn beam(start: Vector, end: Vector, width: F64, depth: F64) -> Solid {
 
 pub fn unit(vector: Vector) -> Vector { vector.scale(1.0 / vector.length()) }
 
-// Returns none if the ray misses the solid, or starts inside it.
+// The distances are in multiples of the direction. Returns none if the ray misses the solid, or
+// starts inside it.
 pub fn Solid.passage(self, from: Vector, direction: Vector) -> Passage? {
   var enter = 0.0, leave = F64.infinity()
   match self {
