@@ -6,6 +6,7 @@
 pub module
 
 import ./shadowpack { BackwardRay, PatchSide, ShadowMap }
+import ./src/grid
 import ./src/lamp/depths { infinite_depth }
 import ./src/lamp/faces { Block, Faces }
 import ./src/lamp/header
@@ -78,6 +79,13 @@ pub type Lamp { position: Vector, near: F64, faces: Faces, scale: F64, map: Shad
 // Checks the bytes, in a time that grows with their size, so open a lamp once and keep it. There's
 // no checksum: damage that leaves it well formed gives the wrong light, though never a panic.
 pub fn open(bytes: [u8]) -> Lamp fails OpenError {
+  claim if succeeds { appears_at(bytes, "LMP1", 0) }
+
+  // The recursions are those of a plain map's `open`.
+  claim never panics except ["deep recursion"]
+  claim terminates
+  claim never allocates
+
   lamp = header.read(bytes) else fail :not_a_lamp
   lamp.check() catch _ { fail :damaged }
   faces = Faces.of(lamp)
@@ -102,6 +110,12 @@ pub fn open(bytes: [u8]) -> Lamp fails OpenError {
 // It's 0 outside a spot's beam, at the lamp's own position, on a surface that's edge-on or faces
 // away, for a zero normal, and for a number that isn't finite.
 pub fn Lamp.light(self, point: Vector, normal: Vector?, width: PatchSide) -> F64 {
+  claim 0.0 <= result <= 1.0
+  claim if is_meaningless(point, normal) { result == 0.0 }
+  claim never panics
+  claim terminates
+  claim never allocates
+
   offset = point - @position
   outward = normal else -offset
   if not (is_moderate(offset) and is_moderate(outward)) {
@@ -111,11 +125,19 @@ pub fn Lamp.light(self, point: Vector, normal: Vector?, width: PatchSide) -> F64
   @light_at(offset, outward, @near, width)
 }
 
+// Whether a number isn't finite, or the normal is zero.
+spec fn is_meaningless(point: Vector, normal: Vector?) -> Bool {
+  not point.is_finite() or (normal is some(given) and not is_direction(given))
+}
+
 // Products of such vectors are far from overflowing or underflowing.
 inline fn is_moderate(vector: Vector) -> Bool { 1e-60 < vector.length_squared() < 1e60 }
 
 // The light is the same if the offset and the near distance are scaled together.
 fn Lamp.rescaled_light(self, point: Vector, normal: Vector?, width: PatchSide) -> F64 {
+  claim 0.0 <= result <= 1.0
+  claim if is_meaningless(point, normal) { result == 0.0 }
+
   var offset = point - @position, halvings = 0
   if not offset.is_finite() {
     (offset, halvings) = (point.scale(0.5) - @position.scale(0.5), 1)
@@ -128,6 +150,8 @@ fn Lamp.rescaled_light(self, point: Vector, normal: Vector?, width: PatchSide) -
 }
 
 inline fn Lamp.light_at(self, offset: Vector, normal: Vector, near: F64, width: PatchSide) -> F64 {
+  claim 0.0 <= result <= 1.0
+
   // An edge-on surface's dot product may be a rounding error away from 0.
   facing = normal.dot(offset)
   if not (facing < -1e-15 * normal.abs().dot(offset.abs())) { return 0.0 }
@@ -139,7 +163,14 @@ inline fn Lamp.light_at(self, offset: Vector, normal: Vector, near: F64, width: 
     @shadows_one_by_one(block, normal, facing, near, width)
   }
 
-  F64(width * width - shadows.count_ones()) / F64(width * width)
+  lit_share(shadows, width)
+}
+
+inline fn lit_share(shadows: u64, width: PatchSide) -> F64 {
+  claim 0.0 <= result <= 1.0 by { cases width }
+
+  rays = grid.block(width, width)
+  F64((rays & ~shadows).count_ones()) / F64(width * width)
 }
 
 // For a plane that passes so near to the lamp that a patch can't hold its depths.

@@ -1,5 +1,6 @@
 // The rules, as claims about whole runs of the package's own calls, for any rays at all.
 
+import ./lamps
 import ./shadowpack { Hit, Patch, ShadowMap, Side }
 import ./src/hits { allows }
 import ./src/meaning { stored_depth }
@@ -42,4 +43,13 @@ pub fn patch_agrees(map: ShadowMap, patch: Patch, column: Size, row: Size) -> Bo
   if column >= patch.width or row >= patch.height { return not is_set }
   depth = patch.depth + patch.slope_x * column + patch.slope_y * row
   is_set == map.is_shadowed(patch.x + column, patch.y + row, depth)
+}
+
+// Returns whether some bytes open both as a plain map and as a lamp.
+pub fn opens_as_both(bytes: [u8]) -> Bool {
+  claim not result
+
+  _ = lamps.open(bytes) catch _ { return false }
+  _ = shadowpack.open(bytes) catch _ { return false }
+  true
 }

@@ -60,6 +60,12 @@ pub inline fn Passage.hit(self, near: F64, at_near: F64) -> Hit? {
 
 // This is given the nearness where a ray enters its solid, and where it leaves.
 inline fn hit_between(entering: F64, leaving: F64) -> Hit {
+  require 50_000.0 <= entering <= 1.000001 * infinite_depth, 0.0 <= leaving <= entering
+  claim result.enter < result.leave
+  claim F64(result.enter) - 7.9 >= infinite_depth - entering / 1.0001
+  claim F64(result.leave) + 7.9 <= infinite_depth - min(leaving, entering / 1.001)
+  claim never panics
+
   last_lit = entering * (1.0 / (lit_margin * float_allowance))
   first_dark = min(leaving, entering * (1.0 / dark_margin)) * float_allowance
   Hit {
@@ -87,7 +93,11 @@ pub inline fn patch_on(block: Block, gain: F64, width: PatchSide) -> Patch? {
   }
 }
 
-inline fn rounded(depth: F64) -> PatchDepth? { depth.round_half_even().to_int(-(1 << 35), 1 << 35) }
+inline fn rounded(depth: F64) -> PatchDepth? {
+  claim if result is some(nearest) { (F64(nearest) - depth).abs() <= 0.5001 }
+
+  (depth + 0.5).floor().to_int(-(1 << 35), 1 << 35)
+}
 
 // One point's depth. Before the map's first depth it's lit anyway, and if its ray never meets its
 // plane, the nearness is below 0 or isn't a number.

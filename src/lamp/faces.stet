@@ -7,6 +7,7 @@
 
 import vectors { vec3 }
 import ../patch { PatchSide }
+import ../plane { Coordinate }
 import ./settings { Beam, RayCount, Settings, Vector, rescaled }
 
 // Half of the widest test.
@@ -83,7 +84,7 @@ inline fn Faces.from_middle(self, index: Int) -> F64 {
 }
 
 // Returns the vector from the lamp to where one of the map's rays crosses its face.
-pub inline fn Faces.ray(self, x: Int, y: Int) -> Vector {
+pub inline fn Faces.ray(self, x: Coordinate, y: Coordinate) -> Vector {
   stride = @stride()
   (across, down) = (Int(x >= stride) + Int(x >= 2 * stride), Int(y >= stride))
   axes = @spot else cube[3 * down + across]
@@ -98,11 +99,22 @@ pub fn Faces.longest_ray(self) -> F64 { @ray(0, 0).length() }
 // A square of rays that starts at (x, y) on the map, and how they meet a plane. `facing` is the dot
 // product of the plane's normal with the first ray's vector. It changes by `across` for each
 // column, and by `down` for each row.
-pub data Block { x: Int, y: Int, facing: F64, across: F64, down: F64 }
+pub data Block { x: Coordinate, y: Coordinate, facing: F64, across: F64, down: F64 }
+
+// Whether a square of rays is whole: all of it is on the map, among one face's rays.
+pub spec fn Faces.is_on_one_face(self, x: Int, y: Int, width: Int) -> Bool {
+  x + width <= @map_width()
+    and y + width <= @map_height()
+    and x % @stride() + width <= @stride()
+    and y % @stride() + width <= @stride()
+}
 
 // Returns the rays that are nearest to a point, or none if it's outside a spot's beam. `offset`
 // goes from the lamp to the point.
 pub inline fn Faces.block(self, offset: Vector, normal: Vector, width: PatchSide) -> Block? {
+  claim if result is some(block) { @is_on_one_face(block.x, block.y, width) }
+  claim if @spot is none { result is not none }
+
   if @spot is some(axes) {
     seen = axes.measure(offset)
     if not (seen.z > 0.0 and seen.xy().length_squared() <= @rim_squared * seen.z * seen.z) {
