@@ -216,6 +216,16 @@ test "a solid may be at exactly the near distance, toward the cube's corners too
   }
 }
 
+test "a world may be of any size" {
+  near = each(1e-315, 1e-160, 1e160, 1e300)
+  bytes = shell(Settings { position: vec3(0.0, 0.0, 0.0), near, side: 200 }, 3.0 * near, 3.0 * near)
+  lamp = open(bytes)
+  for toward in all_round() {
+    lamp.expect_light(toward.scale(2.9 * near), none, 1.0)
+    lamp.expect_light(toward.scale(3.1 * near), -toward, 0.0)
+  }
+}
+
 test "a point may be farther from its lamp than a float can hold" {
   far = vec3(1e308, 0.0, 0.0)
   lamp = Settings { position: -far, near: 1e308, side: 64 }
