@@ -3,9 +3,48 @@ Compresses the shadow map of a fixed lamp, and answers shadow tests straight fro
 
 For each ray from the lamp, you say where it enters and leaves the first solid object. Any depth between those casts the same shadow, so the package fits shared planes through the insides of things, and packs them into a quadtree. No shadow's edge moves. The demo's graveyard, at 65,536 by 65,536 rays, takes 2.8 MB in place of 17 GB.
 
-## Using it
-Add it with `stet add PATH_TO_THIS_FOLDER local/shadowpack`.
+Add it with `stet add PATH_TO_THIS_FOLDER local/shadowpack`. Use [a lamp](#lamps) for points in a world, or [a plain map](#plain-maps) if you have your own projection and depths.
 
+## Lamps
+```stet
+import vectors { vec3 }
+import local/shadowpack/lamps { Passage, Settings, Vector }
+
+// A floor 2 below the lamp, which is 0.2 thick. Where x is above 0, a thin shelf hides it.
+fn cast(direction: Vector) -> Passage? {
+  if direction.y >= 0.0 { return none }
+  pace = -1.0 / direction.y
+  if direction.x > 0.0 { return Passage { enter: pace, leave: pace } }
+  Passage { enter: 2.0 * pace, leave: 2.2 * pace }
+}
+
+fn main() {
+  bulb = Settings { position: vec3(0.0, 2.0, 0.0), near: 0.1, side: 1024 }
+  bytes = lamps.bake(bulb, direction => cast(direction))  // Save these with your level.
+  lamp = lamps.open(bytes)
+
+  up = vec3(0.0, 1.0, 0.0)
+  Console.print("{lamp.light(vec3(-1.0, 0.0, 0.0), up, 4)}")  // 1: the open floor
+  Console.print("{lamp.light(vec3(0.0, 0.0, 0.0), up, 4)}")  // 0.5: the shadow's edge
+  Console.print("{lamp.light(vec3(1.0, 0.5, 0.0), none, 4)}")  // 0: dust under the shelf
+}
+```
+
+A bulb shines all round, through the six faces of a cube. For a spot, add `shape: :spot(Beam { aim, degrees: 90.0 })` to its settings. The aim is any direction, and the round beam is 1 to 150 degrees across. `side` is the rays along a face's edge, from 16 to 65,536, and `near` is above 0.
+
+| Call | What it does |
+|-|-|
+| `lamps.bake(settings, cast)` | Bakes on every core, without holding all the rays. `cast` is given a direction of length 1. It fails with a `BadSetting`, or with a `BadRay`, which has the direction of a ray that enters nearer than `near`, leaves before it enters, or has a distance that's not a number. |
+| `lamps.open(bytes)` | Checks the bytes and borrows them, with about 73 KB beside them. It refuses a plain map, and `shadowpack.open` refuses a lamp. |
+| `lamp.light(point, normal, width)` | Returns the share, from 0 to 1, of the width by width rays nearest the point that reach its surface, taken as an endless plane. The width is 1 to 8. The normal has any length, and with `none` the point faces the lamp. |
+
+- **Add no bias.** A ray reaches the plane if it hit nothing, or meets the plane within 1.0001 times the distance where it enters its solid. If it hit something, it's blocked if it never meets the plane, or meets it at or past both where it leaves and 1.001 times where it enters. In between, it may be either.
+- **A solid that's entered beyond 10,000 times `near` counts as nothing.** A ray may leave at infinity.
+- **Seams don't leak.** Four extra rays are cast past each edge of a face, so a test always has a whole block of real rays.
+- **The light is 0, whatever the rays say,** outside a spot's beam, at the lamp's own position, on a surface that's edge-on or faces away, for a zero normal, and for a number that isn't finite.
+- **Thin sheets are small.** At 1,024 rays a side, a bulb in a closed room takes 8 KB. With walls of no thickness, measured in 32-bit floats, it takes 23 KB.
+
+## Plain maps
 ```stet
 import local/shadowpack { Hit, Patch }
 
@@ -60,11 +99,15 @@ Flat solid surfaces share their planes however finely their rays are mixed, in w
 - **Each mixed surface adds a step to a lookup.** Where three are mixed, a patch takes up to about 40% longer than where there are two, and a single test up to twice as long.
 
 ## The demo and the benchmarks
-    stet build demo/main.stet -o tmp/demo && tmp/demo            # bakes a graveyard, and draws graveyard.bmp
-    stet build bench/main.stet -o tmp/bench && tmp/bench 16384   # times it, and checks every ray
+    stet build demo/main.stet -o tmp/demo && tmp/demo            # bakes a graveyard's spot, and draws graveyard.bmp
+    slow/lamp_speed.sh                                           # times that spot against a plain map
+    stet build bench/bulb.stet -o tmp/bulb && tmp/bulb 8192      # bakes a bulb, and checks its rays
+    stet build bench/main.stet -o tmp/bench && tmp/bench 16384   # times the graveyard as a plain map, and checks every ray
     stet build bench/level.stet -o tmp/level && tmp/level        # bakes and plays a game's level
 
-The graveyard, on four cores of a Xeon server:
+A 4 by 4 test of the demo's spot takes 30 ns in rows and 41 ns scattered. The same test on a plain map, with the projection, slopes and bias by hand, takes 30 and 36. The largest bulb has 26 billion rays. In a room of thin sheets it bakes in 140 s on four cores, in 92 MB of memory, and takes 1 MB.
+
+The graveyard as a plain map, on four cores of a Xeon server:
 
 | Rays each way | Packed size | Baking, of which 90% or more is the demo's ray casting | One test | A 4 by 4 patch |
 |-|-|-|-|-|
@@ -84,7 +127,7 @@ The level has four lamps of 8,192 by 8,192 rays, which are cast beforehand. A te
 | 20 million scattered tests, on one core | 0.4 s |
 
 ## What's proved, and what's tested
-The main claims are in shadowpack.stet, and proved.stet puts them together.
+The main claims are in shadowpack.stet and lamps.stet, and proved.stet puts them together.
 
 ### Proved
 **Of every map that `pack` returns:**
@@ -98,6 +141,12 @@ The main claims are in shadowpack.stet, and proved.stet puts them together.
 - Where `depth` gives a depth, `is_shadowed` is true exactly for the points beyond it. Off the map, everything is lit.
 - The lookups give the depths that src/format.stet or src/v1/format.stet defines. Those share no code with them.
 
+**Of lamps, for any bytes, point and normal:**
+- `lamps.open` doesn't panic, loop forever or allocate, and nor does `light` on a lamp that it accepts.
+- The light is a number from 0 to 1. It's 0 for a zero normal, and for a number that isn't finite.
+- A test's block is whole: it's all on the map, among one face's rays.
+- No bytes open both as a lamp and as a plain map.
+
 **Of the search for planes:**
 - A plane that's found fits every ray that it's used for, even after it's tilted or shared between tiles.
 - A tile of 256 by 256 rays, or a square in it, is only quartered if each plane that was tested has missed one of the rays that it was tested on.
@@ -106,7 +155,8 @@ The main claims are in shadowpack.stet, and proved.stet puts them together.
 - **Packing isn't proved to finish,** or not to panic or refuse good rays, and `open` isn't proved to accept its bytes. Those are tested.
 - **`pack`'s proof is made for each `cast` in this project.** One of them reads any table of rays, so it covers every map.
 - **`pack_tiles` is proved in two parts:** fitting one tile's hits, and putting fitted tiles together. The loop between them is only tested, by giving the same bytes as `pack`.
-- **`open` needs stack** for 15 nested calls and its shortcuts. The proof leaves out running out of that, and a `Patch` that's outside its type's range.
+- **Either `open` needs stack** for 15 nested calls and its shortcuts. The proof leaves out running out of that, and a `Patch` or a width that's outside its type's range.
+- **That a lamp lights the right points is only tested.** Three of its steps are proved: a ray's depths leave 7.9 units to spare inside its margins, a patch's depth and slopes are each rounded by about half a unit at most, and the lamp's map is one that `pack` returns. The geometry around those isn't, and nor is it proved that baking finishes, or doesn't panic.
 - **A damaged map that opens** may hold a depth that isn't a `u32`. `depth` then gives none, though the ray may cast a shadow.
 - **Which planes get tested isn't proved,** or that any is. The search can miss one that only just fits.
 - **A square of several tiles can be quartered though a tested plane fits all its rays.** There a plane is only compared with each tile's own, and has to be as near to it as that tile's tightest ray allows. This costs up to about 26 bytes a tile.
@@ -122,3 +172,5 @@ Each link and part has to fit its field, the header has to read back, and the ma
 - A tile or a smaller square that sees one flat object, at least two units thick, is left whole. A wall of many tiles is usually one plane if it's smooth and evenly thick.
 - The size of mixed surfaces, in generated mixes of two and three, and in random specks on the widest map. The packer finds them by polling rays, with a seed that comes from their place, so rays that were chosen to fool the poll could take more room. Their shadows would still be right.
 - The level's four maps don't grow (test/level.sh).
+- Lamps agree with a slow model that casts each ray again: bulbs and spots, in noise and at the very edges of the margins, at seams, corners and rims (tests/lamp_model.tests). The other places where the light is 0, a bake's failures and the rooms' sizes have examples (lamps.tests).
+- Three saved lamps still give their light (tests/saved_lamps.tests). A bulb has the same bytes on any of those numbers of cores (test/bulb.sh), and the largest bakes (slow/huge_bulb.sh).
