@@ -1,7 +1,8 @@
 # Notes
 
 ## Open questions about the spec
-None.
+1. **Should a spot ignore clutter that touches its rim?** A test just inside the beam reads rays up to six outside it, and rule 9 says what those give. So what they hit is still stored, and still softens the rim. Ivy that comes right up to the rim takes about 110 KB at 1,024 rays a side, where ivy that's six rays clear takes nothing. To ignore it, rule 9 would have to leave out the rim.
+2. **Should a bad ray among those be dark?** It is, since a shade does block it, and since light could otherwise leak through a wall at the rim. So a shade that touches the rim dims the beam's last few rays.
 
 ## Rules that must always hold
 Rules 1, 2 and 8 are about plain maps. A lamp has rule 9 in place of the first two.
@@ -17,7 +18,10 @@ Rules 1, 2 and 8 are about plain maps. A lamp has rule 9 in place of the first t
 9. A lamp lights what each ray meets first and nothing behind it, in every direction, seams included, within these margins:
    - A ray reaches a surface's plane if it hit nothing, or meets the plane within 1.0001 times the distance where it enters its solid.
    - A ray that hit something is blocked if it never meets the plane, or meets it at or past both where it leaves and 1.001 times where it enters.
+   - A ray outside a spot's beam that's too near, backward or not a number is blocked from the near distance on. Nearer than that, it may be either.
 10. Testing a lamp never allocates, and no point, normal or damaged bytes can crash my game.
+11. No distances that I give for a ray outside a spot's beam can fail its bake, or crash it.
+12. The lamps that I've already saved still open, and give the same light.
 
 ## Other rules
 - The depth where a ray leaves its object is stored only if it enters there too.
@@ -34,7 +38,10 @@ Rules 1, 2 and 8 are about plain maps. A lamp has rule 9 in place of the first t
 - A lookup in a mesh may be slower than one in noise.
 
 ### Lamps
-- Four extra rays are cast past each edge of a face. They can fail a bake like any other, and so can a spot's rays in the corners of its face, outside the beam.
+- A bulb's extra rays, past the edges of its faces, can fail its bake like any other. Only a ray inside a spot's beam, or on its very rim, can fail a spot's.
+- A spot doesn't ask about a ray that no test can read, so clutter there takes no bytes. A spot with no clutter may take a little more than if it had asked.
+- If the caller's own casting fails, that's passed on, even for a ray outside the beam.
+- The same scene always gives the same bytes.
 - A test's block is all on one face: the one that the point is in. On a seam or between two rays, a tie may go either way.
 - A point on the very rim of a beam is inside it.
 - How a spot's face is turned about its aim isn't the caller's choice.
