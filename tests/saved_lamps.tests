@@ -1,6 +1,7 @@
 // Lamps that an earlier version saved, among patches of two thin shells. Never write these again: a
 // failure here means that a game's saved lamps would change.
 
+import random
 import vectors { vec3 }
 import shadowpack/lamps { Beam, Passage, Settings, Shape, Vector }
 import ../src/lamp/faces { Faces }
@@ -43,4 +44,21 @@ test "a saved lamp still lights what each of its rays met, and nothing behind it
       expect lamp.light(bulb.position + surface.scale(1.001), none, 1) == 0.0
     }
   }
+}
+
+// A test near a spot's rim reads rays outside the beam too.
+test "a saved lamp gives the light that it always did, in every direction and at every width" {
+  (name, expected) =
+    each(("bulb.lmp", 272_583.0), ("slanting_spot.lmp", 42_948.0), ("steep_spot.lmp", 61_392.0))
+  (_, bytes) = try files.first_where(file => file.0 == name)
+  lamp = lamps.open(bytes)
+  var rng = random.new(1), lit_rays = 0.0
+  for i in 0..20_000 {
+    direction = try vec3(rng.normal(), rng.normal(), rng.normal()).normalize()
+    width = 1 + i % 8
+    share = lamp.light(bulb.position + direction.scale(5.5), none, width)
+    lit_rays += (share * F64(width * width)).round()
+  }
+
+  expect lit_rays == expected
 }
