@@ -5,8 +5,9 @@
 
 pub module
 
-import ./shadowpack { BackwardRay, PatchSide, ShadowMap }
+import ./shadowpack { PatchSide, ShadowMap }
 import ./src/grid
+import ./src/lamp/casting { Plan }
 import ./src/lamp/depths { infinite_depth }
 import ./src/lamp/faces { Block, Faces }
 import ./src/lamp/header
@@ -42,23 +43,12 @@ pub type RayFault = depths.RayFault
 // Bakes a lamp, using every core. `cast(direction)` is given a direction of length 1, and returns
 // the ray's passage, or none if it hits nothing. A solid that's entered beyond 10,000 times the
 // near distance counts as nothing. The rays are never all in memory together.
+//
+// Outside a spot's beam, no passage can fail the bake.
 pub fn bake<E>(lamp: Settings, cast: pure fn(Vector) -> Passage? fails E) -> List<u8>
     fails E | BadSetting | BadRay {
   lamp.check()
-  faces = Faces.of(lamp)
-  scale = infinite_depth / faces.longest_ray()
-  map = shadowpack.pack(faces.map_width(), faces.map_height(), (x, y) => {
-    ray = faces.ray(x, y)
-    length = ray.length()
-    direction = ray.scale(1.0 / length)
-    passage = try cast(direction)
-    if passage.fault(lamp.near) is some(fault) { fail BadRay { direction, fault } }
-    passage.hit(lamp.near, scale * length)
-  }) catch BackwardRay {
-    panic("there are always depths between a ray's margins")
-  }
-
-  header.write(lamp) + map
+  header.write(lamp) + Plan.of(lamp).pack(cast)
 }
 
 pub type OpenError = not_a_lamp | wrong_size | damaged

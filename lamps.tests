@@ -1,6 +1,6 @@
 import random
 import vectors { vec3 }
-import ./shadowpack { Hit }
+import ./shadowpack { BackwardRay, Hit }
 import ./tests/rooms { baked, bulb, cell, first_passage, inside, table_top }
 
 const small = Settings { ..bulb, side: 16 }

@@ -1,8 +1,9 @@
 // Holds lamps to a slow model, which casts each of a test's rays again, in world units.
 
+import arrays
 import random { Rng }
 import vectors { vec3 }
-import shadowpack/lamps { Beam, Passage, Settings, Vector }
+import shadowpack/lamps { BadRay, Beam, Passage, Settings, Vector }
 import ../src/lamp/faces { Faces }
 
 // A square at a distance of 1, which reaches `half` each way from its middle.
@@ -10,11 +11,15 @@ data Face { forward: Vector, right: Vector, down: Vector, half: F64 }
 
 fn unit(vector: Vector) -> Vector { vector.normalize() else panic("a direction isn't zero") }
 
+fn is_outside(lamp: Settings, direction: Vector) -> Bool {
+  lamp.shape is :spot(Beam { aim, degrees })
+    and direction.dot(unit(aim)).acos().to_degrees() > degrees / 2.0
+}
+
 // Returns none outside a spot's beam.
 fn face_toward(lamp: Settings, direction: Vector) -> Face? {
+  if is_outside(lamp, direction) { return none }
   if lamp.shape is :spot(Beam { aim, degrees }) {
-    if direction.dot(unit(aim)).acos().to_degrees() > degrees / 2.0 { return none }
-
     // How the face is turned is the package's choice, and it's all that the model takes from it.
     right = unit(Faces.of(lamp).ray(lamp.side, 0) - Faces.of(lamp).ray(0, 0))
     half = (degrees / 2.0).to_radians().tan()
@@ -48,8 +53,10 @@ fn reaching(
   for u in nearest_middles(on_face.dot(right), half, lamp.side, width) {
     for v in nearest_middles(on_face.dot(down), half, lamp.side, width) {
       ray = unit(forward + right.scale(u) + down.scale(v))
-      if cast(ray) is some(Passage { enter, leave }) and enter <= 10_000.0 * lamp.near {
-        meets = normal.dot(offset) / normal.dot(ray)
+      (passage, meets) = (cast(ray), normal.dot(offset) / normal.dot(ray))
+      if passage is some(Passage { enter, leave }) and not (lamp.near <= enter <= leave) {
+        most += Int(0.0 < meets < lamp.near)
+      } else if passage is some(Passage { enter, leave }) and enter <= 10_000.0 * lamp.near {
         least += Int(0.0 < meets <= 1.0001 * enter)
         most += Int(0.0 < meets < max(leave, 1.001 * enter))
       } else {
@@ -78,6 +85,13 @@ fn any_lamp(edit rng: Rng) -> Settings {
   }
 }
 
+fn any_spot(edit rng: Rng) -> Settings {
+  loop {
+    lamp = any_lamp(edit rng)
+    if lamp.shape is :spot(_) { return lamp }
+  }
+}
+
 // Many of these are just to one side of a seam, a corner or a beam's rim.
 fn any_way_from(lamp: Settings, edit rng: Rng) -> Vector {
   way = any_direction(edit rng)
@@ -101,10 +115,8 @@ fn noise(near: F64, direction: Vector) -> Passage? {
   Passage { enter, leave: enter * [1.0, 1.0005, 1.01, 3.0, F64.infinity()][rng.below(5)] }
 }
 
-test "any point on any surface gets the light that its rays give it" (seed: u32) {
-  var rng = random.new(seed)
-  settings = any_lamp(edit rng)
-  bytes = lamps.bake(settings, direction => noise(settings.near, direction))
+fn expect_model_light(settings: Settings, edit rng: Rng, cast: pure fn(Vector) -> Passage?) {
+  bytes = lamps.bake(settings, direction => cast(direction))
   lamp = lamps.open(bytes)
   for _ in 0..100 {
     way = any_way_from(settings, edit rng)
@@ -118,10 +130,47 @@ test "any point on any surface gets the light that its rays give it" (seed: u32)
     }
 
     width = rng.between(1, 8)
-    (least, most) =
-      reaching(settings, offset, normal else -offset, width, ray => noise(settings.near, ray))
+    (least, most) = reaching(settings, offset, normal else -offset, width, ray => cast(ray))
     rays = F64(width * width)
     expect F64(least) / rays <= lamp.light(point, normal, width) <= F64(most) / rays
+  }
+}
+
+test "any point on any surface gets the light that its rays give it" (seed: u32) {
+  var rng = random.new(seed)
+  settings = any_lamp(edit rng)
+  expect_model_light(settings, edit rng, ray => noise(settings.near, ray))
+}
+
+fn nonsense(near: F64, direction: Vector) -> Passage {
+  var rng = rng_of(direction)
+  odd = [F64.nan(), F64.infinity(), F64.max_value(), 0.0, 5e-324, 0.5 * near, near, 3.0 * near]
+  [enter, leave] = arrays.map([0, 1], _ => odd[rng.below(8)] * [1.0, 1.0, -1.0][rng.below(3)])
+  Passage { enter, leave }
+}
+
+test "that's still so if a spot has nonsense right up to its rim" (seed: u32) {
+  var rng = random.new(seed)
+  settings = any_spot(edit rng)
+  expect_model_light(settings, edit rng, ray => {
+    if is_outside(settings, ray) { nonsense(settings.near, ray) } else { noise(settings.near, ray) }
+  })
+}
+
+test "one bad ray fails a spot's bake if it's in the beam, and only then" (seed: u32) {
+  var rng = random.new(seed)
+  settings = any_spot(edit rng)
+  (faces, y) = (Faces.of(settings), rng.below(settings.side + 8))
+  for x in 0..faces.map_width() {
+    bad = unit(faces.ray(x, y))
+    _ = lamps.bake(settings, ray => {
+      if (ray - bad).length() < 1e-12 { Passage { enter: 0.0, leave: 0.0 } } else { none }
+    }) catch BadRay(found) {
+      expect not is_outside(settings, bad) and (found.direction - bad).length() < 1e-12
+      continue
+    }
+
+    expect is_outside(settings, bad)
   }
 }
 

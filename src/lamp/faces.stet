@@ -96,6 +96,26 @@ pub inline fn Faces.ray(self, x: Coordinate, y: Coordinate) -> Vector {
 // The length of the longest of those vectors.
 pub fn Faces.longest_ray(self) -> F64 { @ray(0, 0).length() }
 
+// Some columns of a row of rays. If there are none, the last is before the first.
+pub data Span { first: i32, last: i32 }
+
+pub const no_span = Span { first: 0, last: -1 }
+
+// The compiler takes a negative number to be rare. If these were plain comparisons, it wouldn't
+// vectorize the caller's casting, and the demo would take 40% longer to bake.
+pub inline fn Span.lacks(self, x: Coordinate) -> Bool { x - Int(@first) < 0 or Int(@last) - x < 0 }
+
+// Returns a row's rays that are in the beam, or on its rim. A bulb has no outside.
+pub fn Faces.beam_span(self, y: Coordinate) -> Span {
+  if @spot is none { return Span { first: 0, last: i32(@map_width() - 1) } }
+
+  // In halves of a step, the beam's radius is the face's side, and so this is exact.
+  down = (2 * y + 1 - @stride()).abs()
+  if down > @side { return no_span }
+  first = (@stride() - (@side * @side - down * down).isqrt()) / 2
+  Span { first: i32(first), last: i32(@stride() - 1 - first) }
+}
+
 // A square of rays that starts at (x, y) on the map, and how they meet a plane. `facing` is the dot
 // product of the plane's normal with the first ray's vector. It changes by `across` for each
 // column, and by `down` for each row.
