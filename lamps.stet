@@ -44,7 +44,7 @@ pub type RayFault = depths.RayFault
 // the ray's passage, or none if it hits nothing. A solid that's entered beyond 10,000 times the
 // near distance counts as nothing. The rays are never all in memory together.
 //
-// Outside a spot's beam, no passage can fail the bake.
+// Outside a spot's beam, no passage can fail the bake, and only the rays beside the rim are cast.
 pub fn bake<E>(lamp: Settings, cast: pure fn(Vector) -> Passage? fails E) -> List<u8>
     fails E | BadSetting | BadRay {
   lamp.check()

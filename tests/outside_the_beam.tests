@@ -1,5 +1,6 @@
 // Spots among shades and clutter. Lengths are in meters, and y is up.
 
+import random
 import vectors { vec3 }
 import shadowpack/lamps { BadRay, Beam, Lamp, Passage, Settings, Vector }
 import ./rooms { bulb, first_passage, table_top }
@@ -38,6 +39,7 @@ const bad_passages = [
 
 test "a shade that's clear of the beam, or nonsense there, leaves the light as it is" {
   bytes = shaded(spot, 50.0, bad_passages[each(0..4)])
+  expect bytes.size <= 5000
   lamp = lamps.open(bytes)
   lamp.expect_light(-1.0, 0.0, 0.0, 1.0)
   lamp.expect_light(1.0, 0.0, 0.0, 0.0)
@@ -88,9 +90,43 @@ test "a bulb has no outside" {
 
 type Unknown {}
 
-test "the caller's own failure is passed on from outside the beam" {
-  expect lamps.bake(spot, direction => {
-    if degrees_from(-up, direction) > 45.0 { fail Unknown {} }
+fn known_up_to(degrees: F64) -> List<u8> {
+  lamps.bake(spot, direction => {
+    if degrees_from(-up, direction) > degrees { fail Unknown {} }
     none
-  }) fails Unknown {}
+  })
+}
+
+test "the caller's own failure is passed on from outside the beam" {
+  expect known_up_to(45.0) fails Unknown {}
+}
+
+test "the caller isn't asked about a ray that's six or more outside the beam" {
+  expect known_up_to((518.0 / 512.0).atan().to_degrees()) == lamps.bake(spot, _ => none)
+}
+
+// Each ray that's more than 47 degrees from the aim meets a leaf of its own.
+fn in_ivy(lamp: Settings, cast: pure fn(Vector) -> Passage?) -> List<u8> {
+  lamps.bake(lamp, direction => {
+    if degrees_from(-up, direction) <= 47.0 { return cast(direction) }
+    var rng = random.new(Int.wrap(direction.x.bits() ^ (direction.z.bits() *% 31)))
+    distance = 0.5 + rng.float()
+    Passage { enter: distance, leave: distance }
+  })
+}
+
+test "ivy round a beam takes no bytes" {
+  (side, limit) = each((1024, 5000), (4096, 10_000))
+  settings = Settings { ..spot, side }
+  bytes = in_ivy(settings, floor)
+  expect bytes.size <= limit and bytes == lamps.bake(settings, floor)
+  lamp = lamps.open(bytes)
+  lamp.expect_light(0.0, 0.0, 0.0, 1.0)
+  lamp.expect_light(1.0, 0.0, 1.0, 1.0)
+}
+
+test "the open sky is small, with ivy or without" {
+  bytes = if each(true, false) { in_ivy(spot, _ => none) } else { lamps.bake(spot, _ => none) }
+  expect bytes.size <= 20_000
+  lamps.open(bytes).expect_light(0.0, -500.0, 0.0, 1.0)
 }

@@ -6,8 +6,10 @@ import ./depths { BadRay, Passage, infinite_depth }
 import ./faces { Faces, Span }
 import ./settings { Settings, Vector }
 
-// Which of a lamp's rays are checked, row by row.
-pub type Plan { faces: Faces, near: F64, scale: F64, checked: List<Span> }
+// Which of a lamp's rays are cast, and which of those can fail its bake.
+pub type Plan { faces: Faces, near: F64, scale: F64, rows: List<Row> }
+
+data Row { cast: Span, checked: Span }
 
 // The settings have passed their check.
 pub fn Plan.of(lamp: Settings) -> Plan {
@@ -16,7 +18,10 @@ pub fn Plan.of(lamp: Settings) -> Plan {
     faces,
     near: lamp.near,
     scale: infinite_depth / faces.longest_ray(),
-    checked: List.filled_by(faces.map_height(), y => faces.beam_span(y)),
+    rows: List.filled_by(faces.map_height(), y => Row {
+      cast: faces.readable_span(y),
+      checked: faces.beam_span(y),
+    }),
   }
 }
 
@@ -24,14 +29,18 @@ pub fn Plan.of(lamp: Settings) -> Plan {
 // dark from the near distance on, so that no light leaks along it.
 const blocked = Hit { enter: 0, leave: 0 }
 
+// No test reads a ray that isn't cast, so any plane will do there.
+const any_depth = Hit { enter: 0, leave: u32.max_value() }
+
 pub fn Plan.pack<E>(self, cast: pure fn(Vector) -> Passage? fails E) -> List<u8> fails E | BadRay {
   shadowpack.pack(@faces.map_width(), @faces.map_height(), (x, y) => {
+    if @rows[y].cast.lacks(x) { return any_depth }
     ray = @faces.ray(x, y)
     length = ray.length()
     direction = ray.scale(1.0 / length)
     passage = try cast(direction)
     if passage.fault(@near) is some(fault) {
-      if @checked[y].lacks(x) { return blocked }
+      if @rows[y].checked.lacks(x) { return blocked }
       fail BadRay { direction, fault }
     }
 

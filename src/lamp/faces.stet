@@ -106,13 +106,19 @@ pub const no_span = Span { first: 0, last: -1 }
 pub inline fn Span.lacks(self, x: Coordinate) -> Bool { x - Int(@first) < 0 or Int(@last) - x < 0 }
 
 // Returns a row's rays that are in the beam, or on its rim. A bulb has no outside.
-pub fn Faces.beam_span(self, y: Coordinate) -> Span {
+pub fn Faces.beam_span(self, y: Coordinate) -> Span { @span_near_beam(y, 0) }
+
+// Returns a row's rays that a test can read, which are in the block of some point in the beam.
+pub fn Faces.readable_span(self, y: Coordinate) -> Span { @span_near_beam(y, margin) }
+
+// The rays are within some steps of a point in the beam, both across and down.
+fn Faces.span_near_beam(self, y: Coordinate, steps: Int) -> Span {
   if @spot is none { return Span { first: 0, last: i32(@map_width() - 1) } }
 
   // In halves of a step, the beam's radius is the face's side, and so this is exact.
-  down = (2 * y + 1 - @stride()).abs()
+  down = max((2 * y + 1 - @stride()).abs() - 2 * steps, 0)
   if down > @side { return no_span }
-  first = (@stride() - (@side * @side - down * down).isqrt()) / 2
+  first = (@stride() - (@side * @side - down * down).isqrt()) / 2 - steps
   Span { first: i32(first), last: i32(@stride() - 1 - first) }
 }
 

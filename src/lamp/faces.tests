@@ -51,3 +51,22 @@ test "a block is centered on its point, even at a seam or a corner" (seed: u32, 
     expect (center - on_cube).max_abs_component() <= 0.500001 * faces.step
   }
 }
+
+test "every ray of a block on a beam's very rim is readable" (seed: u32, width: PatchSide) {
+  var rng = random.new(seed)
+  aim = vec3(rng.normal(), rng.normal(), rng.normal())
+  degrees = [1.0, 150.0, 1.0 + 149.0 * rng.float()][rng.below(3)]
+  side = [16, 17, 65_535, 65_536, rng.between(16, 65_536)][rng.below(5)]
+  (faces, axes) = (faces_of(:spot(Beam { aim, degrees }), side), Axes.along(aim))
+  half = (degrees / 2.0).to_radians().tan()
+  for turn in 0..360 {
+    angle = F64(turn).to_radians()
+    point =
+      axes.forward + (axes.right.scale(angle.cos()) + axes.down.scale(angle.sin())).scale(half)
+    Block { x, y, .. } = try faces.block(point, point, width)
+    for row in y..y + width {
+      span = faces.readable_span(row)
+      expect not span.lacks(x) and not span.lacks(x + width - 1)
+    }
+  }
+}
