@@ -40,6 +40,7 @@ Rules 1, 2 and 8 are about plain maps. A lamp has rule 9 in place of the first t
 ### Lamps
 - A bulb's extra rays, past the edges of its faces, can fail its bake like any other. Only a ray inside a spot's beam, or on its very rim, can fail a spot's.
 - A spot doesn't ask about a ray that no test can read, so clutter there takes no bytes. A spot with no clutter may take a little more than if it had asked.
+- A spot also asks about a few directions in its beam that aren't among its rays. No distances for those can fail its bake.
 - If the caller's own casting fails, that's passed on, even for a ray outside the beam.
 - The same scene always gives the same bytes.
 - A test's block is all on one face: the one that the point is in. On a seam or between two rays, a tie may go either way.

@@ -7,7 +7,7 @@ pub module
 
 import ./shadowpack { PatchSide, ShadowMap }
 import ./src/grid
-import ./src/lamp/casting { Plan }
+import ./src/lamp/casting
 import ./src/lamp/depths { infinite_depth }
 import ./src/lamp/faces { Block, Faces }
 import ./src/lamp/header
@@ -48,7 +48,7 @@ pub type RayFault = depths.RayFault
 pub fn bake<E>(lamp: Settings, cast: pure fn(Vector) -> Passage? fails E) -> List<u8>
     fails E | BadSetting | BadRay {
   lamp.check()
-  header.write(lamp) + Plan.of(lamp).pack(cast)
+  header.write(lamp) + casting.packed_map(lamp, cast)
 }
 
 pub type OpenError = not_a_lamp | wrong_size | damaged

@@ -130,3 +130,25 @@ test "the open sky is small, with ivy or without" {
   expect bytes.size <= 20_000
   lamps.open(bytes).expect_light(0.0, -500.0, 0.0, 1.0)
 }
+
+test "a bare floor or sky takes one plane, as it did when every ray was cast" {
+  lamp = Settings { ..spot, side: each(16, 100, 1024, 2500) }
+  expect lamps.bake(lamp, floor).size == 212
+  expect lamps.bake(lamp, _ => none).size == 194
+}
+
+// When every ray was cast, this took 1,576 bytes.
+test "a floor that runs to the horizon grows only a little" {
+  lamp = Settings { ..spot, shape: :spot(Beam { aim: vec3(1.0, -0.5, 0.3), degrees: 100.0 }) }
+  expect lamps.bake(lamp, floor).size <= 2000
+}
+
+test "only the lamp's own rays can fail its bake" {
+  // Those cross the floor at odd multiples of 2 / 1,024.
+  bytes = lamps.bake(spot, direction => {
+    steps = (1024.0 * direction.x / direction.y).round()
+    if steps.floor_mod(2.0) == 1.0 { floor(direction) } else { shade }
+  })
+
+  lamps.open(bytes).expect_light(1.0, 0.0, 1.0, 1.0)
+}

@@ -3,38 +3,55 @@
 import ../../shadowpack
 import ../hits { BackwardRay, Hit }
 import ./depths { BadRay, Passage, infinite_depth }
-import ./faces { Faces, Span }
+import ./faces { Faces, Span, no_span }
+import ./fillers { Fillers }
 import ./settings { Settings, Vector }
 
-// Which of a lamp's rays are cast, and which of those can fail its bake.
-pub type Plan { faces: Faces, near: F64, scale: F64, rows: List<Row> }
+// The settings have passed their check.
+pub fn packed_map<E>(lamp: Settings, cast: pure fn(Vector) -> Passage? fails E) -> List<u8>
+    fails E | BadRay {
+  faces = Faces.of(lamp)
+  scale = infinite_depth / faces.longest_ray()
+  var filled = Fillers.empty()
+  if lamp.shape is :spot(_) {
+    few = Faces.of(Settings { ..lamp, side: fillers.sketch_side(lamp.side) })
+    bytes = Plan.of_sketch(few, lamp.near, scale).pack(cast)
+    sketch = shadowpack.open(bytes) catch _ { panic("a map that's just been packed opens") }
+    filled = Fillers.following(sketch, few, faces)
+  }
+
+  Plan.of(faces, lamp.near, scale, filled).pack(cast)
+}
+
+// Which of a map's rays are cast, which of those can fail the bake, and what the rest get.
+type Plan { faces: Faces, near: F64, scale: F64, rows: List<Row>, fillers: Fillers }
 
 data Row { cast: Span, checked: Span }
 
-// The settings have passed their check.
-pub fn Plan.of(lamp: Settings) -> Plan {
-  faces = Faces.of(lamp)
-  Plan {
-    faces,
-    near: lamp.near,
-    scale: infinite_depth / faces.longest_ray(),
-    rows: List.filled_by(faces.map_height(), y => Row {
-      cast: faces.readable_span(y),
-      checked: faces.beam_span(y),
-    }),
-  }
+fn Plan.of(faces: Faces, near: F64, scale: F64, take filled: Fillers) -> Plan {
+  rows = List.filled_by(faces.map_height(), y => Row {
+    cast: faces.readable_span(y),
+    checked: faces.beam_span(y),
+  })
+
+  Plan { faces, near, scale, rows, fillers: filled }
+}
+
+// A sketch's rays aren't the lamp's own, so they can't fail its bake.
+fn Plan.of_sketch(faces: Faces, near: F64, scale: F64) -> Plan {
+  rows = List.filled_by(faces.map_height(), y => Row { cast: faces.beam_span(y), checked: no_span })
+  Plan { faces, near, scale, rows, fillers: Fillers.sky(faces) }
 }
 
 // A test near a spot's rim reads a few rays outside the beam. If one of those has a fault, it's
 // dark from the near distance on, so that no light leaks along it.
 const blocked = Hit { enter: 0, leave: 0 }
 
-// No test reads a ray that isn't cast, so any plane will do there.
-const any_depth = Hit { enter: 0, leave: u32.max_value() }
-
-pub fn Plan.pack<E>(self, cast: pure fn(Vector) -> Passage? fails E) -> List<u8> fails E | BadRay {
+// Keep this the only call of `cast`. With a second, the compiler no longer inlines the caller's
+// code here, and the demo takes 40% longer to bake.
+fn Plan.pack<E>(self, cast: pure fn(Vector) -> Passage? fails E) -> List<u8> fails E | BadRay {
   shadowpack.pack(@faces.map_width(), @faces.map_height(), (x, y) => {
-    if @rows[y].cast.lacks(x) { return any_depth }
+    if @rows[y].cast.lacks(x) { return @fillers.at(x, y) }
     ray = @faces.ray(x, y)
     length = ray.length()
     direction = ray.scale(1.0 / length)

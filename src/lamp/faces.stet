@@ -5,7 +5,7 @@
 //
 // This is part of a lamp's format: saved lamps rely on the faces' order and on their axes.
 
-import vectors { vec3 }
+import vectors { Vec2, vec2, vec3 }
 import ../patch { PatchSide }
 import ../plane { Coordinate }
 import ./settings { Beam, RayCount, Settings, Vector, rescaled }
@@ -120,6 +120,16 @@ fn Faces.span_near_beam(self, y: Coordinate, steps: Int) -> Span {
   if down > @side { return no_span }
   first = (@stride() - (@side * @side - down * down).isqrt()) / 2 - steps
   Span { first: i32(first), last: i32(@stride() - 1 - first) }
+}
+
+// Where one of a spot's rays crosses its face, measured from the middle.
+pub fn Faces.place(self, x: Int, y: Int) -> Vec2<F64> { vec2(@from_middle(x), @from_middle(y)) }
+
+// Returns a ray in a spot's beam that's about the nearest to a place on its face.
+pub fn Faces.beam_ray_near(self, place: Vec2<F64>) -> (Int, Int) {
+  steps = place.scale(min(@rays_per_unit, (F64(@side) / 2.0 - 1.0) / place.length()))
+  (middle, last) = (F64(@stride()) / 2.0, @stride() - 1)
+  ((middle + steps.x).to_int_clamped(0, last), (middle + steps.y).to_int_clamped(0, last))
 }
 
 // A square of rays that starts at (x, y) on the map, and how they meet a plane. `facing` is the dot

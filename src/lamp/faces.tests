@@ -70,3 +70,9 @@ test "every ray of a block on a beam's very rim is readable" (seed: u32, width: 
     }
   }
 }
+
+test "the ray that's found near any place is in the beam" (x: i16, y: i16, side: RayCount) {
+  faces = faces_of(:spot(Beam { aim: vec3(0.0, 0.0, 1.0), degrees: 90.0 }), side)
+  (column, row) = faces.beam_ray_near(vec2(F64(x), F64(y)).scale(0.01))
+  expect not faces.beam_span(row).lacks(column)
+}
