@@ -152,3 +152,17 @@ test "only the lamp's own rays can fail its bake" {
 
   lamps.open(bytes).expect_light(1.0, 0.0, 1.0, 1.0)
 }
+
+test "no distances outside the beam can crash a bake" (enter: F64, leave: F64, exponent: i16) {
+  // The widest spot with the fewest rays has the least room for its depths.
+  near = 1.0.ldexp(Int(exponent).clamp(-1074, 1023))
+  lamp = Settings { ..spot, near, side: 16, shape: :spot(Beam { aim: -up, degrees: 150.0 }) }
+  far = 10_000.0 * near
+  for (from, to) in [(enter, leave), (near * enter, near * leave), (near, leave), (far, far)] {
+    bytes = lamps.bake(lamp, direction => {
+      if degrees_from(-up, direction) > 75.0 { Passage { enter: from, leave: to } } else { none }
+    })
+
+    lamps.open(bytes).expect_light(0.0, 0.0, 0.0, 1.0)
+  }
+}

@@ -2,6 +2,7 @@
 
 import ../../shadowpack
 import ../hits { BackwardRay, Hit }
+import ../plane { Coordinate }
 import ./depths { BadRay, Passage, infinite_depth }
 import ./faces { Faces, Span, no_span }
 import ./fillers { Fillers }
@@ -25,10 +26,19 @@ pub fn packed_map<E>(lamp: Settings, cast: pure fn(Vector) -> Passage? fails E) 
 
 // Which of a map's rays are cast, which of those can fail the bake, and what the rest get.
 type Plan { faces: Faces, near: F64, scale: F64, rows: List<Row>, fillers: Fillers }
+  claim @near > 0.0
+  claim every y, row in @rows {
+    every x in 0..@faces.map_width() { row.checked.lacks(x) or @faces.is_in_beam(x, y) }
+  }
 
 data Row { cast: Span, checked: Span }
 
 fn Plan.of(faces: Faces, near: F64, scale: F64, take filled: Fillers) -> Plan {
+  require near > 0.0
+  claim result.rows.size == faces.map_height() and every y, row in result.rows {
+    every x in 0..faces.map_width() { row.checked.lacks(x) == not faces.is_in_beam(x, y) }
+  }
+
   rows = List.filled_by(faces.map_height(), y => Row {
     cast: faces.readable_span(y),
     checked: faces.beam_span(y),
@@ -39,6 +49,8 @@ fn Plan.of(faces: Faces, near: F64, scale: F64, take filled: Fillers) -> Plan {
 
 // A sketch's rays aren't the lamp's own, so they can't fail its bake.
 fn Plan.of_sketch(faces: Faces, near: F64, scale: F64) -> Plan {
+  require near > 0.0
+
   rows = List.filled_by(faces.map_height(), y => Row { cast: faces.beam_span(y), checked: no_span })
   Plan { faces, near, scale, rows, fillers: Fillers.sky(faces) }
 }
@@ -55,14 +67,32 @@ fn Plan.pack<E>(self, cast: pure fn(Vector) -> Passage? fails E) -> List<u8> fai
     ray = @faces.ray(x, y)
     length = ray.length()
     direction = ray.scale(1.0 / length)
-    passage = try cast(direction)
-    if passage.fault(@near) is some(fault) {
-      if @rows[y].checked.lacks(x) { return blocked }
-      fail BadRay { direction, fault }
-    }
-
-    passage.hit(@near, @scale * length)
+    @hit(x, y, direction, @scale * length, try cast(direction))
   }) catch BackwardRay {
     panic("there are always depths between a ray's margins")
   }
+}
+
+// This is all that's done with the caller's distances. `at_near` is as for `Passage.hit`.
+inline fn Plan.hit(
+  self,
+  x: Coordinate,
+  y: Coordinate,
+  direction: Vector,
+  at_near: F64,
+  passage: Passage,
+) -> Hit? fails BadRay {
+  claim if x < @faces.map_width() and not @faces.is_in_beam(x, y) { succeeds }
+  claim if y < @rows.size {
+    succeeds == (@rows[y].checked.lacks(x) or @near <= passage.enter <= passage.leave)
+  }
+
+  claim if succeeds and result is some(hit) { hit.enter <= hit.leave }
+
+  if passage.fault(@near) is some(fault) {
+    if @rows[y].checked.lacks(x) { return blocked }
+    fail BadRay { direction, fault }
+  }
+
+  passage.hit(@near, at_near)
 }

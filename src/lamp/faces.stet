@@ -105,21 +105,60 @@ pub const no_span = Span { first: 0, last: -1 }
 // vectorize the caller's casting, and the demo would take 40% longer to bake.
 pub inline fn Span.lacks(self, x: Coordinate) -> Bool { x - Int(@first) < 0 or Int(@last) - x < 0 }
 
-// Returns a row's rays that are in the beam, or on its rim. A bulb has no outside.
-pub fn Faces.beam_span(self, y: Coordinate) -> Span { @span_near_beam(y, 0) }
+// Whether a ray is in the beam, or on its rim. A spot's face just holds its beam, and a bulb has no
+// outside.
+pub spec fn Faces.is_in_beam(self, x: Int, y: Int) -> Bool {
+  (across, down) = (2 * (x - margin) + 1 - @side, 2 * (y - margin) + 1 - @side)
+  @spot is none or across * across + down * down <= @side * @side
+}
+
+pub fn Faces.beam_span(self, y: Coordinate) -> Span {
+  claim every x in 0..@map_width() { result.lacks(x) == not @is_in_beam(x, y) }
+
+  @span_near_beam(y, 0)
+}
 
 // Returns a row's rays that a test can read, which are in the block of some point in the beam.
 pub fn Faces.readable_span(self, y: Coordinate) -> Span { @span_near_beam(y, margin) }
 
 // The rays are within some steps of a point in the beam, both across and down.
 fn Faces.span_near_beam(self, y: Coordinate, steps: Int) -> Span {
+  claim every x in 0..@map_width() {
+    if steps == 0 { result.lacks(x) == not @is_in_beam(x, y) }
+  }
+
   if @spot is none { return Span { first: 0, last: i32(@map_width() - 1) } }
 
   // In halves of a step, the beam's radius is the face's side, and so this is exact.
   down = max((2 * y + 1 - @stride()).abs() - 2 * steps, 0)
-  if down > @side { return no_span }
-  first = (@stride() - (@side * @side - down * down).isqrt()) / 2 - steps
+  prove if steps == 0 {
+    down * down == (2 * (y - margin) + 1 - @side) * (2 * (y - margin) + 1 - @side)
+  }
+
+  if down > @side {
+    prove down * down > @side * @side
+    return no_span
+  }
+
+  half = (@side * @side - down * down).isqrt()
+  prove every x in 0..@stride() {
+    across = 2 * (x - margin) + 1 - @side
+    (across * across + down * down <= @side * @side) == (-half <= across <= half)
+  } by {
+    squares_are_in_order(2 * (x - margin) + 1 - @side, half)
+  }
+
+  first = (@stride() - half) / 2 - steps
   Span { first: i32(first), last: i32(@stride() - 1 - first) }
+}
+
+proof fn squares_are_in_order(number: Int, limit: Int) {
+  require limit >= 0
+  claim if -limit <= number <= limit {
+    number * number <= limit * limit
+  } else {
+    number * number >= (limit + 1) * (limit + 1)
+  }
 }
 
 // Where one of a spot's rays crosses its face, measured from the middle.
