@@ -31,9 +31,9 @@ BadRay is Shown {
 }
 
 pub inline fn Passage.fault(self, near: F64) -> RayFault? {
+  if near <= @enter <= @leave { return none }
   if @enter.is_nan() or @leave.is_nan() { return :not_a_number }
-  if @enter < near { return :too_near }
-  if @leave < @enter { :backward } else { none }
+  if @enter < near { :too_near } else { :backward }
 }
 
 pub const infinite_depth = 4_294_967_295.0
