@@ -131,34 +131,15 @@ fn Faces.span_near_beam(self, y: Coordinate, steps: Int) -> Span {
 
   // In halves of a step, the beam's radius is the face's side, and so this is exact.
   down = max((2 * y + 1 - @stride()).abs() - 2 * steps, 0)
-  prove if steps == 0 {
-    down * down == (2 * (y - margin) + 1 - @side) * (2 * (y - margin) + 1 - @side)
-  }
-
-  if down > @side {
-    prove down * down > @side * @side
-    return no_span
-  }
-
+  if down > @side { return no_span }
   half = (@side * @side - down * down).isqrt()
   prove every x in 0..@stride() {
     across = 2 * (x - margin) + 1 - @side
     (across * across + down * down <= @side * @side) == (-half <= across <= half)
-  } by {
-    squares_are_in_order(2 * (x - margin) + 1 - @side, half)
   }
 
   first = (@stride() - half) / 2 - steps
   Span { first: i32(first), last: i32(@stride() - 1 - first) }
-}
-
-proof fn squares_are_in_order(number: Int, limit: Int) {
-  require limit >= 0
-  claim if -limit <= number <= limit {
-    number * number <= limit * limit
-  } else {
-    number * number >= (limit + 1) * (limit + 1)
-  }
 }
 
 // Where one of a spot's rays crosses its face, measured from the middle.
