@@ -34,13 +34,15 @@ A bulb shines all round, through the six faces of a cube. For a spot, add `shape
 
 | Call | What it does |
 |-|-|
-| `lamps.bake(settings, cast)` | Bakes on every core, without holding all the rays. `cast` is given a direction of length 1. It fails with a `BadSetting`, or with a `BadRay`, which has the direction of a ray that enters nearer than `near`, leaves before it enters, or has a distance that's not a number. |
+| `lamps.bake(settings, cast)` | Bakes on every core, without holding all the rays. `cast` is given a direction of length 1. It fails with a `BadSetting`, or with a `BadRay`, which has the direction of a ray that enters nearer than `near`, leaves before it enters, or has a distance that's not a number. A ray outside a spot's beam is never a `BadRay`. |
 | `lamps.open(bytes)` | Checks the bytes and borrows them, with about 73 KB beside them. It refuses a plain map, and `shadowpack.open` refuses a lamp. |
 | `lamp.light(point, normal, width)` | Returns the share, from 0 to 1, of the width by width rays nearest the point that reach its surface, taken as an endless plane. The width is 1 to 8. The normal has any length, and with `none` the point faces the lamp. |
 
 - **Add no bias.** A ray reaches the plane if it hit nothing, or meets the plane within 1.0001 times the distance where it enters its solid. If it hit something, it's blocked if it never meets the plane, or meets it at or past both where it leaves and 1.001 times where it enters. In between, it may be either.
 - **A solid that's entered beyond 10,000 times `near` counts as nothing.** A ray may leave at infinity.
 - **Seams don't leak.** Four extra rays are cast past each edge of a face, so a test always has a whole block of real rays.
+- **A spot doesn't mind what's outside its beam.** A shade there may be nearer than `near`, and clutter takes no bytes: among ivy, a spot over a floor takes the bare floor's 212.
+- **The exception is what touches the rim.** A test just inside the beam reads rays up to six outside it, so those are cast and stored, and what they hit softens the rim. One with bad distances is dark from `near` on. At 1,024 rays a side, a shade right at the rim adds about 11 KB, and ivy about 110 KB.
 - **The light is 0, whatever the rays say,** outside a spot's beam, at the lamp's own position, on a surface that's edge-on or faces away, for a zero normal, and for a number that isn't finite.
 - **Thin sheets are small.** At 1,024 rays a side, a bulb in a closed room takes 8 KB. With walls of no thickness, measured in 32-bit floats, it takes 23 KB.
 
@@ -102,10 +104,11 @@ Flat solid surfaces share their planes however finely their rays are mixed, in w
     stet build demo/main.stet -o tmp/demo && tmp/demo            # bakes a graveyard's spot, and draws graveyard.bmp
     slow/lamp_speed.sh                                           # times that spot against a plain map
     stet build bench/bulb.stet -o tmp/bulb && tmp/bulb 8192      # bakes a bulb, and checks its rays
+    stet build bench/spot.stet -o tmp/spot && tmp/spot 8192      # bakes a spot among ivy, and checks its rim
     stet build bench/main.stet -o tmp/bench && tmp/bench 16384   # times the graveyard as a plain map, and checks every ray
     stet build bench/level.stet -o tmp/level && tmp/level        # bakes and plays a game's level
 
-A 4 by 4 test of the demo's spot takes 30 ns in rows and 41 ns scattered. The same test on a plain map, with the projection, slopes and bias by hand, takes 30 and 36. The largest bulb has 26 billion rays. In a room of thin sheets it bakes in 140 s on four cores, in 92 MB of memory, and takes 1 MB.
+A 4 by 4 test of the demo's spot takes 30 ns in rows and 41 ns scattered. The same test on a plain map, with the projection, slopes and bias by hand, takes 30 and 36. The largest bulb has 26 billion rays. In a room of thin sheets it bakes in 140 s on four cores, in 92 MB of memory, and takes 1 MB. The largest spot, in a shade and ivy, bakes in 15 s, in 29 MB.
 
 The graveyard as a plain map, on four cores of a Xeon server:
 
@@ -127,7 +130,7 @@ The level has four lamps of 8,192 by 8,192 rays, which are cast beforehand. A te
 | 20 million scattered tests, on one core | 0.4 s |
 
 ## What's proved, and what's tested
-The main claims are in shadowpack.stet and lamps.stet, and proved.stet puts them together.
+The main claims are in shadowpack.stet, lamps.stet and src/lamp/casting.stet, and proved.stet puts them together.
 
 ### Proved
 **Of every map that `pack` returns:**
@@ -147,6 +150,9 @@ The main claims are in shadowpack.stet and lamps.stet, and proved.stet puts them
 - A test's block is whole: it's all on the map, among one face's rays.
 - No bytes open both as a lamp and as a plain map.
 
+**Of the step in a bake that takes one ray's distances, whatever they are:**
+- It never refuses a ray outside a spot's beam. It refuses any other of a lamp's rays exactly if that's too near, backward or not a number.
+
 **Of the search for planes:**
 - A plane that's found fits every ray that it's used for, even after it's tilted or shared between tiles.
 - A tile of 256 by 256 rays, or a square in it, is only quartered if each plane that was tested has missed one of the rays that it was tested on.
@@ -157,6 +163,7 @@ The main claims are in shadowpack.stet and lamps.stet, and proved.stet puts them
 - **`pack_tiles` is proved in two parts:** fitting one tile's hits, and putting fitted tiles together. The loop between them is only tested, by giving the same bytes as `pack`.
 - **Either `open` needs stack** for 15 nested calls and its shortcuts. The proof leaves out running out of that, and a `Patch` or a width that's outside its type's range.
 - **That a lamp lights the right points is only tested.** Three of its steps are proved: a ray's depths leave 7.9 units to spare inside its margins, a patch's depth and slopes are each rounded by about half a unit at most, and the lamp's map is one that `pack` returns. The geometry around those isn't, and nor is it proved that baking finishes, or doesn't panic.
+- **That nothing outside a beam crashes a bake is only tested.** The proof above is of one step, when it returns, and measures the beam on the face's grid of rays. That the grid's circle is the beam's angle in the world is tested, and so is that a spot casts every ray that a test can read.
 - **A damaged map that opens** may hold a depth that isn't a `u32`. `depth` then gives none, though the ray may cast a shadow.
 - **Which planes get tested isn't proved,** or that any is. The search can miss one that only just fits.
 - **A square of several tiles can be quartered though a tested plane fits all its rays.** There a plane is only compared with each tile's own, and has to be as near to it as that tile's tightest ray allows. This costs up to about 26 bytes a tile.
@@ -173,4 +180,5 @@ Each link and part has to fit its field, the header has to read back, and the ma
 - The size of mixed surfaces, in generated mixes of two and three, and in random specks on the widest map. The packer finds them by polling rays, with a seed that comes from their place, so rays that were chosen to fool the poll could take more room. Their shadows would still be right.
 - The level's four maps don't grow (test/level.sh).
 - Lamps agree with a slow model that casts each ray again: bulbs and spots, in noise and at the very edges of the margins, at seams, corners and rims (tests/lamp_model.tests). The other places where the light is 0, a bake's failures and the rooms' sizes have examples (lamps.tests).
-- Three saved lamps still give their light (tests/saved_lamps.tests). A bulb has the same bytes on any of those numbers of cores (test/bulb.sh), and the largest bakes (slow/huge_bulb.sh).
+- Spots agree with that model with nonsense right up to their rims. Their sizes among shades and ivy have examples (tests/outside_the_beam.tests). The largest bakes, and a smaller one has the same bytes and the same failure on any of those numbers of cores (test/spot.sh).
+- Three saved lamps still give their light, at every width (tests/saved_lamps.tests). A bulb has the same bytes on any of those numbers of cores (test/bulb.sh), and the largest bakes (slow/huge_bulb.sh).
