@@ -1,6 +1,5 @@
 // Holds lamps to a slow model, which casts each of a test's rays again, in world units.
 
-import arrays
 import random { Rng }
 import vectors { vec3 }
 import shadowpack/lamps { BadRay, Beam, Passage, Settings, Vector }
@@ -145,8 +144,9 @@ test "any point on any surface gets the light that its rays give it" (seed: u32)
 fn nonsense(near: F64, direction: Vector) -> Passage {
   var rng = rng_of(direction)
   odd = [F64.nan(), F64.infinity(), F64.max_value(), 0.0, 5e-324, 0.5 * near, near, 3.0 * near]
-  [enter, leave] = arrays.map([0, 1], _ => odd[rng.below(8)] * [1.0, 1.0, -1.0][rng.below(3)])
-  Passage { enter, leave }
+  signs = [1.0, 1.0, -1.0]
+  enter = odd[rng.below(8)] * signs[rng.below(3)]
+  Passage { enter, leave: odd[rng.below(8)] * signs[rng.below(3)] }
 }
 
 test "that's still so if a spot has nonsense right up to its rim" (seed: u32) {
