@@ -147,11 +147,12 @@ The main claims are in shadowpack.stet, lamps.stet and src/lamp/casting.stet, an
 **Of lamps, for any bytes, point and normal:**
 - `lamps.open` doesn't panic, loop forever or allocate, and nor does `light` on a lamp that it accepts.
 - The light is a number from 0 to 1. It's 0 for a zero normal, and for a number that isn't finite.
-- A test's block is whole: it's all on the map, among one face's rays.
 - No bytes open both as a lamp and as a plain map.
 
-**Of the step in a bake that takes one ray's distances, whatever they are:**
-- It never refuses a ray outside a spot's beam. It refuses any other of a lamp's rays exactly if that's too near, backward or not a number.
+**Of single steps inside a lamp:**
+- Checking a ray never refuses one outside a spot's beam, whatever its distances. It refuses any other of a lamp's rays exactly if that's too near, backward or not a number.
+- The rays that are picked for a test are all on one face.
+- Rounding a ray's depths to whole numbers keeps them inside its margins, with room to spare for the rounding in a test.
 
 **Of the search for planes:**
 - A plane that's found fits every ray that it's used for, even after it's tilted or shared between tiles.
@@ -161,13 +162,13 @@ The main claims are in shadowpack.stet, lamps.stet and src/lamp/casting.stet, an
 - **Packing isn't proved to finish,** or not to panic or refuse good rays, and `open` isn't proved to accept its bytes. Those are tested.
 - **`pack`'s proof is made for each `cast` in this project.** One of them reads any table of rays, so it covers every map.
 - **`pack_tiles` is proved in two parts:** fitting one tile's hits, and putting fitted tiles together. The loop between them is only tested, by giving the same bytes as `pack`.
-- **Either `open` needs stack** for 15 nested calls and its shortcuts. The proof leaves out running out of that, and a `Patch` or a width that's outside its type's range.
-- **That a lamp lights the right points is only tested.** Three of its steps are proved: a ray's depths leave 7.9 units to spare inside its margins, a patch's depth and slopes are each rounded by about half a unit at most, and the lamp's map is one that `pack` returns. The geometry around those isn't, and nor is it proved that baking finishes, or doesn't panic.
-- **That nothing outside a beam crashes a bake is only tested.** The proof above is of one step, when it returns, and measures the beam on the face's grid of rays. That the grid's circle is the beam's angle in the world is tested, and so is that a spot casts every ray that a test can read.
+- **Two panics are left out:** giving a `Patch` or a width that's outside its type's range, and running out of stack. Either `open` needs room for 15 nested calls and its 72 KB of shortcuts.
+- **That a lamp lights the right points is only tested.** No proof covers its geometry, or joins its steps together. So it's only tested that a lamp's map keeps the rays that you gave, and that a test reads the rays nearest its point, all of which were really cast.
+- **How a whole bake ends is only tested:** that it finishes, that no distances crash it, and that it fails for a bad ray in the beam and for none outside. The proved step measures the beam in rays, and that this matches its angle is tested too.
 - **A damaged map that opens** may hold a depth that isn't a `u32`. `depth` then gives none, though the ray may cast a shadow.
-- **Which planes get tested isn't proved,** or that any is. The search can miss one that only just fits.
-- **A square of several tiles can be quartered though a tested plane fits all its rays.** There a plane is only compared with each tile's own, and has to be as near to it as that tile's tightest ray allows. This costs up to about 26 bytes a tile.
-- **For those squares, and inside an 8 by 8 cell,** the search is proved to return a plane if one passed its test. That the square then stays whole is only tested, and so is using a polled flat surface that fits a whole cell.
+- **No size is proved.** Nor is which planes get tested, or that any is. The search can miss one that only just fits.
+- **A square of several tiles can be quartered though a tested plane fits all its rays.** The test there is cautious, since the rays are no longer in memory. This costs up to about 26 bytes a tile.
+- **That a plane which passes is then used is only tested** for a square of several tiles, and for an 8 by 8 cell that mixes surfaces.
 
 ### Checked as it packs
 Each link and part has to fit its field, the header has to read back, and the map has to open before its wide cells are marked. Otherwise packing panics, and returns no bytes.
