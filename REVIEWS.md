@@ -20,7 +20,7 @@ bytes = shadowpack.pack(256, 256, (x, y) => rays[256 * y + x])
 
 **What it did.** It took 22,256 bytes, or 2.72 bits a ray, where the seed 467 takes 13,650. The depths are right.
 
-The worst that was seen is 3.22 bits a ray, from this `Mix` of tests/mixes.tests. Of 334,482 salts, 463 broke the limit. Only small maps were seen to, and only with the sky and a sloping surface of uneven thickness.
+The worst that was seen is 3.22 bits a ray, from this `Mix` of tests/mixes.tests. Of 334,482 salts, 463 broke the limit. Every case had the sky and a sloping surface of uneven thickness. About a million other mixes kept to the limit. None of these maps was over 300 rays a side.
 ```stet
 Mix {
   width: 256,
