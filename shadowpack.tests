@@ -236,6 +236,21 @@ test "a fine mesh and what's behind it take little room" {
   })
 }
 
+fn scramble(x: Int, y: Int, k: Int) -> Int { (7919 * x + 104_729 * y + k).pow(2) % 1_000_003 }
+
+test "a mesh that repeats is small, though its rough back reaches into the floor" {
+  (mesh, roughness): (Mesh, Int) =
+    each((:diamonds, 3), (:diamonds, 2), (:diamonds, 10), (:grille, 3), (:checks, 3))
+  size = expect_round_trip(512, 512, (x, y) => {
+    front = 1_000_000 + 300 * x + 70 * y
+    is_wire = mesh.cast(x, y) == layers(x, y)[0]
+    if not is_wire { return solid(front + 1_000_000, 1_000_000) }
+    solid(front, 5000 + roughness * scramble(x, y, 1))
+  })
+
+  expect size <= 16_384
+}
+
 type FewSurfaces = Int where 2 <= it <= 3
 
 // A little over a tile is the hardest size, since it leaves cells that are mostly off the map.
