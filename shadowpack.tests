@@ -1,7 +1,7 @@
 import random
 import tasks
 import ./src/brick
-import ./tests/mixes { Style, random_mix }
+import ./tests/mixes { Backing, Placing, Style, random_mix }
 import ./tests/plain/packing as plain
 import ./tests/plain/writing as plain_writing
 import ./tests/saved { one_by_one }
@@ -256,9 +256,10 @@ type FewSurfaces = Int where 2 <= it <= 3
 // A little over a tile is the hardest size, since it leaves cells that are mostly off the map.
 type MixSide = Int where 256 <= it <= 270
 
-fn expect_compact(mix: mixes.Mix) {
+// The limit is in bits a ray, for each surface after the first.
+fn expect_compact(mix: mixes.Mix, limit: F64 = 2.5) {
   bits = 8 * pack(mix.width, mix.height, (x, y) => mix.cast(x, y)).size
-  expect F64(bits) / F64(mix.width * mix.height) <= 2.5 * F64(mix.surfaces.size - 1)
+  expect F64(bits) / F64(mix.width * mix.height) <= limit * F64(mix.surfaces.size - 1)
 }
 
 test "flat surfaces take at most 2.5 bits a ray for each after the first, however they're mixed" (
@@ -325,6 +326,17 @@ test "a pattern that repeats every few rays takes a fifth of that" (
   motif = List.filled_by(across * down, _ => rng.below(count))
   bytes = pack(256, 256, (x, y) => layers(x, y)[motif[y % down * across + x % across]])
   expect F64(8 * bytes.size) / (256.0 * 256.0) <= 0.5 * F64(count - 1)
+}
+
+test "it takes a fifth wherever the surfaces are, and whatever their backs are like" (
+  seed: u32,
+  width: MixSide,
+  height: MixSide,
+  count: FewSurfaces,
+  placing: Placing,
+) {
+  style = Style { weave: :motif, placing, backing: each(Backing.all) }
+  expect_compact(random_mix(seed, width, height, count, style), limit: 0.5)
 }
 
 type ManySurfaces = Int where 1 <= it <= 10

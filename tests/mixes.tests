@@ -3,7 +3,8 @@
 import random
 import ../src/hits { Hit }
 
-pub type Weave = wires | stripes | checks | dots | specks | rare_specks | shards | receding
+// A motif is any pattern that repeats every six rays or fewer each way.
+pub type Weave = wires | stripes | checks | dots | specks | rare_specks | shards | receding | motif
 
 // The surfaces are anywhere, or parallel and only just apart, or all cross in the map's middle.
 pub type Placing = anywhere | close | crossing
@@ -95,6 +96,7 @@ fn Mix.surface_at(self, x: Int, y: Int) -> Int {
       cut / 65_536 + Int(across * (x % 8 * 2 - 7) + down * (y % 8 * 2 - 7) > cut / 256 % 64)
     }
     :receding => u * (u + 2000) / (1000 * period) + v * (v + 900) / (1000 * period)
+    :motif => min(@hash(x % (1 + @salt % 6), y % (1 + @salt / 6 % 6)) % (period * count), count)
   }
 
   number.floor_mod(count)
