@@ -1,7 +1,7 @@
 import random
 import tasks
 import ./src/brick
-import ./tests/mixes { Backing, Placing, Style, random_mix }
+import ./tests/mixes { Backing, Mix, Placing, Slab, Style, random_mix }
 import ./tests/plain/packing as plain
 import ./tests/plain/writing as plain_writing
 import ./tests/saved { one_by_one }
@@ -257,7 +257,7 @@ type FewSurfaces = Int where 2 <= it <= 3
 type MixSide = Int where 256 <= it <= 270
 
 // The limit is in bits a ray, for each surface after the first.
-fn expect_compact(mix: mixes.Mix, limit: F64 = 2.5) {
+fn expect_compact(mix: Mix, limit: F64 = 2.5) {
   bits = 8 * pack(mix.width, mix.height, (x, y) => mix.cast(x, y)).size
   expect F64(bits) / F64(mix.width * mix.height) <= limit * F64(mix.surfaces.size - 1)
 }
@@ -274,9 +274,9 @@ test "flat surfaces take at most 2.5 bits a ray for each after the first, howeve
 
 test "surfaces that nearly touch don't get a plane for each cell that an edge crosses" {
   mix = random_mix(1, 256, 256, 2, Style { weave: :shards, placing: :close, backing: :even })
-  front = mixes.Slab { depth: 16 << 30, slope_x: 333, slope_y: -77, thickness: 1000, extra: 0 }
-  back = mixes.Slab { ..front, depth: front.depth + 16 * each(1000, 1050, 1100, 1200) }
-  expect_compact(mixes.Mix { ..mix, surfaces: [front, back] })
+  front = Slab { depth: 16 << 30, slope_x: 333, slope_y: -77, thickness: 1000, extra: 0 }
+  back = Slab { ..front, depth: front.depth + 16 * each(1000, 1050, 1100, 1200) }
+  expect_compact(Mix { ..mix, surfaces: [front, back] })
 }
 
 // A plane through the middle of the ground misses a few of its thinnest rays in each brick.
@@ -288,6 +288,38 @@ test "specks before ground of very uneven thickness keep to their size" {
   })
 
   expect F64(8 * size) / (257.0 * 257.0) <= 2.5
+}
+
+test "specks against the sky keep to their size, in the draws that were worst" {
+  k = each(1923, 1965, 2371, 2839, 3467)
+  size = expect_round_trip(256, 256, (x, y) => {
+    n = scramble(x, y, k)
+    if n % 6 != 0 { return none }
+    solid(1_000_000_000 + 7000 * x - 3000 * y, 1000 + n / 6 % 6001)
+  })
+
+  expect size <= 20_480
+}
+
+test "so do the specks that a review found" {
+  var rng = random.new(468)
+  hits: List<Hit?> = List.filled_by(256 * 256, i => {
+    if rng.below(6) != 0 { return none }
+    solid(1_000_000_000 + 7000 * (i % 256) - 3000 * (i / 256), 1000 + rng.below(6001))
+  })
+
+  expect expect_round_trip(256, 256, (x, y) => hits[256 * y + x]) <= 20_480
+
+  slab = Slab { depth: 16 << 30, slope_x: 118_023, slope_y: -47_205, thickness: 1000, extra: 3535 }
+  expect_compact(Mix {
+    width: 256,
+    height: 256,
+    surfaces: [none, slab],
+    style: Style { weave: :rare_specks, placing: :crossing, backing: :ragged },
+    period: 2,
+    lean: 37,
+    salt: 326_762,
+  })
 }
 
 // Any two neighboring columns are on one plane, but here that's too steep to be stored.
