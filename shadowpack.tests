@@ -1,7 +1,7 @@
 import random
 import tasks
 import ./src/brick
-import ./tests/mixes { Backing, Mix, Placing, Slab, Style, random_mix }
+import ./tests/mixes { Backing, Mix, Placing, Slab, Style, Weave, random_mix }
 import ./tests/plain/packing as plain
 import ./tests/plain/writing as plain_writing
 import ./tests/saved { one_by_one }
@@ -320,6 +320,19 @@ test "so do the specks that a review found" {
     lean: 37,
     salt: 326_762,
   })
+}
+
+// A size that depends on the backs may be within the limit in all but one draw of a thousand.
+test "specks take at most a hundredth more room for having thicker rays, however uneven" (
+  seed: u32,
+  count: FewSurfaces,
+  backing: Backing,
+) {
+  weave: Weave = each(:specks, :rare_specks)
+  drawn = random_mix(seed, 256, 256, count, Style { weave, placing: :anywhere, backing })
+  mix = Mix { ..drawn, period: 2 }
+  thinnest = pack(256, 256, (x, y) => mix.cast(x, y).map(hit => solid(hit.enter, 1000)))
+  expect pack(256, 256, (x, y) => mix.cast(x, y)).size <= thinnest.size + thinnest.size / 100
 }
 
 // Any two neighboring columns are on one plane, but here that's too steep to be stored.
