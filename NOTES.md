@@ -14,7 +14,7 @@ Rules 1, 2 and 8 are about plain maps. A lamp has rule 9 in place of the first t
 5. Testing neighbors together gives exactly the answers of testing them one at a time.
 6. A lookup reads the packed bytes as they are, and never allocates.
 7. Damaged bytes never crash my game.
-8. A map of at least 256 by 256 rays that shows only two or three flat surfaces, each at least 1,000 units thick, takes at most 2.5 bits a ray for each after the first, in whatever pattern they're mixed. The sky counts as a surface. A pattern that repeats every few rays takes far less. This leaves out rays that were chosen to defeat it.
+8. A map of at least 256 by 256 rays that shows only two or three flat surfaces, each at least 1,000 units thick, takes at most 2.5 bits a ray for each after the first, in whatever pattern they're mixed. The sky counts as a surface. If the pattern repeats every six rays or fewer each way, the limit is 0.5 bits. Both hold however the surfaces' thickness varies from ray to ray. This leaves out rays that were chosen to defeat it.
 9. A lamp lights what each ray meets first and nothing behind it, in every direction, seams included, within these margins:
    - A ray reaches a surface's plane if it hit nothing, or meets the plane within 1.0001 times the distance where it enters its solid.
    - A ray that hit something is blocked if it never meets the plane, or meets it at or past both where it leaves and 1.001 times where it enters.

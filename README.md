@@ -86,17 +86,18 @@ fn main() {
 - **Maps in the first format still open,** with the answers that they always gave. Pack them again for the faster lookups.
 
 ## What a fine mesh costs
-Flat solid surfaces share their planes however finely their rays are mixed, in wires, stripes, checks or specks. A map of at least 256 by 256 rays that shows two or three of them, each at least 1,000 units thick, takes **at most 2.5 bits a ray for each surface after the first**. The sky counts as a surface.
+Flat solid surfaces share their planes however finely their rays are mixed, in wires, stripes, checks or specks. A map of at least 256 by 256 rays that shows two or three of them, each at least 1,000 units thick, takes **at most 2.5 bits a ray for each surface after the first**. The sky counts as a surface. If their pattern repeats every six rays or fewer each way, they take **at most 0.5 bits**. Both hold whether their backs are smooth or rough.
 
 | 512 by 512 rays of | Bytes | Bits a ray |
 |-|-|-|
-| A wire mesh that repeats, before a floor | 5,902 | 0.18 |
-| Two such meshes, before a floor | 8,760 | 0.27 |
+| A wire mesh that repeats, before a floor or reaching into it | 5,902 | 0.18 |
+| Two such meshes, before a floor | 8,656 | 0.26 |
 | A mesh that recedes, and so doesn't repeat | 36,402 | 1.1 |
 | Random specks of two surfaces | 53,714 | 1.6 |
-| Random specks of three | 101,692 | 3.1 |
+| Random specks of three | 101,428 | 3.1 |
 
 - **The promise stops at three.** What counts is how many are mixed in one square of 64 by 64 rays. Four kept to the same rate in every trial, and five to eight usually do, unless their thickness varies from ray to ray. **From nine, not counting the sky, it doesn't hold,** and the mix can take as much as noise does, about 34 bits a ray.
+- **A rough back is only free among flat fronts.** Surfaces are told apart by where their rays enter, which has to be on a plane but for its rounding to a whole depth. In a tile of 256 by 256 rays that also shows something thin, curved or bumpy, a mesh whose rough back reaches into what's behind it can take as much as random specks.
 - **Thin or curved things are outside it.** A flat mesh is still parted from whatever is behind it, but that keeps its own cost. Two mixed sheets that are both under two units thick may be stored as noise.
 - **Each mixed surface adds a step to a lookup.** Where three are mixed, a patch takes up to about 40% longer than where there are two, and a single test up to twice as long.
 
@@ -178,7 +179,7 @@ Each link and part has to fit its field, the header has to read back, and the ma
 - Six maps that earlier versions saved, three in each format, still open and give every ray the depth that they did (tests/saved.tests). Fresh maps from the plain packer in tests/plain, which writes the first format, open and cast the same shadows.
 - The same rays give the same bytes on 1, 2, 3, 4, 7 and 16 cores, from `pack` and from `pack_tiles` (test/cores.sh).
 - A tile or a smaller square that sees one flat object, at least two units thick, is left whole. A wall of many tiles is usually one plane if it's smooth and evenly thick.
-- The size of mixed surfaces, in generated mixes of two and three, and in random specks on the widest map. The packer finds them by polling rays, with a seed that comes from their place, so rays that were chosen to fool the poll could take more room. Their shadows would still be right.
+- The size of mixed surfaces, in generated mixes and repeating patterns of two and three with every kind of back, in 4,000 draws of specks against the sky, and in random specks on the widest map. The packer finds them by polling rays, with a seed that comes from their place, so rays that were chosen to fool the poll could take more room. Their shadows would still be right.
 - The level's four maps don't grow (test/level.sh).
 - Lamps agree with a slow model that casts each ray again: bulbs and spots, in noise and at the very edges of the margins, at seams, corners and rims (tests/lamp_model.tests). The other places where the light is 0, a bake's failures and the rooms' sizes have examples (lamps.tests).
 - Spots agree with that model with nonsense right up to their rims. Their sizes among shades and ivy have examples (tests/outside_the_beam.tests). The largest bakes, and a smaller one has the same bytes and the same failure on any of those numbers of cores (test/spot.sh).

@@ -290,15 +290,22 @@ test "specks before ground of very uneven thickness keep to their size" {
   expect F64(8 * size) / (257.0 * 257.0) <= 2.5
 }
 
-test "specks against the sky keep to their size, in the draws that were worst" {
-  k = each(1923, 1965, 2371, 2839, 3467)
-  size = expect_round_trip(256, 256, (x, y) => {
-    n = scramble(x, y, k)
-    if n % 6 != 0 { return none }
-    solid(1_000_000_000 + 7000 * x - 3000 * y, 1000 + n / 6 % 6001)
-  })
+fn speck_in_sky(x: Int, y: Int, k: Int) -> Hit? {
+  n = scramble(x, y, k)
+  if n % 6 != 0 { return none }
+  solid(1_000_000_000 + 7000 * x - 3000 * y, 1000 + n / 6 % 6001)
+}
 
-  expect size <= 20_480
+test "specks against the sky keep to their size in each of 4,000 draws" {
+  set_time_limit(120s)
+  for k in 1..=4000 {
+    expect pack(256, 256, (x, y) => speck_in_sky(x, y, k)).size <= 20_480
+  }
+}
+
+test "so do the draws that were worst, and they keep their depths" {
+  k = each(1923, 1965, 2371, 2839, 3467)
+  expect expect_round_trip(256, 256, (x, y) => speck_in_sky(x, y, k)) <= 20_480
 }
 
 test "so do the specks that a review found" {
@@ -382,6 +389,19 @@ test "it takes a fifth wherever the surfaces are, and whatever their backs are l
 ) {
   style = Style { weave: :motif, placing, backing: each(Backing.all) }
   expect_compact(random_mix(seed, width, height, count, style), limit: 0.5)
+}
+
+// A line of rays enters both at the same depth, so those can't be told apart by their fronts.
+test "it takes a fifth where two surfaces cross at many of their rays" (seed: u32) {
+  var rng = random.new(seed)
+  motif = List.filled_by(5 * 5, _ => rng.below(2))
+  (across, down) = each((5, 4), (7, -5), (-5, 3))
+  bytes = pack(258, 258, (x, y) => {
+    gap = 200 * (across * (x - 128) + down * (y - 128))
+    solid(1_000_000_000 + 300 * x + 70 * y + motif[y % 5 * 5 + x % 5] * gap, 1000)
+  })
+
+  expect F64(8 * bytes.size) / (258.0 * 258.0) <= 0.5
 }
 
 type ManySurfaces = Int where 1 <= it <= 10

@@ -508,7 +508,7 @@ fn triangle(rays: Rays, cell: Square, set: u64) -> [Sample; 3] {
 
 // Returns the plane through the middles of three samples, or none if it's too steep. If they're in
 // a line, it slopes only along that.
-fn plane_through(corners: [Sample; 3]) -> Plane? {
+pub fn plane_through(corners: [Sample; 3]) -> Plane? {
   [a, b, c] = corners
   (bx, by, bz) = (F64(b.x - a.x), F64(b.y - a.y), F64(b.low + b.high - a.low - a.high))
   var cx = F64(c.x - a.x), cy = F64(c.y - a.y), cz = F64(c.low + c.high - a.low - a.high)

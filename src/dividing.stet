@@ -7,6 +7,7 @@ import ./brick { Brick, Source }
 import ./cells { Cells, cell_index, divided, sky_number, suits }
 import ./covering { Piece, Planes }
 import ./flats { Flats }
+import ./fronts { Solid }
 import ./grid { Bit, Square, cell_bit, cell_side, has_bit }
 import ./plane { Coordinate, Plane }
 import ./rays { Rays }
@@ -60,6 +61,7 @@ pub fn Divider.brick(
   edit planes: Planes,
   square: Square,
   known: Cells,
+  solids: [Solid] = [],
 ) -> Brick {
   proved require planes.all_fit(rays) and rays.is_loaded() and is_brick_of(rays, square)
   proved require known.have_misses(rays) and known.have_planes(planes, rays)
@@ -91,7 +93,13 @@ pub fn Divider.brick(
     }
   }
 
-  var flats = Flats.new(rays, planes, pieces), at = 0
+  var flats = if solids.is_empty() {
+    Flats.new(rays, planes, pieces)
+  } else {
+    Flats.behind(solids, rays, planes, pieces)
+  }
+
+  var at = 0
   while left != 0 {
     invariant every done in 0..64 {
       has_bit(left, done) or has_cell(@assembler, planes, rays, square, done)

@@ -7,6 +7,7 @@ import ./cells { Cells, divided, is_square_of, sky_number, suits }
 import ./covering { Piece, Planes, have_all_failed }
 import ./dividing { Divider }
 import ./flats { Flats }
+import ./fronts { Solid }
 import ./grid { Area, Square, brick_side, cell_side }
 import ./plane { Coordinate, Plane, Sample }
 import ./rays { Rays, tile_side }
@@ -112,8 +113,14 @@ fn Fitter.fit_parts(edit self, rays: Rays) -> Tile {
 
   @planes.clear()
   @cells.find_misses(rays)
-  @fit_squares(rays)
-  leaves = @leaves(rays)
+  solids: List<Solid> = if fronts.is_fine_mix(rays, @cells) {
+    fronts.add_solids(rays, edit @planes, @cell_hits(rays))
+  } else {
+    []
+  }
+
+  @fit_squares(rays, not solids.is_empty())
+  leaves = @leaves(rays, solids)
   division = Division.of(@planes, leaves)
   prove every x: Coordinate {
     every y: Coordinate {
@@ -164,7 +171,7 @@ spec fn Fitter.is_right(self, rays: Rays) -> Bool {
 
 // Works from the largest squares down. Their planes are the best placed, so the smaller squares
 // around them can often share them.
-fn Fitter.fit_squares(edit self, rays: Rays) {
+fn Fitter.fit_squares(edit self, rays: Rays, has_solids: Bool) {
   proved require rays.is_tile() and @planes.all_fit(rays) and @cells.have_misses(rays)
   claim @is_right(rays)
 
@@ -179,6 +186,12 @@ fn Fitter.fit_squares(edit self, rays: Rays) {
     square = @squares[next]
     next += 1
     area = square.within(rays.area) else continue
+    if has_solids {
+      // A plane that bridged two of them would fit little else, and a split is smaller.
+      _ = @fit_square(rays, square, area, fronts.is_flat(rays, area))
+      continue
+    }
+
     if flats is none and square.side == cell_side and @has_many_planes(rays.area) {
       flats = Flats.new(rays, @planes, @cell_hits(rays))
     }
@@ -298,7 +311,7 @@ spec fn leaves_suit(leaves: [Leaf?], planes: Planes, rays: Rays) -> Bool {
   }
 }
 
-fn Fitter.leaves(edit self, rays: Rays) -> List<Leaf?> {
+fn Fitter.leaves(edit self, rays: Rays, solids: [Solid]) -> List<Leaf?> {
   proved require @is_right(rays) and rays.is_tile() and rays.is_loaded()
   claim @planes.all_fit(rays)
     and result.size == bricks_across * bricks_across
@@ -311,14 +324,14 @@ fn Fitter.leaves(edit self, rays: Rays) -> List<Leaf?> {
 
     (x, y) =
       (rays.area.x + i % bricks_across * brick_side, rays.area.y + i / bricks_across * brick_side)
-    leaves.push(@leaf(rays, Square { x, y, side: brick_side }))
+    leaves.push(@leaf(rays, Square { x, y, side: brick_side }, solids))
   }
 
   leaves
 }
 
 // Returns none if the square is off the map.
-fn Fitter.leaf(edit self, rays: Rays, square: Square) -> Leaf? {
+fn Fitter.leaf(edit self, rays: Rays, square: Square, solids: [Solid]) -> Leaf? {
   proved require @is_right(rays) and rays.is_loaded() and dividing.is_brick_of(rays, square)
   claim @is_right(rays) and @planes.extends(old @planes, rays)
   claim every x: Coordinate {
@@ -330,5 +343,5 @@ fn Fitter.leaf(edit self, rays: Rays, square: Square) -> Leaf? {
   area = try square.within(rays.area)
   proof cells.area_has_own_cells(rays, square, area)
   if @cells.common_number(area) is some(number) { return :plane(number) }
-  :brick(@divider.brick(rays, edit @planes, square, @cells))
+  :brick(@divider.brick(rays, edit @planes, square, @cells, solids))
 }

@@ -2,13 +2,13 @@
 // the rays out between them. It polls the rays for one surface, then polls those that are left for
 // another, and so on.
 
-import random
 import ./covering { Piece, Planes }
+import ./fronts { Solid }
 import ./grid { Square, block, for_each_bit }
-import ./plane { Plane, Sample, max_side }
+import ./plane { Plane, Sample }
 import ./polling { min_thickness, poll_size }
 import ./rays { Rays }
-import ./search { Search }
+import ./search { centered }
 
 // Each one can add a split to a lookup. A surface whose thickness varies may take two.
 const max_flats = 8
@@ -34,9 +34,7 @@ pub type Flats {
 
 // Each piece has the rays of one cell that hit something.
 pub fn Flats.new(rays: Rays, planes: Planes, take pieces: List<Piece>) -> Flats {
-  // The same rays have to give the same bytes, but a pattern shouldn't repeat an unlucky poll.
-  seed = pieces.first().map(first => first.square.y * max_side + first.square.x) else 0
-  var found = List<Flat>(), rest = copy pieces, rng = random.new(seed)
+  var found = List<Flat>(), rest = copy pieces, rng = polling.rng_for(pieces)
   while found.size < max_flats {
     voters = polling.on_one_plane(rays, rest, edit rng) else break
     index = planes.roomiest_known(voters)
@@ -57,17 +55,22 @@ pub fn Flats.new(rays: Rays, planes: Planes, take pieces: List<Piece>) -> Flats 
   Flats { pieces, found, rest, is_all_flat }
 }
 
-fn centered(samples: [Sample]) -> Plane? {
-  claim if result is some(found) {
-    every sample in samples { found.fits(sample) }
+// The same, for a tile whose solids are already known by their fronts.
+pub fn Flats.behind(
+  solids: [Solid],
+  rays: Rays,
+  planes: Planes,
+  take pieces: List<Piece>,
+) -> Flats {
+  shares = fronts.share_out(solids, rays, planes, pieces)
+  var found = List<Flat>(), rest = copy pieces
+  for i, Solid { index, .. } in solids {
+    fitted = shares.map(own => own.sets[i])
+    for at, edit piece in rest { piece.rays &= ~fitted[at] }
+    found.push(Flat { plane: planes.known[index].slack.plane, index, fitted })
   }
 
-  var search = Search.new(samples[0]), probes = copy samples
-  (found, _) = try search.run(edit probes, trial => {
-    samples.min_by(sample => trial.room(sample)) else panic("there are samples")
-  })
-
-  found
+  Flats { pieces, found, rest, is_all_flat: true }
 }
 
 // If the samples' fronts are flat, returns a plane that's parallel, halfway through the thinnest.

@@ -4,7 +4,7 @@
 import random { Rng }
 import ./covering { Piece }
 import ./grid { Bit, for_each_bit }
-import ./plane { Sample, max_slope, unit }
+import ./plane { Sample, max_side, max_slope, unit }
 import ./rays { Rays }
 
 pub const poll_size = 32
@@ -26,13 +26,41 @@ const solid_trials = 256
 // Thin rays are mostly leaves and cloth, where no trial wins.
 const thin_trials = 64
 
+// The same rays have to give the same bytes, but a pattern shouldn't repeat an unlucky poll.
+pub fn rng_for(pieces: [Piece]) -> Rng {
+  random.new(pieces.first().map(first => first.square.y * max_side + first.square.x) else 0)
+}
+
 // Returns some of the pieces' rays that one plane fits, if it seems to fit a good part of them.
 pub fn on_one_plane(rays: Rays, pieces: [Piece], edit rng: Rng) -> List<Sample>? {
+  if ray_count(pieces) < min_votes { return none }
   polled = poll(rays, pieces, edit rng)
-  if polled.size < min_votes { return none }
-  is_solid = polled.any(sample => sample.high - sample.low >= solid_thickness)
-  votes = most_votes(polled, if is_solid { solid_trials } else { thin_trials }, edit rng)
-  if votes.count_ones() < min_votes { return none }
+  winners(
+    polled,
+    min_votes,
+    if polled.any(is_solid) { solid_trials } else { thin_trials },
+    edit rng,
+  )
+}
+
+// The same, for just the part of each solid ray that `entry` returns. If there are only a few rays,
+// a third of them will do, since one of three surfaces has that many.
+pub fn on_one_front(
+  rays: Rays,
+  pieces: [Piece],
+  edit rng: Rng,
+  entry: fn(Sample) -> Sample,
+) -> List<Sample>? {
+  needed = ray_count(pieces).ceil_div(3).clamp(1, min_votes)
+  winners(poll(rays, pieces, edit rng).filter(is_solid).map(entry), needed, solid_trials, edit rng)
+}
+
+fn is_solid(sample: Sample) -> Bool { sample.high - sample.low >= solid_thickness }
+
+fn winners(polled: [Sample], needed: Int, trials: Int, edit rng: Rng) -> List<Sample>? {
+  if polled.size < needed { return none }
+  votes = most_votes(polled, trials, edit rng)
+  if votes.count_ones() < needed { return none }
 
   var voters = List<Sample>()
   voters.reserve(poll_size)
@@ -45,7 +73,6 @@ pub fn ray_count(pieces: [Piece]) -> Int { pieces.sum(piece => piece.rays.count_
 // Picks a ray at random from each of some equal runs of them, and keeps it if it's thick enough.
 fn poll(rays: Rays, pieces: [Piece], edit rng: Rng) -> List<Sample> {
   total = ray_count(pieces)
-  if total < min_votes { return [] }
   var polled = List<Sample>(), at = 0, passed = 0
   polled.reserve(poll_size)
   for run in 0..poll_size {
@@ -86,7 +113,7 @@ simd fn most_votes(polled: [Sample], trials: Int, edit rng: Rng) -> u64 {
     (xs[k], ys[k], lows[k], highs[k]) = (F64(x), F64(y), F64(low), F64(high))
   }
 
-  var best = u64(0)
+  var best = u64(1)  // Any one sample has a plane.
   for _ in 0..trials {
     (bits, count) = (rng.next(), polled.size)
     (a, b, c) = (pick(bits, count), pick(bits >> 16, count), pick(bits >> 32, count))

@@ -18,6 +18,6 @@ test "a poll has only the pieces' rays, and none twice" (seed: u32, left: u64, r
   polled = poll(loaded, pieces, edit rng)
   total = ray_count(pieces)
   expect Set.of(polled.map(sample => (sample.x, sample.y))).size == polled.size
-  expect polled.size == if total < min_votes { 0 } else { min(total, poll_size) }
+  expect polled.size == min(total, poll_size)
   for Sample { x, y, .. } in polled { expect grid.has_bit(sets[x / 8], grid.ray_bit(x, y)) }
 }

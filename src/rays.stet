@@ -312,6 +312,16 @@ pub simd fn Rays.fitted_by(self, plane: Plane, square: Square) -> u64 {
   set_where((row, k) => cell.fits(levels, row, k))
 }
 
+// Returns the rays of a cell that enter within some distance of a plane. The bits of any that miss,
+// or are off the map, mean nothing.
+pub simd fn Rays.entering_near(self, plane: Plane, square: Square, distance: u32) -> u64 {
+  (cell, levels) = (@cell(square.x, square.y), Levels.of(plane, square.x, square.y))
+  set_where((row, k) => {
+    gap = levels.first + levels.slope_x * k + levels.slope_y * row - cell.nearest(row, k) * unit
+    neither_is_negative(distance + gap, distance - gap)
+  })
+}
+
 inline fn Cell.fits(self, levels: Levels, row: Place, k: Place) -> Bool {
   claim result == (@room(levels, 8 * row + k) >= 0)
   claim never panics

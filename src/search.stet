@@ -78,6 +78,20 @@ pub inline fn Search.run(
   none
 }
 
+// Returns a plane that fits some samples, and keeps near to their middles.
+pub fn centered(samples: [Sample]) -> Plane? {
+  claim if result is some(found) {
+    every sample in samples { found.fits(sample) }
+  }
+
+  var search = Search.new(samples[0]), probes = copy samples
+  (found, _) = try search.run(edit probes, trial => {
+    samples.min_by(sample => trial.room(sample)) else panic("there are samples")
+  })
+
+  found
+}
+
 inline fn upper_limit(sample: Sample, origin: Sample) -> Limit {
   half = F64(sample.high - sample.low) / 2.0
   Limit {
