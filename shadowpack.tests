@@ -160,6 +160,17 @@ test "a rough wall that's many tiles wide is one plane" {
   expect size == one_plane_size
 }
 
+test "a level wall is one plane, though its thickness varies widely from ray to ray" {
+  set_time_limit(120s)
+  for k in 1..=1000 {
+    bytes = pack(256, 256, (x, y) => {
+      solid(1_000_000, 1000 + (1_000_000_000 >> (scramble(x, y, k) % 32)))
+    })
+
+    expect bytes.size == one_plane_size
+  }
+}
+
 test "a sheet with no thickness is one plane" {
   expect expect_round_trip(600, 300, (x, y) => solid(5000 + 30 * x - 7 * y, 0)) == one_plane_size
 }
