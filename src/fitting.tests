@@ -1,3 +1,4 @@
+import random
 import ../tests/mixes { Backing, Placing, Style, Weave, random_mix }
 import ../tests/scenes { random_scene }
 import ./hits { Hit }
@@ -58,6 +59,25 @@ test "a square isn't subdivided if a tilt that failed had a plane for it" {
 
 test "one plane passes through a rough wall's slack" {
   expect fitted(256, 256, (x, y) => slab(1000 + 30 * x + 7 * y + (x * y) % 18)).1 is :whole(_)
+}
+
+// The front is flat or bumpy, and a plane fits with at least half a unit to spare each way.
+test "a tile that one plane fits is left whole, however its rays' thickness varies" (seed: u32) {
+  var rng = random.new(seed)
+  for _ in 0..4 {
+    steepness = (1 << rng.below(20)) - 1
+    (slope_x, slope_y) = (rng.between(-steepness, steepness), rng.between(-steepness, steepness))
+    (thinnest, bump) = (1 + (1 << rng.below(14)), (1 << 14) >> rng.below(40))
+    (thickest, halvings) = (1 << rng.between(16, 31), rng.between(16, 40))
+    var hits = List<Hit>()
+    for i in 0..256 * 256 {
+      depth = 100_000_000 + (slope_x * (i % 256) + slope_y * (i / 256)).floor_div(16)
+      leave = depth + thinnest + (thickest >> rng.below(halvings))
+      hits.push(Hit { enter: u32(depth - rng.below(1 + bump)), leave: u32(leave) })
+    }
+
+    expect fitted(256, 256, (x, y) => hits[256 * y + x]).1 is :whole(_)
+  }
 }
 
 test "a floor that's seen through bars has one plane, and so do the bars" {
