@@ -178,7 +178,7 @@ Each link and part has to fit its field, the header has to read back, and the ma
 - Real maps pack, open and keep every ray: generated scenes, the worst cases of test/hard.sh, and up to four billion rays (slow/huge.sh).
 - Six maps that earlier versions saved, three in each format, still open and give every ray the depth that they did (tests/saved.tests). Fresh maps from the plain packer in tests/plain, which writes the first format, open and cast the same shadows.
 - The same rays give the same bytes on 1, 2, 3, 4, 7 and 16 cores, from `pack` and from `pack_tiles` (test/cores.sh).
-- A tile or a smaller square that sees one flat object, at least two units thick, is left whole. A wall of many tiles is usually one plane if it's smooth and evenly thick.
+- A tile or a smaller square that sees one flat object, at least two units thick, is left whole, however its thickness varies. A wall of many tiles is usually one plane if it's smooth and evenly thick.
 - The size of mixed surfaces, in generated mixes and repeating patterns of two and three with every kind of back, in 4,000 draws of specks against the sky, and in random specks on the widest map. The packer finds them by polling rays, with a seed that comes from their place, so rays that were chosen to fool the poll could take more room. Their shadows would still be right.
 - The level's four maps don't grow (test/level.sh).
 - Lamps agree with a slow model that casts each ray again: bulbs and spots, in noise and at the very edges of the margins, at seams, corners and rims (tests/lamp_model.tests). The other places where the light is 0, a bake's failures and the rooms' sizes have examples (lamps.tests).

@@ -80,6 +80,24 @@ test "a tile that one plane fits is left whole, however its rays' thickness vari
   }
 }
 
+// In each of these, the floats' errors once kept the search exchanging a limit for itself.
+test "a tile is left whole though some of its rays are a million times thicker than others" {
+  (salt, slope_x, slope_y, thinnest, thickest, halvings) = each(
+    (49_717, 0, 0, 65, 1 << 31, 34),
+    (143_278, 20, -22, 129, 1 << 31, 33),
+    (723_425, 899_738, 746_606, 257, 1 << 27, 38),
+    (822_517, 4_035_033, -6_257_834, 257, 1 << 31, 33),
+  )
+
+  (_, tile) = fitted(256, 256, (x, y) => {
+    depth = 1_000_000_000 + (slope_x * x + slope_y * y).floor_div(16)
+    extra = thickest >> (mixes.hash(x, y, salt) % halvings)
+    Hit { enter: u32(depth), leave: u32(depth + thinnest + extra) }
+  })
+
+  expect tile is :whole(_)
+}
+
 test "a floor that's seen through bars has one plane, and so do the bars" {
   (fitter, _) = fitted(256, 256, (x, y) => slab(if x % 50 < 20 { 100 + y } else { 9000 + 5 * x }))
   expect fitter.planes.known.size == 2

@@ -30,8 +30,10 @@ pub type Search {
   trial: Vector,
 }
 
-// Only rounding errors could keep a search going this long. Most take fewer than ten exchanges.
-const max_exchanges = 100
+// Only rounding errors could keep a search going this long. Most take fewer than ten exchanges. But
+// very uneven rays push a plane to the backs of the thinnest, and then each of a tile's 32 rows of
+// cells can take several.
+const max_exchanges = 1000
 
 // Until there are samples to decide them, these hold the slopes at zero.
 const limit_x = Limit { normal: vec3(0.0, 1.0, 0.0), middle: 0.0, radius: 0.0 }
@@ -129,20 +131,25 @@ fn Search.most_broken(self, probes: [Sample]) -> Limit? {
   // Where three limits are nearly in a line, the errors can pass that allowance.
   limit = upper_limit(probes[worst], @origin)
   broken = if limit.excess(@trial) > 0.0 { limit } else { limit.opposite() }
-  if broken == @limits[3] { none } else { broken }
+  if @limits.has(broken) { none } else { broken }
 }
 
 // If it was only rounding that made the plane miss a sample, this leaves room there for that.
 fn Search.narrowed(self, sample: Sample) -> Sample? {
   limit = upper_limit(sample, @origin)
-  if limit.excess(@trial).abs() > limit.radius + float_error { return sample }
+  miss = limit.excess(@trial).abs() - limit.radius
+
+  // Beside a very thick sample, the floats' errors can take a plane past one of its own limits.
+  is_limit = @limits.any(other => other.normal.scale(other.normal.x) == limit.normal)
+  if miss > float_error and not is_limit { return sample }
   var reach = 0.0
   for other in @limits {
     apart = limit.normal.scale(other.normal.x) - other.normal
     reach = max(reach, apart.y.abs() + apart.z.abs())
   }
 
-  room = try (reach / 2.0 + 2.0).to_int(0, (sample.high - sample.low) / 2)
+  error = reach / 2.0 + 2.0 + 2.0 * max(miss - float_error, 0.0)
+  room = try error.to_int(0, (sample.high - sample.low) / 2)
   Sample { ..sample, low: sample.low + room, high: sample.high - room }
 }
 

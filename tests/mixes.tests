@@ -66,8 +66,10 @@ pub fn random_mix(seed: Int, width: Int, height: Int, count: Int, style: Style) 
   Mix { width, height, surfaces, style, period, lean, salt: rng.below(1 << 20) }
 }
 
-fn Mix.hash(self, x: Int, y: Int) -> Int {
-  mixed = u64(x + (y << 20) + (@salt << 40)) *% 0x9e37_79b9_7f4a_7c15
+fn Mix.hash(self, x: Int, y: Int) -> Int { hash(x, y, @salt) }
+
+pub fn hash(x: Int, y: Int, salt: Int) -> Int {
+  mixed = u64(x + (y << 20) + (salt << 40)) *% 0x9e37_79b9_7f4a_7c15
   Int(((mixed ^ (mixed >> 31)) *% 0xbf58_476d_1ce4_e5b9) >> 32)
 }
 
