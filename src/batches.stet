@@ -7,8 +7,15 @@ import ./hits { BackwardRay, Hit, limits }
 import ./plane { Coordinate }
 import ./rays { Rays }
 
-// Tiles in a batch share their scratch space.
-const tiles_per_batch = 4
+// Tiles in a batch share their scratch space, and one core.
+type BatchSize = Int where it == 1 or it == 4
+
+// There's work for as many cores as there are tiles, up to 32.
+fn batch_size(tiles: Size) -> BatchSize {
+  claim tiles.ceil_div(result) >= min(tiles, 32)
+
+  4
+}
 
 // Uses every core.
 pub fn fit_all<E>(areas: [Area], cast: pure fn(Int, Int) -> Hit? fails E) -> List<Tile>
@@ -23,8 +30,9 @@ pub fn fit_all<E>(areas: [Area], cast: pure fn(Int, Int) -> Hit? fails E) -> Lis
     }
   }
 
+  tiles_per_batch = batch_size(areas.size)
   batches = parallel.filled_by(areas.size.ceil_div(tiles_per_batch), batch => {
-    fit_batch(areas, batch * tiles_per_batch, (x, y) => cast(x, y))
+    fit_batch(areas, batch * tiles_per_batch, tiles_per_batch, (x, y) => cast(x, y))
   })
 
   prove every at, batch in batches {
@@ -39,10 +47,10 @@ pub fn fit_all<E>(areas: [Area], cast: pure fn(Int, Int) -> Hit? fails E) -> Lis
     }
   }
 
-  joined(batches, areas.size)
+  joined(batches, areas.size, tiles_per_batch)
 }
 
-fn joined(take batches: List<List<Tile>>, count: Int) -> List<Tile> {
+fn joined(take batches: List<List<Tile>>, count: Int, tiles_per_batch: BatchSize) -> List<Tile> {
   spec all = old batches
   proved require all.size == (count + tiles_per_batch - 1) / tiles_per_batch and count >= 0
   proved require every at, batch in all {
@@ -63,8 +71,12 @@ fn joined(take batches: List<List<Tile>>, count: Int) -> List<Tile> {
   tiles
 }
 
-fn fit_batch<E>(areas: [Area], first: Size, cast: pure fn(Int, Int) -> Hit? fails E) -> List<Tile>
-    fails E | BackwardRay {
+fn fit_batch<E>(
+  areas: [Area],
+  first: Size,
+  tiles_per_batch: BatchSize,
+  cast: pure fn(Int, Int) -> Hit? fails E,
+) -> List<Tile> fails E | BackwardRay {
   require first <= areas.size
   claim if succeeds {
     result.size == min(areas.size - first, tiles_per_batch) and every i, tile in result {
