@@ -30,6 +30,7 @@ Rules 1, 2 and 8 are about plain maps. A lamp has rule 9 in place of the first t
 - A point at exactly the stored depth is lit. A point strictly inside its ray's object may be either lit or in shadow.
 - If a ray passes through objects that touch or overlap, the caller may give them as one interval.
 - The same rays give the same bytes, on any number of cores, and from `pack` or `pack_tiles`.
+- From 512 by 512 rays, or a spot of 500 a side, a bake with slow rays takes at most half as long on four cores as on one. `pack_tiles` still renders on the caller's thread.
 - Maps in the first format open, and give the answers that they always did. New maps are in the second, which older programs refuse. Packing the same rays again may store other depths inside the objects.
 - Of several failures, the one that's reported is in the first tile that has any, in reading order. `pack_tiles` may ask for up to 15 more tiles before it reports a ray that leaves before it enters.
 - `open` refuses a map that has other bytes after it, so slice it out of a larger file first.

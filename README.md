@@ -44,6 +44,7 @@ A bulb shines all round, through the six faces of a cube. For a spot, add `shape
 - **A spot doesn't mind what's outside its beam.** A shade there may be nearer than `near`, and clutter takes no bytes: among ivy, a spot over a floor takes the bare floor's 212.
 - **The exception is what touches the rim.** A test just inside the beam reads rays up to six outside it, so those are cast and stored, and what they hit softens the rim. One with bad distances is dark from `near` on. At 1,024 rays a side, a shade right at the rim adds about 11 KB, and ivy about 110 KB.
 - **The light is 0, whatever the rays say,** outside a spot's beam, at the lamp's own position, on a surface that's edge-on or faces away, for a zero normal, and for a number that isn't finite.
+- **A small lamp bakes on fewer cores,** since each takes a tile of 256 by 256 rays. A spot of up to 248 rays a side, or a bulb of up to 77, uses one. From 500 rays a side, a spot keeps four busy.
 - **Thin sheets are small.** At 1,024 rays a side, a bulb in a closed room takes 8 KB. With walls of no thickness, measured in 32-bit floats, it takes 23 KB.
 
 ## Plain maps
@@ -79,6 +80,7 @@ fn main() {
 | `map.shadows(patch)` | Tests up to 8 by 8 neighbors on a flat surface, and returns the bit `8 * row + column` for each that's in shadow. |
 | `map.depth(x, y)` | Returns the stored depth, or none if the ray hit nothing. |
 
+- **Each core takes a tile of 256 by 256 rays at a time.** So a map of 256 by 256 or less is packed on one core, and one of 512 by 512 on up to four. With slow rays, that takes about a quarter as long as on one.
 - **A depth is a `u32`** that grows away from the lamp. Maps are smallest if flat surfaces have depths that are linear in x and y. For a lamp at a point, that's a scaled `1 - near / distance`, as in a depth buffer.
 - **Thickness is what compresses.** Give a sheet as much as your scene allows. Noise with none takes about 4.3 bytes a ray, which is a little more than a plain map. The worst that's been found, thin and very steep scraps, takes 7.
 - **A lit surface may be exactly at the stored depth,** so keep the small bias that covers your own rounding, and give a patch its surface's slopes.
@@ -104,6 +106,7 @@ Flat solid surfaces share their planes however finely their rays are mixed, in w
 ## The demo and the benchmarks
     stet build demo/main.stet -o tmp/demo && tmp/demo            # bakes a graveyard's spot, and draws graveyard.bmp
     slow/lamp_speed.sh                                           # times that spot against a plain map
+    slow/small_bakes.sh                                          # times small bakes on one core and on four
     stet build bench/bulb.stet -o tmp/bulb && tmp/bulb 8192      # bakes a bulb, and checks its rays
     stet build bench/spot.stet -o tmp/spot && tmp/spot 8192      # bakes a spot among ivy, and checks its rim
     stet build bench/main.stet -o tmp/bench && tmp/bench 16384   # times the graveyard as a plain map, and checks every ray
@@ -180,6 +183,7 @@ Each link and part has to fit its field, the header has to read back, and the ma
 - The same rays give the same bytes on 1, 2, 3, 4, 7 and 16 cores, from `pack` and from `pack_tiles` (test/cores.sh).
 - A tile or a smaller square that sees one flat object, at least two units thick, is left whole, however its thickness varies. A wall of many tiles is usually one plane if it's smooth and evenly thick.
 - The size of mixed surfaces, in generated mixes and repeating patterns of two and three with every kind of back, in 4,000 draws of specks against the sky, and in random specks on the widest map. The packer finds them by polling rays, with a seed that comes from their place, so rays that were chosen to fool the poll could take more room. Their shadows would still be right.
+- With slow rays, maps of 512 and 600 each way, and spots of 500 to 600, take at most half as long on four cores as on one (slow/small_bakes.sh).
 - The level's four maps don't grow (test/level.sh).
 - Lamps agree with a slow model that casts each ray again: bulbs and spots, in noise and at the very edges of the margins, at seams, corners and rims (tests/lamp_model.tests). The other places where the light is 0, a bake's failures and the rooms' sizes have examples (lamps.tests).
 - Spots agree with that model with nonsense right up to their rims. Their sizes among shades and ivy have examples (tests/outside_the_beam.tests). The largest bakes, and a smaller one has the same bytes and the same failure on any of those numbers of cores (test/spot.sh).

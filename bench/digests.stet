@@ -6,9 +6,10 @@ import shadowpack { Hit, Side }
 import ./scenery { Scenery }
 
 fn main() {
-  // Neither map is a whole number of tiles, batches or turns.
+  // Neither map is a whole number of tiles or turns. The first is large enough for batches of
+  // several tiles, and its last batch is short.
   scenery = Scenery.new(0, 4096)
-  print_digests("level", 4000, 3300, (x, y) => scenery.rays[y * scenery.side + x])
+  print_digests("level", 3800, 3300, (x, y) => scenery.rays[y * scenery.side + x])
   print_digests("specks", 1700, 1100, (x, y) => {
     layer = (7919 * x + 104_729 * y + 1).pow(2) % 1_000_003 % 5
     enter = 500_000_000 * layer + (7 + 60 * layer) * x + 23 * y

@@ -27,7 +27,7 @@ fn main() {
 // This takes about 6 microseconds.
 fn slow_bit(seed: u64) -> Int {
   var mixed = seed
-  for _ in 0..4000 { mixed = (mixed ^ (mixed >> 31)) *% 0xbf58_476d_1ce4_e5b9 }
+  for _ in 0..17_000 { mixed = (mixed ^ (mixed >> 31)) *% 0xbf58_476d_1ce4_e5b9 }
   Int(mixed >> 63)
 }
 

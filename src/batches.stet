@@ -14,7 +14,7 @@ type BatchSize = Int where it == 1 or it == 4
 fn batch_size(tiles: Size) -> BatchSize {
   claim tiles.ceil_div(result) >= min(tiles, 32)
 
-  4
+  if tiles < 128 { 1 } else { 4 }
 }
 
 // Uses every core.
