@@ -137,6 +137,22 @@ test "a bare floor or sky takes one plane, as it did when every ray was cast" {
   expect lamps.bake(lamp, _ => none).size == 194
 }
 
+// A test is quickest where one plane carries on past its block.
+test "so does the floor under a slanting spot" {
+  lamp = Settings { ..spot, shape: :spot(Beam { aim: vec3(1.0, -1.0, 0.0), degrees: 80.0 }) }
+  bytes = lamps.bake(lamp, floor)
+  expect bytes.size == 212
+  opened = lamps.open(bytes)
+  opened.expect_light(2.0, -1.0, 0.0, 0.0)
+  var rng = random.new(1), tested = 0
+  while tested < 100_000 {
+    point = vec3(23.0 * rng.float(), 0.0, 16.0 * rng.float() - 8.0)
+    if degrees_from(vec3(1.0, -1.0, 0.0), point - lamp.position) >= 40.0 { continue }
+    expect opened.light(point, up, 4) == 1.0
+    tested += 1
+  }
+}
+
 // When every ray was cast, this took 1,576 bytes.
 test "a floor that runs to the horizon grows only a little" {
   lamp = Settings { ..spot, shape: :spot(Beam { aim: vec3(1.0, -0.5, 0.3), degrees: 100.0 }) }
