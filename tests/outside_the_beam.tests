@@ -153,6 +153,27 @@ test "so does the floor under a slanting spot" {
   }
 }
 
+type ManyRays = Int where 100 <= it <= 1100
+
+test "so does any flat solid that fills a spot's face, at any slant" (seed: u32, side: ManyRays) {
+  var rng = random.new(seed)
+  aim = try vec3(rng.normal(), rng.normal(), rng.normal()).normalize()
+  degrees = 1.0 + 129.0 * rng.float()
+
+  // The solid's horizon is clear of the face's corners, and of the extra rays past those.
+  corner = (1.6 * (degrees / 2.0).to_radians().tan()).atan()
+  slant = (85.0.to_radians() - corner) * rng.float()
+  aside = try aim.cross(vec3(rng.normal(), rng.normal(), rng.normal())).normalize()
+  inward = aim.scale(slant.cos()) + aside.scale(slant.sin())
+  thickness = [0.0, 0.01, 0.2, 5.0, F64.infinity()][rng.below(5)]
+  bytes = lamps.bake(Settings { ..spot, side, shape: :spot(Beam { aim, degrees }) }, direction => {
+    pace = 1.0 / direction.dot(inward)
+    Passage { enter: 2.0 * pace, leave: (2.0 + thickness) * pace }
+  })
+
+  expect bytes.size == 212
+}
+
 // When every ray was cast, this took 1,576 bytes.
 test "a floor that runs to the horizon grows only a little" {
   lamp = Settings { ..spot, shape: :spot(Beam { aim: vec3(1.0, -0.5, 0.3), degrees: 100.0 }) }
