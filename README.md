@@ -41,7 +41,7 @@ A bulb shines all round, through the six faces of a cube. For a spot, add `shape
 - **Add no bias.** A ray reaches the plane if it hit nothing, or meets the plane within 1.0001 times the distance where it enters its solid. If it hit something, it's blocked if it never meets the plane, or meets it at or past both where it leaves and 1.001 times where it enters. In between, it may be either.
 - **A solid that's entered beyond 10,000 times `near` counts as nothing.** A ray may leave at infinity.
 - **Seams don't leak.** Four extra rays are cast past each edge of a face, so a test always has a whole block of real rays.
-- **A spot doesn't mind what's outside its beam.** A shade there may be nearer than `near`, and clutter takes no bytes: among ivy, a spot over a floor takes the bare floor's 212.
+- **A spot doesn't mind what's outside its beam.** A shade there may be nearer than `near`, and clutter takes no bytes: among ivy, a spot over a floor takes the bare floor's 212. That's one plane at any slant, so long as the floor's horizon is well clear of the beam.
 - **The exception is what touches the rim.** A test just inside the beam reads rays up to six outside it, so those are cast and stored, and what they hit softens the rim. One with bad distances is dark from `near` on. At 1,024 rays a side, a shade right at the rim adds about 11 KB, and ivy about 110 KB.
 - **The light is 0, whatever the rays say,** outside a spot's beam, at the lamp's own position, on a surface that's edge-on or faces away, for a zero normal, and for a number that isn't finite.
 - **A small lamp bakes on fewer cores,** since each takes a tile of 256 by 256 rays. A spot of up to 248 rays a side, or a bulb of up to 77, uses one. From 500 rays a side, a spot keeps four busy.
@@ -186,5 +186,5 @@ Each link and part has to fit its field, the header has to read back, and the ma
 - With slow rays, maps of 512 and 600 each way, and spots of 500 to 600, take at most half as long on four cores as on one (slow/small_bakes.sh).
 - The level's four maps don't grow (test/level.sh).
 - Lamps agree with a slow model that casts each ray again: bulbs and spots, in noise and at the very edges of the margins, at seams, corners and rims (tests/lamp_model.tests). The other places where the light is 0, a bake's failures and the rooms' sizes have examples (lamps.tests).
-- Spots agree with that model with nonsense right up to their rims. Their sizes among shades and ivy have examples (tests/outside_the_beam.tests). The largest bakes, and a smaller one has the same bytes and the same failure on any of those numbers of cores (test/spot.sh).
+- Spots agree with that model with nonsense right up to their rims. Their sizes among shades and ivy have examples, and a flat solid at a generated slant is one plane (tests/outside_the_beam.tests). The largest bakes, and a smaller one has the same bytes and the same failure on any of those numbers of cores (test/spot.sh).
 - Three saved lamps still give their light, at every width (tests/saved_lamps.tests). A bulb has the same bytes on any of those numbers of cores (test/bulb.sh), and the largest bakes (slow/huge_bulb.sh).

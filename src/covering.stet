@@ -146,6 +146,17 @@ pub fn Planes.for_square(
   }
 
   @probes.push(middle)
+
+  // In a strip that's two rays wide, those are in one line, and leave its slope across undecided.
+  if min(area.width, area.height) == 2 {
+    (right, bottom) = (area.x + area.width - 1, area.y + area.height - 1)
+    @probes.extend([
+      rays.sample(right, area.y),
+      rays.sample(area.x, bottom),
+      rays.sample(right, bottom),
+    ])
+  }
+
   piece = Piece { square }
   match @best_known(rays, piece) {
     :fits(index) => index

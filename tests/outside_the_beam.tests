@@ -153,6 +153,13 @@ test "so does the floor under a slanting spot" {
   }
 }
 
+test "so does a thin floor, where the map's last tiles are two rays wide" {
+  (aim, degrees) = each((vec3(0.2, -2.0, 0.3), 120.0), (vec3(0.3, -1.0, 0.3), 100.0))
+  lamp = Settings { ..spot, side: 250, shape: :spot(Beam { aim, degrees }) }
+  bytes = lamps.bake(lamp, way => floor(way).map(top => Passage { ..top, leave: top.enter }))
+  expect bytes.size == 212
+}
+
 type ManyRays = Int where 100 <= it <= 1100
 
 test "so does any flat solid that fills a spot's face, at any slant" (seed: u32, side: ManyRays) {

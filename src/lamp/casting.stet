@@ -25,7 +25,14 @@ pub fn packed_map<E>(lamp: Settings, cast: pure fn(Vector) -> Passage? fails E) 
 }
 
 // Which of a map's rays are cast, which of those can fail the bake, and what the rest get.
-type Plan { faces: Faces, near: F64, scale: F64, rows: List<Row>, fillers: Fillers }
+type Plan {
+  faces: Faces,
+  near: F64,
+  scale: F64,
+  rows: List<Row>,
+  fillers: Fillers,
+  max_thickness: u32 = u32.max_value(),  // A hit is trimmed to this much of its middle.
+}
   claim @near > 0.0
   claim every y, row in @rows {
     every x in 0..@faces.map_width() { row.checked.lacks(x) or @faces.is_in_beam(x, y) }
@@ -52,7 +59,14 @@ fn Plan.of_sketch(faces: Faces, near: F64, scale: F64) -> Plan {
   require near > 0.0
 
   rows = List.filled_by(faces.map_height(), y => Row { cast: faces.beam_span(y), checked: no_span })
-  Plan { faces, near, scale, rows, fillers: Fillers.sky(faces) }
+  Plan {
+    faces,
+    near,
+    scale,
+    rows,
+    fillers: Fillers.sky(faces),
+    max_thickness: fillers.sketch_thickness,
+  }
 }
 
 // A test near a spot's rim reads a few rays outside the beam. If one of those has a fault, it's
@@ -94,5 +108,9 @@ inline fn Plan.hit(
     fail BadRay { direction, fault }
   }
 
-  passage.hit(@near, at_near)
+  // If this trimming is moved to the loop above, the demo takes 25% longer to bake.
+  Hit { enter, leave } = try passage.hit(@near, at_near)
+  if leave - enter <= @max_thickness { return Hit { enter, leave } }
+  trim = (leave - enter - @max_thickness) / 2
+  Hit { enter: enter + trim, leave: leave - trim }
 }
