@@ -1,8 +1,7 @@
 # Notes
 
 ## Open questions about the spec
-1. **Should a spot ignore clutter that touches its rim?** A test just inside the beam reads rays up to six outside it, and rule 9 says what those give. So what they hit is still stored, and still softens the rim. Ivy that comes right up to the rim takes about 110 KB at 1,024 rays a side, where ivy that's six rays clear takes nothing. To ignore it, rule 9 would have to leave out the rim.
-2. **Should a bad ray among those be dark?** It is, since a shade does block it, and since light could otherwise leak through a wall at the rim. So a shade that touches the rim dims the beam's last few rays.
+None.
 
 ## Rules that must always hold
 Rules 1, 2 and 8 are about plain maps. A lamp has rule 9 in place of the first two.
@@ -41,6 +40,7 @@ Rules 1, 2 and 8 are about plain maps. A lamp has rule 9 in place of the first t
 ### Lamps
 - A bulb's extra rays, past the edges of its faces, can fail its bake like any other. Only a ray inside a spot's beam, or on its very rim, can fail a spot's.
 - A spot doesn't ask about a ray that no test can read, so clutter there takes no bytes. A spot with no clutter may take a little more than if it had asked.
+- What's within six rays of a spot's rim is stored, though it's outside the beam, and a bad ray there is dark. So either can dim the rim.
 - A spot also asks about a few directions in its beam that aren't among its rays. No distances for those can fail its bake.
 - If the caller's own casting fails, that's passed on, even for a ray outside the beam.
 - The same scene always gives the same bytes.

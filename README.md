@@ -43,6 +43,7 @@ A bulb shines all round, through the six faces of a cube. For a spot, add `shape
 - **Seams don't leak.** Four extra rays are cast past each edge of a face, so a test always has a whole block of real rays.
 - **A spot doesn't mind what's outside its beam.** A shade there may be nearer than `near`, and clutter takes no bytes: among ivy, a spot over a floor takes the bare floor's 212. That's one plane at any slant, so long as the floor's horizon is well clear of the beam.
 - **The exception is what touches the rim.** A test just inside the beam reads rays up to six outside it, so those are cast and stored, and what they hit softens the rim. One with bad distances is dark from `near` on. At 1,024 rays a side, a shade right at the rim adds about 11 KB, and ivy about 110 KB.
+- **In a small spot, six rays are several degrees,** so a shade that's clear of the beam can still dim its rim. Under a shade that's 1 degree clear of a 90-degree beam, a test of width 8 at the rim gets 0.75 at 128 rays a side, and 1 at 1,024.
 - **The light is 0, whatever the rays say,** outside a spot's beam, at the lamp's own position, on a surface that's edge-on or faces away, for a zero normal, and for a number that isn't finite.
 - **A small lamp bakes on fewer cores,** since each takes a tile of 256 by 256 rays. A spot of up to 248 rays a side, or a bulb of up to 77, uses one. From 500 rays a side, a spot keeps four busy.
 - **Thin sheets are small.** At 1,024 rays a side, a bulb in a closed room takes 8 KB. With walls of no thickness, measured in 32-bit floats, it takes 23 KB.

@@ -64,6 +64,15 @@ test "a shade that touches the rim dims it, and lets no light through the table"
   lamp.expect_light(2.0, 0.0, 0.0, 0.0)
 }
 
+test "a shade that's a degree clear of the beam dims the rim of a small spot" {
+  (side, share) = each((128, 0.75), (1024, 1.0))
+  bytes = lamps.bake(Settings { ..spot, side }, direction => {
+    if degrees_from(-up, direction) > 46.0 { shade } else { floor(direction) }
+  })
+
+  expect lamps.open(bytes).light(vec3(-1.999, 0.0, 0.0), up, 8) == share
+}
+
 test "a shade that's in the beam fails the bake, which gives a direction in the beam" {
   _ = shaded(spot, 40.0, shade) catch BadRay(found) {
     expect found.fault == :too_near and 40.0 <= degrees_from(-up, found.direction) <= 45.0
