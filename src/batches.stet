@@ -17,6 +17,12 @@ fn batch_size(tiles: Size) -> BatchSize {
   if tiles < 128 { 1 } else { 4 }
 }
 
+// The index of one of a batch's tiles. Hiding the product keeps the proofs below quick.
+spec fn tile_at(batch: Int, i: Int, tiles_per_batch: BatchSize) -> Int {
+  opaque
+  batch * tiles_per_batch + i
+}
+
 // Uses every core.
 pub fn fit_all<E>(areas: [Area], cast: pure fn(Int, Int) -> Hit? fails E) -> List<Tile>
     fails E | BackwardRay {
@@ -32,14 +38,16 @@ pub fn fit_all<E>(areas: [Area], cast: pure fn(Int, Int) -> Hit? fails E) -> Lis
 
   tiles_per_batch = batch_size(areas.size)
   batches = parallel.filled_by(areas.size.ceil_div(tiles_per_batch), batch => {
-    fit_batch(areas, batch * tiles_per_batch, tiles_per_batch, (x, y) => cast(x, y))
+    fit_batch(areas, batch, tiles_per_batch, (x, y) => cast(x, y))
   })
 
   prove every at, batch in batches {
     every i, tile in batch {
       every x: Coordinate {
         every y: Coordinate {
-          if areas[at * tiles_per_batch + i].has(x, y) and cast(x, y) returns hit {
+          if areas.get(tile_at(at, i, tiles_per_batch)) is some(area)
+              and area.has(x, y)
+              and cast(x, y) returns hit {
             tile.keeps(limits(hit, x, y))
           }
         }
@@ -57,8 +65,10 @@ fn joined(take batches: List<List<Tile>>, count: Int, tiles_per_batch: BatchSize
     batch.size == min(count - at * tiles_per_batch, tiles_per_batch)
   }
 
-  claim result.size == count
-    and every i, tile in result { tile == all[i / tiles_per_batch][i % tiles_per_batch] }
+  claim result.size == count and every i, tile in result {
+    (at, place) = (i / tiles_per_batch, i % tiles_per_batch)
+    tile == all[at][place] and i == tile_at(at, place, tiles_per_batch)
+  }
 
   var tiles = List<Tile>()
   tiles.reserve(count)
@@ -73,21 +83,27 @@ fn joined(take batches: List<List<Tile>>, count: Int, tiles_per_batch: BatchSize
 
 fn fit_batch<E>(
   areas: [Area],
-  first: Size,
+  batch: Size,
   tiles_per_batch: BatchSize,
   cast: pure fn(Int, Int) -> Hit? fails E,
 ) -> List<Tile> fails E | BackwardRay {
-  require first <= areas.size
+  require batch * tiles_per_batch <= areas.size
   claim if succeeds {
-    result.size == min(areas.size - first, tiles_per_batch) and every i, tile in result {
-      every x: Coordinate {
-        every y: Coordinate {
-          if areas[first + i].has(x, y) and cast(x, y) returns hit { tile.keeps(limits(hit, x, y)) }
+    result.size == min(areas.size - batch * tiles_per_batch, tiles_per_batch)
+      and every i, tile in result {
+        every x: Coordinate {
+          every y: Coordinate {
+            if areas.get(tile_at(batch, i, tiles_per_batch)) is some(area)
+                and area.has(x, y)
+                and cast(x, y) returns hit {
+              tile.keeps(limits(hit, x, y))
+            }
+          }
         }
       }
-    }
   }
 
+  first = batch * tiles_per_batch
   var loaded = Rays.new(), fitter = Fitter.new(), tiles = List<Tile>()
   for at in 0..min(areas.size - first, tiles_per_batch) {
     invariant tiles.size == at
