@@ -74,6 +74,7 @@ pub fn Divider.brick(
 
   var pieces = List<Piece>(), left = u64(0)
   for i in 0..brick.cell_count {
+    // Each cell so far has its plane, or is left to be divided.
     invariant every done in 0..i {
       has_bit(left, done) or has_cell(@assembler, planes, rays, square, done)
     }

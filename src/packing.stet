@@ -224,11 +224,6 @@ fn Packer.renumbered(edit self, take division: Division) -> List<Leaf?> {
   // A plane is only stored once something uses it.
   var numbers = List<Int?>.filled(division.planes.size, none)
   var leaves = replace(edit division.leaves, [])
-  prove every source: Source {
-    every ray: Sample {
-      division.source_keeps(source, ray) == given.source_keeps(source, ray)
-    }
-  }
 
   for i in 0..leaves.size {
     // The leaves before this one have the map's numbers, and the rest still have the tile's.

@@ -186,13 +186,7 @@ pub fn Relief.write(self, heights: [u32; 64], bottom: Row, edit out: List<u8>) {
   start = out.size
   out.grow_by(relief_header_size + (bottom + 1 - @top) * @bits + 8, 0)
   size = @fill(heights, bottom, edit out[start..])
-  spec written = out[start..][..size]
   out.truncate(start + size)
-  prove every bit in 8 * @top..8 * bottom + 8 {
-    gives_depth(out, start, bit, @depth_at(bit, heights[bit]))
-  } by {
-    depth_moves(old out, written, bit, @depth_at(bit, heights[bit]))
-  }
 }
 
 // Returns the relief's size. The record needs eight bytes more.

@@ -86,7 +86,6 @@ pub proof fn brick_is_read(
     if written.parts[last] is :relief(start) and source is :depth(depth) {
       reliefs_start = placed.start + cell_count + written.parts.size * placed.header.part_width
       prove surface.gives_depth(written.reliefs, start, ray_bit(x, y), depth)
-      prove appears_at(placed.map, written.reliefs, reliefs_start)
       prove format.relief_depth(
         placed.map,
         reliefs_start + start,

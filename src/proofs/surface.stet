@@ -66,11 +66,6 @@ proof fn header_is_read(relief: Relief, bytes: [u8], at: Int) {
   )
 }
 
-proof fn depth_moves(before: [u8], written: [u8], bit: Int, depth: Int) {
-  require gives_depth(written, 0, bit, depth)
-  claim gives_depth(before + written, before.size, bit, depth)
-}
-
 pub proof fn relief_is_tilt_and_rise(bytes: [u8], at: Int, relief: Relief, column: Int, row: Int) {
   require relief.is_at(bytes, at)
 

@@ -32,8 +32,8 @@ pub proof fn quarters_share_out(node: Subtree, quarter: Subtree, index: Int, bit
         == (node.has(bits, column, row) and node.quarter_with(bits, column, row) == index)
     }
   } by {
-    format.shifts_add(column, quarter.bits - bits, 1)
-    format.shifts_add(row, quarter.bits - bits, 1)  // Rows are shared out as columns are.
+    format.shifts_add(column, quarter.bits - bits, 1)  // One more shift gives the node's column.
+    format.shifts_add(row, quarter.bits - bits, 1)     // Rows are shared out as columns are.
   }
 }
 
