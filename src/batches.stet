@@ -38,7 +38,7 @@ pub fn fit_all<E>(areas: [Area], cast: pure fn(Int, Int) -> Hit? fails E) -> Lis
 
   tiles_per_batch = batch_size(areas.size)
   batches = parallel.filled_by(areas.size.ceil_div(tiles_per_batch), batch => {
-    fit_batch(areas, batch, tiles_per_batch, (x, y) => cast(x, y))
+    fit_batch(areas, batch, tiles_per_batch, cast)
   })
 
   prove every at, batch in batches {
