@@ -10,11 +10,11 @@ import ./rays { Rays }
 // Tiles in a batch share their scratch space, and one core.
 type BatchSize = Int where it == 1 or it == 4
 
-// There's work for as many cores as there are tiles, up to 32.
+// There's work for as many cores as there are tiles, up to 16.
 fn batch_size(tiles: Size) -> BatchSize {
-  claim tiles.ceil_div(result) >= min(tiles, 32)
+  claim tiles.ceil_div(result) >= min(tiles, 16)
 
-  if tiles < 128 { 1 } else { 4 }
+  if tiles < 64 { 1 } else { 4 }
 }
 
 // The index of one of a batch's tiles. Hiding the product keeps the proofs below quick.
