@@ -100,7 +100,7 @@ Flat solid surfaces share their planes however finely their rays are mixed, in w
 | Random specks of three | 101,428 | 3.1 |
 
 - **The promise stops at three.** What counts is how many are mixed in one square of 64 by 64 rays. Four kept to the same rate in every trial, and five to eight usually do, unless their thickness varies from ray to ray. **From nine, not counting the sky, it doesn't hold,** and the mix can take as much as noise does, about 34 bits a ray.
-- **A rough back is only free among flat fronts.** Surfaces are told apart by where their rays enter, which has to be on a plane but for its rounding to a whole depth. In a tile of 256 by 256 rays that also shows something thin, curved or bumpy, a mesh whose rough back reaches into what's behind it can take as much as random specks.
+- **A rough back is only free among flat fronts.** Surfaces are told apart by where their rays enter, in each tile of 256 by 256 rays. If the tile also shows something thin or curved, or the mesh covers under a quarter of it, a rough back that reaches into what's behind can take as much as random specks. So can a front that's off its plane by more than the rounding to whole depths, as 32-bit floats may leave it.
 - **Thin or curved things are outside it.** A flat mesh is still parted from whatever is behind it, but that keeps its own cost. Two mixed sheets that are both under two units thick may be stored as noise.
 - **Each mixed surface adds a step to a lookup.** Where three are mixed, a patch takes up to about 40% longer than where there are two, and a single test up to twice as long.
 
@@ -113,13 +113,13 @@ Flat solid surfaces share their planes however finely their rays are mixed, in w
     stet build bench/main.stet -o tmp/bench && tmp/bench 16384   # times the graveyard as a plain map, and checks every ray
     stet build bench/level.stet -o tmp/level && tmp/level        # bakes and plays a game's level
 
-A 4 by 4 test of the demo's spot takes 30 ns in rows and 41 ns scattered. The same test on a plain map, with the projection, slopes and bias by hand, takes 30 and 36. The largest bulb has 26 billion rays. In a room of thin sheets it bakes in 140 s on four cores, in 92 MB of memory, and takes 1 MB. The largest spot, in a shade and ivy, bakes in 15 s, in 29 MB.
+A 4 by 4 test of the demo's spot takes 30 ns in rows and 41 ns scattered. The same test on a plain map, with the projection, slopes and bias by hand, takes 30 and 36. The largest bulb has 26 billion rays. In a room of thin sheets it bakes in 140 s on four cores, in 92 MB of memory, and takes 1 MB. The largest spot, in a shade and ivy, bakes in 15 s, in 40 MB.
 
 The graveyard as a plain map, on four cores of a Xeon server:
 
 | Rays each way | Packed size | Baking, of which 90% or more is the demo's ray casting | One test | A 4 by 4 patch |
 |-|-|-|-|-|
-| 16,384 | 722 KB | 2.7 s | 9 to 14 ns | 16 to 32 ns |
+| 16,384 | 720 KB | 2.7 s | 9 to 14 ns | 16 to 32 ns |
 | 65,536 | 2.8 MB | 44 s, in 38 MB of memory | 8 to 17 ns | 13 to 33 ns |
 
 The shorter times are for lookups in rows, and the longer for scattered ones. Thin, curved surfaces bake more slowly, at about 100 million rays a second.

@@ -170,7 +170,7 @@ spec fn Fitter.is_right(self, rays: Rays) -> Bool {
 }
 
 // Works from the largest squares down. Their planes are the best placed, so the smaller squares
-// around them can often share them.
+// around them can often share them. With `has_solids`, nearly every ray already has a known plane.
 fn Fitter.fit_squares(edit self, rays: Rays, has_solids: Bool) {
   proved require rays.is_tile() and @planes.all_fit(rays) and @cells.have_misses(rays)
   claim @is_right(rays)
