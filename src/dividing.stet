@@ -7,7 +7,7 @@ import ./brick { Brick, Source }
 import ./cells { Cells, cell_index, divided, sky_number, suits }
 import ./covering { Piece, Planes }
 import ./flats { Flats }
-import ./fronts { Solid }
+import ./fronts { Solids }
 import ./grid { Bit, Square, cell_bit, cell_side, has_bit }
 import ./plane { Coordinate, Plane }
 import ./rays { Rays }
@@ -61,7 +61,7 @@ pub fn Divider.brick(
   edit planes: Planes,
   square: Square,
   known: Cells,
-  solids: [Solid] = [],
+  solids: Solids? = none,
 ) -> Brick {
   proved require planes.all_fit(rays) and rays.is_loaded() and is_brick_of(rays, square)
   proved require known.have_misses(rays) and known.have_planes(planes, rays)
@@ -94,10 +94,10 @@ pub fn Divider.brick(
     }
   }
 
-  var flats = if solids.is_empty() {
-    Flats.new(rays, planes, pieces)
+  var flats = if solids is some(found) {
+    found.flats_in(rays, planes, pieces)
   } else {
-    Flats.behind(solids, rays, planes, pieces)
+    Flats.by_fit(rays, planes, pieces)
   }
 
   var at = 0

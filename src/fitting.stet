@@ -7,7 +7,7 @@ import ./cells { Cells, divided, is_square_of, sky_number, suits }
 import ./covering { Piece, Planes, have_all_failed }
 import ./dividing { Divider }
 import ./flats { Flats }
-import ./fronts { Solid }
+import ./fronts { Solids }
 import ./grid { Area, Square, brick_side, cell_side }
 import ./plane { Coordinate, Plane, Sample }
 import ./rays { Rays, tile_side }
@@ -113,13 +113,13 @@ fn Fitter.fit_parts(edit self, rays: Rays) -> Tile {
 
   @planes.clear()
   @cells.find_misses(rays)
-  solids: List<Solid> = if fronts.is_fine_mix(rays, @cells) {
+  solids: Solids? = if fronts.is_fine_mix(rays, @cells) {
     fronts.add_solids(rays, edit @planes, @cell_hits(rays))
   } else {
-    []
+    none
   }
 
-  @fit_squares(rays, not solids.is_empty())
+  @fit_squares(rays, solids is not none)
   leaves = @leaves(rays, solids)
   division = Division.of(@planes, leaves)
   prove every x: Coordinate {
@@ -193,7 +193,7 @@ fn Fitter.fit_squares(edit self, rays: Rays, has_solids: Bool) {
     }
 
     if flats is none and square.side == cell_side and @has_many_planes(rays.area) {
-      flats = Flats.new(rays, @planes, @cell_hits(rays))
+      flats = Flats.by_fit(rays, @planes, @cell_hits(rays))
     }
 
     if edit flats is some(found) {
@@ -311,7 +311,7 @@ spec fn leaves_suit(leaves: [Leaf?], planes: Planes, rays: Rays) -> Bool {
   }
 }
 
-fn Fitter.leaves(edit self, rays: Rays, solids: [Solid]) -> List<Leaf?> {
+fn Fitter.leaves(edit self, rays: Rays, solids: Solids?) -> List<Leaf?> {
   proved require @is_right(rays) and rays.is_tile() and rays.is_loaded()
   claim @planes.all_fit(rays)
     and result.size == bricks_across * bricks_across
@@ -331,7 +331,7 @@ fn Fitter.leaves(edit self, rays: Rays, solids: [Solid]) -> List<Leaf?> {
 }
 
 // Returns none if the square is off the map.
-fn Fitter.leaf(edit self, rays: Rays, square: Square, solids: [Solid]) -> Leaf? {
+fn Fitter.leaf(edit self, rays: Rays, square: Square, solids: Solids?) -> Leaf? {
   proved require @is_right(rays) and rays.is_loaded() and dividing.is_brick_of(rays, square)
   claim @is_right(rays) and @planes.extends(old @planes, rays)
   claim every x: Coordinate {

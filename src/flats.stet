@@ -1,9 +1,11 @@
-// Finds the flat surfaces that some cells' rays are on, however finely they're mixed, and shares
-// the rays out between them. It polls the rays for one surface, then polls those that are left for
-// another, and so on.
+// The flat surfaces that some cells' rays are on, however finely they're mixed, and how the rays
+// are shared out between them.
+//
+// They're found by polling the rays for one surface, taking its rays away, and polling again. Here
+// a surface takes any rays that its plane fits. In `fronts`, it takes those that enter at its
+// front.
 
 import ./covering { Piece, Planes }
-import ./fronts { Solid }
 import ./grid { Square, block, for_each_bit }
 import ./plane { Plane, Sample }
 import ./polling { min_thickness, poll_size }
@@ -11,7 +13,7 @@ import ./rays { Rays }
 import ./search { centered }
 
 // Each one can add a split to a lookup. A surface whose thickness varies may take two.
-const max_flats = 8
+pub const max_flats = 8
 
 // This many go through the middle of their voters, where other rays are likeliest to share them.
 // Later ones keep to the front, since they're often for thinner rays that those passed behind.
@@ -21,64 +23,88 @@ const centered_flats = 3
 const min_mesh_border = 32
 
 // `fitted` has a set of rays for each piece. A new plane gets its index once it's used.
-data Flat { plane: Plane, index: Int?, fitted: List<u64> }
+pub data Flat { plane: Plane, index: Int? = none, fitted: List<u64> }
 
-pub type Flats {
-  pieces: List<Piece>,
-  found: List<Flat>,
-  rest: List<Piece>,  // The rays that none of them fits.
-
-  // Whether the rest are only a few strays. If not, the flats may be bands of a curved surface.
-  is_all_flat: Bool,
+// A plane that's in use may have been tilted since it was found.
+pub fn Flat.latest_plane(self, planes: Planes) -> Plane {
+  if @index is some(known) { planes.known[known].slack.plane } else { @plane }
 }
 
-// Each piece has the rays of one cell that hit something.
-pub fn Flats.new(rays: Rays, planes: Planes, take pieces: List<Piece>) -> Flats {
-  var found = List<Flat>(), rest = copy pieces, rng = polling.rng_for(pieces)
-  while found.size < max_flats {
-    voters = polling.on_one_plane(rays, rest, edit rng) else break
+pub type Flats {
+  pieces: List<Piece>,  // Each has the rays of one cell that hit something.
+  pub readonly found: List<Flat> = [],
+  pub readonly rest: List<Piece>,  // The rays that none of them has.
+
+  // Whether the rest are only a few strays. If not, the flats may be bands of a curved surface.
+  pub readonly is_all_flat: Bool = true,
+}
+
+// For surfaces that are already known to have all but a few strays.
+pub fn Flats.of(take pieces: List<Piece>, take known: List<Flat>) -> Flats {
+  var flats = Flats { rest: copy pieces, pieces }
+  for flat in take known { flats.add(flat) }
+  flats
+}
+
+// Finds one flat after another. `next` is given those so far, and polls their `rest`.
+pub inline fn Flats.find<E>(take pieces: List<Piece>, next: fn(Flats) -> Flat? fails E) -> Flats
+    fails E {
+  var flats = Flats { rest: copy pieces, pieces }
+  while flats.found.size < max_flats {
+    flat = next(flats) else break
+    flats.add(flat)
+  }
+
+  flats.is_all_flat = polling.ray_count(flats.rest) < poll_size
+  flats
+}
+
+fn Flats.add(edit self, take flat: Flat) {
+  for at, edit piece in @rest { piece.rays &= ~flat.fitted[at] }
+  @found.push(flat)
+}
+
+// Finds flats that each have all the rays that their plane fits.
+pub fn Flats.by_fit(rays: Rays, planes: Planes, take pieces: List<Piece>) -> Flats {
+  var rng = polling.rng_for(pieces)
+  Flats.find(pieces, so_far => {
+    voters = try polling.on_one_plane(rays, so_far.rest, edit rng)
     index = planes.roomiest_known(voters)
     plane = if index is some(known) {
       planes.known[known].slack.plane
-    } else if found.size >= centered_flats and along_front(voters) is some(front) {
-      front
+    } else if so_far.found.size >= centered_flats and along_front(voters) is some(inside) {
+      inside
     } else {
-      centered(voters) else break
+      try centered(voters)
     }
 
-    fitted = pieces.map(piece => rays.fitted_by(plane, piece.square) & piece.rays)
-    for at, edit piece in rest { piece.rays &= ~fitted[at] }
-    found.push(Flat { plane, index, fitted })
-  }
-
-  is_all_flat = polling.ray_count(rest) < poll_size
-  Flats { pieces, found, rest, is_all_flat }
+    fitted = so_far.pieces.map(piece => rays.fitted_by(plane, piece.square) & piece.rays)
+    Flat { plane, index, fitted }
+  })
 }
 
-// The same, for a tile whose solids are already known by their fronts.
-pub fn Flats.behind(
-  solids: [Solid],
-  rays: Rays,
-  planes: Planes,
-  take pieces: List<Piece>,
-) -> Flats {
-  shares = fronts.share_out(solids, rays, planes, pieces)
-  var found = List<Flat>(), rest = copy pieces
-  for i, Solid { index, .. } in solids {
-    fitted = shares.map(own => own.sets[i])
-    for at, edit piece in rest { piece.rays &= ~fitted[at] }
-    found.push(Flat { plane: planes.known[index].slack.plane, index, fitted })
-  }
+// The plane for a surface whose back may be rough. It's parallel to the front, and halfway through
+// the thinnest ray, which reaches `thinnest` behind that.
+pub fn halfway_behind(front: Plane, thinnest: Int) -> Plane { front.raised(thinnest / 2) }
 
-  Flats { pieces, found, rest, is_all_flat: true }
-}
-
-// If the samples' fronts are flat, returns a plane that's parallel, halfway through the thinnest.
+// Returns that plane for some samples, if their fronts are flat.
 fn along_front(samples: [Sample]) -> Plane? {
   skins = samples.map(sample => Sample { ..sample, high: sample.low + min_thickness })
   front = try centered(skins)
   thinnest = try samples.map(sample => sample.high - sample.low).min()
-  Plane { ..front, base: front.base + (thinnest - min_thickness) / 2 }
+  halfway_behind(front, thinnest - min_thickness)
+}
+
+// Gives each flat's plane its index now, by using it for the first rays that it has.
+pub fn Flats.add_planes(edit self, rays: Rays, edit planes: Planes) {
+  proved require planes.all_fit(rays)
+  claim planes.extends(old planes, rays)
+
+  for edit flat in @found {
+    at = flat.fitted.find_where(set => set != 0) else panic("a flat has some rays")
+    first = Piece { ..@pieces[at], rays: flat.fitted[at] }
+    _ = flat.adopt(rays, edit planes, first) else panic("a flat's plane fits its rays")
+  }
 }
 
 // Whether the flats are to have all of a piece's rays, however they're mixed.

@@ -7,9 +7,10 @@
 import random { Rng }
 import ./cells { Cells }
 import ./covering { Piece, Planes }
+import ./flats { Flat, Flats, halfway_behind, max_flats }
 import ./grid { Area, Square, cell_side }
 import ./plane { Plane, Sample, unit }
-import ./polling { poll_size }
+import ./polling
 import ./rays { Rays }
 import ./search
 
@@ -23,16 +24,15 @@ const max_bump = 64 * unit
 // A tile is a fine mix if a quarter of its squares of this side show more than one surface.
 const mixed_side = 2 * cell_side
 
-// Each one can add a split to a lookup.
-const max_solids = 8
-
 // In a tile that's narrower than this, a plane through lines of two solids can win a poll, and then
 // the rest of each needs another. So a strip is polled again, and the fewest fronts are kept.
 const strip_width = 16
 const strip_retries = 4
 
-// `index` is that of the plane that's stored for its rays.
-pub data Solid { front: Plane, index: Int }
+// The flats of a whole tile, and the front of each.
+pub type Solids { flats: Flats, fronts: List<Plane> }
+
+fn Solids.count(self) -> Int { @fronts.size }
 
 pub fn is_fine_mix(rays: Rays, known: Cells) -> Bool {
   proved require rays.is_tile() and known.have_misses(rays)
@@ -81,69 +81,84 @@ inline fn entry(ray: Sample) -> Sample {
 }
 
 // If all but a few strays of a tile's hits are on flat solids, adds a plane for each of those.
-// Otherwise it returns no solids.
-pub fn add_solids(rays: Rays, edit planes: Planes, hits: [Piece]) -> List<Solid> {
+pub fn add_solids(rays: Rays, edit planes: Planes, hits: [Piece]) -> Solids? {
   proved require planes.all_fit(rays)
   claim planes.extends(old planes, rays)
 
-  var rng = polling.rng_for(hits), solids = List<Solid>()
-  var fewest = find_all(rays, hits, edit rng) else return solids
+  var rng = polling.rng_for(hits)
+  var fewest = try Solids.find(rays, hits, edit rng)
   if min(rays.area.width, rays.area.height) < strip_width {
     for _ in 0..strip_retries {
-      if fewest.size <= 2 { break }
-      if find_all(rays, hits, edit rng) is some(found) and found.size < fewest.size {
+      if fewest.count() <= 2 { break }
+      if Solids.find(rays, hits, edit rng) is some(found) and found.count() < fewest.count() {
         fewest = found
       }
     }
   }
 
-  for Found { front, inside, first } in fewest {
-    index = planes.offer(rays, inside, first) else panic("a solid's plane fits its rays")
-    solids.push(Solid { front, index })
-  }
-
-  solids
+  if fewest.count() == 0 { return none }
+  fewest.flats.add_planes(rays, edit planes)
+  fewest
 }
 
-// `inside` is parallel to the front, halfway through the thinnest ray. `first` has some of the
-// rays.
-data Found { front: Plane, inside: Plane, first: Piece }
+// A poll's winners aren't on one front after all, or one of its rays is too thin for a plane.
+type NotSolid {}
 
-fn find_all(rays: Rays, hits: [Piece], edit rng: Rng) -> List<Found>? {
-  var found = List<Found>(), rest = hits.filter(piece => piece.rays != 0)
-  while found.size < max_solids {
-    voters = polling.on_one_front(rays, rest, edit rng, ray => entry(ray)) else break
-    found.push(try take_rays(rays, try search.centered(voters), edit rest))
+fn Solids.find(rays: Rays, hits: [Piece], edit rng: Rng) -> Solids? {
+  var fronts = List<Plane>()
+  found = Flats.find(hits.filter(piece => piece.rays != 0), so_far => {
+    voters = try polling.on_one_front(rays, so_far.rest, edit rng, ray => entry(ray))
+    front = search.centered(voters) else fail NotSolid {}
+    fronts.push(front)
+    flat_behind(front, rays, so_far.rest)
+  }) catch NotSolid {
+    return none
   }
 
-  if polling.ray_count(rest) < poll_size { found } else { none }
+  if found.is_all_flat { Solids { flats: found, fronts } } else { none }
 }
 
-// Takes a front's rays out of the pieces. Returns none if one of them is too thin for a plane.
-fn take_rays(rays: Rays, front: Plane, edit pieces: List<Piece>) -> Found? {
-  var thinnest = (1 << 33) * unit, first: Piece? = none
-  for edit piece in pieces {
+// Returns a flat for the pieces' rays that enter at a front.
+fn flat_behind(front: Plane, rays: Rays, pieces: [Piece]) -> Flat fails NotSolid {
+  var thinnest = (1 << 33) * unit, fitted = List.filled(pieces.size, u64(0))
+  for at, piece in pieces {
     if piece.rays == 0 { continue }
-    own = rays.entering_near(front, piece.square, tolerance) & piece.rays
-    if own == 0 { continue }
-    if own & ~rays.fitted_by(front.raised(thinnest), piece.square) != 0 {
+    own = on_front(front, rays, piece)
+    if own != 0 and own & ~rays.fitted_by(front.raised(thinnest), piece.square) != 0 {
       thinnest = rays.lift_range(front, piece.square, own).1
-      if thinnest < 2 * tolerance { return none }
+      if thinnest < 2 * tolerance { fail NotSolid {} }
     }
 
-    first = first else Piece { ..piece, rays: own }
-    piece.rays &= ~own
+    fitted[at] = own
   }
 
-  Found { front, inside: front.raised(thinnest / 2), first: try first }
+  if fitted.all(own => own == 0) { fail NotSolid {} }
+  Flat { plane: halfway_behind(front, thinnest), fitted }
+}
+
+inline fn on_front(front: Plane, rays: Rays, piece: Piece) -> u64 {
+  rays.entering_near(front, piece.square, tolerance) & piece.rays
+}
+
+// Returns the same flats among just some of the tile's cells.
+pub fn Solids.flats_in(self, rays: Rays, planes: Planes, take pieces: List<Piece>) -> Flats {
+  insides = @flats.found.map(flat => flat.latest_plane(planes))
+  shares = share_out(@fronts, insides, rays, pieces)
+  found = List.filled_by(@count(), i => Flat {
+    plane: insides[i],
+    index: @flats.found[i].index,
+    fitted: shares.map(own => own.sets[i]),
+  })
+
+  Flats.of(pieces, found)
 }
 
 // Some of a cell's rays for each solid.
-pub data Shares { sets: [u64; max_solids] }
+data Shares { sets: [u64; max_flats] }
 
-// Returns the rays of each piece that each solid's plane may have.
-pub fn share_out(solids: [Solid], rays: Rays, planes: Planes, pieces: [Piece]) -> List<Shares> {
-  entering = pieces.map(piece => Shares.on_fronts(solids, rays, piece))
+// Returns the rays of each piece that each solid's plane may have. `insides` has those planes.
+fn share_out(fronts: [Plane], insides: [Plane], rays: Rays, pieces: [Piece]) -> List<Shares> {
+  entering = pieces.map(piece => Shares.on_fronts(fronts, rays, piece))
   List.filled_by(pieces.size, at => {
     var shares = entering[at]
 
@@ -152,17 +167,14 @@ pub fn share_out(solids: [Solid], rays: Rays, planes: Planes, pieces: [Piece]) -
       shares = entering.first_where(other => other.settle(shares)) else shares
     }
 
-    shares.merge(solids, rays, planes, pieces[at].square)
+    shares.merge(insides, rays, pieces[at].square)
     shares
   })
 }
 
-fn Shares.on_fronts(solids: [Solid], rays: Rays, piece: Piece) -> Shares {
-  var sets = [u64(0); max_solids]
-  for i, solid in solids {
-    sets[i] = rays.entering_near(solid.front, piece.square, tolerance) & piece.rays
-  }
-
+fn Shares.on_fronts(fronts: [Plane], rays: Rays, piece: Piece) -> Shares {
+  var sets = [u64(0); max_flats]
+  for i, front in fronts { sets[i] = on_front(front, rays, piece) }
   Shares { sets }
 }
 
@@ -184,10 +196,9 @@ fn Shares.settle(self, others: Shares) -> Bool {
 }
 
 // A plane may take all of another solid's rays, which saves a split, but never just some of them.
-fn Shares.merge(edit self, solids: [Solid], rays: Rays, planes: Planes, cell: Square) {
-  for i, solid in solids {
-    inside = planes.known[solid.index].slack.plane
-    for other in 0..solids.size {
+fn Shares.merge(edit self, insides: [Plane], rays: Rays, cell: Square) {
+  for i, inside in insides {
+    for other in 0..insides.size {
       if other == i or @sets[i] == 0 or @sets[other] == 0 { continue }
 
       // One ray is usually enough to rule it out.
