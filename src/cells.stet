@@ -106,6 +106,24 @@ pub inline fn Cells.hits(self, rays: Rays, cell: Square) -> Piece {
   Piece { square: cell, rays: rays.on_map(cell.x, cell.y) & ~@misses[cell_index(cell.x, cell.y)] }
 }
 
+// The same for each of a tile's cells, in reading order.
+pub fn Cells.all_hits(self, rays: Rays) -> List<Piece> {
+  var pieces = List<Piece>()
+  area = rays.area
+  for y in area.y..area.y + area.height by cell_side {
+    for x in area.x..area.x + area.width by cell_side {
+      pieces.push(@hits(rays, Square { x, y, side: cell_side }))
+    }
+  }
+
+  pieces
+}
+
+// A cell's index in that order.
+pub fn place_in(tile: Area, cell: Square) -> Int {
+  (cell.y - tile.y) / cell_side * tile.width.ceil_div(cell_side) + (cell.x - tile.x) / cell_side
+}
+
 pub fn Cells.have_a_miss(self, area: Area) -> Bool {
   var found = u64(0)
   for y in area.y..area.y + area.height by cell_side {

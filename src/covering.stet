@@ -120,14 +120,16 @@ pub spec fn have_all_failed() -> Bool {
   every Rays.tightest(_, tested, _, _) returned tightest { not tested.fits(tightest) }
 }
 
-// Returns the index of a plane for a square whose rays all hit something. Without `may_search`,
-// only the known planes are tested.
+// Which planes a square may be given: only the known ones as they are, or tilted and new ones too.
+pub type Choice = known_planes | any_plane
+
+// Returns the index of a plane for a square whose rays all hit something.
 pub fn Planes.for_square(
   edit self,
   rays: Rays,
   square: Square,
   area: Area,
-  may_search: Bool = true,
+  choice: Choice,
 ) -> Int? {
   proved require @all_fit(rays)
   claim @extends(old self, rays)
@@ -160,7 +162,7 @@ pub fn Planes.for_square(
   piece = Piece { square }
   match @best_known(rays, piece) {
     :fits(index) => index
-    _ if not may_search => none
+    _ if choice is :known_planes => none
     :near(index) => match @tilt(rays, index, piece) {
       :done => index
       :failed(spare) => @add_new(rays, piece) else @add_spare(rays, spare, piece)

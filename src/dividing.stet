@@ -2,12 +2,12 @@
 
 part proofs/dividing
 
+import ./approach { Approach }
 import ./assembling { Assembler, Share }
 import ./brick { Brick, Source }
 import ./cells { Cells, cell_index, divided, sky_number, suits }
 import ./covering { Piece, Planes }
 import ./flats { Flats }
-import ./fronts { Solids }
 import ./grid { Bit, Square, cell_bit, cell_side, has_bit }
 import ./plane { Coordinate, Plane }
 import ./rays { Rays }
@@ -61,7 +61,7 @@ pub fn Divider.brick(
   edit planes: Planes,
   square: Square,
   known: Cells,
-  solids: Solids? = none,
+  approach: Approach,
 ) -> Brick {
   proved require planes.all_fit(rays) and rays.is_loaded() and is_brick_of(rays, square)
   proved require known.have_misses(rays) and known.have_planes(planes, rays)
@@ -94,13 +94,7 @@ pub fn Divider.brick(
     }
   }
 
-  var flats = if solids is some(found) {
-    found.flats_in(rays, planes, pieces)
-  } else {
-    Flats.by_fit(rays, planes, pieces)
-  }
-
-  var at = 0
+  var flats = approach.flats_in(rays, planes, pieces), at = 0
   while left != 0 {
     invariant every done in 0..64 {
       has_bit(left, done) or has_cell(@assembler, planes, rays, square, done)

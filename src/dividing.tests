@@ -13,7 +13,7 @@ test "a cell stays whole if a polled flat fits it, even beside noise" {
   })
 
   known.set_number(loaded.area, divided)
-  made = divider.brick(loaded, edit planes, Square { x: 0, y: 0, side: 64 }, known)
+  made = divider.brick(loaded, edit planes, Square { x: 0, y: 0, side: 64 }, known, :by_search)
   for cell in 0..64 {
     if cell % 8 < 7 { expect made.parts[made.cells[cell]] == :plane(1) }
   }

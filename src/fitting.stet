@@ -2,12 +2,13 @@
 
 part proofs/fitting
 
+import ./approach { Approach }
 import ./brick { Brick, Source }
 import ./cells { Cells, divided, is_square_of, sky_number, suits }
-import ./covering { Piece, Planes, have_all_failed }
+import ./covering { Choice, Planes, have_all_failed }
 import ./dividing { Divider }
 import ./flats { Flats }
-import ./fronts { Solids }
+import ./fronts
 import ./grid { Area, Square, brick_side, cell_side }
 import ./plane { Coordinate, Plane, Sample }
 import ./rays { Rays, tile_side }
@@ -77,11 +78,17 @@ const min_shared_cells = 12
 pub const bricks_across = tile_side / brick_side
 
 // Space that's used again for each tile.
-pub type Fitter { planes: Planes, divider: Divider, squares: List<Square>, cells: Cells }
+pub type Fitter {
+  planes: Planes = Planes.new(),
+  divider: Divider = Divider.new(),
+  cells: Cells = Cells {},
 
-pub fn Fitter.new() -> Fitter {
-  Fitter { planes: Planes.new(), divider: Divider.new(), squares: [], cells: Cells {} }
+  // The squares on the map that need a plane, largest first, and how many have had their turn.
+  squares: List<Square> = [],
+  tried: Size = 0,
 }
+
+pub fn Fitter.new() -> Fitter { Fitter {} }
 
 pub fn Fitter.fit(edit self, rays: Rays) -> Tile {
   proved require rays.is_tile() and rays.is_loaded()
@@ -100,7 +107,7 @@ fn Fitter.fit_whole(edit self, rays: Rays) -> Tile? {
   if rays.misses == rays.area.width * rays.area.height { return :sky }
   if rays.misses > 0 { return none }
   @planes.clear()
-  index = try @planes.for_square(rays, square_of(rays), rays.area)
+  index = try @planes.for_square(rays, square_of(rays), rays.area, :any_plane)
   :whole(@planes.known[index].slack)
 }
 
@@ -113,14 +120,14 @@ fn Fitter.fit_parts(edit self, rays: Rays) -> Tile {
 
   @planes.clear()
   @cells.find_misses(rays)
-  solids: Solids? = if fronts.is_fine_mix(rays, @cells) {
-    fronts.add_solids(rays, edit @planes, @cell_hits(rays))
-  } else {
-    none
+  approach = Approach.choose(rays, @cells, edit @planes)
+  @start_squares(rays)
+  match approach {
+    :by_fronts(_) => @fit_by_fronts(rays)
+    :by_search => @fit_by_search(rays)
   }
 
-  @fit_squares(rays, solids is not none)
-  leaves = @leaves(rays, solids)
+  leaves = @leaves(rays, approach)
   division = Division.of(@planes, leaves)
   prove every x: Coordinate {
     every y: Coordinate {
@@ -169,76 +176,94 @@ spec fn Fitter.is_right(self, rays: Rays) -> Bool {
     and every square in @squares { is_square_of(rays, square) }
 }
 
-// Works from the largest squares down. Their planes are the best placed, so the smaller squares
-// around them can often share them. With `has_solids`, nearly every ray already has a known plane.
-fn Fitter.fit_squares(edit self, rays: Rays, has_solids: Bool) {
+// Either approach works from the largest squares down. Their planes are the best placed, so the
+// smaller squares around them can often share them.
+fn Fitter.start_squares(edit self, rays: Rays) {
   proved require rays.is_tile() and @planes.all_fit(rays) and @cells.have_misses(rays)
   claim @is_right(rays)
 
   proof cells.area_has_own_cells(rays, square_of(rays), rays.area)
   @cells.set_number(rays.area, divided)
   @squares.clear()
-  subdivide(square_of(rays), edit @squares)
-  var next = 0, flats: Flats? = none
+  @tried = 0
+  subdivide(square_of(rays), rays.area, edit @squares)
+}
 
-  // This ends, since a square only adds smaller ones, and a cell adds none.
-  while next < @squares.size {
-    square = @squares[next]
-    next += 1
-    area = square.within(rays.area) else continue
-    if has_solids {
-      // A plane that bridged two of them would fit little else, and a split is smaller.
-      _ = @fit_square(rays, square, area, fronts.is_flat(rays, area))
-      continue
-    }
+// Returns a square and its part of the map. They run out, since a square only adds smaller ones,
+// and a cell adds none.
+inline fn Fitter.next_square(edit self, rays: Rays) -> (Square, Area)? {
+  square = try @squares.get(@tried)
+  @tried += 1
+  (square, square.within(rays.area) else panic("a square that needs a plane is on the map"))
+}
 
-    if flats is none and square.side == cell_side and @has_many_planes(rays.area) {
-      flats = Flats.by_fit(rays, @planes, @cell_hits(rays))
-    }
+fn Fitter.fit_by_fronts(edit self, rays: Rays) {
+  proved require @is_right(rays)
+  claim @is_right(rays)
 
-    if edit flats is some(found) {
-      @fit_among_flats(rays, square, area, edit found)
-    } else {
-      _ = @fit_square(rays, square, area, true)
-    }
+  while @next_square(rays) is some((square, area)) {
+    // A plane that bridged two solids would fit little else, and a split is smaller.
+    choice: Choice = if fronts.is_flat(rays, area) { :any_plane } else { :known_planes }
+    _ = @fit_square(rays, square, area, choice)
   }
 }
 
-fn Fitter.fit_among_flats(edit self, rays: Rays, cell: Square, area: Area, edit flats: Flats) {
-  proved require @is_right(rays) and is_square_of(rays, cell) and cell.within(rays.area) == area
+fn Fitter.fit_by_search(edit self, rays: Rays) {
+  proved require @is_right(rays)
   claim @is_right(rays)
 
-  // Where two surfaces nearly touch, cell after cell can bridge them with a plane of its own. A
-  // split between their two planes is smaller.
-  at = place_in(rays.area, cell)
-  is_bridge = flats.meet_in(rays, at)
-  if @fit_square(rays, cell, area, not is_bridge) or @cells.have_a_miss(area) { return }
+  while @next_square(rays) is some((square, area)) {
+    _ = @fit_square(rays, square, area, :any_plane)
+    if @has_crowded_cells(rays.area) { return @fit_among_flats(rays) }
+  }
+}
 
-  // The flats have been tested on the cell too, and the search may have missed one that fits.
-  if flats.take_whole(rays, edit @planes, at, cell) is some(index) {
-    @give(rays, cell, area, index + 1)
+// Whether only cells are left to try, in a tile that has more than a plane for every four cells.
+fn Fitter.has_crowded_cells(self, tile: Area) -> Bool {
+  @squares.get(@tried)?.side == cell_side
+    and 4 * cell_side * cell_side * @planes.known.size > tile.width * tile.height
+}
+
+// Where two surfaces nearly touch, cell after cell can bridge them with a plane of its own. A split
+// between their two planes is smaller, so this finishes a search by polling for those.
+fn Fitter.fit_among_flats(edit self, rays: Rays) {
+  proved require @is_right(rays)
+  claim @is_right(rays)
+
+  var flats = Flats.by_fit(rays, @planes, @cells.all_hits(rays))
+  while @next_square(rays) is some((cell, area)) {
+    at = cells.place_in(rays.area, cell)
+    choice: Choice = if flats.meet_in(rays, at) { :known_planes } else { :any_plane }
+    if @fit_square(rays, cell, area, choice) or @cells.have_a_miss(area) { continue }
+
+    // The flats have been tested on the cell too, and the search may have missed one that fits.
+    if flats.take_whole(rays, edit @planes, at, cell) is some(index) {
+      @give(rays, cell, area, index + 1)
+    }
   }
 }
 
 // Gives a square a plane, or else subdivides it and returns false.
-fn Fitter.fit_square(edit self, rays: Rays, square: Square, area: Area, may_search: Bool) -> Bool {
+fn Fitter.fit_square(edit self, rays: Rays, square: Square, area: Area, choice: Choice) -> Bool {
   proved require @is_right(rays) and is_square_of(rays, square) and square.within(rays.area) == area
   claim @is_right(rays)
   claim before subdivide { have_all_failed() }
 
-  if @number_for(rays, square, area, may_search) is some(number) {
+  if @number_for(rays, square, area, choice) is some(number) {
     @give(rays, square, area, number)
     return true
   }
 
-  subdivide(square, edit @squares)
+  subdivide(square, rays.area, edit @squares)
   false
 }
 
 // A cell stays marked as divided, and its rays are shared out later.
-inline fn subdivide(square: Square, edit squares: List<Square>) {
+inline fn subdivide(square: Square, tile: Area, edit squares: List<Square>) {
   if square.side <= cell_side { return }
-  squares.extend([square.quarter(0), square.quarter(1), square.quarter(2), square.quarter(3)])
+  for quarter in [square.quarter(0), square.quarter(1), square.quarter(2), square.quarter(3)] {
+    if quarter.within(tile) is not none { squares.push(quarter) }
+  }
 }
 
 spec fn suits_area(number: Int, planes: Planes, rays: Rays, area: Area) -> Bool {
@@ -258,31 +283,8 @@ inline fn Fitter.give(edit self, rays: Rays, square: Square, area: Area, number:
   @cells.set_number(area, u16(number))
 }
 
-// Whether a tile has more than a plane for every four cells.
-fn Fitter.has_many_planes(self, tile: Area) -> Bool {
-  4 * cell_side * cell_side * @planes.known.size > tile.width * tile.height
-}
-
-// Returns the rays that hit something in each of a tile's cells, in reading order.
-fn Fitter.cell_hits(self, rays: Rays) -> List<Piece> {
-  var pieces = List<Piece>()
-  area = rays.area
-  for y in area.y..area.y + area.height by cell_side {
-    for x in area.x..area.x + area.width by cell_side {
-      pieces.push(@cells.hits(rays, Square { x, y, side: cell_side }))
-    }
-  }
-
-  pieces
-}
-
-// A cell's index in that order.
-fn place_in(tile: Area, cell: Square) -> Int {
-  (cell.y - tile.y) / cell_side * tile.width.ceil_div(cell_side) + (cell.x - tile.x) / cell_side
-}
-
 // Returns the number of a plane that fits a whole square.
-fn Fitter.number_for(edit self, rays: Rays, square: Square, area: Area, may_search: Bool) -> Int? {
+fn Fitter.number_for(edit self, rays: Rays, square: Square, area: Area, choice: Choice) -> Int? {
   proved require @is_right(rays) and is_square_of(rays, square) and square.within(rays.area) == area
   claim @is_right(rays)
   claim if result is some(number) { suits_area(number, @planes, rays, area) }
@@ -292,7 +294,7 @@ fn Fitter.number_for(edit self, rays: Rays, square: Square, area: Area, may_sear
     return if @cells.are_all_sky(rays, area) { sky_number } else { none }
   }
 
-  (try @planes.for_square(rays, square, area, may_search)) + 1
+  (try @planes.for_square(rays, square, area, choice)) + 1
 }
 
 spec fn leaf_suits(leaf: Leaf?, planes: Planes, rays: Rays, x: Coordinate, y: Coordinate) -> Bool {
@@ -311,7 +313,7 @@ spec fn leaves_suit(leaves: [Leaf?], planes: Planes, rays: Rays) -> Bool {
   }
 }
 
-fn Fitter.leaves(edit self, rays: Rays, solids: Solids?) -> List<Leaf?> {
+fn Fitter.leaves(edit self, rays: Rays, approach: Approach) -> List<Leaf?> {
   proved require @is_right(rays) and rays.is_tile() and rays.is_loaded()
   claim @planes.all_fit(rays)
     and result.size == bricks_across * bricks_across
@@ -324,14 +326,14 @@ fn Fitter.leaves(edit self, rays: Rays, solids: Solids?) -> List<Leaf?> {
 
     (x, y) =
       (rays.area.x + i % bricks_across * brick_side, rays.area.y + i / bricks_across * brick_side)
-    leaves.push(@leaf(rays, Square { x, y, side: brick_side }, solids))
+    leaves.push(@leaf(rays, Square { x, y, side: brick_side }, approach))
   }
 
   leaves
 }
 
 // Returns none if the square is off the map.
-fn Fitter.leaf(edit self, rays: Rays, square: Square, solids: Solids?) -> Leaf? {
+fn Fitter.leaf(edit self, rays: Rays, square: Square, approach: Approach) -> Leaf? {
   proved require @is_right(rays) and rays.is_loaded() and dividing.is_brick_of(rays, square)
   claim @is_right(rays) and @planes.extends(old @planes, rays)
   claim every x: Coordinate {
@@ -343,5 +345,5 @@ fn Fitter.leaf(edit self, rays: Rays, square: Square, solids: Solids?) -> Leaf? 
   area = try square.within(rays.area)
   proof cells.area_has_own_cells(rays, square, area)
   if @cells.common_number(area) is some(number) { return :plane(number) }
-  :brick(@divider.brick(rays, edit @planes, square, @cells, solids))
+  :brick(@divider.brick(rays, edit @planes, square, @cells, approach))
 }
