@@ -8,7 +8,7 @@ pub module
 import ./shadowpack { PatchSide, ShadowMap }
 import ./src/grid
 import ./src/lamp/casting
-import ./src/lamp/depths { infinite_depth }
+import ./src/lamp/depths
 import ./src/lamp/faces { Block, Faces }
 import ./src/lamp/header
 import ./src/lamp/settings { is_direction, rescaled }
@@ -84,13 +84,7 @@ pub fn open(bytes: [u8]) -> Lamp fails OpenError {
   }
 
   if map.width() != faces.map_width() or map.height() != faces.map_height() { fail :damaged }
-  Lamp {
-    position: lamp.position,
-    near: lamp.near,
-    faces,
-    scale: infinite_depth / faces.longest_ray(),
-    map,
-  }
+  Lamp { position: lamp.position, near: lamp.near, faces, scale: depths.scale_of(faces), map }
 }
 
 // Returns the share, from 0 to 1, of the width by width rays nearest to a point that reach its

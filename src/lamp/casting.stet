@@ -3,7 +3,7 @@
 import ../../shadowpack
 import ../hits { BackwardRay, Hit }
 import ../plane { Coordinate }
-import ./depths { BadRay, Passage, infinite_depth }
+import ./depths { BadRay, Passage }
 import ./faces { Faces, Span, no_span }
 import ./fillers { Fillers }
 import ./settings { Settings, Vector }
@@ -12,7 +12,7 @@ import ./settings { Settings, Vector }
 pub fn packed_map<E>(lamp: Settings, cast: pure fn(Vector) -> Passage? fails E) -> List<u8>
     fails E | BadRay {
   faces = Faces.of(lamp)
-  scale = infinite_depth / faces.longest_ray()
+  scale = depths.scale_of(faces)
   var filled = Fillers.empty()
   if lamp.shape is :spot(_) {
     few = Faces.of(Settings { ..lamp, side: fillers.sketch_side(lamp.side) })

@@ -1,14 +1,13 @@
 // Turns distances in the world into a map's depths, with a lamp's margins built in.
 //
 // A point's nearness is in proportion to 1 / its distance along its face's axis, so it's linear
-// across a face for the points of any plane. Its depth is `infinite_depth` less its nearness. The
-// scale makes the longest ray start at a depth of 0, at the near distance.
+// across a face for the points of any plane. Its depth is `infinite_depth` less its nearness.
 //
 // This is part of a lamp's format.
 
 import ../hits { Hit }
 import ../patch { Patch, PatchDepth, PatchSide }
-import ./faces { Block }
+import ./faces { Block, Faces }
 import ./settings { Vector }
 
 // The distances at which a ray enters and leaves the first solid that it meets.
@@ -36,7 +35,11 @@ pub inline fn Passage.fault(self, near: F64) -> RayFault? {
   if @enter < near { :too_near } else { :backward }
 }
 
-pub const infinite_depth = 4_294_967_295.0
+const infinite_depth = 4_294_967_295.0
+
+// The nearness of a point that's the near distance along its face's axis. It makes the longest ray
+// start at a depth of 0.
+pub fn scale_of(faces: Faces) -> F64 { infinite_depth / faces.longest_ray() }
 
 // A plane has to be lit up to the first of these times the distance where a ray enters. It has to
 // be dark from the second, unless it's still in the solid.

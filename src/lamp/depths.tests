@@ -30,7 +30,7 @@ test "the farthest sheet in the middle of the widest spot still has depths to ch
   beam = Beam { aim: vec3(0.0, 0.0, 1.0), degrees: 150.0 }
   faces = Faces.of(Settings { position: beam.aim, near: 1.0, side: 16, shape: :spot(beam) })
   sheet = Passage { enter: 10_000.0, leave: 10_000.0 }
-  hit = try sheet.hit(1.0, infinite_depth / faces.longest_ray())
+  hit = try sheet.hit(1.0, scale_of(faces))
   expect hit.leave - hit.enter >= 30
 }
 
