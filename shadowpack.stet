@@ -7,7 +7,6 @@
 pub module
 
 import ./src/batches
-import ./src/fitting
 import ./src/format
 import ./src/grid
 import ./src/hits
@@ -85,39 +84,8 @@ pub fn pack<E>(width: Side, height: Side, cast: pure fn(Int, Int) -> Hit? fails 
 // none. The tiles are packed on every core, sixteen at a time.
 pub fn pack_tiles<E>(width: Side, height: Side, render: fn(Area, edit [Hit?]) fails E) -> List<u8>
     fails E | BackwardRay {
-  // `render` may wait, so nothing can run beside it. It takes turns with the cores instead.
-  var rendered = List<Rendered>(), tiles = List<fitting.Tile>()
-  for areas in packing.tile_areas(width, height).chunks(tiles_per_turn) {
-    rendered.grow_to(areas.size, Rendered { hits: [], tile: :sky })
-    for i, area in areas {
-      edit hits = rendered[i].hits
-      hits.grow_to(area.width * area.height, none)
-      render(area, edit hits[..area.width * area.height]) catch failure {
-        // An earlier tile's backward ray comes first.
-        fit_rendered(areas[..i], edit rendered[..i])
-        fail failure
-      }
-    }
-
-    fit_rendered(areas, edit rendered[..areas.size])
-    for edit done in rendered[..areas.size] { tiles.push(replace(edit done.tile, :sky)) }
-  }
-
-  rendered = []
+  tiles = batches.fit_rendered(packing.tile_areas(width, height), render)
   packing.assemble(width, height, tiles)
-}
-
-// Enough tiles to keep several cores busy, though some take twenty times as long as others.
-const tiles_per_turn = 16
-
-data Rendered { hits: List<Hit?>, tile: fitting.Tile }
-
-// Leaves the hits as none, ready for other tiles.
-fn fit_rendered(areas: [Area], edit rendered: [Rendered]) fails BackwardRay {
-  rendered.parallel_each((i, edit next) => {
-    edit given = next.hits[..areas[i].width * areas[i].height]
-    next.tile = batches.fit_hits(areas[i], edit given)
-  })
 }
 
 // A packed map. It borrows its bytes, and reads them where they are.

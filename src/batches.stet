@@ -1,4 +1,5 @@
-// Fits tiles to the caller's rays.
+// Fits tiles to the caller's rays, on every core. `fit_all` is for rays that any core can cast, and
+// `fit_rendered` for those that come a tile at a time.
 
 import parallel
 import ./fitting { Fitter, Tile }
@@ -23,7 +24,6 @@ spec fn tile_at(batch: Int, i: Int, tiles_per_batch: BatchSize) -> Int {
   batch * tiles_per_batch + i
 }
 
-// Uses every core.
 pub fn fit_all<E>(areas: [Area], cast: pure fn(Int, Int) -> Hit? fails E) -> List<Tile>
     fails E | BackwardRay {
   claim if succeeds {
@@ -116,8 +116,44 @@ fn fit_batch<E>(
   tiles
 }
 
+// Enough tiles to keep several cores busy, though some take twenty times as long as others.
+const tiles_per_turn = 16
+
+data Rendered { hits: List<Hit?>, tile: Tile }
+
+// `render` may wait, so nothing can run beside it. It takes turns with the cores instead.
+pub fn fit_rendered<E>(areas: [Area], render: fn(Area, edit [Hit?]) fails E) -> List<Tile>
+    fails E | BackwardRay {
+  var rendered = List<Rendered>(), tiles = List<Tile>()
+  for turn in areas.chunks(tiles_per_turn) {
+    rendered.grow_to(turn.size, Rendered { hits: [], tile: :sky })
+    for i, area in turn {
+      edit given = rendered[i].hits
+      given.grow_to(area.width * area.height, none)
+      render(area, edit given[..area.width * area.height]) catch failure {
+        // An earlier tile's backward ray comes first.
+        fit_turn(turn[..i], edit rendered[..i])
+        fail failure
+      }
+    }
+
+    fit_turn(turn, edit rendered[..turn.size])
+    for edit done in rendered[..turn.size] { tiles.push(replace(edit done.tile, :sky)) }
+  }
+
+  tiles
+}
+
+// Leaves the hits as none, ready for other tiles.
+fn fit_turn(areas: [Area], edit rendered: [Rendered]) fails BackwardRay {
+  rendered.parallel_each((i, edit next) => {
+    edit given = next.hits[..areas[i].width * areas[i].height]
+    next.tile = fit_hits(areas[i], edit given)
+  })
+}
+
 // The hits are in reading order. It leaves them as none.
-pub fn fit_hits(area: Area, edit given: [Hit?]) -> Tile fails BackwardRay {
+fn fit_hits(area: Area, edit given: [Hit?]) -> Tile fails BackwardRay {
   claim every x in area.x..area.x + area.width {
     every y in area.y..area.y + area.height {
       if succeeds and (old given).get((y - area.y) * area.width + (x - area.x)) is some(hit) {
