@@ -66,7 +66,7 @@ pub fn pack<E>(width: Side, height: Side, cast: pure fn(Int, Int) -> Hit? fails 
   }
 
   areas = packing.tile_areas(width, height)
-  tiles = batches.fit_all(areas, (x, y) => cast(x, y))
+  tiles = batches.fit_all(areas, cast)
   prove every x in 0..width {
     every y in 0..height {
       if cast(x, y) returns hit {

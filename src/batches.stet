@@ -5,34 +5,41 @@ import parallel
 import ./fitting { Fitter, Tile }
 import ./grid { Area }
 import ./hits { BackwardRay, Hit, limits }
-import ./plane { Coordinate }
+import ./plane { Coordinate, Sample }
 import ./rays { Rays }
 
 // Tiles in a batch share their scratch space, and one core.
 type BatchSize = Int where it == 1 or it == 4
 
-// There's work for as many cores as there are tiles, up to 16.
+// Batches of four save about 5%, but leave cores idle on a small map. So they begin at 64 tiles,
+// where there are still enough of them for 16 cores.
 fn batch_size(tiles: Size) -> BatchSize {
   claim tiles.ceil_div(result) >= min(tiles, 16)
 
   if tiles < 64 { 1 } else { 4 }
 }
 
-// The index of one of a batch's tiles. Hiding the product keeps the proofs below quick.
-spec fn tile_at(batch: Int, i: Int, tiles_per_batch: BatchSize) -> Int {
+// The index of a batch's first tile. Hiding the product keeps the proofs below quick.
+spec fn first_of(batch: Int, tiles_per_batch: BatchSize) -> Int {
   opaque
-  batch * tiles_per_batch + i
+  batch * tiles_per_batch
+}
+
+// Whether a ray is kept by each tile whose area has it. The tiles' areas start at some index.
+//
+// The claims below call `cast` themselves, since the prover loses track of one that's passed here.
+spec fn are_keeping(tiles: [Tile], areas: [Area], first: Int, ray: Sample) -> Bool {
+  every i, tile in tiles {
+    if areas.get(first + i) is some(area) and area.has(ray.x, ray.y) { tile.keeps(ray) }
+  }
 }
 
 pub fn fit_all<E>(areas: [Area], cast: pure fn(Int, Int) -> Hit? fails E) -> List<Tile>
     fails E | BackwardRay {
-  claim if succeeds {
-    result.size == areas.size and every i, area in areas {
-      every x: Coordinate {
-        every y: Coordinate {
-          if area.has(x, y) and cast(x, y) returns hit { result[i].keeps(limits(hit, x, y)) }
-        }
-      }
+  claim if succeeds { result.size == areas.size }
+  claim every x: Coordinate {
+    every y: Coordinate {
+      if succeeds and cast(x, y) returns hit { are_keeping(result, areas, 0, limits(hit, x, y)) }
     }
   }
 
@@ -42,14 +49,10 @@ pub fn fit_all<E>(areas: [Area], cast: pure fn(Int, Int) -> Hit? fails E) -> Lis
   })
 
   prove every at, batch in batches {
-    every i, tile in batch {
-      every x: Coordinate {
-        every y: Coordinate {
-          if areas.get(tile_at(at, i, tiles_per_batch)) is some(area)
-              and area.has(x, y)
-              and cast(x, y) returns hit {
-            tile.keeps(limits(hit, x, y))
-          }
+    every x: Coordinate {
+      every y: Coordinate {
+        if cast(x, y) returns hit {
+          are_keeping(batch, areas, first_of(at, tiles_per_batch), limits(hit, x, y))
         }
       }
     }
@@ -67,7 +70,7 @@ fn joined(take batches: List<List<Tile>>, count: Int, tiles_per_batch: BatchSize
 
   claim result.size == count and every i, tile in result {
     (at, place) = (i / tiles_per_batch, i % tiles_per_batch)
-    tile == all[at][place] and i == tile_at(at, place, tiles_per_batch)
+    tile == all[at][place] and i == first_of(at, tiles_per_batch) + place
   }
 
   var tiles = List<Tile>()
@@ -90,17 +93,14 @@ fn fit_batch<E>(
   require batch * tiles_per_batch <= areas.size
   claim if succeeds {
     result.size == min(areas.size - batch * tiles_per_batch, tiles_per_batch)
-      and every i, tile in result {
-        every x: Coordinate {
-          every y: Coordinate {
-            if areas.get(tile_at(batch, i, tiles_per_batch)) is some(area)
-                and area.has(x, y)
-                and cast(x, y) returns hit {
-              tile.keeps(limits(hit, x, y))
-            }
-          }
-        }
+  }
+
+  claim every x: Coordinate {
+    every y: Coordinate {
+      if succeeds and cast(x, y) returns hit {
+        are_keeping(result, areas, first_of(batch, tiles_per_batch), limits(hit, x, y))
       }
+    }
   }
 
   first = batch * tiles_per_batch
