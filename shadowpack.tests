@@ -1,52 +1,17 @@
 import random
 import tasks
 import ./src/brick
+import ./tests/maps {
+  SmallSide, Version, expect_faithful, expect_patches_agree_in, expect_round_trip, one_by_one,
+  pack_as, sample_map, solid,
+}
 import ./tests/mixes { Backing, Mix, Placing, Slab, Style, Weave, random_mix }
 import ./tests/plain/packing as plain
 import ./tests/plain/writing as plain_writing
-import ./tests/saved { one_by_one }
 import ./tests/scenes { Scene, random_scene }
-
-type SmallSide = Int where 1 <= it <= 140
-
-type Version = first | current
-
-fn pack_as(version: Version, width: Int, height: Int, cast: pure fn(Int, Int) -> Hit?) -> List<u8> {
-  match version {
-    :first => plain.pack(width, height, (x, y) => cast(x, y))
-    :current => pack(width, height, (x, y) => cast(x, y))
-  }
-}
+import ./tests/scramble { scramble }
 
 fn packed(scene: Scene) -> List<u8> { pack(scene.width, scene.height, (x, y) => scene.cast(x, y)) }
-
-// Holds every ray to the spec's words, with nothing from the package but its answers.
-fn expect_faithful(bytes: [u8], width: Int, height: Int, cast: fn(Int, Int) -> Hit?) {
-  map = open(bytes)
-  expect map.width() == width and map.height() == height
-  for y in 0..height {
-    for x in 0..width {
-      if cast(x, y) is some(hit) {
-        expect map.depth(x, y) is some(depth) and hit.enter <= depth <= hit.leave
-        expect not map.is_shadowed(x, y, hit.enter)
-        expect map.is_shadowed(x, y, max(Int(hit.enter) + 1, Int(hit.leave)))
-      } else {
-        expect map.depth(x, y) is none and not map.is_shadowed(x, y, Int.max_value())
-      }
-    }
-  }
-}
-
-// Returns the packed size.
-fn expect_round_trip(width: Int, height: Int, cast: pure fn(Int, Int) -> Hit?) -> Int {
-  bytes = pack(width, height, (x, y) => cast(x, y))
-  expect_faithful(bytes, width, height, (x, y) => cast(x, y))
-  bytes.size
-}
-
-fn solid(enter: Int, thickness: Int) -> Hit {
-  Hit { enter: u32(enter), leave: u32(enter + thickness) }
-}
 
 test "depths stay in their intervals, and the same surfaces are lit" (
   seed: u32,
@@ -103,7 +68,7 @@ test "every 2 by 2 map of extreme rays" {
 test "leaves that are far smaller than a cell" {
   (across, down, bend) = each((3, 2, 0), (5, 4, 0), (4, 4, 7), (8, 3, 1))
   _ = expect_round_trip(128, 64, (x, y) => {
-    leaf = ((x + y / 3) / across * 7919 + y / down * 104_729 + 1).pow(2) % 1_000_003
+    leaf = scramble((x + y / 3) / across, y / down)
     if leaf % 5 == 0 { none } else { solid(4000 * leaf + x * (leaf % 9) + bend * x * y, 0) }
   })
 }
@@ -219,7 +184,7 @@ fn Mesh.cast(self, x: Int, y: Int) -> Hit? {
   [wire, screen, floor] = layers(x, y)
   is_diamond = (x + y) % 6 == 0 or (x - y) % 6 == 0
   is_grille = x % 3 == 0 or y % 3 == 0
-  hash = (7919 * x + 104_729 * y + 1).pow(2) % 1_000_003
+  hash = scramble(x, y)
   match self {
     :diamonds | :against_the_sky | :before_a_screen if is_diamond => wire
     :grille if is_grille => wire
@@ -247,8 +212,6 @@ test "a fine mesh and what's behind it take little room" {
   })
 }
 
-fn scramble(x: Int, y: Int, k: Int) -> Int { (7919 * x + 104_729 * y + k).pow(2) % 1_000_003 }
-
 test "a mesh that repeats is small, though its rough back reaches into the floor" {
   (mesh, roughness): (Mesh, Int) =
     each((:diamonds, 3), (:diamonds, 2), (:diamonds, 10), (:grille, 3), (:checks, 3))
@@ -256,7 +219,7 @@ test "a mesh that repeats is small, though its rough back reaches into the floor
     front = 1_000_000 + 300 * x + 70 * y
     is_wire = mesh.cast(x, y) == layers(x, y)[0]
     if not is_wire { return solid(front + 1_000_000, 1_000_000) }
-    solid(front, 5000 + roughness * scramble(x, y, 1))
+    solid(front, 5000 + roughness * scramble(x, y))
   })
 
   expect size <= 16_384
@@ -293,7 +256,7 @@ test "surfaces that nearly touch don't get a plane for each cell that an edge cr
 // A plane through the middle of the ground misses a few of its thinnest rays in each brick.
 test "specks before ground of very uneven thickness keep to their size" {
   size = expect_round_trip(257, 257, (x, y) => {
-    hash = (7919 * x + 104_729 * y + 11).pow(2) % 1_000_003
+    hash = scramble(x, y, 11)
     if hash % 15 == 0 { return solid(100_000_000 + 300 * x + 70 * y, 1000) }
     solid(1_000_000_000 + 50 * x - 900 * y, 1000 + 1000 * hash)
   })
@@ -496,29 +459,6 @@ fn expect_patches_agree(version: Version, seed: Int, width: Int, height: Int) {
   expect_patches_agree_in(pack_as(version, width, height, (x, y) => scene.cast(x, y)), seed)
 }
 
-// Patches lie along the stored surfaces, where an error of one unit would show.
-fn expect_patches_agree_in(bytes: [u8], seed: Int) {
-  map = open(bytes)
-  (width, height) = (map.width(), map.height())
-  var rng = random.new(seed)
-  for _ in 0..400 {
-    (x, y) = (rng.between(-9, width), rng.between(-9, height))
-    stored = Int(map.depth(max(x, 0), max(y, 0)) else u32.max_value())
-    jitter = 1 << rng.below(1 + rng.below(33))
-    patch = Patch {
-      x,
-      y,
-      width: 1 + rng.below(8),
-      height: 1 + rng.below(8),
-      depth: stored + rng.between(-jitter, jitter),
-      slope_x: Int(map.depth(x + 1, y) else u32(stored)) - stored + rng.between(-1, 1),
-      slope_y: Int(map.depth(x, y + 1) else u32(stored)) - stored + rng.between(-1, 1),
-    }
-
-    expect map.shadows(patch) == one_by_one(map, patch)
-  }
-}
-
 test "patches agree with single tests" (seed: u32, width: SmallSide, height: SmallSide) {
   expect_patches_agree(each(Version.all), seed, width, height)
 }
@@ -538,14 +478,6 @@ test "patches agree with single tests at every place, and at the ends of their d
       expect map.shadows(patch) == one_by_one(map, patch)
     }
   }
-}
-
-// A small map that has nodes, bricks, masks, planes and a relief.
-fn sample_map(version: Version) -> List<u8> {
-  pack_as(version, 136, 16, (x, y) => {
-    if x < 8 and y < 8 { return solid((x * 77 + y * 13).pow(2) % 50, 0) }
-    if x + y < 40 { none } else if x - y < 70 { solid(900 + 3 * x, 9) } else { solid(200 + y, 9) }
-  })
 }
 
 test "damaged bytes are refused, or else read without a panic" {

@@ -3,6 +3,7 @@
 import codec
 import sha256
 import shadowpack { Hit, Side }
+import ../tests/scramble { scramble }
 import ./scenery { Scenery }
 
 fn main() {
@@ -11,7 +12,7 @@ fn main() {
   scenery = Scenery.new(0, 4096)
   print_digests("level", 3800, 3300, (x, y) => scenery.rays[y * scenery.side + x])
   print_digests("specks", 1700, 1100, (x, y) => {
-    layer = (7919 * x + 104_729 * y + 1).pow(2) % 1_000_003 % 5
+    layer = scramble(x, y) % 5
     enter = 500_000_000 * layer + (7 + 60 * layer) * x + 23 * y
     if layer == 0 { none } else { Hit { enter: u32(enter), leave: u32(enter + 1000) } }
   })

@@ -1,3 +1,4 @@
+import ../tests/scramble { scramble }
 import ./grid { Area }
 import ./hits { Hit }
 
@@ -5,7 +6,7 @@ import ./hits { Hit }
 test "a cell stays whole if a polled flat fits it, even beside noise" {
   var loaded = Rays.new(), planes = Planes.new(), divider = Divider.new(), known = Cells {}
   loaded.load(Area { x: 0, y: 0, width: 64, height: 64 }, (x, y) => {
-    noise = u32((7919 * x + 104_729 * y + 1).pow(2) % 1_000_003)
+    noise = u32(scramble(x, y))
     if x >= 56 { return Hit { enter: noise, leave: noise } }
 
     // The steps in this wall's back would part each of its cells into sheets.

@@ -2,7 +2,8 @@
 
 import random { Rng }
 import shadowpack { Patch, ShadowMap }
-import ./saved { Saved, one_by_one }
+import ./maps { one_by_one }
+import ./saved { Saved }
 
 // In both formats, these are where the header's numbers start.
 const width_at = 4

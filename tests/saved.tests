@@ -6,6 +6,7 @@
 // end in a very steep plane.
 
 import shadowpack { Patch, ShadowMap }
+import ./maps { one_by_one }
 
 pub table Saved | width: Int | height: Int | digest: u64 {
   first_yard    | 203        | 141         | 14_685_942_170_470_926_430
@@ -37,21 +38,6 @@ fn digest_of(map: ShadowMap) -> u64 {
   }
 
   digest
-}
-
-// What `shadows` has to return, from single tests.
-pub fn one_by_one(map: ShadowMap, patch: Patch) -> u64 {
-  var found = u64(0)
-  for row in 0..patch.height {
-    for column in 0..patch.width {
-      depth = patch.depth + patch.slope_x * column + patch.slope_y * row
-      if map.is_shadowed(patch.x + column, patch.y + row, depth) {
-        found |= u64(1) << (8 * row + column)
-      }
-    }
-  }
-
-  found
 }
 
 test "a saved map gives every ray the depth that it always did" {
