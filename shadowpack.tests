@@ -1,17 +1,13 @@
+// Packing, opening and single tests, and how packing fails. The other topics have files in tests/.
+
 import random
-import tasks
-import ./src/brick
 import ./tests/maps {
-  SmallSide, Version, expect_faithful, expect_patches_agree_in, expect_round_trip, one_by_one,
-  pack_as, sample_map, solid,
+  SmallSide, expect_faithful, expect_patches_agree_in, expect_round_trip, solid,
 }
 import ./tests/mixes { Backing, Mix, Placing, Slab, Style, Weave, random_mix }
 import ./tests/plain/packing as plain
-import ./tests/plain/writing as plain_writing
-import ./tests/scenes { Scene, random_scene }
+import ./tests/scenes { random_scene }
 import ./tests/scramble { scramble }
-
-fn packed(scene: Scene) -> List<u8> { pack(scene.width, scene.height, (x, y) => scene.cast(x, y)) }
 
 test "depths stay in their intervals, and the same surfaces are lit" (
   seed: u32,
@@ -29,7 +25,10 @@ test "the plain packer's maps still open, and cast the same shadows" (
   height: SmallSide,
 ) {
   scene = random_scene(seed, width, height)
-  (old_bytes, bytes) = (plain.pack(width, height, (x, y) => scene.cast(x, y)), packed(scene))
+  (old_bytes, bytes) = (
+    plain.pack(width, height, (x, y) => scene.cast(x, y)),
+    pack(width, height, (x, y) => scene.cast(x, y)),
+  )
   expect_faithful(old_bytes, width, height, (x, y) => scene.cast(x, y))
   (old_map, map) = (open(old_bytes), open(bytes))
   for y in -1..=height {
@@ -83,81 +82,6 @@ test "noise with no slack takes little more than its four bytes a ray" {
 
   // Each cell has a relief of 271 bytes, a mask of 8, and 9 bytes of its brick.
   expect expect_round_trip(128, 128, (x, y) => hits[y * 128 + x]) <= 16 * 16 * 292
-}
-
-test "rays that come in tiles give the same bytes" {
-  scene = random_scene(each(0..4), 530, 270)
-  var areas = List<(Int, Int, Int, Int)>()
-  bytes = pack_tiles(530, 270, (area, edit hits) => {
-    areas.push((area.x, area.y, area.width, area.height))
-    for i, edit hit in hits {
-      if scene.cast(area.x + i % area.width, area.y + i / area.width) is some(found) { hit = found }
-    }
-  })
-
-  expect bytes == packed(scene)
-  expect areas[1..4] == [(256, 0, 256, 256), (512, 0, 18, 256), (0, 256, 256, 14)]
-  expect areas.size == 6
-}
-
-test "tiles are asked for in order over several turns, and start as none each time" {
-  var next = 0
-  bytes = pack_tiles(256 * 20 - 3, 260, (area, edit hits) => {
-    expect (area.x, area.y) == (next % 20 * 256, next / 20 * 256)
-    expect hits.size == area.width * area.height and hits.all(hit => hit is none)
-    if next % 3 > 0 { hits[area.width + 1] = solid(next, 0) }
-    next += 1
-  })
-
-  map = open(bytes)
-  expect next == 40
-  for tile in 0..40 {
-    depth = map.depth(tile % 20 * 256 + 1, tile / 20 * 256 + 1)
-    expect depth == if tile % 3 > 0 { u32(tile) } else { none }
-  }
-}
-
-// A header, the sky, one more plane and the padding.
-const one_plane_size = 40 + 18 + 18 + 64
-
-test "a rough wall that's many tiles wide is one plane" {
-  size = expect_round_trip(1100, 300, (x, y) => solid(1000 + 30 * x + 7 * y + (x * y) % 90, 400))
-  expect size == one_plane_size
-}
-
-test "a level wall is one plane, though its thickness varies widely from ray to ray" {
-  set_time_limit(120s)
-  for k in 1..=1000 {
-    bytes = pack(256, 256, (x, y) => {
-      solid(1_000_000, 1000 + (1_000_000_000 >> (scramble(x, y, k) % 32)))
-    })
-
-    expect bytes.size == one_plane_size
-  }
-}
-
-test "a sheet with no thickness is one plane" {
-  expect expect_round_trip(600, 300, (x, y) => solid(5000 + 30 * x - 7 * y, 0)) == one_plane_size
-}
-
-test "an empty map is only the sky" {
-  expect expect_round_trip(600, 300, (_, _) => none) == one_plane_size - 18
-}
-
-test "a floor that's seen through bars shares its plane between tiles, and so do the bars" {
-  bytes = pack(1024, 40, (x, y) => solid(if x % 50 < 20 { 100 + y } else { 9000 + 5 * x }, 40))
-  map = opening.open(bytes)
-  var planes = Set<Int>()
-  for x in 0..1024 {
-    leaf = map.leaf(x, 0)
-    for index in 0..=Int(try bytes[leaf.start()..leaf.start() + 64].map(cell => cell & 63).max()) {
-      part = map.part(leaf, index)
-      expect part.kind() != brick.relief_kind
-      if part.kind() == brick.plane_kind { planes.add(part.start()) }
-    }
-  }
-
-  expect planes.size == 2
 }
 
 table Mesh           | max_size: Int {
@@ -393,17 +317,6 @@ test "any number of mixed surfaces keep their depths, and patches agree" (
   expect_patches_agree_in(bytes, seed)
 }
 
-// Each tile has a plane that's a little off the others, and the slack may or may not cover that.
-test "tiles share a plane only where it fits them" (seed: u32) {
-  var rng = random.new(seed)
-  tiles = List.filled_by(6, _ => (rng.below(12), rng.below(3), rng.below(40), rng.chance(0.3)))
-  _ = expect_round_trip(6 * 256, 9, (x, y) => {
-    (offset, slope, thickness, has_hole) = tiles[x / 256]
-    if has_hole and x % 256 == 3 * y { return none }
-    solid(1000 + 3 * x + offset + slope * (y + x % 256 / 50), thickness - x * y % 3 + 2)
-  })
-}
-
 test "off the map, everything is lit" {
   bytes = pack(10, 20, (_, _) => solid(5, 0))
   map = open(bytes)
@@ -424,107 +337,4 @@ type Unreadable {}
 test "the caller's own failure is passed on" {
   expect pack(9, 9, (x, _) => if x == 8 { fail Unreadable {} } else { none }) fails Unreadable {}
   expect pack_tiles(9, 9, (_, edit _) => { fail Unreadable {} }) fails Unreadable {}
-}
-
-test "rendering a tile may wait, as it does for a file or a GPU" {
-  bytes = pack_tiles(300, 1, (_, edit hits) => {
-    _ = tasks.sleep(1s)
-    hits[0] = solid(5, 0)
-  })
-
-  expect open(bytes).depth(256, 0) == 5
-}
-
-test "of several failures in tiles, the first is reported" {
-  expect pack_tiles(1000, 2, (area, edit hits) => {
-    if area.x == 768 { fail Unreadable {} }
-    if area.x >= 256 { hits[5] = Hit { enter: 7, leave: 6 } }
-  }) fails BackwardRay { x: 261, y: 0 }
-}
-
-test "a patch has a bit for each point" {
-  bytes = pack(16, 16, (x, y) => if x >= 8 and y >= 8 { solid(100, 0) } else { none })
-  map = open(bytes)
-  expect map.shadows(Patch { x: 7, y: 7, width: 3, height: 2, depth: 101 }) == 0b110 << 8
-  expect map.shadows(Patch { x: 8, y: 8, width: 4, height: 1, depth: 99, slope_x: 1 }) == 0b1100
-  expect map.shadows(Patch { x: 8, y: 8, width: 8, height: 8, depth: 101 }) == u64.max_value()
-  for far in [Int.min_value(), -8, 16, Int.max_value()] {
-    expect map.shadows(Patch { x: far, y: 8, width: 8, height: 8, depth: 101 }) == 0
-    expect map.shadows(Patch { x: 8, y: far, width: 8, height: 8, depth: 101 }) == 0
-  }
-}
-
-fn expect_patches_agree(version: Version, seed: Int, width: Int, height: Int) {
-  scene = random_scene(seed, width, height)
-  expect_patches_agree_in(pack_as(version, width, height, (x, y) => scene.cast(x, y)), seed)
-}
-
-test "patches agree with single tests" (seed: u32, width: SmallSide, height: SmallSide) {
-  expect_patches_agree(each(Version.all), seed, width, height)
-}
-
-test "patches agree with single tests where the tree goes deeper than its shortcuts" {
-  (width, height) = each((9000, 12), (12, 9000))
-  expect_patches_agree(each(Version.all), each(0..4), width, height)
-}
-
-test "patches agree with single tests at every place, and at the ends of their depths" {
-  bytes = sample_map(each(Version.all))
-  map = open(bytes)
-  (depth, slope) = each((500, 0), (20, 40), (1 << 35, 1 << 35), (-(1 << 35), -(1 << 35)))
-  for y in -8..17 {
-    for x in -8..137 {
-      patch = Patch { x, y, width: 8, height: 8, depth, slope_x: slope, slope_y: slope }
-      expect map.shadows(patch) == one_by_one(map, patch)
-    }
-  }
-}
-
-test "damaged bytes are refused, or else read without a panic" {
-  good = sample_map(each(Version.all))
-  var refused = 0
-  for at in 0..good.size {
-    for flip in [u8(1), 2, 8, 0x40, 0x80, 0xff] {
-      var bytes = copy good
-      bytes[at] ^= flip
-      map = open(bytes) catch _ {
-        refused += 1
-        continue
-      }
-
-      for y in [0, 8] {
-        for x in 0..140 by 8 {
-          patch = Patch { x, y, width: 8, height: 8, depth: 500 }
-          expect map.shadows(patch) == one_by_one(map, patch)
-        }
-      }
-    }
-  }
-
-  expect 0 < refused < 6 * good.size
-}
-
-// Flipping bits in a header only ever gives the wrong size, so these keep the sizes adding up.
-test "a map of the first format whose sections end too soon is refused" {
-  good = sample_map(:first)
-  header = try v1_layout.Header.read(good)
-  links_size = v1_layout.Layout.of(header).bricks - v1_layout.header_size
-  var wrong: List<v1_layout.Header> = [
-    v1_layout.Header { ..header, link_count: 0, bricks_size: header.bricks_size + links_size },
-  ]
-
-  for moved in 1..=header.bricks_size {
-    wrong.push(v1_layout.Header {
-      ..header,
-      bricks_size: header.bricks_size - moved,
-      surfaces_size: header.surfaces_size + moved,
-    })
-  }
-
-  for changed in wrong {
-    var bytes = List<u8>()
-    plain_writing.write_header(changed, edit bytes)
-    bytes.extend(good[bytes.size..])
-    expect open(bytes) fails :damaged
-  }
 }

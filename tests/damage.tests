@@ -1,9 +1,61 @@
-// Damages maps in several places at once, in ways that often get past `open`.
+// Damages maps a byte at a time, and then in several places at once, in ways that often get past
+// `open`.
 
 import random { Rng }
 import shadowpack { Patch, ShadowMap }
-import ./maps { one_by_one }
+import ../src/v1/layout as v1_layout
+import ./maps { Version, one_by_one, sample_map }
+import ./plain/writing as plain_writing
 import ./saved { Saved }
+
+test "a map with any one byte damaged is refused, or else its patches and tests agree" {
+  good = sample_map(each(Version.all))
+  var refused = 0
+  for at in 0..good.size {
+    for flip in [u8(1), 2, 8, 0x40, 0x80, 0xff] {
+      var bytes = copy good
+      bytes[at] ^= flip
+      map = shadowpack.open(bytes) catch _ {
+        refused += 1
+        continue
+      }
+
+      for y in [0, 8] {
+        for x in 0..140 by 8 {
+          patch = Patch { x, y, width: 8, height: 8, depth: 500 }
+          expect map.shadows(patch) == one_by_one(map, patch)
+        }
+      }
+    }
+  }
+
+  expect 0 < refused < 6 * good.size
+}
+
+// Flipping bits in a header only ever gives the wrong size, so these keep the sizes adding up.
+test "a map of the first format whose sections end too soon is refused" {
+  good = sample_map(:first)
+  header = try v1_layout.Header.read(good)
+  links_size = v1_layout.Layout.of(header).bricks - v1_layout.header_size
+  var wrong: List<v1_layout.Header> = [
+    v1_layout.Header { ..header, link_count: 0, bricks_size: header.bricks_size + links_size },
+  ]
+
+  for moved in 1..=header.bricks_size {
+    wrong.push(v1_layout.Header {
+      ..header,
+      bricks_size: header.bricks_size - moved,
+      surfaces_size: header.surfaces_size + moved,
+    })
+  }
+
+  for changed in wrong {
+    var bytes = List<u8>()
+    plain_writing.write_header(changed, edit bytes)
+    bytes.extend(good[bytes.size..])
+    expect shadowpack.open(bytes) fails :damaged
+  }
+}
 
 // In both formats, these are where the header's numbers start.
 const width_at = 4

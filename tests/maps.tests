@@ -93,3 +93,7 @@ pub fn expect_patches_agree_in(bytes: [u8], seed: Int) {
     expect map.shadows(patch) == one_by_one(map, patch)
   }
 }
+
+// A map of only the sky has a header, the sky's plane and padding. Any other plane adds to that.
+pub const sky_size = 40 + 18 + 64
+pub const one_plane_size = sky_size + 18
