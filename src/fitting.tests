@@ -1,5 +1,5 @@
 import random
-import ../tests/mixes { Backing, Placing, Style, Weave, random_mix }
+import ../tests/mixes { Backing, FewSurfaces, Placing, Style, Weave, random_mix }
 import ../tests/scenes { random_scene }
 import ./hits { Hit }
 
@@ -23,7 +23,7 @@ test "a square that has a plane is never subdivided" (
   expect_flat_squares_whole(seed, width, height)
 }
 
-test "nor is it in a strip, where planes that cut across surfaces can cover every ray" {
+test "a square that has a plane stays whole in a strip, where planes can cut across surfaces" {
   expect_flat_squares_whole(each(0..200), each(1..=4), 46)
 }
 
@@ -111,8 +111,6 @@ test "a flat leaf with no thickness has one plane, though no cell of it shows it
 
   expect fitter.planes.known.size == 1
 }
-
-type FewSurfaces = Int where 2 <= it <= 3
 
 // One large relief takes the room of many split cells, so a mix's size has little to spare for
 // them.

@@ -1,7 +1,8 @@
-// Maps of a few flat solid surfaces, whose rays are finely mixed.
+// Generated maps of a few flat solid surfaces, whose rays are finely mixed, and the room they take.
 
 import random
-import ../src/hits { Hit }
+import shadowpack { Hit, pack }
+import ./maps { SmallSide, expect_faithful, expect_patches_agree_in, solid }
 
 // A motif is any pattern that repeats every six rays or fewer each way.
 pub type Weave = wires | stripes | checks | dots | specks | rare_specks | shards | receding | motif
@@ -117,4 +118,84 @@ pub fn Mix.cast(self, x: Int, y: Int) -> Hit? {
   }
 
   Hit { enter: u32(enter), leave: u32(min(enter + slab.thickness + extra, u32.max_value())) }
+}
+
+pub type FewSurfaces = Int where 2 <= it <= 3
+
+// A little over a tile is the hardest size, since it leaves cells that are mostly off the map.
+type MixSide = Int where 256 <= it <= 270
+
+// The limit is in bits a ray, for each surface after the first.
+fn expect_compact(mix: Mix, limit: F64 = 2.5) {
+  bits = 8 * pack(mix.width, mix.height, (x, y) => mix.cast(x, y)).size
+  expect F64(bits) / F64(mix.width * mix.height) <= limit * F64(mix.surfaces.size - 1)
+}
+
+test "flat surfaces take at most 2.5 bits a ray for each after the first, however they're mixed" (
+  seed: u32,
+  width: MixSide,
+  height: MixSide,
+  count: FewSurfaces,
+  style: Style,
+) {
+  expect_compact(random_mix(seed, width, height, count, style))
+}
+
+test "surfaces that nearly touch don't get a plane for each cell that an edge crosses" {
+  mix = random_mix(1, 256, 256, 2, Style { weave: :shards, placing: :close, backing: :even })
+  front = Slab { depth: 16 << 30, slope_x: 333, slope_y: -77, thickness: 1000, extra: 0 }
+  back = Slab { ..front, depth: front.depth + 16 * each(1000, 1050, 1100, 1200) }
+  expect_compact(Mix { ..mix, surfaces: [front, back] })
+}
+
+test "rare specks of a steep, ragged surface against the sky take at most 2.5 bits a ray" {
+  slab = Slab { depth: 16 << 30, slope_x: 118_023, slope_y: -47_205, thickness: 1000, extra: 3535 }
+  expect_compact(Mix {
+    width: 256,
+    height: 256,
+    surfaces: [none, slab],
+    style: Style { weave: :rare_specks, placing: :crossing, backing: :ragged },
+    period: 2,
+    lean: 37,
+    salt: 326_762,
+  })
+}
+
+// A size that depends on the backs may be within the limit in all but one draw of a thousand.
+test "specks take at most a hundredth more room for having thicker rays, however uneven" (
+  seed: u32,
+  count: FewSurfaces,
+  backing: Backing,
+) {
+  weave: Weave = each(:specks, :rare_specks)
+  drawn = random_mix(seed, 256, 256, count, Style { weave, placing: :anywhere, backing })
+  mix = Mix { ..drawn, period: 2 }
+  thinnest = pack(256, 256, (x, y) => mix.cast(x, y).map(hit => solid(hit.enter, 1000)))
+  expect pack(256, 256, (x, y) => mix.cast(x, y)).size <= thinnest.size + thinnest.size / 100
+}
+
+test "a repeating pattern keeps to 0.5 bits a ray, however its surfaces are placed or backed" (
+  seed: u32,
+  width: MixSide,
+  height: MixSide,
+  count: FewSurfaces,
+  placing: Placing,
+) {
+  style = Style { weave: :motif, placing, backing: each(Backing.all) }
+  expect_compact(random_mix(seed, width, height, count, style), limit: 0.5)
+}
+
+type ManySurfaces = Int where 1 <= it <= 10
+
+test "any number of mixed surfaces keep their depths, and patches agree" (
+  seed: u32,
+  width: SmallSide,
+  height: SmallSide,
+  count: ManySurfaces,
+  style: Style,
+) {
+  mix = random_mix(seed, width, height, count, style)
+  bytes = pack(width, height, (x, y) => mix.cast(x, y))
+  expect_faithful(bytes, width, height, (x, y) => mix.cast(x, y))
+  expect_patches_agree_in(bytes, seed)
 }
