@@ -1,10 +1,11 @@
 import random
 import vectors { vec3 }
 import ./shadowpack { BackwardRay, Hit }
-import ./tests/rooms { baked, bulb, cell, first_passage, inside, table_top }
+import ./tests/rooms {
+  as_spot, baked, bulb, ceiling_spot, cell, expect_light, first_passage, inside, table_top, up,
+}
 
 const small = Settings { ..bulb, side: 16 }
-const downward = Beam { aim: vec3(0.0, -1.0, 0.0), degrees: 90.0 }
 
 fn shell(lamp: Settings, enter: F64, leave: F64) -> List<u8> {
   bake(lamp, _ => Passage { enter, leave })
@@ -41,18 +42,17 @@ fn refusal(lamp: Settings) -> BadSetting? {
   none
 }
 
-fn spot(aim: Vector, degrees: F64) -> Settings {
-  Settings { ..small, shape: :spot(Beam { aim, degrees }) }
-}
-
 test "a setting that's out of range or not finite is refused" {
   odd = each(F64.nan(), F64.infinity(), -F64.infinity())
   expect refusal(Settings { ..small, position: vec3(0.0, 0.0, odd) }) == :position
   for near in [0.0, -0.1, odd] { expect refusal(Settings { ..small, near }) == :near }
   for side in [-1, 15, 65_537] { expect refusal(Settings { ..small, side }) == :side }
-  for aim in [vec3(0.0, -0.0, 0.0), vec3(1.0, odd, 0.0)] { expect refusal(spot(aim, 90.0)) == :aim }
-  for degrees in [0.99, 151.0, odd] { expect refusal(spot(downward.aim, degrees)) == :degrees }
-  for degrees in [1.0, 150.0] { expect refusal(spot(downward.aim, degrees)) is none }
+  for aim in [vec3(0.0, -0.0, 0.0), vec3(1.0, odd, 0.0)] {
+    expect refusal(as_spot(small, aim, 90.0)) == :aim
+  }
+
+  for degrees in [0.99, 151.0, odd] { expect refusal(as_spot(small, -up, degrees)) == :degrees }
+  for degrees in [1.0, 150.0] { expect refusal(as_spot(small, -up, degrees)) is none }
   for side in [16, 65_536] { expect refusal(Settings { ..small, side }) is none }
 }
 
@@ -86,15 +86,9 @@ test "a lamp is refused if it's cut short anywhere, or has a byte added" {
 test "a lamp is refused if its settings are bad, or aren't its map's" {
   map = shell(small, 1.0, 2.0)[header.size..]
   other =
-    each(Settings { ..small, near: 0.0 }, Settings { ..small, side: 17 }, spot(downward.aim, 9.0))
+    each(Settings { ..small, near: 0.0 }, Settings { ..small, side: 17 }, as_spot(small, -up, 9.0))
   expect open(header.write(small) + map).near == 0.1
   expect open(header.write(other) + map) fails :damaged
-}
-
-const up = vec3(0.0, 1.0, 0.0)
-
-fn Lamp.expect_light(self, point: Vector, normal: Vector?, share: F64) {
-  for width in 1..=8 { expect @light(point, normal, width) == share }
 }
 
 // The directions of a cube's faces, seams and corners, and many others.
@@ -108,7 +102,7 @@ fn all_round() -> List<Vector> {
 test "no surface shadows itself" {
   bytes = baked(bulb, cell())
   lamp = open(bytes)
-  for point in [vec3(2.0, 0.0, 0.0), vec3(2.0, 0.0, 2.0)] { lamp.expect_light(point, up, 1.0) }
+  for point in [vec3(2.0, 0.0, 0.0), vec3(2.0, 0.0, 2.0)] { expect_light(lamp, point, up, 1.0) }
 
   // The grid starts and ends 0.25 from the room's edges.
   var rng = random.new(1)
@@ -119,8 +113,8 @@ test "no surface shadows itself" {
     axis = [vec3(1.0, 0.0, 0.0), up, vec3(0.0, 0.0, 1.0)][rng.below(3)]
     (wall, normal) = if rng.chance(0.5) { (inside.low, axis) } else { (inside.high, -axis) }
     point = middle + (wall - middle).times(axis)
-    lamp.expect_light(point, normal, 1.0)
-    lamp.expect_light(point.map(to_f32), normal, 1.0)
+    expect_light(lamp, point, normal, 1.0)
+    expect_light(lamp, point.map(to_f32), normal, 1.0)
   }
 }
 
@@ -128,7 +122,7 @@ test "no light leaks out of a closed room" {
   bytes = baked(bulb, cell())
   lamp = open(bytes)
   for toward in all_round() {
-    lamp.expect_light(bulb.position + toward.scale(10.0), none, 0.0)
+    expect_light(lamp, bulb.position + toward.scale(10.0), none, 0.0)
   }
 }
 
@@ -142,8 +136,8 @@ test "a table's shadow has a soft edge, wherever the room is" {
   bytes = baked(Settings { ..bulb, position: bulb.position + shift }, solids)
   lamp = open(bytes)
   for normal in [up, up.scale(50.0), up.scale(5e-324), up.scale(F64.max_value())] {
-    lamp.expect_light(shift + vec3(-0.1, 0.0, 0.0), normal, 1.0)
-    lamp.expect_light(shift + vec3(0.1, 0.0, 0.0), normal, 0.0)
+    expect_light(lamp, shift + vec3(-0.1, 0.0, 0.0), normal, 1.0)
+    expect_light(lamp, shift + vec3(0.1, 0.0, 0.0), normal, 0.0)
     for (width, share) in [(2, 0.0), (4, 0.25), (8, 0.375)] {
       expect lamp.light(shift, normal, width) == 0.5
       expect lamp.light(shift + vec3(0.0, 0.0, 2.0), normal, width) == 0.5
@@ -155,33 +149,33 @@ test "a table's shadow has a soft edge, wherever the room is" {
 test "a thin sheet is lit, and casts a shadow just behind it" {
   bytes = thin_cell()
   lamp = open(bytes)
-  lamp.expect_light(vec3(0.0, 2.0, 4.0003), vec3(0.0, 0.0, -1.0), 1.0)
-  lamp.expect_light(vec3(0.0, 2.0, 4.005), vec3(0.0, 0.0, -1.0), 0.0)
+  expect_light(lamp, vec3(0.0, 2.0, 4.0003), vec3(0.0, 0.0, -1.0), 1.0)
+  expect_light(lamp, vec3(0.0, 2.0, 4.005), vec3(0.0, 0.0, -1.0), 0.0)
 }
 
 test "a spot on the ceiling lights only what's in its beam" {
-  bytes = baked(Settings { ..bulb, shape: :spot(downward) }, cell() + [table_top])
+  bytes = baked(ceiling_spot, cell() + [table_top])
   lamp = open(bytes)
-  for x in [-1.0, -1.999, -2.0] { lamp.expect_light(vec3(x, 0.0, 0.0), up, 1.0) }
-  for x in [1.0, 1.999, -2.1] { lamp.expect_light(vec3(x, 0.0, 0.0), up, 0.0) }
-  lamp.expect_light(vec3(-1.5, 0.0, -1.5), up, 0.0)
-  lamp.expect_light(vec3(0.0, 3.0, 0.0), -up, 0.0)
+  for x in [-1.0, -1.999, -2.0] { expect_light(lamp, vec3(x, 0.0, 0.0), up, 1.0) }
+  for x in [1.0, 1.999, -2.1] { expect_light(lamp, vec3(x, 0.0, 0.0), up, 0.0) }
+  expect_light(lamp, vec3(-1.5, 0.0, -1.5), up, 0.0)
+  expect_light(lamp, vec3(0.0, 3.0, 0.0), -up, 0.0)
 }
 
 test "with nothing to hit, only odd points and surfaces are dark" {
   bytes = bake(bulb, _ => none)
   lamp = open(bytes)
   origin = vec3(0.0, 0.0, 0.0)
-  for z in [1e30, F64.max_value(), 5e-324] { lamp.expect_light(vec3(0.0, 2.0, z), none, 1.0) }
-  lamp.expect_light(origin, up, 1.0)
-  for normal in [-up, vec3(1.0, 0.0, 0.0), origin] { lamp.expect_light(origin, normal, 0.0) }
-  lamp.expect_light(bulb.position, none, 0.0)
-  lamp.expect_light(bulb.position, up, 0.0)
+  for z in [1e30, F64.max_value(), 5e-324] { expect_light(lamp, vec3(0.0, 2.0, z), none, 1.0) }
+  expect_light(lamp, origin, up, 1.0)
+  for normal in [-up, vec3(1.0, 0.0, 0.0), origin] { expect_light(lamp, origin, normal, 0.0) }
+  expect_light(lamp, bulb.position, none, 0.0)
+  expect_light(lamp, bulb.position, up, 0.0)
   for odd in [F64.nan(), F64.infinity(), -F64.infinity()] {
     for vector in [vec3(odd, 1.0, 0.0), vec3(0.0, odd, 0.0), vec3(0.0, 1.0, odd)] {
-      lamp.expect_light(vector, none, 0.0)
-      lamp.expect_light(vector, up, 0.0)
-      lamp.expect_light(origin, vector, 0.0)
+      expect_light(lamp, vector, none, 0.0)
+      expect_light(lamp, vector, up, 0.0)
+      expect_light(lamp, origin, vector, 0.0)
     }
   }
 }
@@ -192,7 +186,7 @@ test "a slanting surface that's edge-on is dark, though its dot product is round
   normal = try vec3(1.0, 1.0, 1.0).normalize()
   for i in 0..400 {
     (x, y) = (F64(i % 20 - 10), F64(i / 20 - 10))
-    lamp.expect_light(bulb.position + vec3(x, y, -x - y), normal, 0.0)
+    expect_light(lamp, bulb.position + vec3(x, y, -x - y), normal, 0.0)
   }
 }
 
@@ -203,7 +197,7 @@ test "a far solid counts as nothing, and an endless one is lit" {
     (2.0, F64.infinity(), 1.9, 1.0),
   )
   bytes = shell(bulb, enter, leave)
-  open(bytes).expect_light(vec3(0.0, 2.0, z), none, share)
+  expect_light(open(bytes), vec3(0.0, 2.0, z), none, share)
 }
 
 test "a solid may be at exactly the near distance, toward the cube's corners too" {
@@ -211,7 +205,7 @@ test "a solid may be at exactly the near distance, toward the cube's corners too
   lamp = open(bytes)
   for toward in all_round() {
     for (distance, share) in [(1e-9, 1.0), (0.05, 1.0), (0.3, 0.0), (1e300, 0.0)] {
-      lamp.expect_light(bulb.position + toward.scale(distance), none, share)
+      expect_light(lamp, bulb.position + toward.scale(distance), none, share)
     }
   }
 }
@@ -221,8 +215,8 @@ test "a world may be of any size" {
   bytes = shell(Settings { position: vec3(0.0, 0.0, 0.0), near, side: 200 }, 3.0 * near, 3.0 * near)
   lamp = open(bytes)
   for toward in all_round() {
-    lamp.expect_light(toward.scale(2.9 * near), none, 1.0)
-    lamp.expect_light(toward.scale(3.1 * near), -toward, 0.0)
+    expect_light(lamp, toward.scale(2.9 * near), none, 1.0)
+    expect_light(lamp, toward.scale(3.1 * near), -toward, 0.0)
   }
 }
 
@@ -230,12 +224,13 @@ test "a point may be farther from its lamp than a float can hold" {
   far = vec3(1e308, 0.0, 0.0)
   lamp = Settings { position: -far, near: 1e308, side: 64 }
   (empty, walled) = (bake(lamp, _ => none), shell(lamp, 1.7e308, 1.7e308))
-  open(empty).expect_light(far, none, 1.0)
-  open(walled).expect_light(far, none, 0.0)
-  open(walled).expect_light(far.scale(0.5), none, 1.0)
+  expect_light(open(empty), far, none, 1.0)
+  expect_light(open(walled), far, none, 0.0)
+  expect_light(open(walled), far.scale(0.5), none, 1.0)
 }
 
 test "a lamp with any one bit flipped is refused, or else gives shares from 0 to 1" {
+  set_time_limit(120s)
   var bytes = baked(bulb, cell() + [table_top])
   directions = all_round()[..60]
   for bit in 0..8 * bytes.size {

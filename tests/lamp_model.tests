@@ -149,7 +149,7 @@ fn nonsense(near: F64, direction: Vector) -> Passage {
   Passage { enter, leave: odd[rng.below(8)] * signs[rng.below(3)] }
 }
 
-test "that's still so if a spot has nonsense right up to its rim" (seed: u32) {
+test "a spot gives the light that its rays give, with nonsense right up to its rim" (seed: u32) {
   var rng = random.new(seed)
   settings = any_spot(edit rng)
   expect_model_light(settings, edit rng, ray => {
