@@ -56,6 +56,25 @@ test "a setting that's out of range or not finite is refused" {
   for side in [16, 65_536] { expect refusal(Settings { ..small, side }) is none }
 }
 
+test "a bad setting's failure says what's wanted" {
+  (lamp, text) = each(
+    (
+      Settings { ..ceiling_spot, near: 0.0 },
+      "a lamp's near distance has to be finite, and above 0",
+    ),
+    (Settings { ..ceiling_spot, side: 15 }, "a lamp has to have 16 to 65,536 rays a side"),
+    (as_spot(bulb, -up, 151.0), "a spot's beam has to be 1 to 150 degrees across"),
+  )
+
+  expect failure_text(() => bake(lamp, _ => none)) == text
+}
+
+// Returns none if the call succeeds.
+fn failure_text<T, E: Shown>(call: fn() -> T fails E) -> Text? {
+  _ = call() catch failure { return "{failure}" }
+  none
+}
+
 test "a room of solid walls is small" { expect baked(bulb, cell()).size <= 20_000 }
 
 fn to_f32(number: F64) -> F64 { F64(F32(number)) }
@@ -73,6 +92,17 @@ test "a room of thin sheets is small" { expect thin_cell().size <= 50_000 }
 test "a lamp is refused as a plain map, and a plain map as a lamp" {
   expect shadowpack.open(baked(bulb, cell() + [table_top])) fails :not_a_map
   expect open(shadowpack.pack(72, 48, (_, _) => Hit { enter: 1, leave: 2 })) fails :not_a_lamp
+}
+
+test "a map and a lamp in one file each open from their own slice, and not from the whole" {
+  map = shadowpack.pack(10, 20, (_, _) => Hit { enter: 5, leave: 5 })
+  file = map + shell(small, F64.infinity(), F64.infinity())
+  expect map.size == 140
+  expect shadowpack.open(file[..map.size]).depth(9, 19) == 5
+  expect open(file[map.size..]).light(vec3(0.0, 0.0, 0.0), up, 4) == 1.0
+  expect failure_text(() => shadowpack.open(file).width())
+    == "the shadow map is cut short, or has other bytes after it"
+  expect failure_text(() => open(file).near) == "the bytes don't begin with a lamp's header"
 }
 
 test "a lamp is refused if it's cut short anywhere, or has a byte added" {
@@ -124,6 +154,17 @@ test "no light leaks out of a closed room" {
   for toward in all_round() {
     expect_light(lamp, bulb.position + toward.scale(10.0), none, 0.0)
   }
+}
+
+// Some of a wide test's rays meet the floor before the wall, and so they reach its endless plane.
+test "light seeps under a far wall where rays graze the floor, unless there are more of them" {
+  (side, share) = each((1024, 0.5), (8192, 0.0))
+  ground = rooms.Cuboid { low: vec3(-1000.0, -0.2, -1000.0), high: vec3(1000.0, 0.0, 1000.0) }
+  wall = rooms.Cuboid { low: vec3(-1000.0, 0.0, 20.0), high: vec3(1000.0, 30.0, 20.2) }
+  bytes = baked(as_spot(Settings { ..bulb, side }, vec3(0.0, 0.0, 1.0), 90.0), [ground, wall])
+  (lamp, behind) = (open(bytes), vec3(0.0, 0.0, 20.25))
+  expect lamp.light(behind, up, 1) == 0.0
+  for width in [2, 4, 8] { expect lamp.light(behind, up, width) == share }
 }
 
 test "a table's shadow has a soft edge, wherever the room is" {
@@ -198,6 +239,17 @@ test "a far solid counts as nothing, and an endless one is lit" {
   )
   bytes = shell(bulb, enter, leave)
   expect_light(open(bytes), vec3(0.0, 2.0, z), none, share)
+}
+
+test "a ray that's too far to count still fails the bake if it's backward" {
+  text = try failure_text(() => shell(small, 2000.0, 1500.0))
+  expect text.ends_with("leaves its solid before it enters it")
+}
+
+test "a ray that enters at infinity counts as nothing" {
+  bytes = shell(small, F64.infinity(), F64.infinity())
+  expect bytes.size == rooms.sky_lamp_size
+  expect_light(open(bytes), vec3(0.0, 2.0, 5000.0), vec3(0.0, 0.0, -1.0), 1.0)
 }
 
 test "a solid may be at exactly the near distance, toward the cube's corners too" {

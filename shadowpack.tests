@@ -96,6 +96,22 @@ test "a ray that leaves before it enters is refused" {
   }) fails BackwardRay { x: 290, y: 4 }
 }
 
+test "of several backward rays, the one that's reported is in the first tile that has any" {
+  (width, height, backward, first) = each(
+    (600, 300, [(300, 0), (10, 200), (5, 260)], "(10, 200)"),
+    (2048, 2304, [(2047, 0), (1030, 255), (0, 256)], "(1030, 255)"),
+  )
+
+  _ = pack(width, height, (x, y) => {
+    Hit { enter: 7, leave: if backward.has((x, y)) { 6 } else { 7 } }
+  }) catch failure {
+    expect "{failure}" == "the ray at {first} leaves its object before it enters it"
+    return
+  }
+
+  panic("packing should have failed")
+}
+
 type Unreadable {}
 
 test "the caller's own failure is passed on" {

@@ -71,6 +71,17 @@ test "a mesh that repeats is small, though its rough back reaches into the floor
   expect size <= 16_384
 }
 
+test "a large mesh takes the same room with a rough back as with a smooth one" {
+  roughness = each(0, 3)
+  size = expect_round_trip(2048, 2048, (x, y) => {
+    front = 1_000_000 + 300 * x + 70 * y
+    if (x + y) % 6 != 0 and (x - y) % 6 != 0 { return solid(front + 1_000_000, 1_000_000) }
+    solid(front, 5000 + roughness * scramble(x, y))
+  })
+
+  expect size == 103_650
+}
+
 // A plane through the middle of the ground misses a few of its thinnest rays in each brick.
 test "specks before ground of very uneven thickness keep to their size" {
   size = expect_round_trip(257, 257, (x, y) => {
