@@ -108,9 +108,9 @@ Flat solid surfaces share their planes however finely their rays are mixed, in w
     stet build demo/main.stet -o tmp/demo && tmp/demo            # bakes a graveyard's spot, and draws graveyard.bmp
     slow/lamp_speed.sh                                           # times that spot against a plain map
     slow/small_bakes.sh                                          # times small bakes on one core and on four
-    stet build bench/bulb.stet -o tmp/bulb && tmp/bulb 8192      # bakes a bulb, and checks its rays
-    stet build bench/spot.stet -o tmp/spot && tmp/spot 8192      # bakes a spot among ivy, and checks its rim
-    stet build bench/main.stet -o tmp/bench && tmp/bench 16384   # times the graveyard as a plain map, and checks every ray
+    stet build checks/bulb.stet -o tmp/bulb && tmp/bulb 8192      # bakes a bulb, and checks its rays
+    stet build checks/spot.stet -o tmp/spot && tmp/spot 8192      # bakes a spot among ivy, and checks its rim
+    stet build bench/graveyard_map.stet -o tmp/bench && tmp/bench 16384   # times the graveyard as a plain map, and checks every ray
     stet build bench/level.stet -o tmp/level && tmp/level        # bakes and plays a game's level
 
 A 4 by 4 test of the demo's spot takes 30 ns in rows and 41 ns scattered. The same test on a plain map, with the projection, slopes and bias by hand, takes 30 and 36. The largest bulb has 26 billion rays. In a room of thin sheets it bakes in 140 s on four cores, in 92 MB of memory, and takes 1 MB. The largest spot, in a shade and ivy, bakes in 15 s, in 40 MB.

@@ -2,7 +2,7 @@
 
 import random
 import shadowpack { Patch, ShadowMap, Side }
-import ./audit
+import ../checks/audit
 import ./scenery { Scenery }
 
 const lamps = 4

@@ -3,7 +3,7 @@
 # the same bytes. Run it on a quiet machine that has four.
 set -e
 mkdir -p tmp
-stet build bench/small.stet -o tmp/small
+stet build bench/small_bakes.stet -o tmp/small
 STET_CORES=1 tmp/small > tmp/small_1.txt
 STET_CORES=4 tmp/small > tmp/small_4.txt
 paste tmp/small_1.txt tmp/small_4.txt | awk '

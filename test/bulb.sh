@@ -3,7 +3,7 @@
 # number of cores.
 set -e
 mkdir -p tmp
-stet build bench/bulb.stet -o tmp/bulb
+stet build checks/bulb.stet -o tmp/bulb
 tmp/bulb 8192
 for cores in 1 2 3 4 7 16; do
   STET_CORES=$cores tmp/bulb 1001

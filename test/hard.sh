@@ -3,5 +3,5 @@
 # ray.
 set -e
 mkdir -p tmp
-stet build bench/hard.stet -o tmp/hard
+stet build checks/hard_maps.stet -o tmp/hard
 tmp/hard

@@ -3,7 +3,7 @@
 # ray that fails its bake, have to be the same on any number of cores.
 set -e
 mkdir -p tmp
-stet build bench/spot.stet -o tmp/spot
+stet build checks/spot.stet -o tmp/spot
 tmp/spot 65536
 for cores in 1 2 3 4 7 16; do
   STET_CORES=$cores tmp/spot 3001

@@ -4,14 +4,14 @@ import parallel
 import random
 import shadowpack { Patch, ShadowMap, Side }
 import ../demo/graveyard
-import ./audit
+import ../checks/audit
 import ./by_hand
 
 const lookups = 4_000_000
 
 fn main() -> u8 {
   side = Side.of(Env.args().first()?.to_int() else 0) else {
-    Log.line("usage: bench SIDE")
+    Log.line("usage: graveyard_map SIDE")
     return 2
   }
 

@@ -4,7 +4,7 @@ import codec
 import sha256
 import shadowpack { Hit, Side }
 import ../tests/scramble { scramble }
-import ./scenery { Scenery }
+import ../bench/scenery { Scenery }
 
 fn main() {
   // Neither map is a whole number of tiles or turns. The first is large enough for batches of
