@@ -6,7 +6,16 @@ mkdir -p tmp
 stet build bench/level.stet -o tmp/level
 tmp/level 4096 1
 tmp/level 8192 0 > tmp/level.txt
-tr -d , < tmp/level.txt | awk '
-  BEGIN { split("7422106 7036439 6198629 5508618", limits) }
-  $1 == "lamp" && $8 == "bytes" { print; within += ($7 <= limits[++lamps]) }
-  END { exit within != 4 }'
+
+# A map may take what it did before the packer learned to part fine meshes, and no more. That was
+# the owner's condition for that change.
+expect_map_within() {
+  bytes=$(sed -n "s/^lamp $1: .* \([0-9,]*\) bytes.*/\1/p" tmp/level.txt | tr -d ,)
+  echo "lamp $1 takes $bytes bytes, and may take $2"
+  [ "$bytes" -le "$2" ]
+}
+
+expect_map_within 0 7422106
+expect_map_within 1 7036439
+expect_map_within 2 6198629
+expect_map_within 3 5508618
