@@ -102,7 +102,7 @@ fn main() {
 - **Everything off the map is lit,** including the part of a patch that hangs over the edge.
 
 ## What's proved, and what's tested
-It's proved that packing a plain map never moves a shadow, and that no bytes can make a shadow test crash or allocate. That a lamp lights the right points is only tested, and so is every size and speed. The main claims are in shadowpack.stet, lamps.stet and src/lamp/casting.stet, and proved.stet puts them together.
+It's proved that `pack` never moves a shadow, and that once a map or a lamp has opened, no damage to its bytes can make a test crash or allocate. That a lamp lights the right points is only tested, and so is every size and speed. The main claims are in shadowpack.stet, lamps.stet and src/lamp/casting.stet, and proved.stet puts them together.
 
 ### Proved
 **Of every map that `pack` returns:**
